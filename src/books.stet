@@ -1,0 +1,137 @@
+// A set of policies whose inclusions are known to end, with the lookups that each one needs.
+import ./policies { Lookups, Policies, Rule }
+
+pub type Book { pub readonly policies: Policies, counts: Map<Text, Lookups> }
+  claim are_right(@counts, @policies)
+  claim every name: Text { @counts.has(name) == @policies.has(name) }
+
+// Why some policies don't make a Book. A loop's first name is also its last.
+pub type Flaw = inclusion_loop(List<Text>) | unknown_policy(Text) | too_many_lookups(Text)
+
+pub fn Book.of(take policies: Policies) -> Book {
+  claim if succeeds { identical(result.policies, old policies) }
+
+  var counts = Map<Text, Lookups>(), path = List<Text>()
+  for name, _ in policies {
+    invariant are_right(counts, policies)
+    invariant every other: Text {
+      if policies.has(other) and not _rest.has(other) { counts.has(other) }
+    }
+
+    _ = count_lookups(policies, name, edit path, edit counts)
+  }
+
+  Book { policies, counts }
+}
+
+// `path` has the policies that are being counted, each of which includes the next.
+fn count_lookups(
+  policies: Policies,
+  name: Str,
+  edit path: List<Text>,
+  edit counts: Map<Text, Lookups>,
+) -> Lookups {
+  proved require are_right(counts, policies)
+  claim if succeeds { are_right(counts, policies) and counts.get(name) == result }
+  claim if succeeds { path == old path and only_adds(old counts, counts, path) }
+
+  if counts.get(name) is some(known) { return known }
+  if path.find(name) is some(start) { fail Flaw.inclusion_loop(path[start..] + [name]) }
+  policy = policies.get(name) else fail Flaw.unknown_policy(name)
+  path.push(name)
+  var total = 0
+  for at, rule in policy.rules {
+    invariant path == old path + [name] and only_adds(old counts, counts, path)
+    invariant are_right(counts, policies) and adds_up(counts, policy.rules[..at], total)
+
+    if rule is :include(included) {
+      spec earlier = counts
+      total += 1 + count_lookups(policies, included, edit path, edit counts)
+      proof still_adds_up(earlier, counts, policy.rules[..at])
+    }
+  }
+
+  _ = path.pop()
+  count = Lookups.of(total) else fail Flaw.too_many_lookups(name)
+  spec earlier = counts
+  counts[name] = count
+  prove every other: Text {
+    if policies.get(other) is some(each) and counts.get(other) is some(n) {
+      adds_up(counts, each.rules, n)
+    }
+  } by {
+    if policies.get(other) is some(each) and counts.has(other) {
+      still_adds_up(earlier, counts, each.rules)
+    }
+  }
+
+  count
+}
+
+spec fn are_right(counts: Map<Text, Lookups>, policies: Policies) -> Bool {
+  every name: Text {
+    if counts.get(name) is some(count) {
+      policies.get(name) is some(policy) and adds_up(counts, policy.rules, count)
+    }
+  }
+}
+
+spec fn adds_up(counts: Map<Text, Lookups>, rules: [Rule], total: Int) -> Bool {
+  total == rules.sum(rule => cost(counts, rule)) and are_counted(counts, rules)
+}
+
+spec fn are_counted(counts: Map<Text, Lookups>, rules: [Rule]) -> Bool {
+  every rule in rules {
+    if rule is :include(name) { counts.has(name) }
+  }
+}
+
+spec fn cost(counts: Map<Text, Lookups>, rule: Rule) -> Int {
+  if rule is :include(name) { 1 + (counts.get(name) else 0) } else { 0 }
+}
+
+// No count has changed, and none was added for a policy on the path.
+spec fn only_adds(before: Map<Text, Lookups>, after: Map<Text, Lookups>, path: [Text]) -> Bool {
+  every name: Text {
+    if before.has(name) or path.has(name) { after.get(name) == before.get(name) }
+  }
+}
+
+proof fn still_adds_up(before: Map<Text, Lookups>, after: Map<Text, Lookups>, rules: [Rule]) {
+  require are_counted(before, rules), only_adds(before, after, [])
+  claim are_counted(after, rules)
+  claim rules.sum(rule => cost(after, rule)) == rules.sum(rule => cost(before, rule))
+}
+
+// A name that isn't in the book has no rules, so it permits nothing and needs no lookups.
+pub fn Book.rules(self, name: Str) -> [Rule] {
+  if @policies.get(name) is some(policy) { policy.rules } else { [] }
+}
+
+pub fn Book.lookups(self, name: Str) -> Lookups { @counts.get(name) else 0 }
+
+// Each include costs one lookup, and whatever the included policy needs.
+pub proof fn lookups_add_up(book: Book, name: Str) {
+  claim book.lookups(name) == book.rules(name).sum(rule => {
+    if rule is :include(included) { 1 + book.lookups(included) } else { 0 }
+  })
+}
+
+pub spec fn Book.includes(self, name: Str, included: Str) -> Bool {
+  any rule in @rules(name) { rule is :include(other) and other == included }
+}
+
+pub proof fn included_needs_fewer(book: Book, name: Str, included: Str) {
+  require book.includes(name, included)
+  claim book.lookups(included) < book.lookups(name)
+}
+
+// No chain of inclusions comes back to where it began.
+pub proof fn has_no_loop(book: Book, chain: [Text]) {
+  require chain.size >= 2, every i in 1..chain.size { book.includes(chain[i - 1], chain[i]) }
+  claim book.lookups(chain[chain.size - 1]) < book.lookups(chain[0])
+  claim chain[chain.size - 1] != chain[0]
+
+  included_needs_fewer(book, chain[chain.size - 2], chain[chain.size - 1])
+  if chain.size > 2 { has_no_loop(book, chain[..chain.size - 1]) }
+}

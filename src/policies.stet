@@ -1,0 +1,19 @@
+// What a policy is made of.
+import json { Json }
+import ./addresses { Range }
+import ./names { Name }
+
+// No policy may need more lookups than this, whether or not it's a domain's. It bounds the work of
+// expanding one.
+pub const max_lookups = 30
+
+pub type Lookups = Int where 0 <= it <= max_lookups
+
+// In JSON, a rule is {"allow":"192.0.2.0/24"}, {"deny":"all"} or {"include":"_spf.example.com"}.
+pub type Rule = allow(Range) | deny(Range) | include(Name)
+pub Rule is Json
+
+pub data Policy { rules: List<Rule> = [] }
+
+// Policies by name. They're frozen so that the policies before and after an edit can share them.
+pub type Policies = Map<Text, Frozen<Policy>>
