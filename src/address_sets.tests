@@ -1,13 +1,13 @@
+import ./samples { shown }
+
 fn set_of(texts: [Str]) -> AddressSet {
   var set = AddressSet()
   for text in texts {
-    set = set.union(AddressSet.of(Range.read(text) else panic("a bad range")))
+    set = set.union(AddressSet.of(samples.range(text)))
   }
 
   set
 }
-
-fn shown(set: AddressSet) -> Text { set.listed().map(range => "{range}").join(" ") }
 
 test "ranges that touch are joined" {
   expect shown(set_of(["10.0.0.128/25", "10.0.2.0/24", "10.0.0.0/25", "10.0.0.7"]))

@@ -1,5 +1,7 @@
 // Short ways for tests to write policies.
+import ./address_sets { AddressSet }
 import ./addresses { Address, Range }
+import ./books { Book }
 import ./policies { Policies, Policy, Rule }
 
 pub fn range(text: Str) -> Range { Range.read(text) else panic("a bad range") }
@@ -25,3 +27,7 @@ pub fn policies_of(lines: [Str]) -> Policies {
 
   found
 }
+
+pub fn book_of(lines: [Str]) -> Book { Book.of(policies_of(lines)) catch _ { panic("a bad book") } }
+
+pub fn shown(set: AddressSet) -> Text { set.listed().map(each => "{each}").join(" ") }

@@ -1,0 +1,123 @@
+// Which addresses a policy permits, once its inclusions are expanded.
+import ./address_sets { AddressSet }
+import ./addresses { Address }
+import ./books { Book }
+import ./policies { Rule }
+
+// The meaning of a policy, for one address. The first rule that matches decides, and an include
+// matches what the included policy permits. An address that nothing matches isn't permitted.
+pub spec fn permits(book: Book, name: Str, address: Address) -> Bool {
+  permits_from(book, name, 0, address)
+}
+
+spec fn permits_from(book: Book, name: Str, at: Int, address: Address) -> Bool {
+  decreases (book.lookups(name), book.rules(name).size - at)
+
+  rule = book.rules(name).get(at) else return false
+  match rule {
+    :allow(range) => if range.has(address) { return true }
+    :deny(range) => if range.has(address) { return false }
+    :include(included) => {
+      proof books.included_needs_fewer(book, name, included)
+      if permits_from(book, included, 0, address) { return true }
+    }
+  }
+
+  permits_from(book, name, at + 1, address)
+}
+
+// Expands a book's policies, and remembers the included ones, since many domains share them.
+pub type Expander { pub readonly book: Frozen<Book>, known: Map<Text, Frozen<AddressSet>> }
+  claim are_expansions(@known, @book)
+
+spec fn are_expansions(known: Map<Text, Frozen<AddressSet>>, book: Book) -> Bool {
+  every name: Text {
+    if known.get(name) is some(set) { is_expansion(set, book, name) }
+  }
+}
+
+spec fn is_expansion(set: AddressSet, book: Book, name: Str) -> Bool {
+  every address: Address { set.has(address) == permits(book, name, address) }
+}
+
+pub fn Expander.new(take book: Book) -> Expander {
+  claim identical(result.book, old book)
+
+  Expander { book: Frozen.of(book), known: Map() }
+}
+
+pub fn Expander.permitted(edit self, name: Str) -> AddressSet {
+  claim every address: Address { result.has(address) == permits(@book, name, address) }
+  claim identical(@book, old @book)
+
+  expand(@book, name, edit @known)
+}
+
+fn expand(book: Book, name: Str, edit known: Map<Text, Frozen<AddressSet>>) -> AddressSet {
+  proved require are_expansions(known, book)
+  claim are_expansions(known, book) and is_expansion(result, book, name)
+
+  // What's inherited may be thousands of ranges, so it's kept out of the way of the other rules.
+  var allowed = AddressSet(), inherited = AddressSet(), denied = AddressSet()
+  for at, rule in book.rules(name) {
+    invariant are_expansions(known, book)
+    invariant every address: Address {
+      permits(book, name, address)
+        == (allowed.has(address)
+          or inherited.has(address)
+          or (not denied.has(address) and permits_from(book, name, at, address)))
+    }
+
+    match rule {
+      :allow(range) => allowed = allowed.union(AddressSet.of(range).without(denied))
+      :deny(range) => denied = denied.union(AddressSet.of(range))
+      :include(included) => {
+        inherited = inherited.union(expand_once(book, included, edit known).without(denied))
+      }
+    }
+  }
+
+  allowed.union(inherited)
+}
+
+fn expand_once(
+  book: Book,
+  name: Str,
+  edit known: Map<Text, Frozen<AddressSet>>,
+) -> Frozen<AddressSet> {
+  proved require are_expansions(known, book)
+  claim are_expansions(known, book) and is_expansion(result, book, name)
+
+  if known.get(name) is some(set) { return set }
+  set = Frozen.of(expand(book, name, edit known))
+  known[name] = set
+  set
+}
+
+// One step of a chain: a policy, and the rule in it that applies.
+pub data Link { policy: Text, rule: Rule }
+
+// The chain ends at the range that decided. It's empty if no rule matched.
+pub data Decision { is_permitted: Bool, chain: List<Link> }
+
+pub fn decide(book: Book, name: Str, address: Address) -> Decision {
+  claim result.is_permitted == permits(book, name, address)
+
+  for at, rule in book.rules(name) {
+    invariant permits(book, name, address) == permits_from(book, name, at, address)
+
+    match rule {
+      :allow(range) | :deny(range) => if range.has(address) {
+        return Decision { is_permitted: rule is :allow(_), chain: [Link { policy: name, rule }] }
+      }
+      :include(included) => {
+        inner = decide(book, included, address)
+        if inner.is_permitted {
+          return Decision { is_permitted: true, chain: [Link { policy: name, rule }] + inner.chain }
+        }
+      }
+    }
+  }
+
+  Decision { is_permitted: false, chain: [] }
+}
