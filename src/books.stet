@@ -1,5 +1,5 @@
 // A set of policies whose inclusions are known to end, with the lookups that each one needs.
-import ./policies { Lookups, Policies, Rule }
+import ./policies { Domain, Lookups, Policies, Rule }
 
 pub type Book { pub readonly policies: Policies, counts: Map<Text, Lookups> }
   claim are_right(@counts, @policies)
@@ -107,6 +107,8 @@ proof fn still_adds_up(before: Map<Text, Lookups>, after: Map<Text, Lookups>, ru
 pub fn Book.rules(self, name: Str) -> [Rule] {
   if @policies.get(name) is some(policy) { policy.rules } else { [] }
 }
+
+pub fn Book.domain(self, name: Str) -> Domain? { (try @policies.get(name)).domain }
 
 pub fn Book.lookups(self, name: Str) -> Lookups { @counts.get(name) else 0 }
 

@@ -13,7 +13,13 @@ pub type Lookups = Int where 0 <= it <= max_lookups
 pub type Rule = allow(Range) | deny(Range) | include(Name)
 pub Rule is Json
 
-pub data Policy { rules: List<Rule> = [] }
+// A domain is a policy that's published under its own name.
+pub data Policy { rules: List<Rule> = [], domain: Domain? = none }
+
+pub data Domain { lookup_limit: Lookups, protected_senders: List<Sender> = [] }
+
+pub data Sender { name: Name, range: Range }
+pub Sender is Json
 
 // Policies by name. They're frozen so that the policies before and after an edit can share them.
 pub type Policies = Map<Text, Frozen<Policy>>

@@ -2,7 +2,7 @@
 import ./address_sets { AddressSet }
 import ./addresses { Address, Range }
 import ./books { Book }
-import ./policies { Policies, Policy, Rule }
+import ./policies { Domain, Policies, Policy, Rule, Sender }
 
 pub fn range(text: Str) -> Range { Range.read(text) else panic("a bad range") }
 
@@ -17,12 +17,15 @@ fn rule(word: Str) -> Rule {
   :include(word)
 }
 
-// Each line is a name, a colon and that policy's rules.
+// Each line is a name, a colon and that policy's rules. A name such as example.com is a domain's.
+// It may need 3 lookups, and 10.0.0.8/30 is its protected sender.
 pub fn policies_of(lines: [Str]) -> Policies {
+  billing = Sender { name: "billing", range: range("10.0.0.8/30") }
   var found = Policies()
   for line in lines {
-    (name, text) = line.cut(':')
-    found[name] = Frozen.of(Policy { rules: rules(text else panic("no colon")) })
+    (name, some(text)) = line.cut(':') else panic("no colon")
+    domain: Domain? = if name.ends_with(".com") { Domain { lookup_limit: 3, protected_senders: [billing] } } else { none }
+    found[name] = Frozen.of(Policy { rules: rules(text), domain })
   }
 
   found

@@ -1,0 +1,150 @@
+// What an edit does to the domains: which addresses gain and lose, and whether it has to be held.
+import ./address_sets { AddressSet }
+import ./addresses { Address }
+import ./books { Book }
+import ./expansion { Expander, permits }
+import ./policies { Sender }
+
+// The policies before and after an edit.
+pub type Comparison { pub readonly before: Expander, pub readonly after: Expander }
+
+pub fn Comparison.new(take before: Book, take after: Book) -> Comparison {
+  claim identical(result.before.book, old before) and identical(result.after.book, old after)
+
+  Comparison { before: Expander(before), after: Expander(after) }
+}
+
+pub data Difference { gained: AddressSet, lost: AddressSet }
+
+pub fn Comparison.difference(edit self, name: Str) -> Difference {
+  claim identical(@before.book, old @before.book) and identical(@after.book, old @after.book)
+  claim every address: Address {
+    result.gained.has(address)
+      == (not permits(@before.book, name, address) and permits(@after.book, name, address))
+  }
+
+  claim every address: Address {
+    result.lost.has(address)
+      == (permits(@before.book, name, address) and not permits(@after.book, name, address))
+  }
+
+  (was, now) = (@before.permitted(name), @after.permitted(name))
+  Difference { gained: now.without(was), lost: was.without(now) }
+}
+
+// Returns whether the policy's rules changed, or those of any that it reaches.
+pub fn is_affected(before: Book, after: Book, name: Str) -> Bool {
+  claim result or every address: Address {
+    permits(before, name, address) == permits(after, name, address)
+  }
+
+  if before.rules(name) != after.rules(name) { return true }
+  for at, rule in before.rules(name) {
+    invariant every earlier in before.rules(name)[..at] {
+      if earlier is :include(included) {
+        every address: Address {
+          permits(before, included, address) == permits(after, included, address)
+        }
+      }
+    }
+
+    if rule is :include(included) and is_affected(before, after, included) { return true }
+  }
+
+  prove every address: Address {
+    permits(before, name, address) == permits(after, name, address)
+  } by {
+    expansion.same_parts_same_result(before, after, name, address)
+  }
+
+  false
+}
+
+// The domains that stand in an edit's way.
+pub data Verdict { over_limit: List<Text>, cut_off: List<Text> }
+
+pub spec fn is_over_limit(book: Book, name: Str) -> Bool {
+  book.domain(name) is some(domain) and book.lookups(name) > domain.lookup_limit
+}
+
+// Whether a protected sender at this address loses its permission to send for the domain.
+pub spec fn is_cut_off(before: Book, after: Book, name: Str, address: Address) -> Bool {
+  before.domain(name) is some(domain)
+    and is_protected(domain.protected_senders, address)
+    and permits(before, name, address)
+    and not permits(after, name, address)
+}
+
+spec fn is_protected(senders: [Sender], address: Address) -> Bool {
+  any sender in senders { sender.range.first <= address <= sender.range.last }
+}
+
+pub fn Comparison.verdict(edit self) -> Verdict {
+  claim identical(@before.book, old @before.book) and identical(@after.book, old @after.book)
+  claim every name: Text {
+    result.over_limit.has(name) == is_over_limit(@after.book, name)
+  }
+
+  claim every name: Text {
+    result.cut_off.has(name)
+      == any address: Address { is_cut_off(@before.book, @after.book, name, address) }
+  }
+
+  (before, after) = (copy @before.book, copy @after.book)
+  var cut_off = List<Text>()
+  for name, _ in before.policies {
+    invariant identical(@before.book, before) and identical(@after.book, after)
+    invariant every other: Text {
+      cut_off.has(other)
+        == (not _rest.has(other)
+          and any address: Address { is_cut_off(before, after, other, address) })
+    }
+
+    if @first_cut_off(name) is not none { cut_off.push(name) }
+  }
+
+  Verdict { over_limit: domains_over_limit(after), cut_off }
+}
+
+fn domains_over_limit(book: Book) -> List<Text> {
+  claim every name: Text { result.has(name) == is_over_limit(book, name) }
+
+  var found = List<Text>()
+  for name, policy in book.policies {
+    invariant every other: Text {
+      found.has(other) == (not _rest.has(other) and is_over_limit(book, other))
+    }
+
+    if policy.domain is some(domain) and book.lookups(name) > domain.lookup_limit {
+      found.push(name)
+    }
+  }
+
+  found
+}
+
+fn Comparison.first_cut_off(edit self, name: Str) -> Address? {
+  claim identical(@before.book, old @before.book) and identical(@after.book, old @after.book)
+  claim if result is some(address) { is_cut_off(@before.book, @after.book, name, address) }
+  claim if result is none {
+    every address: Address { not is_cut_off(@before.book, @after.book, name, address) }
+  }
+
+  senders = (try @before.book.domain(name)).protected_senders
+  if senders.is_empty() or not is_affected(@before.book, @after.book, name) { return none }
+  at_risk = addresses_of(senders).intersection(@before.permitted(name))
+  at_risk.without(@after.permitted(name)).first()
+}
+
+fn addresses_of(senders: [Sender]) -> AddressSet {
+  claim every address: Address { result.has(address) == is_protected(senders, address) }
+
+  var set = AddressSet()
+  for at, sender in senders {
+    invariant every address: Address { set.has(address) == is_protected(senders[..at], address) }
+
+    set = set.union(AddressSet.of(sender.range))
+  }
+
+  set
+}

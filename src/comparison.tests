@@ -1,0 +1,40 @@
+import ./samples { book_of, shown }
+
+// The lines of `edited` replace those with the same names.
+fn compare(lines: [Str], edited: [Str]) -> Comparison {
+  Comparison(book_of(lines), book_of(lines + edited))
+}
+
+fn verdict(lines: [Str], edited: [Str]) -> Verdict {
+  var comparison = compare(lines, edited)
+  comparison.verdict()
+}
+
+const clear = Verdict { over_limit: [], cut_off: [] }
+
+test "each domain gains and loses only what its own rules let through" {
+  var comparison = compare(
+    ["a.com: s", "b.com: -10.0.1.0/25 +10.0.0.0/25 s", "s: +10.0.0.0/24"],
+    ["s: +10.0.1.0/24"],
+  )
+  (a, b) = (comparison.difference("a.com"), comparison.difference("b.com"))
+  expect shown(a.gained) == "10.0.1.0/24" and shown(a.lost) == "10.0.0.0/24"
+  expect shown(b.gained) == "10.0.1.128/25" and shown(b.lost) == "10.0.0.128/25"
+}
+
+test "losing one address of a protected sender counts" {
+  lines = ["a.com: s", "b.com: +10.0.0.11 s", "s: +10.0.0.0/24"]
+  expect verdict(lines, ["s: -10.0.0.11 +10.0.0.0/24"]).cut_off == ["a.com"]
+  expect verdict(lines, ["s: -10.0.0.7 -10.0.0.12 +10.0.0.0/24"]) == clear
+}
+
+test "a sender that moves between policies, or had no permission, isn't cut off" {
+  expect verdict(["a.com: s t", "s: +10.0.0.0/24", "t:"], ["s:", "t: +10.0.0.8/30"]) == clear
+  expect verdict(["a.com: +10.0.1.0/24"], ["a.com: -all"]) == clear
+}
+
+test "a domain may reach its limit, but not pass it" {
+  lines = ["a.com: s", "b.com: s t", "s:", "t:", "u:", "v:"]
+  expect verdict(lines, ["s: u"]) == clear
+  expect verdict(lines, ["s: u v"]).over_limit == ["b.com"]
+}
