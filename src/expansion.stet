@@ -1,4 +1,5 @@
 // Which addresses a policy permits, once its inclusions are expanded.
+import json { Json }
 import ./address_sets { AddressSet }
 import ./addresses { Address }
 import ./books { Book }
@@ -118,6 +119,7 @@ fn expand_once(
 
 // One step of a chain: a policy, and the rule in it that applies.
 pub data Link { policy: Text, rule: Rule }
+pub Link is Json
 
 // The chain ends at the range that decided. It's empty if no rule matched.
 pub data Decision { is_permitted: Bool, chain: List<Link> }

@@ -13,6 +13,8 @@ pub type Lookups = Int where 0 <= it <= max_lookups
 pub type Rule = allow(Range) | deny(Range) | include(Name)
 pub Rule is Json
 
+pub fn Rule.included(self) -> Name? { if self is :include(name) { name } else { none } }
+
 // A domain is a policy that's published under its own name.
 pub data Policy { rules: List<Rule> = [], domain: Domain? = none }
 
