@@ -2,9 +2,7 @@ import ./samples { shown }
 
 fn set_of(texts: [Str]) -> AddressSet {
   var set = AddressSet()
-  for text in texts {
-    set = set.union(AddressSet.of(samples.range(text)))
-  }
+  for text in texts { set = set.union(AddressSet.of(samples.range(text))) }
 
   set
 }

@@ -31,8 +31,11 @@ spec fn permits_from(book: Book, name: Str, at: Int, address: Address) -> Bool {
 pub proof fn same_parts_same_result(a: Book, b: Book, name: Str, address: Address) {
   require a.rules(name) == b.rules(name)
   require every rule in a.rules(name) {
-    if rule is :include(included) { permits(a, included, address) == permits(b, included, address) }
+    if rule is :include(included) {
+      permits(a, included, address) == permits(b, included, address)
+    }
   }
+
   claim permits(a, name, address) == permits(b, name, address)
 
   same_from(a, b, name, 0, address)
@@ -41,8 +44,11 @@ pub proof fn same_parts_same_result(a: Book, b: Book, name: Str, address: Addres
 proof fn same_from(a: Book, b: Book, name: Str, at: Int, address: Address) {
   require a.rules(name) == b.rules(name), at >= 0
   require every rule in a.rules(name) {
-    if rule is :include(included) { permits(a, included, address) == permits(b, included, address) }
+    if rule is :include(included) {
+      permits(a, included, address) == permits(b, included, address)
+    }
   }
+
   claim permits_from(a, name, at, address) == permits_from(b, name, at, address)
   decreases a.rules(name).size - at
 

@@ -13,10 +13,19 @@ pub type Lookups = Int where 0 <= it <= max_lookups
 pub type Rule = allow(Range) | deny(Range) | include(Name)
 pub Rule is Json
 
-pub fn Rule.included(self) -> Name? { if self is :include(name) { name } else { none } }
+pub fn Rule.included(self) -> Name? {
+  if self is :include(name) { name } else { none }
+}
+
+pub const max_rules = 100
+
+// A second copy of a rule could never match. Without any, a merge can tell rules by their values.
+pub type Rules = List<Rule>
+  where it.size <= max_rules and Set.of(it).size == it.size,
+    "must be at most 100 rules, with no repeats"
 
 // A domain is a policy that's published under its own name.
-pub data Policy { rules: List<Rule> = [], domain: Domain? = none }
+pub data Policy { rules: Rules = [], domain: Domain? = none }
 
 pub data Domain { lookup_limit: Lookups, protected_senders: List<Sender> = [] }
 

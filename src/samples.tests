@@ -24,13 +24,20 @@ pub fn policies_of(lines: [Str]) -> Policies {
   var found = Policies()
   for line in lines {
     (name, some(text)) = line.cut(':') else panic("no colon")
-    domain: Domain? = if name.ends_with(".com") { Domain { lookup_limit: 3, protected_senders: [billing] } } else { none }
+    domain: Domain? = if name.ends_with(".com") {
+      Domain { lookup_limit: 3, protected_senders: [billing] }
+    } else {
+      none
+    }
+
     found[name] = Frozen.of(Policy { rules: rules(text), domain })
   }
 
   found
 }
 
-pub fn book_of(lines: [Str]) -> Book { Book.of(policies_of(lines)) catch _ { panic("a bad book") } }
+pub fn book_of(lines: [Str]) -> Book {
+  Book.of(policies_of(lines)) catch _ { panic("a bad book") }
+}
 
 pub fn shown(set: AddressSet) -> Text { set.listed().map(each => "{each}").join(" ") }

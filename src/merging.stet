@@ -1,0 +1,110 @@
+// Merges an edit with whatever was accepted since its author read the policies.
+import diff
+import ./address_sets { AddressSet }
+import ./books { Book }
+import ./comparison { Comparison }
+import ./policies { max_rules, Policies, Policy, Rule, Rules }
+
+// The author saw `base` as the policy's rules, and wants `proposed` in their place.
+pub data Rewrite { policy: Text, base: Rules, proposed: Rules }
+
+pub type Conflict =
+  | order_matters(policy: Text, disputed: AddressSet)
+  | moved_and_removed(policy: Text, rule: Rule)
+  | too_many_rules(policy: Text)
+
+// Returns the book with each rewrite merged in. Where both sides put rules in the same place, or
+// one rule in different places, nothing says which side should win. So it tries both, and the merge
+// stands only if they permit the same addresses.
+pub fn merge(current: Book, rewrites: [Rewrite]) -> Book {
+  var chosen = copy current.policies, other = copy current.policies, ambiguous = List<Text>()
+  for Rewrite { policy, base, proposed } in rewrites {
+    accepted = current.rules(policy)
+    if (moved_and_removed(base, accepted, proposed)
+          else moved_and_removed(base, proposed, accepted))
+        is some(rule) {
+      fail Conflict.moved_and_removed(policy, rule)
+    }
+
+    (rules, other_rules) =
+      (interleave(base, accepted, proposed), interleave(base, proposed, accepted))
+    if rules.size > max_rules { fail Conflict.too_many_rules(policy) }
+    if rules != other_rules { ambiguous.push(policy) }
+    set_rules(edit chosen, policy, rules)
+    set_rules(edit other, policy, other_rules)
+  }
+
+  merged = Book.of(chosen)
+  if not ambiguous.is_empty() {
+    check_agreement(Comparison(merged, Book.of(other)), ambiguous)
+  }
+
+  merged
+}
+
+fn set_rules(edit policies: Policies, name: Str, take rules: Rules) {
+  policy = policies.get(name) else fail books.Flaw.unknown_policy(name)
+  policies[name] = Frozen.of(Policy { ..copy policy, rules })
+}
+
+fn check_agreement(take orders: Comparison, policies: [Text]) {
+  for policy in policies {
+    difference = orders.difference(policy)
+    disputed = difference.gained.union(difference.lost)
+    if not disputed.ranges.is_empty() { fail Conflict.order_matters(policy, disputed) }
+  }
+}
+
+// Returns a rule that one side wants somewhere else, and the other doesn't want at all.
+fn moved_and_removed(base: [Rule], mover: [Rule], remover: [Rule]) -> Rule? {
+  unmoved = left_in_place(base, mover)
+  mover.first_where(rule => not unmoved.has(rule) and base.has(rule) and not remover.has(rule))
+}
+
+// Applies both sides' changes to `base`. Where they compete for a place, `first` wins.
+fn interleave(base: [Rule], first: [Rule], second: [Rule]) -> List<Rule> {
+  // What either side added is there, and what either removed is gone.
+  claim every rule: Rule {
+    result.has(rule)
+      == if base.has(rule) {
+        first.has(rule) and second.has(rule)
+      } else {
+        first.has(rule) or second.has(rule)
+      }
+  }
+
+  (unmoved_in_first, unmoved_in_second) = (left_in_place(base, first), left_in_place(base, second))
+  anchors = unmoved_in_first.intersection(unmoved_in_second)
+  kept = first.filter(rule => second.has(rule) or not base.has(rule))
+  added = second.filter(rule => not first.has(rule) and not base.has(rule))
+  places = Map.of(kept + added, rule => {
+    if anchors.has(rule) { return (rule, place(rule, first, anchors, rank: 2)) }
+    is_placed_by_first = first.has(rule) and not unmoved_in_first.has(rule)
+    (
+      rule,
+      if is_placed_by_first {
+        place(rule, first, anchors, rank: 0)
+      } else {
+        place(rule, second, anchors, rank: 1)
+      },
+    )
+  })
+
+  (kept + added).sorted_by(rule => places[rule])
+}
+
+// A sort key. The anchors are the rules that neither side moved, and they're in the same order in
+// both. Rules with as many anchors before them go by `rank`, and then by their own side's order.
+fn place(rule: Rule, side: [Rule], anchors: Set<Rule>, rank: Int) -> (Int, Int, Int) {
+  at = side.find(rule) else panic("the rule isn't from this side")
+  (side[..at].count(earlier => anchors.has(earlier)), rank, at)
+}
+
+fn left_in_place(base: [Rule], side: [Rule]) -> Set<Rule> {
+  var rules = Set<Rule>()
+  for change in diff.items(base, side) {
+    if change is :same(at, _) { rules.add(base[at]) }
+  }
+
+  rules
+}
