@@ -1,0 +1,40 @@
+import ./samples { book_of }
+
+// Returns whether the change was saved. Each line adds a policy or replaces one.
+fn write(edit registry: Registry, override: Override?, lines: [Str]) -> Bool {
+  registry.change(override, current => {
+    var revised = copy current.policies
+    for name, policy in samples.policies_of(lines) { revised[name] = policy }
+    Book.of(revised)
+  }).is_saved
+}
+
+const first_lines: [Str] = ["a.com: s", "s: +10.0.0.0/24", "t:", "u:", "v:"]
+
+fn sample() -> Registry {
+  var registry = Registry()
+  expect write(edit registry, none, first_lines)
+  registry
+}
+
+test "cutting off a sender takes an override of the current version" {
+  var registry = sample()
+  expect not write(edit registry, none, ["s:"])
+  expect not write(edit registry, Override { version: each(0, 2) }, ["s:"])
+  expect write(edit registry, Override { version: 1 }, ["s:"])
+}
+
+test "an override doesn't lift the lookup limit" {
+  var registry = sample()
+  expect not write(edit registry, Override { version: 1 }, ["s: t u v"])
+}
+
+test "each version can be read again" {
+  var registry = sample()
+  expect write(edit registry, none, ["t: u", "t2: t"])
+  expect registry.revision("s") == 1 and registry.revision("t") == 2
+  expect registry.book_at(0).policies.is_empty()
+  expect registry.book_at(1) == book_of(first_lines)
+  expect registry.book_at(2) == registry.book()
+  expect registry.book_under("t2") == book_of(["t2: t", "t: u", "u:"])
+}
