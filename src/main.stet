@@ -9,13 +9,15 @@ import server/config
 import server/http
 import server/members
 import server/saved_state
-import ./accounts
+import ./account_routes
+import ./policy_routes
 import ./state { admin_role, database }
-import ./teams
+import ./team_routes
 
 fn add_routes(edit router: http.Router<Text>) {
-  accounts.add_routes(edit router)
-  teams.add_routes(edit router)
+  account_routes.add_routes(edit router)
+  team_routes.add_routes(edit router)
+  policy_routes.add_routes(edit router)
   router.health("/healthz", () => true)
 }
 

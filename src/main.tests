@@ -1,4 +1,5 @@
 // These tests run the real server on a simulated network, disk and clock.
+import json
 import server/scenarios { TestClient, anonymous, as_user }
 
 fn with_server(scene: fn()) {
@@ -14,11 +15,47 @@ fn log_in(name: Str) -> TestClient {
     .with_login(anonymous().post("/login", "name={name}&password={name}+password", :form))
 }
 
+fn join_team(admin: TestClient, name: Str, team: Str) -> TestClient {
+  member = sign_up(name)
+  expect admin.put("/teams/{team}/members/{name}", "").status() == 204
+  member
+}
+
+fn add_policy(admin: TestClient, name: Str, teams: [Str]) {
+  expect admin.put("/policies/{name}", json.object().put("teams", teams).finish()).status() == 201
+}
+
 test "only an administrator puts someone in a team" with scenarios {
   with_server(() => {
     (admin, ann) = (log_in("root"), sign_up("ann"))
     expect ann.put("/teams/red/members/ann", "").status() == 403
     expect admin.put("/teams/red/members/ann", "").status() == 204
     expect admin.put("/teams/red/members/nobody", "").status() == 404
+    expect ann.get("/teams").json_at("memberships") == `[{"team":"red","member":"ann"}]`
+  })
+}
+
+test "someone who is in no team sees nothing" with scenarios {
+  with_server(() => {
+    admin = log_in("root")
+    ann = join_team(admin, "ann", "red")
+    add_policy(admin, "shared", ["blue"])
+    expect ann.get("/policies/shared").status() == 200
+    expect admin.delete("/teams/red/members/ann").status() == 204
+    expect ann.get("/policies/shared").status() == 403
+  })
+}
+
+test "a policy starts empty, and keeps its earlier revisions" with scenarios {
+  with_server(() => {
+    admin = log_in("root")
+    add_policy(admin, "shared", ["red"])
+    expect admin.put("/policies/shared", `{"teams":["red","blue"]}`).status() == 200
+    expect admin.get("/policies/shared").body
+      == `{"name":"shared","revision":2,"teams":["red","blue"],"rules":[]}`
+    expect admin.get("/policies/shared?revision=1").json_at("teams") == `["red"]`
+    expect admin.get("/policies/shared?revision=3").status() == 404
+    expect admin.get("/policies").text_at("policies.0.name") == "shared"
+    expect admin.put("/policies/Shared", `{"teams":[]}`).status() == 404
   })
 }

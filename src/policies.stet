@@ -24,8 +24,8 @@ pub type Rules = List<Rule>
   where it.size <= max_rules and Set.of(it).size == it.size,
     "must be at most 100 rules, with no repeats"
 
-// A domain is a policy that's published under its own name.
-pub data Policy { rules: Rules = [], domain: Domain? = none }
+// Any member of `teams` may edit the rules. A domain is a policy that's published under its name.
+pub data Policy { teams: List<Name> = [], rules: Rules = [], domain: Domain? = none }
 
 pub data Domain { lookup_limit: Lookups, protected_senders: List<Sender> = [] }
 

@@ -1,16 +1,25 @@
 // The stored data, and the rules that every change to it has to pass.
 import server/saved_state { Tx }
 import server/store
-import ./names { Name }
+import ./policies { Policy }
+import ./registry { Registry }
 
 // The lowest role that counts as an administrator's.
 pub const admin_role = 1
 
 // One member's place in one team.
-pub data Seat { added_by: Text }
+pub data Seat { member_name: Text }
+
+pub data SeatIndexes { team: store.Index<Text> }
+
+pub SeatIndexes is store.Indexes<(Text, Text), Seat> {
+  fn add_keys(edit self, key: (Text, Text), _seat: Seat) { @team.add(key.1) }
+}
 
 pub type State {
-  pub seats: store.Table<(Text, Name), Seat> = store.Table(),  // by member's id and team
+  // By member's id and team.
+  pub seats: store.Table<(Text, Text), Seat, store.InMemory, SeatIndexes> = store.Table(),
+  pub registry: Registry = Registry(),
 }
 
 pub State is store.Tables
@@ -20,12 +29,26 @@ pub const database = saved_state.Database<State>.new()
 pub State is saved_state.Stored {
   keeps_members = true
 
+  // Loops, lookup limits and protected senders are judged by `Registry.change`. These are the rules
+  // about who may make a change.
   fn rules(before: State, after: State, edit tx: Tx) {
     // A new table won't compile until it's listed here.
-    State { seats } = after
+    State { seats, registry } = after
     is_admin = tx.role >= admin_role
 
-    by_admin = seats.all_changes(before.seats, (_, _, _) => is_admin)
-    tx.guard_rule("only an administrator changes a team", by_admin)
+    seats_by_admin = seats.all_changes(before.seats, (_, _, _) => is_admin)
+    tx.guard_rule("only an administrator changes a team", seats_by_admin)
+
+    settings_by_admin = registry.policies.all_changes(before.registry.policies, (_, was, now) => {
+      is_admin or (was?.teams == now?.teams and was?.domain == now?.domain)
+    })
+
+    tx.guard_rule("only an administrator adds a policy or changes its settings", settings_by_admin)
+
+    edited_by_team = registry.policies.all_old_rows(before.registry.policies, policy => {
+      is_admin or policy.teams.any(team => before.seats.has((tx.user_id, team)))
+    })
+
+    tx.guard_rule("only a policy's teams and the administrators edit it", edited_by_team)
   }
 }

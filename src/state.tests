@@ -1,5 +1,7 @@
 // These tests break each rule in `State.rules` on purpose. The routes never do, so nothing else
 // would notice if a rule were weakened or removed.
+import ./books { Book }
+import ./samples
 
 // Returns whether the rules let someone with this id and role make the change.
 fn is_allowed(before: State, user_id: Str, role: Int, change: fn(edit State)) -> Bool {
@@ -11,7 +13,46 @@ fn is_allowed(before: State, user_id: Str, role: Int, change: fn(edit State)) ->
 
 test "only an administrator changes a team" {
   role = each(0, admin_role)
-  seat = Seat { added_by: "ann" }
+  seat = Seat { member_name: "ann" }
   expect is_allowed(State {}, "ann", role, state => state.seats.put(("ann", "red"), seat))
     == (role == admin_role)
+}
+
+fn put_policy(edit state: State, policy: Policy) {
+  _ = state.registry.change(none, _ => Book.of(Map.of_pairs([
+    ("shared", Frozen.of(policy)),
+  ]))) catch _ {
+    panic("a bad book")
+  }
+}
+
+const red_policy = Policy { teams: ["red"] }
+
+// Ann is in the team that has the only policy, and Bo is in another.
+fn with_teams() -> State {
+  var state = State {}
+  state.seats.put(("ann", "red"), Seat { member_name: "ann" })
+  state.seats.put(("bo", "blue"), Seat { member_name: "bo" })
+  put_policy(edit state, red_policy)
+  state
+}
+
+test "only an administrator adds a policy or changes its settings" {
+  role = each(0, admin_role)
+  (before, policy) = each(
+    (State {}, Policy {}),
+    (with_teams(), Policy { teams: ["red", "blue"] }),
+    (with_teams(), Policy { ..red_policy, domain: policies.Domain { lookup_limit: 1 } }),
+  )
+
+  expect is_allowed(before, "ann", role, state => put_policy(edit state, policy))
+    == (role == admin_role)
+}
+
+test "only a policy's teams and the administrators edit it" {
+  (user_id, role, expected) =
+    each(("ann", 0, true), ("bo", 0, false), ("", 0, false), ("bo", admin_role, true))
+  edited = Policy { ..red_policy, rules: samples.rules("+all") }
+  expect is_allowed(with_teams(), user_id, role, state => put_policy(edit state, edited))
+    == expected
 }

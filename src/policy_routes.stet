@@ -1,0 +1,89 @@
+// The routes for adding and reading policies. Their rules change only through edit_routes.
+import error
+import json { Json }
+import server/http { Request, Response, SignedIn, Staff }
+import server/verbs { Verbs }
+import ./access
+import ./books { Book }
+import ./names { Name }
+import ./paging { PageWanted }
+import ./policies { Policy, Rule }
+import ./registry { Registry }
+import ./state { database }
+
+// Judging an edit may expand every policy twice, and other writers wait for that.
+const max_policies = 2_000
+
+pub fn add_routes(edit router: http.Router<Text>) {
+  router.read("GET /policies", list)
+  router.read("GET /policies/:name", show)
+  router.write("PUT /policies/:name", add_or_assign)
+}
+
+data Summary is Json { name: Text, teams: List<Name>, is_domain: Bool }
+data PolicyList is Json { policies: List<Summary>, next: Text? }
+
+fn list(caller: SignedIn<Text>, request: Request, wanted: PageWanted) -> PolicyList {
+  database.read(request, state => {
+    access.check_insider(state, caller)
+    page = state.registry.policies.all().page(wanted.from, wanted.limit, (name, policy) => {
+      Summary { name, teams: policy.teams, is_domain: policy.domain is not none }
+    })
+
+    PolicyList { policies: page.items, next: page.next }
+  })
+}
+
+data PolicyView is Json { name: Text, revision: Int, teams: List<Name>, rules: List<Rule> }
+
+fn view_of(registry: Registry, name: Str, wanted_revision: Int?) -> PolicyView {
+  if not registry.policies.has(name) { fail error.not_found() }
+  revision = wanted_revision else registry.revision(name)
+  policy = error.found(registry.history.get((name, revision)))
+  PolicyView { name, revision, teams: policy.teams, rules: policy.rules }
+}
+
+data RevisionWanted is http.Query { revision: Int? }
+
+fn show(
+  caller: SignedIn<Text>,
+  request: Request,
+  name: Name,
+  wanted: RevisionWanted,
+) -> PolicyView {
+  database.read(request, state => {
+    access.check_insider(state, caller)
+    view_of(state.registry, name, wanted.revision)
+  })
+}
+
+type Teams = List<Name> where it.size <= 50, "must be at most 50 teams"
+data Assignment is Json { teams: Teams }
+
+// A new policy has no rules.
+fn add_or_assign(caller: Staff<Text>, request: Request, name: Name, body: Assignment) -> Response {
+  database.write(request, caller, (state, _) => {
+    is_new = not state.registry.policies.has(name)
+    if is_new and state.registry.policies.size() >= max_policies {
+      fail error.conflict("there can be at most {max_policies} policies", code: "too_many_policies")
+    }
+
+    configure(edit state.registry, name, policy => policy.teams = Set.of(body.teams).keys())
+    http.json_of(if is_new { 201 } else { 200 }, view_of(state.registry, name, none))
+  })
+}
+
+// Changes anything about a policy but its rules, and adds the policy if it's new.
+pub fn configure<E>(edit registry: Registry, name: Str, change: fn(edit Policy) fails E) {
+  outcome = registry.change(none, current => {
+    var revised = copy current.policies
+    revised.get_or_insert(name, Frozen.of(Policy {})).edit_value(policy => change(edit policy))
+    Book.of(revised) catch _ { panic("the rules were changed") }
+  })
+
+  // The rules are the same, so nobody is cut off, and only a limit can be in the way.
+  if not outcome.is_saved {
+    needed = outcome.comparison.after.book.lookups(name)
+    fail error.conflict("the domain already needs {needed} lookups", code: "limit_too_low")
+  }
+}
