@@ -10,6 +10,7 @@ import server/http
 import server/members
 import server/saved_state
 import ./account_routes
+import ./domain_routes
 import ./policy_routes
 import ./state { admin_role, database }
 import ./team_routes
@@ -18,6 +19,7 @@ fn add_routes(edit router: http.Router<Text>) {
   account_routes.add_routes(edit router)
   team_routes.add_routes(edit router)
   policy_routes.add_routes(edit router)
+  domain_routes.add_routes(edit router)
   router.health("/healthz", () => true)
 }
 

@@ -59,3 +59,37 @@ test "a policy starts empty, and keeps its earlier revisions" with scenarios {
     expect admin.put("/policies/Shared", `{"teams":[]}`).status() == 404
   })
 }
+
+test "a domain keeps its protected senders when its limit changes" with scenarios {
+  with_server(() => {
+    admin = log_in("root")
+    expect admin.put("/domains/a.com", "\{}").status() == 404
+    add_policy(admin, "a.com", [])
+    expect admin.get("/domains/a.com").status() == 404
+    expect admin.put("/domains/a.com", "\{}").int_at("lookup_limit") == 10
+    expect admin.put("/domains/a.com/protected/billing", `{"range":"10.0.0.8/30"}`).status() == 200
+    expect admin.put("/domains/a.com/protected/billing", `{"range":"10.0.0.9/30"}`).status() == 400
+
+    changed = admin.put("/domains/a.com", `{"lookup_limit":2}`)
+    expect changed.int_at("lookup_limit") == 2
+    expect changed.json_at("protected_senders")
+      == `[{"name":"billing","range":"10.0.0.8/30","is_permitted":false}]`
+    expect admin.delete("/domains/a.com/protected/billing").int_at("protected_senders.size") == 0
+    expect admin.delete("/domains/a.com/protected/billing").status() == 404
+
+    expect admin.get("/domains/a.com/check?address=10.0.0.8").body
+      == `{"is_permitted":false,"chain":[]}`
+    expect admin.get("/domains/a.com/check?address=10.0.0").status() == 400
+  })
+}
+
+test "a domain protects at most 50 senders" with scenarios {
+  with_server(() => {
+    admin = log_in("root")
+    add_policy(admin, "a.com", [])
+    _ = admin.put("/domains/a.com", "\{}")
+    for (number, status) in List.filled_by(50, i => (i, 200)) + [(50, 409), (0, 200)] {
+      expect admin.put("/domains/a.com/protected/s{number}", `{"range":"::1"}`).status() == status
+    }
+  })
+}

@@ -30,7 +30,6 @@ pub data Policy { teams: List<Name> = [], rules: Rules = [], domain: Domain? = n
 pub data Domain { lookup_limit: Lookups, protected_senders: List<Sender> = [] }
 
 pub data Sender { name: Name, range: Range }
-pub Sender is Json
 
 // Policies by name. They're frozen so that the policies before and after an edit can share them.
 pub type Policies = Map<Text, Frozen<Policy>>
