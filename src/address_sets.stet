@@ -124,4 +124,15 @@ pub fn AddressSet.intersection(self, other: AddressSet) -> AddressSet {
 }
 
 // The ranges as a client is shown them.
-pub fn AddressSet.listed(self) -> List<Range> { @ranges.flat_map(range => range.by_family()) }
+pub fn AddressSet.listed(self) -> List<Range> {
+  claim every address: Address { covers(result, address) == @has(address) }
+
+  var listed = List<Range>()
+  for at, range in @ranges {
+    invariant every address: Address { covers(listed, address) == covers(@ranges[..at], address) }
+
+    listed.append(range.by_family())
+  }
+
+  listed
+}

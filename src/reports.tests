@@ -1,0 +1,30 @@
+import ./samples { book_of }
+
+// The lines of `edited` replace those with the same names.
+fn report(lines: [Str], edited: [Str], wanted: PageWanted = PageWanted {}) -> Report {
+  var compared = Comparison(book_of(lines), book_of(lines + edited))
+  verdict = compared.verdict()
+  page(edit compared, verdict, 7, wanted)
+}
+
+test "a report shows the ranges, and the chain behind each reason to hold the edit" {
+  lines = ["a.com: s", "s: +10.0.0.0/24", "t: u v", "u: +::1", "v:"]
+  expected = `{"version":7,"over_limit":["a.com"],"cut_off":["a.com"],"domains":[{"name":"a.com",`
+    + `"gained":["::1"],"lost":["10.0.0.10-10.0.0.20"],`
+    + `"lookups_before":1,"lookups_after":4,"lookup_limit":3,`
+    + `"over_limit":{"chain":[{"policy":"a.com","rule":{"include":"s"}},`
+    + `{"policy":"s","rule":{"include":"t"}}],"cause":"include_added"},`
+    + `"cut_off":[{"sender":"billing","lost":["10.0.0.10/31"],"first_lost":"10.0.0.10",`
+    + `"chain":[{"policy":"a.com","rule":{"include":"s"}},`
+    + `{"policy":"s","rule":{"deny":"10.0.0.10-10.0.0.20"}}],"cause":"denied_first"}]}]}`
+
+  expect json.encode(report(lines, ["s: -10.0.0.10-10.0.0.20 +10.0.0.0/24 t"])) == expected
+}
+
+test "the pages have each domain that reaches the edit, in order, and no other" {
+  lines = ["d.com: s", "c.com: +all s", "b.com: +all", "a.com: t", "t: s", "s:"]
+  first = report(lines, ["s: +::1"], PageWanted { limit: 2 })
+  expect first.domains.map(domain => domain.name) == ["a.com", "c.com"] and first.next == "d.com"
+  second = report(lines, ["s: +::1"], PageWanted { from: "d.com", limit: 1 })
+  expect second.domains.map(domain => domain.name) == ["d.com"] and second.next is none
+}
