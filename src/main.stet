@@ -11,6 +11,7 @@ import server/members
 import server/saved_state
 import ./account_routes
 import ./domain_routes
+import ./edit_routes
 import ./policy_routes
 import ./state { admin_role, database }
 import ./team_routes
@@ -20,6 +21,7 @@ fn add_routes(edit router: http.Router<Text>) {
   team_routes.add_routes(edit router)
   policy_routes.add_routes(edit router)
   domain_routes.add_routes(edit router)
+  edit_routes.add_routes(edit router)
   router.health("/healthz", () => true)
 }
 

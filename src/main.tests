@@ -1,6 +1,9 @@
 // These tests run the real server on a simulated network, disk and clock.
 import json
-import server/scenarios { TestClient, anonymous, as_user }
+import tasks
+import server/scenarios { Reply, TestClient, anonymous, as_user }
+import ./edits { Change }
+import ./samples { rules }
 
 fn with_server(scene: fn()) {
   scenarios.run(main, settings: ["ADMIN_NAME=root", "ADMIN_PASSWORD=root password"], scene)
@@ -91,5 +94,132 @@ test "a domain protects at most 50 senders" with scenarios {
     for (number, status) in List.filled_by(50, i => (i, 200)) + [(50, 409), (0, 200)] {
       expect admin.put("/domains/a.com/protected/s{number}", `{"range":"::1"}`).status() == status
     }
+  })
+}
+
+// Each line is a policy's name, a colon and its new rules, which are based on what `reader` sees.
+fn draft(reader: TestClient, lines: [Str]) -> Text {
+  changes = lines.map(line => {
+    (policy, some(text)) = line.cut(':') else panic("no colon")
+    Change {
+      policy,
+      base_revision: reader.get("/policies/{policy}").int_at("revision"),
+      rules: rules(text),
+    }
+  })
+
+  json.object().put("changes", changes).finish()
+}
+
+fn submit(author: TestClient, lines: [Str]) -> Reply { author.post("/edits", draft(author, lines)) }
+
+fn permitted(reader: TestClient) -> Text { reader.get("/domains/a.com").json_at("permitted") }
+
+data People { admin: TestClient, ann: TestClient, bo: TestClient }
+
+// a.com includes Ann's policy "red" and Bo's "blue", and has one lookup to spare. Both permit its
+// protected sender. Both teams may edit a.com and "spare".
+fn set_up() -> People {
+  admin = log_in("root")
+  (ann, bo) = (join_team(admin, "ann", "red"), join_team(admin, "bo", "blue"))
+  for name in ["red", "blue"] { add_policy(admin, name, [name]) }
+  for name in ["a.com", "spare"] { add_policy(admin, name, ["red", "blue"]) }
+  expect admin.put("/domains/a.com", `{"lookup_limit":3}`).status() == 201
+  expect admin.put("/domains/a.com/protected/billing", `{"range":"10.0.0.8/30"}`).status() == 200
+  expect submit(admin, ["a.com: red blue -all", "red: +10.0.0.0/24", "blue: +10.0.0.0/28"]).status()
+    == 201
+  People { admin, ann, bo }
+}
+
+test "an edit is applied, and its reply says what each domain gained and lost" with scenarios {
+  with_server(() => {
+    ann = set_up().ann
+    reply = submit(ann, ["red: +2001:db8::/32"])
+    expect reply.status() == 201 and reply.text_at("status") == "accepted"
+    expect reply.json_at("report.domains.0.gained") == `["2001:db8::/32"]`
+    expect reply.json_at("report.domains.0.lost") == `["10.0.0.16-10.0.0.255"]`
+    expect permitted(ann) == `["10.0.0.0/28","2001:db8::/32"]`
+    expect ann.get("/edits/{reply.text_at("id")}").text_at("author") == "ann"
+    expect ann.get("/domains/a.com/check?address=::ffff:10.0.0.1").text_at("chain.1.policy")
+      == "blue"
+  })
+}
+
+test "a team can't edit another's policy, even alongside its own" with scenarios {
+  with_server(() => {
+    ann = set_up().ann
+    expect submit(ann, ["red: +all", "blue: +all"]).status() == 403
+    expect permitted(ann) == `["10.0.0.0/24"]`
+  })
+}
+
+test "edits of the same revision are merged, unless their order matters" with scenarios {
+  with_server(() => {
+    People { ann, bo, .. } = set_up()
+    harmless = draft(bo, ["a.com: red blue +10.0.2.0/24 -all"])
+    clashing = draft(bo, ["a.com: red blue -10.0.1.7 -all"])
+    expect submit(ann, ["a.com: red blue +10.0.1.0/24 -all"]).status() == 201
+    expect bo.post("/edits", harmless).json_at("report.domains.0.gained") == `["10.0.2.0/24"]`
+
+    refused = bo.post("/edits", clashing)
+    expect refused.status() == 409 and refused.json_at("disputed") == `["10.0.1.7"]`
+    expect permitted(bo) == `["10.0.0.0-10.0.2.255"]`
+  })
+}
+
+test "two edits that together make a loop" with scenarios {
+  with_server(() => {
+    People { ann, bo, .. } = set_up()
+    expect submit(ann, ["red: blue"]).status() == 201
+    refused = submit(bo, ["blue: red"])
+    expect refused.status() == 409 and refused.json_at("chain") == `["red","blue","red"]`
+  })
+}
+
+test "an edit that makes no sense is refused" with scenarios {
+  with_server(() => {
+    ann = set_up().ann
+    expect submit(ann, ["red: nowhere"]).text_at("error") == "unknown_policy"
+    for (change, status) in [
+      (`{"policy":"red","base_revision":-1,"rules":[]}`, 409),
+      (`{"policy":"nowhere","base_revision":1,"rules":[]}`, 404),
+      (`{"policy":"red","base_revision":1,"rules":[{"allow":"10.0.0.1/8"}]}`, 400),
+      (`{"policy":"red","base_revision":1,"rules":[{"allow":"::1"},{"allow":"::1/128"}]}`, 400),
+      (
+        `{"policy":"red","base_revision":1,"rules":[]},{"policy":"red","base_revision":1,"rules":[]}`,
+        400,
+      ),
+      ("", 400),
+    ] {
+      expect ann.post("/edits", "\{\"changes\":[{change}]}").status() == status
+    }
+  })
+}
+
+test "a limit can't be set below what the domain needs" with scenarios {
+  with_server(() => {
+    admin = set_up().admin
+    expect admin.put("/domains/a.com", `{"lookup_limit":1}`).text_at("error") == "limit_too_low"
+    expect admin.put("/domains/a.com", `{"lookup_limit":2}`).status() == 200
+  })
+}
+
+test "of two edits at once that are each harmless alone, one is held" with scenarios {
+  (lines, reason) = each(
+    (["red:", "blue:"], "report.cut_off"),
+    (["red: spare +10.0.0.0/24", "blue: spare +10.0.0.0/28"], "report.over_limit"),
+  )
+
+  with_server(() => {
+    People { ann, bo, .. } = set_up()
+    sends = [(ann, draft(ann, [lines[0]])), (bo, draft(bo, [lines[1]]))]
+    replies =
+      simulate(only: [], () => tasks.map_index(2, i => sends[i].0.post("/edits", sends[i].1)))
+    expect replies.map(reply => reply.status()).sorted() == [201, 202]
+    expect replies.count(reply => reply.json_at(reason) == `["a.com"]`) == 1
+
+    domain = ann.get("/domains/a.com")
+    expect domain.int_at("lookups") <= 3
+      and domain.json_at("protected_senders.0.is_permitted") == "true"
   })
 }

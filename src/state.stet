@@ -1,7 +1,7 @@
 // The stored data, and the rules that every change to it has to pass.
 import server/saved_state { Tx }
 import server/store
-import ./policies { Policy }
+import ./edits { Edit }
 import ./registry { Registry }
 
 // The lowest role that counts as an administrator's.
@@ -16,10 +16,19 @@ pub SeatIndexes is store.Indexes<(Text, Text), Seat> {
   fn add_keys(edit self, key: (Text, Text), _seat: Seat) { @team.add(key.1) }
 }
 
+pub data EditIndexes { held_by: store.Index<Text> }
+
+pub EditIndexes is store.Indexes<Text, Edit> {
+  fn add_keys(edit self, _id: Text, stored: Edit) {
+    if stored.status is :held { @held_by.add(stored.author_id) }
+  }
+}
+
 pub type State {
   // By member's id and team.
   pub seats: store.Table<(Text, Text), Seat, store.InMemory, SeatIndexes> = store.Table(),
   pub registry: Registry = Registry(),
+  pub edits: store.Table<Text, Edit, store.InMemory, EditIndexes> = store.Table(),
 }
 
 pub State is store.Tables
@@ -33,7 +42,7 @@ pub State is saved_state.Stored {
   // about who may make a change.
   fn rules(before: State, after: State, edit tx: Tx) {
     // A new table won't compile until it's listed here.
-    State { seats, registry } = after
+    State { seats, registry, edits: _ } = after
     is_admin = tx.role >= admin_role
 
     seats_by_admin = seats.all_changes(before.seats, (_, _, _) => is_admin)

@@ -2,6 +2,7 @@
 // would notice if a rule were weakened or removed.
 import ./books { Book }
 import ./samples
+import ./policies { Domain, Policy }
 
 // Returns whether the rules let someone with this id and role make the change.
 fn is_allowed(before: State, user_id: Str, role: Int, change: fn(edit State)) -> Bool {
@@ -42,7 +43,7 @@ test "only an administrator adds a policy or changes its settings" {
   (before, policy) = each(
     (State {}, Policy {}),
     (with_teams(), Policy { teams: ["red", "blue"] }),
-    (with_teams(), Policy { ..red_policy, domain: policies.Domain { lookup_limit: 1 } }),
+    (with_teams(), Policy { ..red_policy, domain: Domain { lookup_limit: 1 } }),
   )
 
   expect is_allowed(before, "ann", role, state => put_policy(edit state, policy))

@@ -1,0 +1,93 @@
+// The routes for submitting edits and reading them.
+import error
+import json { Json }
+import server/http { Request, Response, SignedIn }
+import server/verbs { Verbs }
+import ./access
+import ./edits { Change, Changes, Comment, Edit, Refusal }
+import ./paging { PageWanted }
+import ./reports { Report }
+import ./state { database }
+
+const max_held_per_author = 100
+
+// An edit that every domain reaches has them all expanded, before and after.
+const judging = http.Options { max_body: 512 << 10, cpu: 10s }
+
+pub fn add_routes(edit router: http.Router<Text>) {
+  router.read("GET /edits/:id", show)
+  router.with(judging, group => { group.write("POST /edits", submit) })
+}
+
+data EditView is Json {
+  id: Text,
+  status: Text,
+  author: Text,
+  submitted_at: Moment,
+  comment: Text,
+  changes: List<Change>,
+  accepted_as_version: Int?,
+}
+
+fn view_of(id: Str, stored: Edit) -> EditView {
+  EditView {
+    id,
+    status: stored.status.word(),
+    author: stored.author_name,
+    submitted_at: stored.submitted_at,
+    comment: stored.comment,
+    changes: stored.changes,
+    accepted_as_version: if stored.status is :accepted(version) { version } else { none },
+  }
+}
+
+fn show(caller: SignedIn<Text>, request: Request, id: Str) -> EditView {
+  database.read(request, state => {
+    access.check_insider(state, caller)
+    view_of(id, error.found(state.edits.get(id)))
+  })
+}
+
+data Submission is Json { changes: Changes, comment: Comment = "" }
+data Judged is Json { id: Text, status: Text, report: Report }
+
+fn submit(caller: SignedIn<Text>, request: Request, body: Submission) -> Response {
+  database.write(request, caller, (state, tx) => {
+    access.check_insider(state, caller)
+    author = tx.members.get(tx.user_id) else panic("the caller has no account")
+    if not access.may_edit(state, author, body.changes) {
+      fail error.forbidden("only a policy's own teams can edit it", code: "not_your_policy")
+    }
+
+    version = state.registry.version
+    var outcome = edits.apply(edit state.registry, body.changes, none) catch refusal {
+      return http.json(409, json.encode(refusal))
+    }
+
+    if not outcome.is_saved
+        and state.edits.count_by(it => it.held_by, author.id) >= max_held_per_author {
+      fail error.conflict(
+        "you already have {max_held_per_author} held edits",
+        code: "too_many_held",
+      )
+    }
+
+    id = tx.new_id()
+    status: edits.Status = if outcome.is_saved { :accepted(state.registry.version) } else { :held }
+    state.edits.insert(id, Edit {
+      author_id: author.id,
+      author_name: author.name,
+      submitted_at: tx.now,
+      comment: body.comment,
+      changes: body.changes,
+      status,
+    })
+
+    report = reports.page(edit outcome.comparison, outcome.verdict, version, PageWanted {})
+    http.json_of(if outcome.is_saved { 201 } else { 202 }, Judged {
+      id,
+      status: status.word(),
+      report,
+    })
+  })
+}

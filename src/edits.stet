@@ -1,0 +1,115 @@
+// An edit as it's submitted and stored, and how it's applied.
+import json { Json }
+import ./addresses { Range }
+import ./books { Book, Flaw }
+import ./merging { Conflict, Rewrite }
+import ./names { Name }
+import ./policies { max_lookups, max_rules, Rule, Rules }
+import ./registry { Outcome, Override, Registry }
+
+// `rules` is the whole list as the author wants it, having read the policy at `base_revision`.
+pub data Change { policy: Name, base_revision: Int, rules: Rules }
+pub Change is Json
+
+pub type Changes = List<Change>
+  where 1 <= it.size <= 10 and Set.of(it.map(change => change.policy)).size == it.size,
+    "must be 1 to 10 changes, each to a different policy"
+
+pub type Comment = Text where it.size <= 2_000
+
+pub data Edit {
+  author_id: Text,
+  author_name: Text,
+  submitted_at: Moment,
+  comment: Comment,
+  changes: Changes,
+  status: Status,
+}
+
+pub type Status = held | accepted(version: Int)
+
+pub fn Status.word(self) -> Str {
+  match self {
+    :held => "held"
+    :accepted(_) => "accepted"
+  }
+}
+
+// Why an edit can be neither accepted nor held. It's sent as a 409, in the shape of other errors.
+pub data Refusal {
+  error: Text,
+  message: Text,
+  policy: Text? = none,
+  chain: List<Text>? = none,
+  rule: Rule? = none,
+  disputed: List<Range>? = none,
+}
+
+pub Refusal is Json
+
+// Merges the changes into the current policies, and saves them unless they have to be held.
+pub fn apply(edit registry: Registry, changes: Changes, override: Override?) -> Outcome {
+  rewrites = changes.map(change => rewrite_for(registry, change))
+  registry.change(override, current => merge(current, rewrites))
+}
+
+fn rewrite_for(registry: Registry, change: Change) -> Rewrite {
+  base = registry.history.get((change.policy, change.base_revision)) else fail Refusal {
+    error: "unknown_revision",
+    message: "the policy has no such revision",
+    policy: change.policy,
+  }
+
+  Rewrite { policy: change.policy, base: base.rules, proposed: change.rules }
+}
+
+fn merge(current: Book, rewrites: [Rewrite]) -> Book {
+  merging.merge(current, rewrites) catch e {
+    fail match e {
+      Flaw(flaw) => refusal_for_flaw(flaw)
+      Conflict(conflict) => refusal_for_conflict(conflict)
+    }
+  }
+}
+
+fn refusal_for_flaw(flaw: Flaw) -> Refusal {
+  match flaw {
+    :inclusion_loop(chain) => Refusal {
+      error: "inclusion_loop",
+      message: "a policy would include itself",
+      chain,
+    }
+    :unknown_policy(policy) => Refusal {
+      error: "unknown_policy",
+      message: "there's no such policy",
+      policy,
+    }
+    :too_many_lookups(policy) => Refusal {
+      error: "too_many_lookups",
+      message: "no policy may need over {max_lookups} lookups",
+      policy,
+    }
+  }
+}
+
+fn refusal_for_conflict(conflict: Conflict) -> Refusal {
+  match conflict {
+    :order_matters(policy, disputed) => Refusal {
+      error: "order_matters",
+      message: "what's permitted depends on whether your rules or another edit's go first",
+      policy,
+      disputed: disputed.listed(),
+    }
+    :moved_and_removed(policy, rule) => Refusal {
+      error: "moved_and_removed",
+      message: "one edit moves a rule that the other removes",
+      policy,
+      rule,
+    }
+    :too_many_rules(policy) => Refusal {
+      error: "too_many_rules",
+      message: "the merged policy would have over {max_rules} rules",
+      policy,
+    }
+  }
+}
