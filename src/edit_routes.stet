@@ -4,8 +4,10 @@ import json { Json }
 import server/http { Request, Response, SignedIn }
 import server/verbs { Verbs }
 import ./access
-import ./edits { Change, Changes, Comment, Edit, Refusal }
-import ./paging { PageWanted }
+import ./comparison { Comparison }
+import ./edits { Change, Changes, Comment, Edit }
+import ./paging { PageSize, PageWanted }
+import ./registry { Registry }
 import ./reports { Report }
 import ./state { database }
 
@@ -15,8 +17,34 @@ const max_held_per_author = 100
 const judging = http.Options { max_body: 512 << 10, cpu: 10s }
 
 pub fn add_routes(edit router: http.Router<Text>) {
+  router.read("GET /edits", list)
   router.read("GET /edits/:id", show)
-  router.with(judging, group => { group.write("POST /edits", submit) })
+  router.with(judging, group => {
+    group.write("POST /edits", submit)
+    group.read("POST /previews", preview)
+    group.read("GET /edits/:id/report", show_report)
+  })
+}
+
+type StatusWord = held | accepted
+data Search is http.Query { status: StatusWord?, from: Text = "", limit: PageSize = 50 }
+data EditList is Json { edits: List<EditView>, next: Text? }
+
+// The newest come first.
+fn list(caller: SignedIn<Text>, request: Request, search: Search) -> EditList {
+  database.read(request, state => {
+    access.check_insider(state, caller)
+    page = if search.status is some(status) {
+      found = state.edits.all_with_key(it => it.status, status.name)
+      found.reversed().page(search.from, search.limit, (id, stored) => view_of(id, stored))
+    } else {
+      state.edits.all()
+        .reversed()
+        .page(search.from, search.limit, (id, stored) => view_of(id, stored))
+    }
+
+    EditList { edits: page.items, next: page.next }
+  })
 }
 
 data EditView is Json {
@@ -61,7 +89,7 @@ fn submit(caller: SignedIn<Text>, request: Request, body: Submission) -> Respons
 
     version = state.registry.version
     var outcome = edits.apply(edit state.registry, body.changes, none) catch refusal {
-      return http.json(409, json.encode(refusal))
+      return refusal.response()
     }
 
     if not outcome.is_saved
@@ -90,4 +118,43 @@ fn submit(caller: SignedIn<Text>, request: Request, body: Submission) -> Respons
       report,
     })
   })
+}
+
+// Reports what an edit would do, and saves nothing. It may be to any team's policies.
+fn preview(
+  caller: SignedIn<Text>,
+  request: Request,
+  wanted: PageWanted,
+  body: Submission,
+) -> Response {
+  database.read(request, state => {
+    access.check_insider(state, caller)
+    preview_response(state.registry, body.changes, wanted)
+  })
+}
+
+// A held edit is compared with the policies as they are now, since that's what approving it would
+// change. An accepted one is compared with those that it replaced.
+fn show_report(caller: SignedIn<Text>, request: Request, id: Str, wanted: PageWanted) -> Response {
+  database.read(request, state => {
+    access.check_insider(state, caller)
+    (stored, registry) = (error.found(state.edits.get(id)), state.registry)
+    match stored.status {
+      :held => preview_response(registry, stored.changes, wanted)
+      :accepted(version) => {
+        compared = Comparison(registry.book_at(version - 1), registry.book_at(version))
+        report_response(compared, version - 1, wanted)
+      }
+    }
+  })
+}
+
+fn preview_response(registry: Registry, changes: Changes, wanted: PageWanted) -> Response {
+  compared = edits.preview(registry, changes) catch refusal { return refusal.response() }
+  report_response(compared, registry.version, wanted)
+}
+
+fn report_response(take compared: Comparison, version: Int, wanted: PageWanted) -> Response {
+  verdict = compared.verdict()
+  http.json_of(200, reports.page(edit compared, verdict, version, wanted))
 }

@@ -1,7 +1,9 @@
 // An edit as it's submitted and stored, and how it's applied.
 import json { Json }
+import server/http
 import ./addresses { Range }
 import ./books { Book, Flaw }
+import ./comparison { Comparison }
 import ./merging { Conflict, Rewrite }
 import ./names { Name }
 import ./policies { max_lookups, max_rules, Rule, Rules }
@@ -47,10 +49,18 @@ pub data Refusal {
 
 pub Refusal is Json
 
+pub fn Refusal.response(self) -> http.Response { http.json(409, json.encode(self)) }
+
 // Merges the changes into the current policies, and saves them unless they have to be held.
 pub fn apply(edit registry: Registry, changes: Changes, override: Override?) -> Outcome {
   rewrites = changes.map(change => rewrite_for(registry, change))
   registry.change(override, current => merge(current, rewrites))
+}
+
+// Compares the current policies with what the changes would make of them.
+pub fn preview(registry: Registry, changes: Changes) -> Comparison {
+  current = registry.book()
+  Comparison(current, merge(current, changes.map(change => rewrite_for(registry, change))))
 }
 
 fn rewrite_for(registry: Registry, change: Change) -> Rewrite {

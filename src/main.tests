@@ -223,3 +223,42 @@ test "of two edits at once that are each harmless alone, one is held" with scena
       and domain.json_at("protected_senders.0.is_permitted") == "true"
   })
 }
+
+// Bo stops permitting the protected sender, and then Ann tries to. Returns the path of her edit.
+fn hold_cut_off(people: People) -> Text {
+  expect submit(people.bo, ["blue:"]).status() == 201
+  reply = submit(people.ann, ["red: +10.0.1.0/24"])
+  expect reply.status() == 202
+  "/edits/{reply.text_at("id")}"
+}
+
+test "a held edit changes nothing, and the administrator is shown its chain" with scenarios {
+  with_server(() => {
+    people = set_up()
+    (path, admin) = (hold_cut_off(people), people.admin)
+    expect permitted(admin) == `["10.0.0.0/24"]`
+    held = admin.get("/edits?status=held")
+    expect held.int_at("edits.size") == 1 and path.ends_with(held.text_at("edits.0.id"))
+    expect admin.get("/edits").int_at("edits.size") == 3
+    expect admin.get("/edits").text_at("edits.0.status") == "held"
+    expect admin.get("{path}/report").json_at("domains.0.cut_off")
+      == `[{"sender":"billing","lost":["10.0.0.8/30"],"first_lost":"10.0.0.8","chain":[`
+        + `{"policy":"a.com","rule":{"include":"red"}},{"policy":"red","rule":{"allow":"10.0.0.0/24"}}`
+        + `],"cause":"rule_removed"}]`
+  })
+}
+
+test "an edit's report is the same beforehand, in its reply and long afterward" with scenarios {
+  with_server(() => {
+    People { admin, ann, .. } = set_up()
+    previewed = ann.post("/previews", draft(ann, ["red: +10.0.1.0/24"]))
+    expect permitted(ann) == `["10.0.0.0/24"]`
+    reply = submit(ann, ["red: +10.0.1.0/24"])
+    expect reply.json_at("report") == previewed.body
+
+    expect submit(ann, ["red: +all"]).status() == 201
+    expect admin.put("/domains/red", "\{}").status() == 201
+    expect admin.put("/domains/a.com/protected/late", `{"range":"10.0.0.99"}`).status() == 200
+    expect ann.get("/edits/{reply.text_at("id")}/report").body == previewed.body
+  })
+}

@@ -16,10 +16,11 @@ pub SeatIndexes is store.Indexes<(Text, Text), Seat> {
   fn add_keys(edit self, key: (Text, Text), _seat: Seat) { @team.add(key.1) }
 }
 
-pub data EditIndexes { held_by: store.Index<Text> }
+pub data EditIndexes { status: store.Index<Text>, held_by: store.Index<Text> }
 
 pub EditIndexes is store.Indexes<Text, Edit> {
   fn add_keys(edit self, _id: Text, stored: Edit) {
+    @status.add(stored.status.word())
     if stored.status is :held { @held_by.add(stored.author_id) }
   }
 }
