@@ -5,7 +5,7 @@ import server/http { Request, Response, SignedIn }
 import server/verbs { Verbs }
 import ./access
 import ./comparison { Comparison }
-import ./edits { Change, Changes, Comment, Edit }
+import ./edits { Change, Changes, Closing, Comment, Edit }
 import ./paging { PageSize, PageWanted }
 import ./registry { Registry }
 import ./reports { Report }
@@ -14,7 +14,7 @@ import ./state { database }
 const max_held_per_author = 100
 
 // An edit that every domain reaches has them all expanded, before and after.
-const judging = http.Options { max_body: 512 << 10, cpu: 10s }
+pub const judging = http.Options { max_body: 512 << 10, cpu: 10s }
 
 pub fn add_routes(edit router: http.Router<Text>) {
   router.read("GET /edits", list)
@@ -26,7 +26,7 @@ pub fn add_routes(edit router: http.Router<Text>) {
   })
 }
 
-type StatusWord = held | accepted
+type StatusWord = held | accepted | rejected
 data Search is http.Query { status: StatusWord?, from: Text = "", limit: PageSize = 50 }
 data EditList is Json { edits: List<EditView>, next: Text? }
 
@@ -55,6 +55,7 @@ data EditView is Json {
   comment: Text,
   changes: List<Change>,
   accepted_as_version: Int?,
+  closed: Closing?,
 }
 
 fn view_of(id: Str, stored: Edit) -> EditView {
@@ -66,6 +67,7 @@ fn view_of(id: Str, stored: Edit) -> EditView {
     comment: stored.comment,
     changes: stored.changes,
     accepted_as_version: if stored.status is :accepted(version) { version } else { none },
+    closed: stored.closing,
   }
 }
 
@@ -77,12 +79,13 @@ fn show(caller: SignedIn<Text>, request: Request, id: Str) -> EditView {
 }
 
 data Submission is Json { changes: Changes, comment: Comment = "" }
-data Judged is Json { id: Text, status: Text, report: Report }
+pub data Judged { id: Text, status: Text, report: Report }
+pub Judged is Json
 
 fn submit(caller: SignedIn<Text>, request: Request, body: Submission) -> Response {
   database.write(request, caller, (state, tx) => {
     access.check_insider(state, caller)
-    author = tx.members.get(tx.user_id) else panic("the caller has no account")
+    author = access.member(tx, tx.user_id)
     if not access.may_edit(state, author, body.changes) {
       fail error.forbidden("only a policy's own teams can edit it", code: "not_your_policy")
     }
@@ -145,6 +148,7 @@ fn show_report(caller: SignedIn<Text>, request: Request, id: Str, wanted: PageWa
         compared = Comparison(registry.book_at(version - 1), registry.book_at(version))
         report_response(compared, version - 1, wanted)
       }
+      :rejected => fail error.conflict("a rejected edit has no effect", code: "rejected")
     }
   })
 }

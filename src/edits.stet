@@ -26,14 +26,19 @@ pub data Edit {
   comment: Comment,
   changes: Changes,
   status: Status,
+  closing: Closing? = none,
 }
 
-pub type Status = held | accepted(version: Int)
+// Who approved or rejected a held edit. It has a reason only if a protected sender was cut off.
+pub data Closing { by: Text, at: Moment, override_reason: Text? = none }
+
+pub type Status = held | accepted(version: Int) | rejected
 
 pub fn Status.word(self) -> Str {
   match self {
     :held => "held"
     :accepted(_) => "accepted"
+    :rejected => "rejected"
   }
 }
 

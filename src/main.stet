@@ -12,6 +12,7 @@ import server/saved_state
 import ./account_routes
 import ./domain_routes
 import ./edit_routes
+import ./held_routes
 import ./policy_routes
 import ./state { admin_role, database }
 import ./team_routes
@@ -22,6 +23,7 @@ fn add_routes(edit router: http.Router<Text>) {
   policy_routes.add_routes(edit router)
   domain_routes.add_routes(edit router)
   edit_routes.add_routes(edit router)
+  held_routes.add_routes(edit router)
   router.health("/healthz", () => true)
 }
 

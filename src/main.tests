@@ -262,3 +262,116 @@ test "an edit's report is the same beforehand, in its reply and long afterward" 
     expect ann.get("/edits/{reply.text_at("id")}/report").body == previewed.body
   })
 }
+
+// The body of an approval that overrides what the edit's report shows now.
+fn overriding(admin: TestClient, path: Str) -> Text {
+  consent = json.object()
+    .put("version", admin.get("{path}/report").int_at("version"))
+    .put("reason", "retired")
+  json.object().object("override", consent).finish()
+}
+
+test "only an administrator's override cuts off a protected sender" with scenarios {
+  with_server(() => {
+    people = set_up()
+    (path, admin) = (hold_cut_off(people), people.admin)
+    consent = overriding(admin, path)
+    expect submit(admin, ["red:"]).status() == 202
+    expect people.ann.post("{path}/approve", consent).status() == 403
+    expect admin.post("{path}/approve", "\{}").text_at("error") == "needs_override"
+    expect permitted(admin) == `["10.0.0.0/24"]`
+
+    expect admin.post("{path}/approve", consent).text_at("status") == "accepted"
+    expect permitted(admin) == `["10.0.1.0/24"]`
+    expect admin.get(path).text_at("closed.by") == "root"
+    expect admin.get(path).text_at("closed.override_reason") == "retired"
+    expect admin.get("{path}/report").json_at("cut_off") == `["a.com"]`
+    expect admin.post("{path}/approve", consent).text_at("error") == "not_held"
+  })
+}
+
+test "an override doesn't cover a sender that the administrator wasn't shown" with scenarios {
+  with_server(() => {
+    people = set_up()
+    (path, admin) = (hold_cut_off(people), people.admin)
+    consent = overriding(admin, path)
+    expect admin.put("/domains/a.com/protected/alerts", `{"range":"10.0.0.99"}`).status() == 200
+    refused = admin.post("{path}/approve", consent)
+    expect refused.text_at("error") == "stale_override"
+    expect refused.text_at("report.domains.0.cut_off.1.sender") == "alerts"
+  })
+}
+
+test "a held edit needs no override once the sender is permitted another way" with scenarios {
+  with_server(() => {
+    people = set_up()
+    (path, admin) = (hold_cut_off(people), people.admin)
+    expect submit(people.ann, ["red: +10.0.0.8/30 +10.0.0.0/24"]).status() == 201
+    expect admin.post("{path}/approve", "\{}").status() == 200
+    expect permitted(admin) == `["10.0.0.8/30","10.0.1.0/24"]`
+    expect not admin.get(path).contains("override_reason")
+  })
+}
+
+test "an edit over the lookup limit waits for room, and can't be overridden" with scenarios {
+  with_server(() => {
+    People { admin, ann, bo } = set_up()
+    expect submit(bo, ["blue: spare"]).status() == 201
+    path = "/edits/{submit(ann, ["red: spare +10.0.0.0/24"]).text_at("id")}"
+    expect admin.get("{path}/report").text_at("domains.0.over_limit.chain.1.policy") == "red"
+    expect admin.post("{path}/approve", overriding(admin, path)).text_at("error") == "over_limit"
+    expect admin.put("/domains/a.com", `{"lookup_limit":4}`).status() == 200
+    expect admin.post("{path}/approve", "\{}").int_at("report.domains.0.lookups_after") == 4
+  })
+}
+
+test "a held edit isn't approved if it would now make a loop" with scenarios {
+  with_server(() => {
+    People { admin, ann, bo } = set_up()
+    expect submit(bo, ["blue:"]).status() == 201
+    path = "/edits/{submit(ann, ["red: blue"]).text_at("id")}"
+    expect submit(bo, ["blue: red"]).status() == 201
+    expect admin.get("{path}/report").text_at("error") == "inclusion_loop"
+    expect admin.post("{path}/approve", "\{}").text_at("error") == "inclusion_loop"
+  })
+}
+
+test "a held edit isn't approved once its author has left the team" with scenarios {
+  with_server(() => {
+    people = set_up()
+    (path, admin) = (hold_cut_off(people), people.admin)
+    expect admin.delete("/teams/red/members/ann").status() == 204
+    expect admin.post("{path}/approve", overriding(admin, path)).text_at("error")
+      == "author_lost_access"
+    expect admin.post("{path}/reject", "").status() == 204
+  })
+}
+
+test "an author has at most 100 held edits, and can withdraw one" with scenarios {
+  with_server(() => {
+    people = set_up()
+    (path, ann) = (hold_cut_off(people), people.ann)
+    body = draft(ann, ["red:"])
+    for _ in 1..100 { expect ann.post("/edits", body).status() == 202 }
+    expect ann.post("/edits", body).text_at("error") == "too_many_held"
+    expect people.bo.post("{path}/reject", "").status() == 403
+    expect ann.post("{path}/reject", "").status() == 204
+    expect people.admin.post("{path}/approve", "\{}").text_at("error") == "not_held"
+    expect ann.post("/edits", body).status() == 202
+  })
+}
+
+test "an approval and a withdrawal at once don't both succeed" with scenarios {
+  with_server(() => {
+    people = set_up()
+    (path, admin) = (hold_cut_off(people), people.admin)
+    sends = [(admin, "{path}/approve", overriding(admin, path)), (people.ann, "{path}/reject", "")]
+    statuses = simulate(
+      only: [],
+      () => tasks.map_index(2, i => sends[i].0.post(sends[i].1, sends[i].2).status()),
+    )
+    expect statuses == [200, 409] or statuses == [409, 204]
+    expect permitted(admin)
+      == if statuses[0] == 200 { `["10.0.1.0/24"]` } else { `["10.0.0.0/24"]` }
+  })
+}

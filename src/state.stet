@@ -43,7 +43,7 @@ pub State is saved_state.Stored {
   // about who may make a change.
   fn rules(before: State, after: State, edit tx: Tx) {
     // A new table won't compile until it's listed here.
-    State { seats, registry, edits: _ } = after
+    State { seats, registry, edits } = after
     is_admin = tx.role >= admin_role
 
     seats_by_admin = seats.all_changes(before.seats, (_, _, _) => is_admin)
@@ -60,5 +60,22 @@ pub State is saved_state.Stored {
     })
 
     tx.guard_rule("only a policy's teams and the administrators edit it", edited_by_team)
+
+    only_closed = edits.all_changes(before.edits, (_, was, now) => match (was, now) {
+      (none, _) => true
+      (some(held), some(closed)) => held == Edit { ..closed, status: :held, closing: none }
+      (some(_), none) => false
+    })
+
+    tx.guard_rule("an edit never changes, except to be closed once", only_closed)
+
+    closed_by_right = edits.all_changes(before.edits, (_, was, now) => {
+      was is none or is_admin or (was?.author_id == tx.user_id and now?.status is some(:rejected))
+    })
+
+    tx.guard_rule(
+      "only an administrator closes an edit, unless its author withdraws it",
+      closed_by_right,
+    )
   }
 }

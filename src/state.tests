@@ -1,6 +1,7 @@
 // These tests break each rule in `State.rules` on purpose. The routes never do, so nothing else
 // would notice if a rule were weakened or removed.
 import ./books { Book }
+import ./edits { Change, Status }
 import ./samples
 import ./policies { Domain, Policy }
 
@@ -55,5 +56,44 @@ test "only a policy's teams and the administrators edit it" {
     each(("ann", 0, true), ("bo", 0, false), ("", 0, false), ("bo", admin_role, true))
   edited = Policy { ..red_policy, rules: samples.rules("+all") }
   expect is_allowed(with_teams(), user_id, role, state => put_policy(edit state, edited))
+    == expected
+}
+
+const held_by_ann = Edit {
+  author_id: "ann",
+  author_name: "ann",
+  submitted_at: Moment.epoch(),
+  comment: "",
+  changes: [Change { policy: "shared", base_revision: 1, rules: [] }],
+  status: :held,
+}
+
+fn with_edit(status: Status) -> State {
+  var state = State {}
+  state.edits.put("e", Edit { ..held_by_ann, status })
+  state
+}
+
+test "an edit never changes, except to be closed once" {
+  (status, now) = each(
+    (Status.held, Edit { ..held_by_ann, comment: "other" }),
+    (Status.rejected, held_by_ann),
+    (Status.accepted(2), Edit { ..held_by_ann, status: :accepted(3) }),
+  )
+
+  expect not is_allowed(with_edit(status), "root", admin_role, state => state.edits.put("e", now))
+  expect not is_allowed(with_edit(status), "root", admin_role, state => state.edits.remove("e"))
+}
+
+test "only an administrator closes an edit, unless its author withdraws it" {
+  (user_id, role, status, expected) = each(
+    ("root", admin_role, Status.accepted(2), true),
+    ("ann", 0, Status.accepted(2), false),
+    ("ann", 0, Status.rejected, true),
+    ("bo", 0, Status.rejected, false),
+  )
+
+  closed = Edit { ..held_by_ann, status }
+  expect is_allowed(with_edit(:held), user_id, role, state => state.edits.put("e", closed))
     == expected
 }

@@ -1,0 +1,88 @@
+// The routes for approving and rejecting held edits.
+import error
+import json { Json }
+import server/http { Request, Response, SignedIn, Staff }
+import server/saved_state { Tx }
+import server/verbs { Verbs }
+import ./access
+import ./edit_routes { Judged }
+import ./edits { Closing, Edit, Status }
+import ./paging { PageWanted }
+import ./registry { Override }
+import ./reports { Report }
+import ./state { database, State }
+
+pub fn add_routes(edit router: http.Router<Text>) {
+  router.with(edit_routes.judging, group => group.write("POST /edits/:id/approve", approve))
+  router.write("POST /edits/:id/reject", reject)
+}
+
+type Reason = Text where not it.is_blank() and it.size <= 2_000, "must be 1 to 2,000 bytes of text"
+
+// `version` is from the report that the administrator read.
+data Consent { version: Int, reason: Reason }
+data Approval is Json { override: Consent? }
+data StillHeld is Json { error: Text, message: Text, report: Report }
+
+// Judges the edit again, since the policies may have changed while it was held.
+fn approve(caller: Staff<Text>, request: Request, id: Str, body: Approval) -> Response {
+  database.write(request, caller, (state, tx) => {
+    held = held_edit(state, id)
+    access.check_author_may_still_edit(state, tx, held)
+    version = state.registry.version
+    override = body.override.map(consent => Override.by(caller, consent.version))
+    var outcome = edits.apply(edit state.registry, held.changes, override) catch refusal {
+      return refusal.response()
+    }
+
+    report = reports.page(edit outcome.comparison, outcome.verdict, version, PageWanted {})
+    if not outcome.is_saved {
+      return still_held(report, has_override: override is not none)
+    }
+
+    status = Status.accepted(state.registry.version)
+    close(
+      edit state,
+      tx,
+      id,
+      status,
+      if report.cut_off.is_empty() { none } else { body.override?.reason },
+    )
+    http.json_of(200, Judged { id, status: status.word(), report })
+  })
+}
+
+fn still_held(report: Report, has_override: Bool) -> Response {
+  (code, message) = if not report.over_limit.is_empty() {
+    ("over_limit", "a lookup limit can't be overridden")
+  } else if has_override {
+    ("stale_override", "the policies have changed, so read this report and override its version")
+  } else {
+    ("needs_override", "a protected sender would lose permission")
+  }
+
+  http.json(409, json.encode(StillHeld { error: code, message, report }))
+}
+
+fn reject(caller: SignedIn<Text>, request: Request, id: Str) -> Response {
+  database.write(request, caller, (state, tx) => {
+    access.check_insider(state, caller)
+    access.check_may_reject(tx, held_edit(state, id))
+    close(edit state, tx, id, :rejected, none)
+    http.empty(204)
+  })
+}
+
+fn held_edit(state: State, id: Str) -> Edit {
+  found = error.found(state.edits.get(id))
+  if found.status is not :held { fail error.conflict("the edit isn't held", code: "not_held") }
+  found
+}
+
+fn close(edit state: State, tx: Tx, id: Str, status: Status, override_reason: Text?) {
+  closing = Closing { by: access.member(tx, tx.user_id).name, at: tx.now, override_reason }
+  _ = state.edits.update(id, stored => {
+    stored.status = status
+    stored.closing = closing
+  })
+}
