@@ -1,6 +1,8 @@
 // These tests run the real server on a simulated network, disk and clock.
 import json
 import tasks
+import server/access_test { Customer }
+import server/request_search
 import server/scenarios { Reply, TestClient, anonymous, as_user }
 import ./edits { Change }
 import ./samples { rules }
@@ -374,4 +376,59 @@ test "an approval and a withdrawal at once don't both succeed" with scenarios {
     expect permitted(admin)
       == if statuses[0] == 200 { `["10.0.1.0/24"]` } else { `["10.0.0.0/24"]` }
   })
+}
+
+test "whatever fails, an edit is applied whole and once, and kept if it was acknowledged"
+    with scenarios {
+  with_server(() => {
+    People { admin, .. } = set_up()
+    body = draft(admin, ["red: +10.0.0.8/30", "blue: +::1"])
+    client = admin.with_header("idempotency-key", "k")
+    reply = simulate(() => client.post("/edits", body))
+
+    is_applied = permitted(admin) == `["10.0.0.8/30","::1"]`
+    expect is_applied or (permitted(admin) == `["10.0.0.0/24"]` and reply.end is not :status(201))
+    expect admin.get("/edits").int_at("edits.size") == if is_applied { 2 } else { 1 }
+
+    // A client that got no reply can't tell if its edit was saved, so it tries again.
+    expect client.post("/edits", body).json_at("report.domains.0.gained") == `["::1"]`
+    expect admin.get("/edits").int_at("edits.size") == 2
+  })
+}
+
+// All teams belong to one provider, so two of these share everything.
+fn set_up_team(name: Str) -> Customer {
+  admin = log_in("root")
+  (member, spare, outsider) =
+    (join_team(admin, name, name), join_team(admin, "{name}2", name), sign_up("{name}3"))
+  (domain, part) = ("{name}.com", "_spf.{name}.com")
+  for policy in [domain, part] { add_policy(admin, policy, [name]) }
+  expect admin.put("/domains/{domain}", `{"lookup_limit":1}`).status() == 201
+  expect admin.put("/domains/{domain}/protected/{name}", `{"range":"10.0.0.8"}`).status() == 200
+  expect submit(member, ["{domain}: {part}", "{part}: -10.0.0.1 +10.0.0.0/24"]).status() == 201
+  expect member.get("/domains/{domain}/check?address=10.0.0.8").status() == 200
+  expect member.post("/previews", draft(member, ["{part}: +::1 -all"])).status() == 200
+  approved = "/edits/{submit(member, ["{part}: +10.0.1.0/24"]).text_at("id")}"
+  expect admin.post("{approved}/approve", overriding(admin, approved)).status() == 200
+  expect submit(member, ["{part}: +10.0.0.8"]).status() == 201
+  expect submit(member, ["{part}:"]).status() == 202
+  Customer {
+    people: [admin, member, spare, outsider],
+    refused: [
+      (member, "PUT DELETE /*"),
+      (member, "POST /edits/:id/approve"),
+      (outsider, "/* except /join /login /logout /healthz"),
+    ],
+  }
+}
+
+test "each route refuses those who may not use it" with scenarios {
+  set_time_limit(5m)
+  access_test.run(with_server, set_up_team, [:shared("/*")])
+}
+
+// This sends thousands of generated requests, and fails if one breaks a rule in state.stet, causes
+// a panic or gets a 500.
+test "no sequence of requests breaks a rule" (seed: request_search.Seed) with scenarios {
+  request_search.run(with_server, seed, set_up_team)
 }
