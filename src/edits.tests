@@ -1,0 +1,156 @@
+// Compares edits and their reports with a model that tries one address at a time. The model is
+// written from the spec, and calls nothing that it checks.
+import random
+import ./books
+import ./paging { PageWanted }
+import ./policies { Domain, Policy, Sender }
+import ./reports
+import ./samples
+import ./expansion
+
+// The model's world has five policies. The first two are domains.
+const policy_names: [Str] = ["p0", "p1", "p2", "p3", "p4"]
+const lookup_limits = [2, 4]
+
+type Slot = Int where 0 <= it < 5
+
+// The addresses are 10.0.0.0 to 10.0.0.7, and both domains protect .2 and .3.
+type Host = Int where 0 <= it < 8
+
+type ModelRule = allow(Host, Host) | deny(Host, Host) | include(Slot)
+type Model = List<List<ModelRule>>
+
+fn model_permits(model: Model, slot: Int, host: Int) -> Bool {
+  for rule in model[slot] {
+    match rule {
+      :allow(low, high) => if low <= host <= high { return true }
+      :deny(low, high) => if low <= host <= high { return false }
+      :include(other) => if model_permits(model, other, host) { return true }
+    }
+  }
+
+  false
+}
+
+// Returns none if there's a loop, which is the only way to go deeper than there are policies.
+fn model_lookups(model: Model, slot: Int, depth: Int = 0) -> Int? {
+  if depth > model.size { return none }
+  var total = 0
+  for rule in model[slot] {
+    if rule is :include(other) { total += 1 + try model_lookups(model, other, depth + 1) }
+  }
+
+  total
+}
+
+const all_hosts: List<Int> = [0, 1, 2, 3, 4, 5, 6, 7]
+
+// The hosts that only `yes` permits.
+fn model_only(yes: Model, no: Model, slot: Int) -> List<Int> {
+  all_hosts.filter(host => model_permits(yes, slot, host) and not model_permits(no, slot, host))
+}
+
+fn hosts_in(ranges: [Range]) -> List<Int> {
+  zero = samples.address("10.0.0.0")
+  ranges.flat_map(
+    range => List.filled_by(Int(range.last - range.first) + 1, i => Int(range.first - zero) + i)
+  )
+}
+
+fn real_rule(rule: ModelRule) -> Rule {
+  match rule {
+    :allow(low, high) => :allow(samples.range("10.0.0.{low}-10.0.0.{high}"))
+    :deny(low, high) => :deny(samples.range("10.0.0.{low}-10.0.0.{high}"))
+    :include(slot) => :include(policy_names[slot])
+  }
+}
+
+// Most includes are of a later policy, or nearly every edit would be a loop.
+fn random_rules(edit rng: random.Rng, slot: Int) -> List<ModelRule> {
+  var rules = List<ModelRule>()
+  for _ in 0..rng.below(5) {
+    (a, b) = (rng.below(8), rng.below(8))
+    rules.push_unique(match rng.below(10) {
+      0..=3 => :allow(min(a, b), max(a, b))
+      4 | 5 => :deny(min(a, b), max(a, b))
+      6..=8 if slot < 4 => :include(slot + 1 + rng.below(4 - slot))
+      else => :include(rng.below(5))
+    })
+  }
+
+  rules
+}
+
+fn empty_world() -> Registry {
+  protected_senders: List<Sender> = [
+    Sender { name: "billing", range: samples.range("10.0.0.2/31") },
+  ]
+  var registry = Registry(), world = policies.Policies()
+  for slot, name in policy_names {
+    domain = lookup_limits.get(slot).map(lookup_limit => Domain { lookup_limit, protected_senders })
+    world[name] = Frozen.of(Policy { domain })
+  }
+
+  _ = registry.change(none, _ => Book.of(world)) catch _ { panic("a bad book") }
+  registry
+}
+
+test "edits are accepted, held, refused and reported as the model says" (seed: u64) {
+  var rng = random.new(seed), registry = empty_world(), model: Model = List.filled(5, [])
+  for _ in 0..20 {
+    var proposed = copy model, changes = List<Change>()
+    for slot in Set.of([rng.below(5), rng.below(5)]) {
+      proposed[slot] = random_rules(edit rng, slot)
+      policy = policy_names[slot]
+      changes.push(Change {
+        policy,
+        base_revision: registry.revision(policy),
+        rules: proposed[slot].map(real_rule),
+      })
+    }
+
+    if [0, 1, 2, 3, 4].any(slot => model_lookups(proposed, slot) is none) {
+      expect apply(edit registry, changes, none) fails Refusal { error: "inclusion_loop", .. }
+      continue
+    }
+
+    var outcome = apply(edit registry, changes, none)
+    report = reports.page(edit outcome.comparison, outcome.verdict, 0, PageWanted {})
+    harms = [0, 1].map(slot => expect_report(report, model, proposed, slot))
+    expect outcome.is_saved == not harms.has(true)
+    if outcome.is_saved { model = proposed }
+    expect [0, 1, 2, 3, 4].all(
+      slot => registry.policies.get(policy_names[slot])?.rules == model[slot].map(real_rule)
+    )
+  }
+}
+
+// Checks one domain's part of the report. Returns whether the model would hold the edit for it.
+fn expect_report(report: reports.Report, was: Model, now: Model, slot: Int) -> Bool {
+  (gained, lost) = (model_only(now, was, slot), model_only(was, now, slot))
+  cut_off = lost.filter(host => host is 2 | 3)
+  is_over = (model_lookups(now, slot) else panic("a loop")) > lookup_limits[slot]
+  name = policy_names[slot]
+  expect report.over_limit.has(name) == is_over
+    and report.cut_off.has(name) == not cut_off.is_empty()
+  domain = report.domains.first_where(each => each.name == name) else {
+    expect gained.is_empty() and lost.is_empty() and not is_over
+    return false
+  }
+
+  expect hosts_in(domain.gained) == gained and hosts_in(domain.lost) == lost
+  expect model_lookups(now, slot) == domain.lookups_after
+  expect hosts_in(domain.cut_off.flat_map(loss => loss.lost)) == cut_off
+  expect (domain.over_limit is not none) == is_over
+  if domain.over_limit is some(blame) { expect_chain(blame.chain, was, now, name) }
+  for loss in domain.cut_off { expect_chain(loss.blame.value.chain, was, now, name) }
+  is_over or not cut_off.is_empty()
+}
+
+// A chain leads by includes from the domain to a policy that the edit changed.
+fn expect_chain(chain: [expansion.Link], was: Model, now: Model, domain: Str) {
+  expect chain[0].policy == domain
+  slots = chain.map(link => policy_names.find(link.policy) else panic("an unknown policy"))
+  for i in 1..slots.size { expect now[slots[i - 1]].has(:include(slots[i])) }
+  expect was[slots[slots.size - 1]] != now[slots[slots.size - 1]]
+}
