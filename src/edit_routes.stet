@@ -14,7 +14,7 @@ import ./state { database }
 const max_held_per_author = 100
 
 // An edit that every domain reaches has them all expanded, before and after.
-pub const judging = http.Options { max_body: 512 << 10, cpu: 10s }
+pub const judging = http.Options { max_body: 512 << 10, cpu: 30s }
 
 pub fn add_routes(edit router: http.Router<Text>) {
   router.read("GET /edits", list)

@@ -1,0 +1,139 @@
+// Fills the built server to its limits, makes an edit that cuts off a sender in every domain, and
+// checks that its override survives a kill. It prints how long each of the heavy requests takes.
+import exec
+import json
+import settings
+import web
+
+// Each domain includes every one of the shared policies, which takes all the lookups it may have.
+const shared_count = 30
+const domain_count = 2_000 - shared_count
+const password = "a long password"
+
+fn start() -> exec.Child {
+  program = settings.program("PROGRAM") else panic("PROGRAM isn't set")
+  admin: List<exec.EnvVar> = [
+    exec.EnvVar { name: "ADMIN_NAME", value: "root" },
+    exec.EnvVar { name: "ADMIN_PASSWORD", value: password },
+  ]
+  options = exec.Start {
+    output: :pipe,
+    error: :inherit,
+    settings: admin,
+    overrides: exec.any_environment(),
+  }
+
+  :started(server) = exec.start(program, options) else panic("the server didn't start")
+  if Exec.stream(server, :output)?.next() is none { panic("the server didn't start") }
+  server
+}
+
+fn call(api: web.Client, method: Str, path: Url, body: Str = "") -> json.Doc {
+  request = web.Request {
+    method,
+    body: if body.is_empty() { :empty } else { :bytes("application/json", body) },
+  }
+
+  api.request(path, request).json()
+}
+
+fn timed(api: web.Client, method: Str, path: Url, body: Str = "") -> json.Doc {
+  began = Clock.monotonic()
+  reply = call(api, method, path, body)
+  Console.print("{method} {Str(path)}: {Clock.monotonic() - began}")
+  reply
+}
+
+fn verify(holds: Bool, what: Literal) {
+  if not holds { panic(what) }
+}
+
+// No two of these ranges touch, and those of different policies alternate.
+fn rule(kind: Str, policy: Int, number: Int, variant: Int) -> Text {
+  json.object().put(kind, "2001:db8:{number}:{policy}:{variant}::/96").finish()
+}
+
+fn shared_rules(policy: Int, variant: Int) -> List<Text> {
+  List.filled_by(100, number => rule("allow", policy, number, variant))
+}
+
+fn domain_rules() -> List<Text> {
+  List.filled_by(70, number => rule(if number % 2 == 0 { "deny" } else { "allow" }, 99, number, 0))
+    + List.filled_by(shared_count, policy => json.object().put("include", "s{policy}").finish())
+}
+
+// An edit of ten policies, which are numbered from `first`.
+fn edit_of(api: web.Client, prefix: Str, first: Int, rules: fn(Int) -> List<Text>) -> Text {
+  var changes = List<Text>()
+  for number in first..first + 10 {
+    revision = call(api, "GET", "/policies/{prefix}{number}").at("revision").int()
+    changes.push(
+      "\{\"policy\":\"{prefix}{number}\",\"base_revision\":{revision},\"rules\":[{rules(number).join(",")}]}"
+    )
+  }
+
+  "\{\"changes\":[{changes.join(",")}]}"
+}
+
+fn fill(api: web.Client) {
+  for number in 0..shared_count { _ = call(api, "PUT", "/policies/s{number}", `{"teams":[]}`) }
+  for number in 0..domain_count {
+    _ = call(api, "PUT", "/policies/d{number}", `{"teams":[]}`)
+    _ = call(api, "PUT", "/domains/d{number}", `{"lookup_limit":30}`)
+    _ = call(api, "PUT", "/domains/d{number}/protected/s0", `{"range":"all"}`)
+  }
+
+  for number in 1..50 {
+    _ = call(api, "PUT", "/domains/d0/protected/s{number}", `{"range":"all"}`)
+  }
+
+  for first in 0..shared_count by 10 {
+    _ = call(api, "POST", "/edits", edit_of(api, "s", first, policy => shared_rules(policy, 0)))
+  }
+
+  for first in 0..domain_count by 10 {
+    _ = call(api, "POST", "/edits", edit_of(api, "d", first, _ => domain_rules()))
+  }
+}
+
+fn main() {
+  url = settings.url("URL") else panic("URL isn't set")
+  var api = web.Client { site: web.site(url) }, server = start()
+  login = json.object().put("name", "root").put("password", password).finish()
+  api.auth = web.bearer_from_secret(call(api, "POST", "/login", login).at("token").text(), url)
+  fill(api)
+
+  extra = api.send("/policies/extra", web.Request {
+    method: "PUT",
+    body: :bytes("application/json", `{"teams":[]}`),
+  })
+
+  verify(extra is :response(refusal) and refusal.status == 409, "there's no limit on policies")
+  verify(
+    timed(api, "GET", "/domains/d0").at("permitted").items().count() == 3_035,
+    "a wrong expansion",
+  )
+  _ = timed(api, "PUT", "/domains/d1/protected/s1", `{"range":"::1"}`)
+
+  moving = edit_of(api, "s", 0, policy => shared_rules(policy, 1))
+  _ = timed(api, "POST", "/previews", moving)
+  held = timed(api, "POST", "/edits", moving)
+  verify(held.at("report").at("cut_off").items().count() == domain_count, "a domain was missed")
+
+  (id, version) = (held.at("id").text(), held.at("report").at("version").int())
+  consent = json.object().put("version", version).put("reason", "moved")
+  _ = timed(api, "POST", "/edits/{id}/approve", json.object().object("override", consent).finish())
+
+  _ = exec.stop(server, :kill, 0s)
+  server = start()
+  last = timed(api, "GET", "/edits/{id}/report?from=d999").at("domains").item(0)
+  verify(
+    last.at("gained").items().count() == 1_000 and last.at("lost").items().count() == 1_000,
+    "a wrong report",
+  )
+  verify(
+    timed(api, "GET", "/domains/d999/check?address=2001:db8:0:0:1::").at("is_permitted").bool(),
+    "the edit was lost",
+  )
+  verify(exec.stop(server, :term, 10s) is :exited(0), "the server didn't stop cleanly")
+}
