@@ -8,6 +8,8 @@
   even if an earlier rule would have settled every address. That's the most that SPF could need.
 - **Is an edit that makes a loop held?** The spec only says that it isn't accepted. Here it's refused,
   with the loop, since no administrator could let it through.
+- **Is every edit over a limit held?** No policy, published or not, may need over 30 lookups, which
+  bounds the work of expanding one. An edit that needs more is refused, and not held.
 
 ## What must always hold
 1. No accepted edit makes a policy include itself, however long the way round.
@@ -18,3 +20,40 @@
 5. A merge never drops what another team added, or silently brings back what it removed.
 6. Only a policy's own teams and the administrators can edit it.
 7. An edit that was acknowledged is never lost, applied twice or applied in part.
+
+## Other rules
+**Policies and domains**
+- An address is either permitted or not. One that no rule matches counts the same as a denied one.
+- An IPv4-mapped address is the IPv4 address inside it, so `::/0` doesn't cover it.
+- A range is refused if it has bits set after its prefix, or only one of its ends is IPv4.
+- Names are spelled as in DNS, in lower case and with no final dot. Other spellings are refused.
+- A policy can't have the same rule twice, or include a policy that doesn't exist.
+- Policies, domains and accounts are never deleted. To retire a policy, edit it to have no rules.
+- A lookup limit can't be set below what the domain needs now.
+- Protection is for one domain. A range can be protected before it's permitted, and stays protected
+  after an override. Only the addresses that are permitted can be cut off.
+
+**Merging**
+- An edit gives each policy's whole new list, and applies to all of its policies or to none.
+- If two edits put rules in the same place, or one rule in different places, the edit that was
+  accepted first wins. But if that choice changes what the policy permits, the later edit is refused,
+  with the disputed ranges. That holds even if no domain would notice today.
+- A rule that one edit moves and the other removes is a conflict too.
+
+**Held edits**
+- A held edit changes nothing, and is never applied by itself. An administrator's own are held too.
+- Its report and its approval merge it afresh. If it would now loop or conflict, both get that 409.
+- An override covers every sender in the report of its `version`. Any saved change to any policy or
+  domain makes a new version, so the administrator then has to read the report again.
+- It can't be approved while its author may no longer edit its policies.
+
+**Reports**
+- A report lists each domain that reaches a changed policy, even if its results are the same.
+- A sender's chain explains the lowest address that it loses. A limit's chain follows the largest
+  increase in lookups. Each ends in a policy that the edit changes, at the rule that was removed, the
+  deny that now comes first, or the include that was added.
+- An accepted edit's report never changes. A rejected edit has none.
+
+**Limits**
+- There can be 2,000 policies, each with 100 rules and 50 teams, and 50 protected senders for each
+  domain. An edit changes up to 10 policies, and an author can have 100 held edits.

@@ -1,5 +1,13 @@
 // A server where teams edit the policies that say which addresses may send mail for a domain.
-// NOTES.md lists what must always hold.
+//
+// What must never happen, and what stops it:
+// - A loop is saved. Only a `Book` can be, and books.stet proves that one has no loop.
+// - A domain passes its lookup limit, or a protected sender is cut off with no override. Only
+//   `Registry.change` can write policies, and its claims rule both out.
+// - A report has an address too many or too few. The claims in reports.stet rule that out.
+// - A merge loses one side's change. See the claim in merging.stet.
+// - Someone edits another team's policy. `State.rules` refuses that, whichever route tries.
+// - An edit is applied in part or twice. Each is one change to the store, and is closed only once.
 
 import cores
 import settings
