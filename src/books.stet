@@ -25,6 +25,7 @@ pub fn Book.of(take policies: Policies) -> Book {
 }
 
 // `path` has the policies that are being counted, each of which includes the next.
+// allow(may-not-terminate): no policy is on the path twice, and there are at most 2,000 of them.
 fn count_lookups(
   policies: Policies,
   name: Str,

@@ -33,6 +33,7 @@ pub fn Comparison.difference(edit self, name: Str) -> Difference {
 }
 
 // Returns whether the policy's rules changed, or those of any that it reaches.
+// allow(may-not-terminate): a book has no loop, and its includes nest at most `max_lookups` deep.
 pub fn is_affected(before: Book, after: Book, name: Str) -> Bool {
   claim result or every address: Address {
     permits(before, name, address) == permits(after, name, address)

@@ -58,14 +58,14 @@ pub fn Refusal.response(self) -> http.Response { http.json(409, json.encode(self
 
 // Merges the changes into the current policies, and saves them unless they have to be held.
 pub fn apply(edit registry: Registry, changes: Changes, override: Override?) -> Outcome {
-  rewrites = changes.map(change => rewrite_for(registry, change))
-  registry.change(override, current => merge(current, rewrites))
+  current = registry.book()
+  registry.change(current, merge(registry, current, changes), override)
 }
 
 // Compares the current policies with what the changes would make of them.
 pub fn preview(registry: Registry, changes: Changes) -> Comparison {
   current = registry.book()
-  Comparison(current, merge(current, changes.map(change => rewrite_for(registry, change))))
+  Comparison(current, merge(registry, current, changes))
 }
 
 fn rewrite_for(registry: Registry, change: Change) -> Rewrite {
@@ -78,7 +78,8 @@ fn rewrite_for(registry: Registry, change: Change) -> Rewrite {
   Rewrite { policy: change.policy, base: base.rules, proposed: change.rules }
 }
 
-fn merge(current: Book, rewrites: [Rewrite]) -> Book {
+fn merge(registry: Registry, current: Book, changes: Changes) -> Book {
+  rewrites = changes.map(change => rewrite_for(registry, change))
   merging.merge(current, rewrites) catch e {
     fail match e {
       Flaw(flaw) => refusal_for_flaw(flaw)

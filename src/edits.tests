@@ -91,7 +91,8 @@ fn empty_world() -> Registry {
     world[name] = Frozen.of(Policy { domain })
   }
 
-  _ = registry.change(none, _ => Book.of(world)) catch _ { panic("a bad book") }
+  book = Book.of(world) catch _ { panic("a bad book") }
+  _ = registry.change(registry.book(), book, none)
   registry
 }
 

@@ -82,6 +82,7 @@ pub fn Expander.permitted(edit self, name: Str) -> AddressSet {
   expand(@book, name, edit @known)
 }
 
+// allow(may-not-terminate): a book has no loop, and its includes nest at most `max_lookups` deep.
 fn expand(book: Book, name: Str, edit known: Map<Text, Frozen<AddressSet>>) -> AddressSet {
   proved require are_expansions(known, book)
   claim are_expansions(known, book) and is_expansion(result, book, name)
@@ -130,6 +131,7 @@ pub Link is Json
 // The chain ends at the range that decided. It's empty if no rule matched.
 pub data Decision { is_permitted: Bool, chain: List<Link> }
 
+// allow(may-not-terminate): a book has no loop, and its includes nest at most `max_lookups` deep.
 pub fn decide(book: Book, name: Str, address: Address) -> Decision {
   claim result.is_permitted == permits(book, name, address)
 

@@ -21,8 +21,9 @@ pub const max_rules = 100
 
 // A second copy of a rule could never match. Without any, a merge can tell rules by their values.
 pub type Rules = List<Rule>
-  where it.size <= max_rules and Set.of(it).size == it.size,
-    "must be at most 100 rules, with no repeats"
+  where it.size <= max_rules and every j in 0..it.size {
+    every i in 0..j { it[i] != it[j] }
+  }, "must be at most 100 rules, with no repeats"
 
 // Any member of `teams` may edit the rules. A domain is a policy that's published under its name.
 pub data Policy { teams: List<Name> = [], rules: Rules = [], domain: Domain? = none }

@@ -75,11 +75,11 @@ fn add_or_assign(caller: Staff<Text>, request: Request, name: Name, body: Assign
 
 // Changes anything about a policy but its rules, and adds the policy if it's new.
 pub fn configure<E>(edit registry: Registry, name: Str, change: fn(edit Policy) fails E) {
-  outcome = registry.change(none, current => {
-    var revised = copy current.policies
-    revised.get_or_insert(name, Frozen.of(Policy {})).edit_value(policy => change(edit policy))
-    Book.of(revised) catch _ { panic("the rules were changed") }
-  })
+  current = registry.book()
+  var policies = copy current.policies
+  policies.get_or_insert(name, Frozen.of(Policy {})).edit_value(policy => change(edit policy))
+  revised = Book.of(policies) catch _ { panic("the rules were changed") }
+  outcome = registry.change(current, revised, none)
 
   // The rules are the same, so nobody is cut off, and only a limit can be in the way.
   if not outcome.is_saved {

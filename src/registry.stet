@@ -25,25 +25,21 @@ pub fn Override.by(_admin: http.Staff<Text>, version: Int) -> Override { Overrid
 
 pub data Outcome { comparison: Comparison, verdict: Verdict, is_saved: Bool }
 
-// Saves the book that `revise` makes of the current one, unless the verdict is against it.
-pub fn Registry.change<E>(
+// Saves `after` in place of `before`, which is the current book, unless the verdict is against it.
+pub fn Registry.change(
   edit self,
+  take before: Book,
+  take after: Book,
   override: Override?,
-  revise: fn(Book) -> Book fails E,
 ) -> Outcome {
-  // The books that were compared are what was stored, and what is stored now.
-  claim if succeeds { (old self).stores(result.comparison.before.book) }
-  claim if succeeds and result.is_saved { @stores(result.comparison.after.book) }
-  claim if fails or not result.is_saved { identical(self, old self) }
-  claim if succeeds {
-    result.is_saved
-      == (keeps_limits(result.comparison.after.book)
-        and (override?.version == old @version
-          or keeps_senders(result.comparison.before.book, result.comparison.after.book)))
-  }
+  proved require @stores(before)
+  claim identical(result.comparison.before.book, old before)
+  claim identical(result.comparison.after.book, old after)
+  claim if result.is_saved { @stores(old after) } else { identical(self, old self) }
+  claim result.is_saved
+    == (keeps_limits(old after)
+      and (override?.version == old @version or keeps_senders(old before, old after)))
 
-  before = @book()
-  after = revise(before)
   if before.policies.any((name, _) => not after.policies.has(name)) {
     panic("a policy was removed")
   }
@@ -51,6 +47,7 @@ pub fn Registry.change<E>(
   var comparison = Comparison(before, after)
   verdict = comparison.verdict()
   prove if verdict.cut_off.first() is some(name) { verdict.cut_off.has(name) }
+  prove if verdict.over_limit.first() is some(name) { is_over_limit(comparison.after.book, name) }
   prove verdict.cut_off.is_empty() == keeps_senders(comparison.before.book, comparison.after.book)
   prove verdict.over_limit.is_empty() == keeps_limits(comparison.after.book)
   is_saved =
@@ -59,7 +56,7 @@ pub fn Registry.change<E>(
   Outcome { comparison, verdict, is_saved }
 }
 
-spec fn Registry.stores(self, book: Book) -> Bool {
+pub spec fn Registry.stores(self, book: Book) -> Bool {
   every name: Text { @policies.row(name) == book.policies.get(name) }
 }
 

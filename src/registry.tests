@@ -2,11 +2,10 @@ import ./samples { book_of }
 
 // Returns whether the change was saved. Each line adds a policy or replaces one.
 fn write(edit registry: Registry, override: Override?, lines: [Str]) -> Bool {
-  registry.change(override, current => {
-    var revised = copy current.policies
-    for name, policy in samples.policies_of(lines) { revised[name] = policy }
-    Book.of(revised)
-  }).is_saved
+  current = registry.book()
+  var revised = copy current.policies
+  for name, policy in samples.policies_of(lines) { revised[name] = policy }
+  registry.change(current, Book.of(revised), override).is_saved
 }
 
 const first_lines: [Str] = ["a.com: s", "s: +10.0.0.0/24", "t:", "u:", "v:"]

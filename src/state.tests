@@ -21,11 +21,8 @@ test "only an administrator changes a team" {
 }
 
 fn put_policy(edit state: State, policy: Policy) {
-  _ = state.registry.change(none, _ => Book.of(Map.of_pairs([
-    ("shared", Frozen.of(policy)),
-  ]))) catch _ {
-    panic("a bad book")
-  }
+  book = Book.of(Map.of_pairs([("shared", Frozen.of(policy))])) catch _ { panic("a bad book") }
+  _ = state.registry.change(state.registry.book(), book, none)
 }
 
 const red_policy = Policy { teams: ["red"] }
