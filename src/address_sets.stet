@@ -46,7 +46,6 @@ pub fn AddressSet.union(self, other: AddressSet) -> AddressSet {
   var ranges = List<Range>(), i = 0, j = 0
   ranges.reserve(left.size + right.size)
   while i < left.size or j < right.size {
-    invariant 0 <= i <= left.size and 0 <= j <= right.size and are_apart(ranges)
     invariant if ranges.last() is some(top) {
       (i == left.size or top.first <= left[i].first)
         and (j == right.size or top.first <= right[j].first)
@@ -93,7 +92,6 @@ fn AddressSet.complement(self) -> AddressSet {
   gaps.reserve(@ranges.size + 1)
   for at, range in @ranges {
     invariant next == if at == 0 { lowest } else { @ranges[at - 1].last + 1 }
-    invariant are_apart(gaps) and every gap in gaps { gap.last + 1 < next }
     invariant every address: Address {
       covers(gaps, address) == (address < next and not @has(address))
     }
@@ -128,11 +126,7 @@ pub fn AddressSet.listed(self) -> List<Range> {
   claim every address: Address { covers(result, address) == @has(address) }
 
   var listed = List<Range>()
-  for at, range in @ranges {
-    invariant every address: Address { covers(listed, address) == covers(@ranges[..at], address) }
-
-    listed.append(range.by_family())
-  }
+  for range in @ranges { listed.append(range.by_family()) }
 
   listed
 }

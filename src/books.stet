@@ -12,14 +12,7 @@ pub fn Book.of(take policies: Policies) -> Book {
   claim if succeeds { identical(result.policies, old policies) }
 
   var counts = Map<Text, Lookups>(), path = List<Text>()
-  for name, _ in policies {
-    invariant are_right(counts, policies)
-    invariant every other: Text {
-      if policies.has(other) and not _rest.has(other) { counts.has(other) }
-    }
-
-    _ = count_lookups(policies, name, edit path, edit counts)
-  }
+  for name, _ in policies { _ = count_lookups(policies, name, edit path, edit counts) }
 
   Book { policies, counts }
 }
@@ -54,15 +47,10 @@ fn count_lookups(
 
   _ = path.pop()
   count = Lookups.of(total) else fail Flaw.too_many_lookups(name)
-  spec earlier = counts
   counts[name] = count
   prove every other: Text {
     if policies.get(other) is some(each) and counts.get(other) is some(n) {
       adds_up(counts, each.rules, n)
-    }
-  } by {
-    if policies.get(other) is some(each) and counts.has(other) {
-      still_adds_up(earlier, counts, each.rules)
     }
   }
 

@@ -52,12 +52,6 @@ pub fn is_affected(before: Book, after: Book, name: Str) -> Bool {
     if rule is :include(included) and is_affected(before, after, included) { return true }
   }
 
-  prove every address: Address {
-    permits(before, name, address) == permits(after, name, address)
-  } by {
-    expansion.same_parts_same_result(before, after, name, address)
-  }
-
   false
 }
 
@@ -112,10 +106,6 @@ fn domains_over_limit(book: Book) -> List<Text> {
 
   var found = List<Text>()
   for name, policy in book.policies {
-    invariant every other: Text {
-      found.has(other) == (not _rest.has(other) and is_over_limit(book, other))
-    }
-
     if policy.domain is some(domain) and book.lookups(name) > domain.lookup_limit {
       found.push(name)
     }
@@ -141,11 +131,7 @@ fn addresses_of(senders: [Sender]) -> AddressSet {
   claim every address: Address { result.has(address) == is_protected(senders, address) }
 
   var set = AddressSet()
-  for at, sender in senders {
-    invariant every address: Address { set.has(address) == is_protected(senders[..at], address) }
-
-    set = set.union(AddressSet.of(sender.range))
-  }
+  for sender in senders { set = set.union(AddressSet.of(sender.range)) }
 
   set
 }

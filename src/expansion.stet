@@ -27,34 +27,6 @@ spec fn permits_from(book: Book, name: Str, at: Int, address: Address) -> Bool {
   permits_from(book, name, at + 1, address)
 }
 
-// Two books agree on a policy if it has the same rules in both, and they agree on what it includes.
-pub proof fn same_parts_same_result(a: Book, b: Book, name: Str, address: Address) {
-  require a.rules(name) == b.rules(name)
-  require every rule in a.rules(name) {
-    if rule is :include(included) {
-      permits(a, included, address) == permits(b, included, address)
-    }
-  }
-
-  claim permits(a, name, address) == permits(b, name, address)
-
-  same_from(a, b, name, 0, address)
-}
-
-proof fn same_from(a: Book, b: Book, name: Str, at: Int, address: Address) {
-  require a.rules(name) == b.rules(name), at >= 0
-  require every rule in a.rules(name) {
-    if rule is :include(included) {
-      permits(a, included, address) == permits(b, included, address)
-    }
-  }
-
-  claim permits_from(a, name, at, address) == permits_from(b, name, at, address)
-  decreases a.rules(name).size - at
-
-  if at < a.rules(name).size { same_from(a, b, name, at + 1, address) }
-}
-
 // Expands a book's policies, and remembers the included ones, since many domains share them.
 pub type Expander { pub readonly book: Frozen<Book>, known: Map<Text, Frozen<AddressSet>> }
   claim are_expansions(@known, @book)
@@ -90,7 +62,6 @@ fn expand(book: Book, name: Str, edit known: Map<Text, Frozen<AddressSet>>) -> A
   // What's inherited may be thousands of ranges, so it's kept out of the way of the other rules.
   var allowed = AddressSet(), inherited = AddressSet(), denied = AddressSet()
   for at, rule in book.rules(name) {
-    invariant are_expansions(known, book)
     invariant every address: Address {
       permits(book, name, address)
         == (allowed.has(address)

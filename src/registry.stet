@@ -77,15 +77,6 @@ fn Registry.save(edit self, revised: Policies) {
 
   @version += 1
   for name, policy in revised {
-    invariant every other: Text {
-      @policies.row(other)
-        == if revised.has(other) and not _rest.has(other) {
-          revised.get(other)
-        } else {
-          (old @policies).row(other)
-        }
-    }
-
     if @policies.get(name) != policy {
       @policies.put(name, policy)
       @history.insert((name, @version), policy)

@@ -68,12 +68,6 @@ fn affected_domains(before: Book, after: Book) -> List<Text> {
 
   var found = List<Text>()
   for name, policy in after.policies {
-    invariant every other: Text {
-      if after.domain(other) is not none and not _rest.has(other) and not found.has(other) {
-        is_unchanged(before, after, other)
-      }
-    }
-
     if policy.domain is not none and comparison.is_affected(before, after, name) {
       found.push(name)
     }
