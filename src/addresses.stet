@@ -35,10 +35,9 @@ fn position_of(address: Addr) -> Address {
 }
 
 fn at_position(address: Address) -> Addr {
-  (high, low) = (u64((address >> 64) + (1 << 63)), u64.wrap(address))
-  if address < first_ipv6 { return :v4(u32(low)) }
-  if high == 0 and low < mapped_start + ipv4_count { return :v6(0, low - ipv4_count) }
-  :v6(high, low)
+  if address < first_ipv6 { return :v4(u32(address - lowest)) }
+  if address < first_ipv6 + mapped_start { return :v6(0, u64(address - first_ipv6)) }
+  :v6(u64((address >> 64) + (1 << 63)), u64.wrap(address))
 }
 
 // Reads "all", one address, a CIDR network, or two addresses with a hyphen between them.
