@@ -378,6 +378,135 @@ test "an approval and a withdrawal at once don't both succeed" with scenarios {
   })
 }
 
+// In these scenes, a letter or a word in capitals stands for one rule of a.com.
+const short_rules: Map<Text, Text> = Map.of_pairs([
+  ("H", "-192.0.2.7"),
+  ("N", "+192.0.2.0/24"),
+  ("X", "+198.51.100.1"),
+  ("Y", "+198.51.100.2"),
+  ("Z", "+203.0.113.0/24"),
+  ("LOW", "+192.0.2.0/25"),
+  ("HIGH", "+192.0.2.128/25"),
+  ("END", "-all"),
+])
+
+fn in_full(short: Str) -> Text { short.words().map(word => copy short_rules[word]).join(" ") }
+
+fn short_draft(reader: TestClient, short: Str) -> Text {
+  draft(reader, ["a.com: {in_full(short)}"])
+}
+
+fn has_rules(reader: TestClient, short: Str) -> Bool {
+  reader.get("/policies/a.com").json_at("rules") == json.encode(rules(in_full(short)))
+}
+
+// Ann and Bo are in a.com's team, and it starts with the rules `base`.
+fn set_up_shared(base: Str) -> People {
+  admin = log_in("root")
+  (ann, bo) = (join_team(admin, "ann", "red"), join_team(admin, "bo", "red"))
+  add_policy(admin, "a.com", ["red"])
+  expect admin.put("/domains/a.com", "\{}").status() == 201
+  expect admin.post("/edits", short_draft(admin, base)).status() == 201
+  People { admin, ann, bo }
+}
+
+fn protect_host(admin: TestClient) {
+  expect admin.put("/domains/a.com/protected/host", `{"range":"192.0.2.7"}`).status() == 200
+}
+
+fn expect_undoes_change(reply: Reply, disputed: Str) {
+  expect reply.status() == 409
+  expect reply.text_at("error") == "undoes_change" and reply.text_at("policy") == "a.com"
+  expect reply.json_at("disputed") == json.encode([disputed])
+}
+
+test "a merge that would undo either side's block is refused" with scenarios {
+  (base, first, second, disputed) = each(
+    ("X Y N", "X Y H N", "N X Y", "192.0.2.7"),
+    ("X Y N", "N X Y", "X Y H N", "192.0.2.7"),
+    ("H X Y N", "X Y H N", "H N X Y", "192.0.2.7"),
+    ("N END", "LOW END", "HIGH END", "192.0.2.128/25"),
+  )
+
+  with_server(() => {
+    People { ann, bo, .. } = set_up_shared(base)
+    late = short_draft(bo, second)
+    expect ann.post("/edits", short_draft(ann, first)).status() == 201
+    for path in ["/edits", "/previews"] { expect_undoes_change(bo.post(path, late), disputed) }
+
+    expect has_rules(bo, first) and bo.get("/edits").int_at("edits.size") == 2
+  })
+}
+
+test "of a block and a reordering at once that would undo it, one is refused" with scenarios {
+  with_server(() => {
+    People { ann, bo, .. } = set_up_shared("X Y N")
+    wanted = ["X Y H N", "N X Y"]
+    sends = [(ann, short_draft(ann, wanted[0])), (bo, short_draft(bo, wanted[1]))]
+    replies =
+      simulate(only: [], () => tasks.map_index(2, i => sends[i].0.post("/edits", sends[i].1)))
+    winner = replies.find_where(reply => reply.status() == 201) else panic("both were refused")
+    expect_undoes_change(replies[1 - winner], "192.0.2.7")
+    expect has_rules(ann, wanted[winner])
+  })
+}
+
+test "an author who has read a block can lift it" with scenarios {
+  with_server(() => {
+    People { ann, bo, .. } = set_up_shared("X Y N")
+    expect ann.post("/edits", short_draft(ann, "X Y H N")).status() == 201
+    reply = bo.post("/edits", short_draft(bo, "N X Y H"))
+    expect reply.status() == 201 and reply.json_at("report.domains.0.gained") == `["192.0.2.7"]`
+  })
+}
+
+test "a grant of other addresses is merged with a block" with scenarios {
+  with_server(() => {
+    People { ann, bo, .. } = set_up_shared("X Y N")
+    late = short_draft(bo, "Z X Y N")
+    expect ann.post("/edits", short_draft(ann, "X Y H N")).status() == 201
+    reply = bo.post("/edits", late)
+    expect reply.status() == 201 and reply.json_at("report.domains.0.lost") == "[]"
+    expect reply.json_at("report.domains.0.gained") == `["203.0.113.0/24"]`
+  })
+}
+
+test "removing an allow isn't a block, so another edit's allow may outlast it" with scenarios {
+  with_server(() => {
+    People { admin, ann, bo } = set_up_shared("N END")
+    protect_host(admin)
+    held = ann.post("/edits", short_draft(ann, "END"))
+    expect held.status() == 202
+    expect bo.post("/edits", short_draft(bo, "LOW N END")).status() == 201
+
+    reply = admin.post("/edits/{held.text_at("id")}/approve", "\{}")
+    expect reply.status() == 200 and reply.json_at("report.domains.0.lost") == `["192.0.2.128/25"]`
+    expect has_rules(admin, "LOW END")
+  })
+}
+
+test "a held block that would no longer block stays held, even with an override" with scenarios {
+  with_server(() => {
+    People { admin, ann, bo } = set_up_shared("X Y N")
+    protect_host(admin)
+    held = ann.post("/edits", short_draft(ann, "X Y H N"))
+    expect held.status() == 202
+    reordered = bo.post("/edits", short_draft(bo, "N X Y"))
+    expect reordered.status() == 201
+
+    path = "/edits/{held.text_at("id")}"
+    version = admin.get("/edits/{reordered.text_at("id")}").int_at("accepted_as_version")
+    consent = json.object().put("version", version).put("reason", "compromised")
+    expect_undoes_change(admin.get("{path}/report"), "192.0.2.7")
+    for body in ["\{}", json.object().object("override", consent).finish()] {
+      expect_undoes_change(admin.post("{path}/approve", body), "192.0.2.7")
+    }
+
+    expect has_rules(admin, "N X Y") and admin.get(path).text_at("status") == "held"
+    expect ann.post("{path}/reject", "").status() == 204
+  })
+}
+
 test "whatever fails, an edit is applied whole and once, and kept if it was acknowledged"
     with scenarios {
   with_server(() => {
