@@ -21,7 +21,12 @@ type ModelRule = allow(Host, Host) | deny(Host, Host) | include(Slot)
 type Model = List<List<ModelRule>>
 
 fn model_permits(model: Model, slot: Int, host: Int) -> Bool {
-  for rule in model[slot] {
+  model_allows(model, model[slot], host)
+}
+
+// `rules` may be any list. Its includes are of the model's policies.
+fn model_allows(model: Model, rules: [ModelRule], host: Int) -> Bool {
+  for rule in rules {
     match rule {
       :allow(low, high) => if low <= host <= high { return true }
       :deny(low, high) => if low <= host <= high { return false }
@@ -154,4 +159,76 @@ fn expect_chain(chain: [expansion.Link], was: Model, now: Model, domain: Str) {
   slots = chain.map(link => policy_names.find(link.policy) else panic("an unknown policy"))
   for i in 1..slots.size { expect now[slots[i - 1]].has(:include(slots[i])) }
   expect was[slots[slots.size - 1]] != now[slots[slots.size - 1]]
+}
+
+// Removes, adds or moves a few rules, as an author would.
+fn revised(edit rng: random.Rng, slot: Int, base: [ModelRule]) -> List<ModelRule> {
+  var rules = copy base
+  for _ in 0..=rng.below(3) {
+    rule = rng.choice(rules + random_rules(edit rng, slot)) else continue
+    is_removal = rules.has(rule) and rng.below(2) == 0
+    rules.retain(other => other != rule)
+    if not is_removal { rules.insert(rng.below(rules.size + 1), rule) }
+  }
+
+  rules
+}
+
+fn model_rule(rule: Rule) -> ModelRule {
+  zero = samples.address("10.0.0.0")
+  match rule {
+    :allow(range) => :allow(Int(range.first - zero), Int(range.last - zero))
+    :deny(range) => :deny(Int(range.first - zero), Int(range.last - zero))
+    :include(name) => :include(policy_names.find(name) else panic("an unknown policy"))
+  }
+}
+
+fn stored_model(registry: Registry) -> Model {
+  book = registry.book()
+  policy_names.map(name => book.rules(name).map(model_rule))
+}
+
+// Whether the author's list shuts the host out by a deny that isn't in the base.
+fn is_blocked(model: Model, base: [ModelRule], proposed: [ModelRule], host: Int) -> Bool {
+  for rule in proposed {
+    if model_allows(model, [rule], host) { return false }
+    if rule is :deny(low, high) and low <= host <= high { return not base.has(rule) }
+  }
+
+  false
+}
+
+// The domains' own policies stay empty, so nothing is held.
+test "whatever revision an edit is based on, it lets no blocked address back in" (seed: u64) {
+  var rng = random.new(seed), registry = empty_world(), past = List<(Model, List<Int>)>()
+  for _ in 0..40 {
+    current = stored_model(registry)
+    past.push((current, policy_names.map(name => registry.revision(name))))
+    (base, revisions) = past[past.size - 1 - rng.below(min(past.size, 4))]
+    wanted = Set.of([2 + rng.below(3), 2 + rng.below(3)])
+      .keys()
+      .map(slot => (slot, revised(edit rng, slot, base[slot])))
+    changes = wanted.map(((slot, proposed)) => Change {
+      policy: policy_names[slot],
+      base_revision: revisions[slot],
+      rules: proposed.map(real_rule),
+    })
+
+    outcome = apply(edit registry, changes, none) catch refusal {
+      expect stored_model(registry) == current
+      if base == current { expect refusal.error == "inclusion_loop" }
+      continue
+    }
+
+    expect outcome.is_saved
+    merged = stored_model(registry)
+    for (slot, proposed) in wanted {
+      for host in all_hosts.filter(host => model_permits(merged, slot, host)) {
+        was_permitted = model_allows(merged, base[slot], host)
+        is_granted = model_allows(merged, proposed, host) and not was_permitted
+        expect model_allows(merged, current[slot], host) or is_granted
+        expect not (was_permitted and is_blocked(merged, base[slot], proposed, host))
+      }
+    }
+  }
 }

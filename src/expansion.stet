@@ -27,6 +27,19 @@ spec fn permits_from(book: Book, name: Str, at: Int, address: Address) -> Bool {
   permits_from(book, name, at + 1, address)
 }
 
+// The meaning of a list that needn't be in the book, such as a policy's earlier rules. Its includes
+// stand for what the book's policies permit.
+pub spec fn list_permits(book: Book, rules: [Rule], address: Address) -> Bool {
+  first_match(book, rules, address) is some(:allow(_) | :include(_))
+}
+
+pub spec fn first_match(book: Book, rules: [Rule], address: Address) -> Rule? {
+  rules.first_where(rule => match rule {
+    :allow(range) | :deny(range) => range.has(address)
+    :include(included) => permits(book, included, address)
+  })
+}
+
 // Expands a book's policies, and remembers the included ones, since many domains share them.
 pub type Expander { pub readonly book: Frozen<Book>, known: Map<Text, Frozen<AddressSet>> }
   claim are_expansions(@known, @book)

@@ -1,8 +1,10 @@
 // Merges an edit with whatever was accepted since its author read the policies.
 import diff
 import ./address_sets { AddressSet }
+import ./addresses { Address }
 import ./books { Book }
 import ./comparison { Comparison }
+import ./expansion { first_match, list_permits, permits }
 import ./policies { max_rules, Policies, Policy, Rule, Rules }
 
 // The author saw `base` as the policy's rules, and wants `proposed` in their place.
@@ -17,6 +19,12 @@ pub type Conflict =
 // one rule in different places, nothing says which side should win. So it tries both, and the merge
 // stands only if they permit the same addresses.
 pub fn merge(current: Book, rewrites: [Rewrite]) -> Book {
+  claim if succeeds {
+    every rewrite in rewrites {
+      every address: Address { not is_disputed(current, result, rewrite, address) }
+    }
+  }
+
   var chosen = copy current.policies, other = copy current.policies, ambiguous = List<Text>()
   for Rewrite { policy, base, proposed } in rewrites {
     accepted = current.rules(policy)
@@ -40,6 +48,20 @@ pub fn merge(current: Book, rewrites: [Rewrite]) -> Book {
   }
 
   merged
+}
+
+// Whether the merged policy permits an address against the wishes of either side. In every list, an
+// include stands for what that policy permits after the merge.
+spec fn is_disputed(current: Book, merged: Book, rewrite: Rewrite, address: Address) -> Bool {
+  was_permitted = list_permits(merged, rewrite.base, address)
+  is_granted = list_permits(merged, rewrite.proposed, address) and not was_permitted
+  is_shut_out_now = not list_permits(merged, current.rules(rewrite.policy), address)
+  is_newly_denied = first_match(merged, rewrite.proposed, address) is some(rule)
+    and rule is :deny(_)
+    and not rewrite.base.has(rule)
+
+  permits(merged, rewrite.policy, address)
+    and ((is_shut_out_now and not is_granted) or (was_permitted and is_newly_denied))
 }
 
 fn set_rules(edit policies: Policies, name: Str, take rules: Rules) {
