@@ -40,6 +40,20 @@ pub spec fn first_match(book: Book, rules: [Rule], address: Address) -> Rule? {
   })
 }
 
+pub proof fn permits_as_listed(book: Book, name: Str, address: Address) {
+  claim permits(book, name, address) == list_permits(book, book.rules(name), address)
+
+  permits_rest(book, name, 0, address)
+}
+
+proof fn permits_rest(book: Book, name: Str, at: Int, address: Address) {
+  require 0 <= at <= book.rules(name).size
+  decreases book.rules(name).size - at
+  claim permits_from(book, name, at, address) == list_permits(book, book.rules(name)[at..], address)
+
+  if at < book.rules(name).size { permits_rest(book, name, at + 1, address) }
+}
+
 // Expands a book's policies, and remembers the included ones, since many domains share them.
 pub type Expander { pub readonly book: Frozen<Book>, known: Map<Text, Frozen<AddressSet>> }
   claim are_expansions(@known, @book)
@@ -67,19 +81,40 @@ pub fn Expander.permitted(edit self, name: Str) -> AddressSet {
   expand(@book, name, edit @known)
 }
 
+pub fn Expander.permitted_by(edit self, rules: [Rule]) -> AddressSet {
+  claim every address: Address { result.has(address) == list_permits(@book, rules, address) }
+  claim identical(@book, old @book)
+
+  expand_list(@book, rules, edit @known)
+}
+
 // allow(may-not-terminate): a book has no loop, and its includes nest at most `max_lookups` deep.
 fn expand(book: Book, name: Str, edit known: Map<Text, Frozen<AddressSet>>) -> AddressSet {
   proved require are_expansions(known, book)
   claim are_expansions(known, book) and is_expansion(result, book, name)
 
+  prove every address: Address {
+    permits(book, name, address) == list_permits(book, book.rules(name), address)
+  } by {
+    permits_as_listed(book, name, address)
+  }
+
+  expand_list(book, book.rules(name), edit known)
+}
+
+fn expand_list(book: Book, rules: [Rule], edit known: Map<Text, Frozen<AddressSet>>) -> AddressSet {
+  proved require are_expansions(known, book)
+  claim are_expansions(known, book)
+  claim every address: Address { result.has(address) == list_permits(book, rules, address) }
+
   // What's inherited may be thousands of ranges, so it's kept out of the way of the other rules.
   var allowed = AddressSet(), inherited = AddressSet(), denied = AddressSet()
-  for at, rule in book.rules(name) {
+  for at, rule in rules {
     invariant every address: Address {
-      permits(book, name, address)
+      list_permits(book, rules, address)
         == (allowed.has(address)
           or inherited.has(address)
-          or (not denied.has(address) and permits_from(book, name, at, address)))
+          or (not denied.has(address) and list_permits(book, rules[at..], address)))
     }
 
     match rule {

@@ -20,6 +20,11 @@ test "a deny before an include limits it" {
   expect permitted_by_top(["top: -0.0.0.0/0 a", "a: b", "b: +all"]) == "::/0"
 }
 
+test "a list that isn't in the book is expanded with the book's policies" {
+  var expander = Expander(book_of(["top: a", "a: +10.0.0.0/24"]))
+  expect shown(expander.permitted_by(samples.rules("-10.0.0.0/25 top +::1"))) == "10.0.0.128/25 ::1"
+}
+
 test "a decision shows the chain to the range that made it" {
   book = book_of(["top: -10.0.0.1 a", "a: -10.0.0.2 +10.0.0.0/24"])
   chain_for =
