@@ -20,6 +20,11 @@
 5. A merge never drops what another team added, or silently brings back what it removed.
 6. Only a policy's own teams and the administrators can edit it.
 7. An edit that was acknowledged is never lost, applied twice or applied in part.
+8. A merge never permits an address that a policy's current rules shut out, unless the author granted
+   it.
+9. A merge never accepts a new deny while leaving permitted an address that it took away in its
+   author's list.
+10. An edit based on the current revision is never refused as `undoes_change`.
 
 ## Other rules
 **Policies and domains**
@@ -39,6 +44,11 @@
   accepted first wins. But if that choice changes what the policy permits, the later edit is refused,
   with the disputed ranges. That holds even if no domain would notice today.
 - A rule that one edit moves and the other removes is a conflict too.
+- A deny shuts an address out only if it's the first rule to match it. A deny is new if the base has
+  none with the same range, so moving one doesn't make it new.
+- An edit that's refused as `undoes_change` isn't judged for limits or protected senders. So it gets
+  that error, and not `too_many_held`, or on approval `over_limit`, `needs_override` or
+  `stale_override`.
 
 **Held edits**
 - A held edit changes nothing, and is never applied by itself. An administrator's own are held too.

@@ -69,6 +69,29 @@ An administrator may also do whatever a team may. Lists and reports come in page
 NOTES.md has the finer rules and the limits. With every limit reached, an edit that touches all of
 1,970 domains takes a little over a second, and other writes wait for it.
 
+## When a merge would undo a change
+
+A merge can keep both sides' rules and still defeat one of them, as when one edit adds a deny and
+another moves an allow above it. So the service compares four lists for each policy in an edit: the
+base, the current one, the author's and the merged one. In all four, an include stands for what that
+policy would permit after the edit. An address is disputed if the merged list permits it and either:
+
+- the current list doesn't, and the author didn't grant it. To grant it, the author's list must
+  permit it and the base must not; or
+- the base permits it, and the author's list shuts it out by a deny that isn't in the base.
+
+Such an edit gets 409, whether or not a domain reaches the policy, and nothing is saved or held. The
+reply names the first such policy in the edit, with all of its disputed addresses:
+
+    {"error":"undoes_change","message":"…","policy":"relays","disputed":["192.0.2.7"]}
+
+A loop or any other conflict is reported first. A preview, and a held edit's report and approval, get
+the same 409. No override lifts it, and that edit stays held. An edit that's based on the current
+revision is never refused for this, so read the policy again and send a new one.
+
+This compares one policy's lists, so a block can still be undone by editing another policy, such as
+one that's included ahead of the deny.
+
 ## What's proved
 
 - The stored policies never include each other in a loop.
@@ -80,6 +103,8 @@ NOTES.md has the finer rules and the limits. With every limit reached, an edit t
   the two sets of policies, and a domain that's passed over as unaffected has none.
 - The step that combines two lists of rules keeps every rule that either side added or both kept, and
   no other.
+- Every merge is checked for disputed addresses, and one that has any is refused. That check refuses
+  no other merge, and gives the first such policy with exactly its disputed addresses.
 
 The proofs trust the store to keep its rows.
 
@@ -88,7 +113,8 @@ The proofs trust the store to keep its rows.
 Who may change teams, policies and edits is checked on every write, and so is that an edit is closed
 only once.
 
-These are only tested: reading and printing addresses, the order of merged rules and when that's a
-conflict, the chains, each sender's share of a loss, putting a report into pages, finding the
-policies that an old edit's report compares, who may read, and recovery from crashes. The tests
-include a model that tries one address at a time, simultaneous requests and simulated disk faults.
+These are only tested: reading and printing addresses, finding an edit's base, the order of merged
+rules and when that's a conflict, that an edit of the current revision has no disputed address, the
+chains, each sender's share of a loss, putting a report into pages, finding the policies that an old
+edit's report compares, who may read, and recovery from crashes. The tests include a model that tries
+one address at a time, simultaneous requests and simulated disk faults.

@@ -127,5 +127,11 @@ fn refusal_for_conflict(conflict: Conflict) -> Refusal {
       message: "the merged policy would have over {max_rules} rules",
       policy,
     }
+    :undoes_change(policy, disputed) => Refusal {
+      error: "undoes_change",
+      message: "the merged policy would permit addresses that your edit or another shuts out",
+      policy,
+      disputed: disputed.listed(),
+    }
   }
 }

@@ -5,7 +5,8 @@
 // - A domain passes its lookup limit, or a protected sender is cut off with no override. Only
 //   `Registry.change` can write policies, and its claims rule both out.
 // - A report has an address too many or too few. The claims in reports.stet rule that out.
-// - A merge loses one side's change. See the claim in merging.stet.
+// - A merge loses one side's change, or lets a blocked address back in. See the claims in
+//   merging.stet.
 // - Someone edits another team's policy. `State.rules` refuses that, whichever route tries.
 // - An edit is applied in part or twice. Each is one change to the store, and is closed only once.
 

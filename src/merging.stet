@@ -4,7 +4,7 @@ import ./address_sets { AddressSet }
 import ./addresses { Address }
 import ./books { Book }
 import ./comparison { Comparison }
-import ./expansion { first_match, list_permits, permits }
+import ./expansion { Expander, first_match, list_permits, permits }
 import ./policies { max_rules, Policies, Policy, Rule, Rules }
 
 // The author saw `base` as the policy's rules, and wants `proposed` in their place.
@@ -14,15 +14,14 @@ pub type Conflict =
   | order_matters(policy: Text, disputed: AddressSet)
   | moved_and_removed(policy: Text, rule: Rule)
   | too_many_rules(policy: Text)
+  | undoes_change(policy: Text, disputed: AddressSet)
 
 // Returns the book with each rewrite merged in. Where both sides put rules in the same place, or
 // one rule in different places, nothing says which side should win. So it tries both, and the merge
-// stands only if they permit the same addresses.
+// stands only if they permit the same addresses, and none of those is disputed.
 pub fn merge(current: Book, rewrites: [Rewrite]) -> Book {
   claim if succeeds {
-    every rewrite in rewrites {
-      every address: Address { not is_disputed(current, result, rewrite, address) }
-    }
+    every rewrite in rewrites { is_undisputed(current, result, rewrite) }
   }
 
   var chosen = copy current.policies, other = copy current.policies, ambiguous = List<Text>()
@@ -47,7 +46,40 @@ pub fn merge(current: Book, rewrites: [Rewrite]) -> Book {
     check_agreement(Comparison(merged, Book.of(other)), ambiguous)
   }
 
+  check_nothing_undone(current, merged, rewrites)
   merged
+}
+
+fn check_nothing_undone(current: Book, merged: Book, rewrites: [Rewrite]) {
+  claim if succeeds {
+    every rewrite in rewrites { is_undisputed(current, merged, rewrite) }
+  }
+
+  // It names the first policy that has a disputed address, and gives exactly those addresses.
+  claim if fails {
+    fails Conflict.undoes_change(policy, disputed)
+      and not disputed.ranges.is_empty()
+      and any at in 0..rewrites.size {
+        rewrites[at].policy == policy
+          and (every earlier in rewrites[..at] { is_undisputed(current, merged, earlier) })
+          and every address: Address {
+            disputed.has(address) == is_disputed(current, merged, rewrites[at], address)
+          }
+      }
+  }
+
+  var expander = Expander(merged)
+  for at, rewrite in rewrites {
+    invariant identical(expander.book, merged)
+    invariant every earlier in rewrites[..at] { is_undisputed(current, merged, earlier) }
+
+    disputed = disputed_addresses(current, edit expander, rewrite)
+    if disputed.first() is not none { fail Conflict.undoes_change(rewrite.policy, disputed) }
+  }
+}
+
+spec fn is_undisputed(current: Book, merged: Book, rewrite: Rewrite) -> Bool {
+  every address: Address { not is_disputed(current, merged, rewrite, address) }
 }
 
 // Whether the merged policy permits an address against the wishes of either side. In every list, an
@@ -62,6 +94,27 @@ spec fn is_disputed(current: Book, merged: Book, rewrite: Rewrite, address: Addr
 
   permits(merged, rewrite.policy, address)
     and ((is_shut_out_now and not is_granted) or (was_permitted and is_newly_denied))
+}
+
+fn disputed_addresses(current: Book, edit merged: Expander, rewrite: Rewrite) -> AddressSet {
+  claim identical(merged.book, old merged.book)
+  claim every address: Address {
+    result.has(address) == is_disputed(current, merged.book, rewrite, address)
+  }
+
+  Rewrite { policy, base, proposed } = rewrite
+  (was, wanted) = (merged.permitted_by(base), merged.permitted_by(proposed))
+  (accepted, permitted) = (merged.permitted_by(current.rules(policy)), merged.permitted(policy))
+  reopened = permitted.without(accepted).without(wanted.without(was))
+
+  // The new denies decide just the addresses that would be gained if they were allows.
+  lifted = proposed.map(rule => lift_if_new(rule, base))
+  newly_denied = merged.permitted_by(lifted).without(wanted)
+  reopened.union(permitted.intersection(was).intersection(newly_denied))
+}
+
+fn lift_if_new(rule: Rule, base: [Rule]) -> Rule {
+  if rule is :deny(range) and not base.has(rule) { :allow(range) } else { rule }
 }
 
 fn set_rules(edit policies: Policies, name: Str, take rules: Rules) {

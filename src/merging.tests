@@ -31,6 +31,68 @@ test "a rule that's moved by one side and removed by the other is a conflict" {
   expect merged("a b -all", accepted, proposed) fails Conflict.moved_and_removed("p", :deny(_))
 }
 
+test "every disputed address is named, whichever side shut it out" {
+  expect merged(
+    "a b c +::/64",
+    "+::/64 b c",
+    "+10.0.1.0/25 b c -::1 +::/64",
+  ) fails Conflict.undoes_change("p", disputed) and samples.shown(disputed) == "10.0.1.0/25 ::1"
+}
+
+test "an author may grant what the base didn't permit, though another edit denies it" {
+  expect merged("a", "a -10.0.2.0/24", "b a") == rules("b a -10.0.2.0/24")
+}
+
+test "a new deny only protects what it took away in its author's list" {
+  // The base didn't permit the address.
+  expect merged("a", "b a", "a -10.0.2.7") == rules("b a -10.0.2.7")
+
+  // The author's own allow comes first.
+  expect merged("a b", "a b c", "a -10.0.1.7 b") == rules("a -10.0.1.7 b c")
+
+  // A deny from the base comes first.
+  expect merged("a -all", "+10.0.1.0/25 a -all", "-all -10.0.1.7")
+    == rules("+10.0.1.0/25 -all -10.0.1.7")
+}
+
+fn rewrite_of(policy: Str, base: Str, proposed: Str) -> Rewrite {
+  Rewrite { policy, base: rules(base), proposed: rules(proposed) }
+}
+
+test "an include stands for what its policy permits after the edit" {
+  current = book_of(["p: +::1 +::2 -10.0.0.7 a", "a: +10.0.0.7"])
+  reordering = rewrite_of("p", "+::1 +::2 a", "a +::1 +::2")
+  expect merge(current, [reordering]) fails Conflict.undoes_change("p", _)
+  expect merge(current, [reordering, rewrite_of("a", "+10.0.0.7", "")]).rules("p")
+    == rules("a +::1 +::2 -10.0.0.7")
+}
+
+test "a block can still be undone by editing another policy" {
+  current = book_of(["p: b -10.0.0.7 a", "a: +10.0.0.7", "b:"])
+  widening = [rewrite_of("p", "b a", "b a +::1"), rewrite_of("b", "", "+10.0.0.7")]
+  expect expansion.decide(merge(current, widening), "p", samples.address("10.0.0.7")).is_permitted
+}
+
+test "the base may include a policy that now includes this one" {
+  current = book_of(["p: +::1", "a: p"])
+  expect merge(current, [rewrite_of("p", "+::1 a", "-::2 +::1 a")]).rules("p") == rules("-::2 +::1")
+
+  // Through a, the base permits whatever p will, so the author grants nothing.
+  expect merge(current, [rewrite_of("p", "+::1 a", "+::2 +::1 a")]) fails Conflict.undoes_change(
+    "p",
+    disputed,
+  ) and samples.shown(disputed) == "::2"
+}
+
+test "the edit's first disputed policy is named, unless there's another reason to refuse it" {
+  current = book_of(["p: +::/65", "q: +::/65", "r: +::1"])
+  (p, q) =
+    (rewrite_of("p", "+::/64", "+::8000:0:0:0/65"), rewrite_of("q", "+::/64", "+::8000:0:0:0/65"))
+  expect merge(current, [rewrite_of("r", "+::1", ""), q, p]) fails Conflict.undoes_change("q", _)
+  expect merge(current, [p, rewrite_of("r", "", "-::1")]) fails Conflict.order_matters("r", _)
+  expect merge(current, [p, rewrite_of("r", "+::1", "r")]) fails books.Flaw.inclusion_loop(_)
+}
+
 fn many(prefix: Str, count: Int) -> Text { List.filled_by(count, i => "+{prefix}.{i}").join(" ") }
 
 test "a merge can't pass the limit on rules" {
