@@ -1,5 +1,6 @@
 // Fills the built server to its limits, makes an edit that cuts off a sender in every domain, and
-// checks that its override survives a kill. It prints how long each of the heavy requests takes.
+// checks that its override survives a kill. Then it has a merge of ten full policies refused. It
+// prints how long each of the heavy requests takes.
 import exec
 import json
 import settings
@@ -96,6 +97,25 @@ fn fill(api: web.Client) {
   }
 }
 
+// In ten domains, one edit moves the first include to the top, and another denies all that's
+// included.
+fn check_undone_block(api: web.Client) {
+  (own, includes) = (domain_rules()[..70], domain_rules()[70..])
+  blocking = edit_of(api, "d", 0, _ => own[1..] + [`{"deny":"all"}`] + includes)
+  _ = timed(api, "POST", "/edits", edit_of(api, "d", 0, _ => includes[..1] + own + includes[1..]))
+
+  began = Clock.monotonic()
+  request = web.Request { method: "POST", body: :bytes("application/json", blocking) }
+  :response(reply) = api.send("/edits", request) else panic("there's no reply")
+  Console.print("POST /edits, refused: {Clock.monotonic() - began}")
+  refusal = json.parse(reply.body)
+  verify(
+    reply.status == 409 and refusal.at("error").text() == "undoes_change",
+    "a block was undone",
+  )
+  verify(refusal.at("disputed").items().count() == 100, "the wrong addresses are disputed")
+}
+
 fn main() {
   url = settings.url("URL") else panic("URL isn't set")
   var api = web.Client { site: web.site(url) }, server = start()
@@ -135,5 +155,6 @@ fn main() {
     timed(api, "GET", "/domains/d999/check?address=2001:db8:0:0:1::").at("is_permitted").bool(),
     "the edit was lost",
   )
+  check_undone_block(api)
   verify(exec.stop(server, :term, 10s) is :exited(0), "the server didn't stop cleanly")
 }
