@@ -103,6 +103,18 @@ fn disputed_addresses(current: Book, edit merged: Expander, rewrite: Rewrite) ->
   }
 
   Rewrite { policy, base, proposed } = rewrite
+
+  // Most edits have nothing to be merged with.
+  if current.rules(policy) == base and merged.book.rules(policy) == proposed {
+    prove every address: Address {
+      permits(merged.book, policy, address) == list_permits(merged.book, proposed, address)
+    } by {
+      expansion.permits_as_listed(merged.book, policy, address)
+    }
+
+    return AddressSet()
+  }
+
   (was, wanted) = (merged.permitted_by(base), merged.permitted_by(proposed))
   (accepted, permitted) = (merged.permitted_by(current.rules(policy)), merged.permitted(policy))
   reopened = permitted.without(accepted).without(wanted.without(was))
