@@ -1,15 +1,7 @@
 # Notes
 
 ## Open questions about the spec
-- **Does a deny inside an included policy bind the policy that includes it?** Here it doesn't, as in
-  SPF (RFC 7208, 5.2). An include permits what the included policy permits. For any other address,
-  the next rule is tried. So one team's closing `deny all` can't shut out another team's senders.
-- **What is a lookup?** Here each include costs one, each time that the full expansion reaches it,
-  even if an earlier rule would have settled every address. That's the most that SPF could need.
-- **Is an edit that makes a loop held?** The spec only says that it isn't accepted. Here it's refused,
-  with the loop, since no administrator could let it through.
-- **Is every edit over a limit held?** No policy, published or not, may need over 30 lookups, which
-  bounds the work of expanding one. An edit that needs more is refused, and not held.
+None.
 
 ## What must always hold
 1. No accepted edit makes a policy include itself, however long the way round.
@@ -29,6 +21,10 @@
 ## Other rules
 **Policies and domains**
 - An address is either permitted or not. One that no rule matches counts the same as a denied one.
+- As in SPF (RFC 7208, 5.2), an include permits what the included policy permits, and for any other
+  address the next rule is tried. So a deny inside an included policy doesn't bind the includer.
+- Each include costs one lookup, each time that the full expansion reaches it, even if an earlier rule
+  would have settled every address.
 - An IPv4-mapped address is the IPv4 address inside it, so `::/0` doesn't cover it.
 - A range is refused if it has bits set after its prefix, or only one of its ends is IPv4.
 - Names are spelled as in DNS, in lower case and with no final dot. Other spellings are refused.
@@ -51,6 +47,8 @@
   `stale_override`.
 
 **Held edits**
+- An edit that makes a loop is refused, with the loop, and not held. So is one that makes any policy,
+  published or not, need over 30 lookups.
 - A held edit changes nothing, and is never applied by itself. An administrator's own are held too.
 - Its report and its approval merge it afresh. If it would now loop or conflict, both get that 409.
 - An override covers every sender in the report of its `version`. Any saved change to any policy or
