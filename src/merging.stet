@@ -70,7 +70,6 @@ fn check_nothing_undone(current: Book, merged: Book, rewrites: [Rewrite]) {
 
   var expander = Expander(merged)
   for at, rewrite in rewrites {
-    invariant identical(expander.book, merged)
     invariant every earlier in rewrites[..at] { is_undisputed(current, merged, earlier) }
 
     disputed = disputed_addresses(current, edit expander, rewrite)
