@@ -5,7 +5,7 @@ import ./addresses { Address }
 import ./books { Book }
 import ./comparison { Comparison }
 import ./expansion { Expander, first_match, list_permits, permits }
-import ./policies { max_rules, Policies, Policy, Rule, Rules }
+import ./policies { have_same_settings, max_rules, Policies, Policy, Rule, Rules }
 
 // The author saw `base` as the policy's rules, and wants `proposed` in their place.
 pub data Rewrite { policy: Text, base: Rules, proposed: Rules }
@@ -20,12 +20,36 @@ pub type Conflict =
 // one rule in different places, nothing says which side should win. So it tries both, and the merge
 // stands only if they permit the same addresses, and none of those is disputed.
 pub fn merge(current: Book, rewrites: [Rewrite]) -> Book {
+  proved require every j in 0..rewrites.size {
+    every i in 0..j { rewrites[i].policy != rewrites[j].policy }
+  }
+
   claim if succeeds {
-    every rewrite in rewrites { is_undisputed(current, result, rewrite) }
+    every rewrite in rewrites { is_merged(current, result, rewrite) }
+  }
+
+  // Nothing else changes.
+  claim if succeeds { have_same_settings(current.policies, result.policies) }
+  claim every name: Text {
+    if succeeds and not rewrites.any(rewrite => rewrite.policy == name) {
+      result.policies.get(name) == current.policies.get(name)
+    }
   }
 
   var chosen = copy current.policies, other = copy current.policies, ambiguous = List<Text>()
-  for Rewrite { policy, base, proposed } in rewrites {
+  for at, Rewrite { policy, base, proposed } in rewrites {
+    invariant have_same_settings(current.policies, chosen)
+    invariant every name: Text {
+      if not rewrites[..at].any(done => done.policy == name) {
+        chosen.get(name) == current.policies.get(name)
+      }
+    }
+
+    invariant every done in rewrites[..at] {
+      chosen.get(done.policy) is some(saved)
+        and combines(saved.rules, done.base, current.rules(done.policy), done.proposed)
+    }
+
     accepted = current.rules(policy)
     if (moved_and_removed(base, accepted, proposed)
           else moved_and_removed(base, proposed, accepted))
@@ -48,6 +72,25 @@ pub fn merge(current: Book, rewrites: [Rewrite]) -> Book {
 
   check_nothing_undone(current, merged, rewrites)
   merged
+}
+
+// Whether the merged policy has both sides' changes, and defeats neither.
+pub spec fn is_merged(current: Book, merged: Book, rewrite: Rewrite) -> Bool {
+  Rewrite { policy, base, proposed } = rewrite
+  combines(merged.rules(policy), base, current.rules(policy), proposed)
+    and is_undisputed(current, merged, rewrite)
+}
+
+// Whether `rules` has what either side added or both kept, and nothing else.
+spec fn combines(rules: [Rule], base: [Rule], first: [Rule], second: [Rule]) -> Bool {
+  every rule: Rule {
+    rules.has(rule)
+      == if base.has(rule) {
+        first.has(rule) and second.has(rule)
+      } else {
+        first.has(rule) or second.has(rule)
+      }
+  }
 }
 
 fn check_nothing_undone(current: Book, merged: Book, rewrites: [Rewrite]) {
@@ -149,15 +192,7 @@ fn moved_and_removed(base: [Rule], mover: [Rule], remover: [Rule]) -> Rule? {
 
 // Applies both sides' changes to `base`. Where they compete for a place, `first` wins.
 fn interleave(base: [Rule], first: [Rule], second: [Rule]) -> List<Rule> {
-  // What either side added is there, and what either removed is gone.
-  claim every rule: Rule {
-    result.has(rule)
-      == if base.has(rule) {
-        first.has(rule) and second.has(rule)
-      } else {
-        first.has(rule) or second.has(rule)
-      }
-  }
+  claim combines(result, base, first, second)
 
   (unmoved_in_first, unmoved_in_second) = (left_in_place(base, first), left_in_place(base, second))
   anchors = unmoved_in_first.intersection(unmoved_in_second)

@@ -59,6 +59,12 @@ fn rewrite_of(policy: Str, base: Str, proposed: Str) -> Rewrite {
   Rewrite { policy, base: rules(base), proposed: rules(proposed) }
 }
 
+test "a merge changes the rules that it's asked to, and nothing else" {
+  current = book_of(["a.com: s", "b.com: s", "s: +::1"])
+  expect merge(current, [rewrite_of("a.com", "", "+::2")])
+    == book_of(["a.com: s +::2", "b.com: s", "s: +::1"])
+}
+
 test "an include stands for what its policy permits after the edit" {
   current = book_of(["p: +::1 +::2 -10.0.0.7 a", "a: +10.0.0.7"])
   reordering = rewrite_of("p", "+::1 +::2 a", "a +::1 +::2")

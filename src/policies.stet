@@ -34,3 +34,14 @@ pub data Sender { name: Name, range: Range }
 
 // Policies by name. They're frozen so that the policies before and after an edit can share them.
 pub type Policies = Map<Text, Frozen<Policy>>
+
+// Whether both have the same policies, with the same teams, lookup limits and protected senders.
+pub spec fn have_same_settings(before: Policies, after: Policies) -> Bool {
+  every name: Text {
+    match (before.get(name), after.get(name)) {
+      (some(was), some(now)) => was.teams == now.teams and was.domain == now.domain
+      (none, none) => true
+      else => false
+    }
+  }
+}
