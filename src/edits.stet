@@ -6,7 +6,7 @@ import ./books { Book, Flaw }
 import ./comparison { Comparison }
 import ./merging { Conflict, Rewrite }
 import ./names { Name }
-import ./policies { max_lookups, max_rules, Rule, Rules }
+import ./policies { have_same_settings, max_lookups, max_rules, Rule, Rules }
 import ./registry { Outcome, Override, Registry }
 
 // `rules` is the whole list as the author wants it, having read the policy at `base_revision`.
@@ -58,14 +58,57 @@ pub fn Refusal.response(self) -> http.Response { http.json(409, json.encode(self
 
 // Merges the changes into the current policies, and saves them unless they have to be held.
 pub fn apply(edit registry: Registry, changes: Changes, override: Override?) -> Outcome {
+  claim if succeeds { shows_edit(result.comparison, old registry, changes) }
+  claim if succeeds and result.is_saved {
+    registry.stores(result.comparison.after.book)
+  } else {
+    identical(registry, old registry)
+  }
+
+  claim if succeeds {
+    result.is_saved == (old registry).may_save(
+      result.comparison.before.book, result.comparison.after.book, override,
+    )
+  }
+
+  // What's judged is what a preview or a held edit's report shows.
+  claim if succeeds and preview(old registry, changes) returns shown {
+    identical(result.comparison.after.book, shown.after.book)
+  }
+
   current = registry.book()
   registry.change(current, merge(registry, current, changes), override)
 }
 
 // Compares the current policies with what the changes would make of them.
 pub fn preview(registry: Registry, changes: Changes) -> Comparison {
+  claim if succeeds { shows_edit(result, registry, changes) }
+
   current = registry.book()
   Comparison(current, merge(registry, current, changes))
+}
+
+// Whether it compares the stored policies with what the changes make of them.
+spec fn shows_edit(compared: Comparison, registry: Registry, changes: [Change]) -> Bool {
+  registry.stores(compared.before.book)
+    and is_edited(registry, compared.before.book, compared.after.book, changes)
+}
+
+// Each change is merged from the revision that its author named, and nothing else differs.
+spec fn is_edited(registry: Registry, before: Book, after: Book, changes: [Change]) -> Bool {
+  have_same_settings(before.policies, after.policies)
+    and (every change in changes {
+      registry.history.row((change.policy, change.base_revision)) is some(base)
+        and merging.is_merged(before, after, Rewrite {
+          policy: change.policy,
+          base: base.rules,
+          proposed: change.rules,
+        })
+    })
+    and every name: Text {
+      changes.any(change => change.policy == name)
+        or after.policies.get(name) == before.policies.get(name)
+    }
 }
 
 fn rewrite_for(registry: Registry, change: Change) -> Rewrite {
@@ -79,6 +122,8 @@ fn rewrite_for(registry: Registry, change: Change) -> Rewrite {
 }
 
 fn merge(registry: Registry, current: Book, changes: Changes) -> Book {
+  claim if succeeds { is_edited(registry, current, result, changes) }
+
   rewrites = changes.map(change => rewrite_for(registry, change))
   merging.merge(current, rewrites) catch e {
     fail match e {

@@ -36,9 +36,7 @@ pub fn Registry.change(
   claim identical(result.comparison.before.book, old before)
   claim identical(result.comparison.after.book, old after)
   claim if result.is_saved { @stores(old after) } else { identical(self, old self) }
-  claim result.is_saved
-    == (keeps_limits(old after)
-      and (override?.version == old @version or keeps_senders(old before, old after)))
+  claim result.is_saved == (old self).may_save(old before, old after, override)
 
   if before.policies.any((name, _) => not after.policies.has(name)) {
     panic("a policy was removed")
@@ -58,6 +56,10 @@ pub fn Registry.change(
 
 pub spec fn Registry.stores(self, book: Book) -> Bool {
   every name: Text { @policies.row(name) == book.policies.get(name) }
+}
+
+pub spec fn Registry.may_save(self, before: Book, after: Book, override: Override?) -> Bool {
+  keeps_limits(after) and (override?.version == @version or keeps_senders(before, after))
 }
 
 spec fn keeps_limits(book: Book) -> Bool {
