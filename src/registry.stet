@@ -5,7 +5,7 @@ import server/store
 import ./addresses { Address }
 import ./books { Book }
 import ./comparison { Comparison, is_cut_off, is_over_limit, Verdict }
-import ./policies { Policies, Policy }
+import ./policies { have_same_settings, Policies, Policy }
 
 // Each saved change makes a new version. A policy's revision is the version that last changed it.
 pub type Registry {
@@ -33,6 +33,11 @@ pub fn Registry.change(
   override: Override?,
 ) -> Outcome {
   proved require @stores(before)
+
+  // So an edit of rules can't drop the protection or raise the limit that it's judged by.
+  proved require have_same_settings(before.policies, after.policies)
+    or have_same_rules(before, after)
+
   claim identical(result.comparison.before.book, old before)
   claim identical(result.comparison.after.book, old after)
   claim if result.is_saved { @stores(old after) } else { identical(self, old self) }
@@ -60,6 +65,10 @@ pub spec fn Registry.stores(self, book: Book) -> Bool {
 
 pub spec fn Registry.may_save(self, before: Book, after: Book, override: Override?) -> Bool {
   keeps_limits(after) and (override?.version == @version or keeps_senders(before, after))
+}
+
+spec fn have_same_rules(before: Book, after: Book) -> Bool {
+  every name: Text { before.rules(name) == after.rules(name) }
 }
 
 spec fn keeps_limits(book: Book) -> Bool {
