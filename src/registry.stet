@@ -16,7 +16,11 @@ pub type Registry {
 
 pub Registry is store.Tables
 
-pub fn Registry.new() -> Registry { Registry {} }
+pub fn Registry.new() -> Registry {
+  claim result.is_sound()
+
+  Registry {}
+}
 
 // An administrator's consent to cut off protected senders, given the policies at one version.
 pub check Override { pub readonly version: Int }
@@ -43,6 +47,10 @@ pub fn Registry.change(
   claim if result.is_saved { @stores(old after) } else { identical(self, old self) }
   claim result.is_saved == (old self).may_save(old before, old after, override)
 
+  // No override outlasts a saved change, and the history gains that change and loses nothing.
+  claim if result.is_saved { @version == old @version + 1 }
+  claim if (old self).is_sound() { @is_sound() and @continues(old self) }
+
   if before.policies.any((name, _) => not after.policies.has(name)) {
     panic("a policy was removed")
   }
@@ -56,6 +64,14 @@ pub fn Registry.change(
   is_saved =
     verdict.over_limit.is_empty() and (verdict.cut_off.is_empty() or override?.version == @version)
   if is_saved { @save(comparison.after.book.policies) }
+  prove every name: Text {
+    if (old self).is_sound() {
+      @policy_at(name, old @version) == (old self).policy_at(name, old @version)
+    }
+  } by {
+    past_is_fixed(old self, self, name, old @version)
+  }
+
   Outcome { comparison, verdict, is_saved }
 }
 
@@ -81,13 +97,97 @@ spec fn keeps_senders(before: Book, after: Book) -> Bool {
   }
 }
 
+// The history runs from version 1 to the current one, and it ends with the policies as they are.
+pub spec fn Registry.is_sound(self) -> Bool {
+  @version >= 0 and every name: Text {
+    @policy_at(name, @version) == @policies.row(name) and every revision: Int {
+      1 <= revision <= @version or @history.row((name, revision)) is none
+    }
+  }
+}
+
+// The policy's last revision, up to and including a version.
+spec fn Registry.policy_at(self, name: Text, version: Int) -> Frozen<Policy>? {
+  decreases version
+
+  if version < 1 or version > Int.max_value() { return none }
+  @history.row((name, version)) else @policy_at(name, version - 1)
+}
+
+// Whether its history is the same as the earlier registry's, up to that one's version.
+pub spec fn Registry.continues(self, earlier: Registry) -> Bool {
+  earlier.version <= @version and every name: Text {
+    every revision: Int {
+      revision > earlier.version
+        or @history.row((name, revision)) == earlier.history.row((name, revision))
+    }
+  }
+}
+
+// What a policy was at some version never changes.
+pub proof fn past_is_fixed(earlier: Registry, later: Registry, name: Text, version: Int) {
+  require later.continues(earlier), version <= earlier.version
+  decreases version
+  claim later.policy_at(name, version) == earlier.policy_at(name, version)
+
+  if version >= 1 { past_is_fixed(earlier, later, name, version - 1) }
+}
+
+// A policy stays as it is until its next revision.
+proof fn lasts(registry: Registry, name: Text, since: Int, version: Int) {
+  require 0 <= since <= version
+  require every revision: Int {
+    if since < revision <= version { registry.history.row((name, revision)) is none }
+  }
+
+  decreases version
+  claim registry.policy_at(name, version) == registry.policy_at(name, since)
+
+  if since < version { lasts(registry, name, since, version - 1) }
+}
+
 fn Registry.save(edit self, revised: Policies) {
+  claim @version == old @version + 1
+  claim every name: Text {
+    every revision: Int {
+      @history.row((name, revision))
+        == if revision == @version
+            and revised.has(name)
+            and revised.get(name) != (old @policies).row(name) {
+              revised.get(name)
+            } else {
+              (old @history).row((name, revision))
+            }
+    }
+  }
+
   claim every name: Text {
     @policies.row(name) == (revised.get(name) else (old @policies).row(name))
   }
 
   @version += 1
   for name, policy in revised {
+    invariant @version == old @version + 1
+    invariant every other: Text {
+      @policies.row(other)
+        == if revised.has(other) and not _rest.has(other) {
+          revised.get(other)
+        } else {
+          (old @policies).row(other)
+        }
+    }
+
+    invariant every other: Text {
+      every revision: Int {
+        @history.row((other, revision))
+          == if revision == @version and @policies.row(other) != (old @policies).row(other) {
+            @policies.row(other)
+          } else {
+            (old @history).row((other, revision))
+          }
+      }
+    }
+
     if @policies.get(name) != policy {
       @policies.put(name, policy)
       @history.insert((name, @version), policy)
@@ -104,13 +204,67 @@ pub fn Registry.book(self) -> Book {
 
 // The policies as they were at an earlier version.
 pub fn Registry.book_at(self, version: Int) -> Book {
+  claim every name: Text {
+    if @is_sound() and 0 <= version <= @version {
+      result.policies.get(name) == @policy_at(name, version)
+    }
+  }
+
   var found = Policies()
-  for name in @policies.all().keys() {
-    latest = @history.all().under(name).through((name, version)).reversed().limit(1)
-    if latest.values() is [policy] { found[name] = policy }
+  names = @policies.all().keys()
+  for at, name in names {
+    invariant every other: Text {
+      if @is_sound() and 0 <= version <= @version {
+        found.get(other) == if names[..at].has(other) { @policy_at(other, version) } else { none }
+      }
+    }
+
+    revision = @revision_at(name, version) else continue
+    found[name] = @history.get((name, revision)) else panic("it's one of the history's keys")
+  }
+
+  prove every name: Text {
+    if @is_sound() and 0 <= version <= @version and not names.has(name) {
+      @policy_at(name, version) is none
+    }
+  } by {
+    is_never_removed(self, name, version, @version)
   }
 
   saved_book(found)
+}
+
+// Returns none if the policy hadn't been added by then.
+fn Registry.revision_at(self, name: Str, version: Int) -> Int? {
+  claim if @is_sound() and version >= 0 {
+    @policy_at(name, version)
+      == if result is some(revision) { @history.row((name, revision)) } else { none }
+  }
+
+  found = @history.all().under(name).through((name, version)).reversed().limit(1).keys()
+  revision = found.first()?.1
+  prove if revision is some(last) { last <= version and @history.row((name, last)) is not none }
+  prove every later: Int {
+    if (revision else 0) < later <= version { @history.row((name, later)) is none }
+  }
+
+  prove if @is_sound() and version >= 0 {
+    @policy_at(name, version) == @policy_at(name, revision else 0)
+  } by {
+    lasts(self, name, revision else 0, version)
+  }
+
+  revision
+}
+
+proof fn is_never_removed(registry: Registry, name: Text, since: Int, version: Int) {
+  require since <= version <= Int.max_value()
+  decreases version - since
+  claim if registry.policy_at(name, since) is not none {
+    registry.policy_at(name, version) is not none
+  }
+
+  if since < version { is_never_removed(registry, name, since, version - 1) }
 }
 
 // One policy and all that it reaches, which is quicker to gather than the whole book.
@@ -125,9 +279,9 @@ fn Registry.policy(self, name: Str) -> Frozen<Policy> {
 }
 
 pub fn Registry.revision(self, name: Str) -> Int {
-  [(_, revision)] =
-    @history.all().under(name).reversed().limit(1).keys() else panic("there's no such policy")
-  revision
+  claim if @is_sound() { @history.row((name, result)) == @policies.row(name) }
+
+  @revision_at(name, @version) else panic("there's no such policy")
 }
 
 fn saved_book(take saved: Policies) -> Book {
