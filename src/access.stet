@@ -19,17 +19,17 @@ pub fn check_insider(state: State, caller: SignedIn<Text>) {
 }
 
 // Fails with 404 if one of the policies doesn't exist.
-pub fn may_edit(state: State, author: Member, changes: [Change]) -> Bool {
+pub fn may_edit(state: State, user_id: Str, role: Int, changes: [Change]) -> Bool {
   changes.all(change => {
     policy =
       state.registry.policies.get(change.policy) else fail error.not_found("there's no such policy")
-    author.role >= admin_role or policy.teams.any(team => state.seats.has((author.id, team)))
+    role >= admin_role or policy.teams.any(team => state.seats.has((user_id, team)))
   })
 }
 
 // A held edit doesn't outlast the right to make it.
 pub fn check_author_may_still_edit(state: State, tx: Tx, held: Edit) {
-  if not may_edit(state, member(tx, held.author_id), held.changes) {
+  if not may_edit(state, held.author_id, member(tx, held.author_id).role, held.changes) {
     fail error.conflict("the author may no longer edit these policies", code: "author_lost_access")
   }
 }

@@ -86,7 +86,7 @@ fn submit(caller: SignedIn<Text>, request: Request, body: Submission) -> Respons
   database.write(request, caller, (state, tx) => {
     access.check_insider(state, caller)
     author = access.member(tx, tx.user_id)
-    if not access.may_edit(state, author, body.changes) {
+    if not access.may_edit(state, tx.user_id, tx.role, body.changes) {
       fail error.forbidden("only a policy's own teams can edit it", code: "not_your_policy")
     }
 

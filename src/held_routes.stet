@@ -76,6 +76,7 @@ fn reject(caller: SignedIn<Text>, request: Request, id: Str) -> Response {
 fn held_edit(state: State, id: Str) -> Edit {
   found = error.found(state.edits.get(id))
   if found.status is not :held { fail error.conflict("the edit isn't held", code: "not_held") }
+  if found.closing is not none { panic("an edit that's been closed is never held again") }
   found
 }
 

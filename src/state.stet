@@ -40,26 +40,33 @@ pub State is saved_state.Stored {
   keeps_members = true
 
   // Loops, lookup limits and protected senders are judged by `Registry.change`. These are the rules
-  // about who may make a change.
+  // about who may make a change. Each is proved for every route, and checked on every write too.
   fn rules(before: State, after: State, edit tx: Tx) {
     // A new table won't compile until it's listed here.
     State { seats, registry, edits } = after
     is_admin = tx.role >= admin_role
 
     seats_by_admin = seats.all_changes(before.seats, (_, _, _) => is_admin)
-    tx.guard_rule("only an administrator changes a team", seats_by_admin)
+    kept_seats_by_admin = tx.keeps_rule("only an administrator changes a team", seats_by_admin)
+    proved require kept_seats_by_admin
 
     settings_by_admin = registry.policies.all_changes(before.registry.policies, (_, was, now) => {
       is_admin or (was?.teams == now?.teams and was?.domain == now?.domain)
     })
 
-    tx.guard_rule("only an administrator adds a policy or changes its settings", settings_by_admin)
+    kept_settings_by_admin = tx.keeps_rule(
+      "only an administrator adds a policy or changes its settings",
+      settings_by_admin,
+    )
+    proved require kept_settings_by_admin
 
     edited_by_team = registry.policies.all_old_rows(before.registry.policies, policy => {
       is_admin or policy.teams.any(team => before.seats.has((tx.user_id, team)))
     })
 
-    tx.guard_rule("only a policy's teams and the administrators edit it", edited_by_team)
+    kept_edited_by_team =
+      tx.keeps_rule("only a policy's teams and the administrators edit it", edited_by_team)
+    proved require kept_edited_by_team
 
     only_closed = edits.all_changes(before.edits, (_, was, now) => match (was, now) {
       (none, _) => true
@@ -67,15 +74,17 @@ pub State is saved_state.Stored {
       (some(_), none) => false
     })
 
-    tx.guard_rule("an edit never changes, except to be closed once", only_closed)
+    kept_only_closed = tx.keeps_rule("an edit never changes, except to be closed once", only_closed)
+    proved require kept_only_closed
 
     closed_by_right = edits.all_changes(before.edits, (_, was, now) => {
       was is none or is_admin or (was?.author_id == tx.user_id and now?.status is some(:rejected))
     })
 
-    tx.guard_rule(
+    kept_closed_by_right = tx.keeps_rule(
       "only an administrator closes an edit, unless its author withdraws it",
       closed_by_right,
     )
+    proved require kept_closed_by_right
   }
 }
