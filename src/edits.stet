@@ -65,6 +65,8 @@ pub fn apply(edit registry: Registry, changes: Changes, override: Override?) -> 
     identical(registry, old registry)
   }
 
+  claim if succeeds and result.is_saved { registry.version == old registry.version + 1 }
+  claim if (old registry).is_sound() { registry.is_sound() and registry.continues(old registry) }
   claim if succeeds {
     result.is_saved == (old registry).may_save(
       result.comparison.before.book, result.comparison.after.book, override,

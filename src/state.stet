@@ -1,7 +1,7 @@
 // The stored data, and the rules that every change to it has to pass.
 import server/saved_state { Tx }
 import server/store
-import ./edits { Edit }
+import ./edits { Edit, Status }
 import ./registry { Registry }
 
 // The lowest role that counts as an administrator's.
@@ -40,7 +40,8 @@ pub State is saved_state.Stored {
   keeps_members = true
 
   // Loops, lookup limits and protected senders are judged by `Registry.change`. These are the rules
-  // about who may make a change. Each is proved for every route, and checked on every write too.
+  // about who may make a change, and how it's recorded. Each is proved for every route, and all but
+  // the last are checked on every write too.
   fn rules(before: State, after: State, edit tx: Tx) {
     // A new table won't compile until it's listed here.
     State { seats, registry, edits } = after
@@ -86,5 +87,40 @@ pub State is saved_state.Stored {
       closed_by_right,
     )
     proved require kept_closed_by_right
+
+    // So no route can get round the gate's rule about settings by calling it twice.
+    is_new_version = registry.version == before.registry.version + 1
+    one_version = is_new_version
+      or (registry.version == before.registry.version
+        and registry.policies.all_changes(before.registry.policies, (_, _, _) => false))
+    kept_one_version = tx.keeps_rule("changing the policies makes one new version", one_version)
+    proved require kept_one_version
+
+    this_version = Status.accepted(registry.version)
+    accepts_edit = not edits.all_changes(before.edits, (_, _, now) => now?.status != this_version)
+    rules_by_edit = accepts_edit
+      or registry.policies.all_changes(
+        before.registry.policies,
+        (_, was, now) => (was?.rules else []) == (now?.rules else []),
+      )
+    kept_rules_by_edit = tx.keeps_rule("only an accepted edit changes rules", rules_by_edit)
+    proved require kept_rules_by_edit
+
+    accepted_as_saved = edits.all_changes(before.edits, (_, _, now) => {
+      now?.status is not some(:accepted(_)) or (now?.status == this_version and is_new_version)
+    })
+
+    kept_accepted_as_saved =
+      tx.keeps_rule("an edit is accepted only as the version that's saved", accepted_as_saved)
+    proved require kept_accepted_as_saved
+
+    // The history stays true, and its past is never rewritten.
+    if not tx.skips_proof {
+      proved require if before.registry.is_sound() {
+        registry.is_sound() and registry.continues(before.registry)
+      }
+    }
   }
 }
+
+pub proof fn new_state_is_sound() { claim State {}.registry.is_sound() }

@@ -5,12 +5,16 @@ import ./edits { Change, Status }
 import ./samples
 import ./policies { Domain, Policy }
 
-// Returns whether the rules let someone with this id and role make the change.
-fn is_allowed(before: State, user_id: Str, role: Int, change: fn(edit State)) -> Bool {
+// Returns the first rule that stops someone with this id and role from making the change.
+fn broken_rule(before: State, user_id: Str, role: Int, change: fn(edit State)) -> Text? {
   var after = copy before, tx = saved_state.fake_tx(user_id, Moment.epoch(), role)
   change(edit after)
   saved_state.run_rules(before, after, edit tx)
-  tx.broken_rule is none
+  tx.broken_rule.map(rule => "{rule.text()}")
+}
+
+fn is_allowed(before: State, user_id: Str, role: Int, change: fn(edit State)) -> Bool {
+  broken_rule(before, user_id, role, change) is none
 }
 
 test "only an administrator changes a team" {
@@ -23,6 +27,12 @@ test "only an administrator changes a team" {
 fn put_policy(edit state: State, policy: Policy) {
   book = Book.of(Map.of_pairs([("shared", Frozen.of(policy))])) catch _ { panic("a bad book") }
   _ = state.registry.change(state.registry.book(), book, none)
+}
+
+// Saves the edit "e" as accepted, along with the policy that it makes.
+fn accept(edit state: State, policy: Policy) {
+  put_policy(edit state, policy)
+  state.edits.put("e", Edit { ..held_by_ann, status: :accepted(state.registry.version) })
 }
 
 const red_policy = Policy { teams: ["red"] }
@@ -52,8 +62,7 @@ test "only a policy's teams and the administrators edit it" {
   (user_id, role, expected) =
     each(("ann", 0, true), ("bo", 0, false), ("", 0, false), ("bo", admin_role, true))
   edited = Policy { ..red_policy, rules: samples.rules("+all") }
-  expect is_allowed(with_teams(), user_id, role, state => put_policy(edit state, edited))
-    == expected
+  expect is_allowed(with_teams(), user_id, role, state => accept(edit state, edited)) == expected
 }
 
 const held_by_ann = Edit {
@@ -66,7 +75,7 @@ const held_by_ann = Edit {
 }
 
 fn with_edit(status: Status) -> State {
-  var state = State {}
+  var state = with_teams()
   state.edits.put("e", Edit { ..held_by_ann, status })
   state
 }
@@ -78,8 +87,9 @@ test "an edit never changes, except to be closed once" {
     (Status.accepted(2), Edit { ..held_by_ann, status: :accepted(3) }),
   )
 
-  expect not is_allowed(with_edit(status), "root", admin_role, state => state.edits.put("e", now))
-  expect not is_allowed(with_edit(status), "root", admin_role, state => state.edits.remove("e"))
+  (before, rule) = (with_edit(status), "an edit never changes, except to be closed once")
+  expect broken_rule(before, "root", admin_role, state => state.edits.put("e", now)) == rule
+  expect broken_rule(before, "root", admin_role, state => state.edits.remove("e")) == rule
 }
 
 test "only an administrator closes an edit, unless its author withdraws it" {
@@ -90,7 +100,43 @@ test "only an administrator closes an edit, unless its author withdraws it" {
     ("bo", 0, Status.rejected, false),
   )
 
-  closed = Edit { ..held_by_ann, status }
-  expect is_allowed(with_edit(:held), user_id, role, state => state.edits.put("e", closed))
-    == expected
+  expect expected == is_allowed(with_edit(:held), user_id, role, state => {
+    if status is :accepted(_) { put_policy(edit state, red_policy) }
+    state.edits.put("e", Edit { ..held_by_ann, status })
+  })
+}
+
+test "changing the policies makes one new version" {
+  rule = "changing the policies makes one new version"
+  published = Policy { ..red_policy, domain: Domain { lookup_limit: 1 } }
+  expect rule == broken_rule(with_teams(), "root", admin_role, state => {
+    put_policy(edit state, published)
+    accept(edit state, Policy { ..published, rules: samples.rules("+all") })
+  })
+
+  // These put another registry in its place, at an earlier version and at the same one.
+  expect rule == broken_rule(with_teams(), "root", admin_role, state => state.registry = Registry())
+  expect rule == broken_rule(with_teams(), "root", admin_role, state => {
+    state.registry = Registry()
+    put_policy(edit state, published)
+  })
+}
+
+test "only an accepted edit changes rules" {
+  edited = Policy { ..red_policy, rules: samples.rules("+all") }
+  status = each(Status.held, Status.rejected)
+  expect "only an accepted edit changes rules"
+    == broken_rule(with_teams(), "root", admin_role, state => {
+      put_policy(edit state, edited)
+      state.edits.put("e", Edit { ..held_by_ann, status })
+    })
+}
+
+test "an edit is accepted only as the version that's saved" {
+  (saves, version) = each((false, 1), (false, 2), (true, 1), (true, 3))
+  rule = "an edit is accepted only as the version that's saved"
+  expect rule == broken_rule(with_edit(:held), "root", admin_role, state => {
+    if saves { put_policy(edit state, red_policy) }
+    state.edits.put("e", Edit { ..held_by_ann, status: :accepted(version) })
+  })
 }
