@@ -73,6 +73,9 @@ pub fn apply(edit registry: Registry, changes: Changes, override: Override?) -> 
     )
   }
 
+  // An edit of the latest revisions has no conflict, and is never refused as `undoes_change`.
+  claim if fails Refusal(refusal) { is_flaw(refusal) or is_stale(old registry, changes) }
+
   // What's judged is what a preview or a held edit's report shows.
   claim if succeeds and preview(old registry, changes) returns shown {
     identical(result.comparison.after.book, shown.after.book)
@@ -85,9 +88,19 @@ pub fn apply(edit registry: Registry, changes: Changes, override: Override?) -> 
 // Compares the current policies with what the changes would make of them.
 pub fn preview(registry: Registry, changes: Changes) -> Comparison {
   claim if succeeds { shows_edit(result, registry, changes) }
+  claim if fails Refusal(refusal) { is_flaw(refusal) or is_stale(registry, changes) }
 
   current = registry.book()
   Comparison(current, merge(registry, current, changes))
+}
+
+// Whether the refusal is for the policies that the edit would make, and not for its merge.
+spec fn is_flaw(refusal: Refusal) -> Bool {
+  refusal.error is "inclusion_loop" | "unknown_policy" | "too_many_lookups"
+}
+
+spec fn is_stale(registry: Registry, changes: [Change]) -> Bool {
+  any change in changes { not registry.is_latest(change.policy, change.base_revision) }
 }
 
 // Whether it compares the stored policies with what the changes make of them.
@@ -96,7 +109,8 @@ spec fn shows_edit(compared: Comparison, registry: Registry, changes: [Change]) 
     and is_edited(registry, compared.before.book, compared.after.book, changes)
 }
 
-// Each change is merged from the revision that its author named, and nothing else differs.
+// Each change is merged from the revision that its author named, and one that names the latest
+// gets just the author's list. Nothing else differs.
 spec fn is_edited(registry: Registry, before: Book, after: Book, changes: [Change]) -> Bool {
   have_same_settings(before.policies, after.policies)
     and (every change in changes {
@@ -106,6 +120,11 @@ spec fn is_edited(registry: Registry, before: Book, after: Book, changes: [Chang
           base: base.rules,
           proposed: change.rules,
         })
+    })
+    and (every change in changes {
+      if registry.is_latest(change.policy, change.base_revision) {
+        after.rules(change.policy) == change.rules
+      }
     })
     and every name: Text {
       changes.any(change => change.policy == name)
@@ -124,7 +143,9 @@ fn rewrite_for(registry: Registry, change: Change) -> Rewrite {
 }
 
 fn merge(registry: Registry, current: Book, changes: Changes) -> Book {
+  proved require registry.stores(current)
   claim if succeeds { is_edited(registry, current, result, changes) }
+  claim if fails Refusal(refusal) { is_flaw(refusal) or is_stale(registry, changes) }
 
   rewrites = changes.map(change => rewrite_for(registry, change))
   merging.merge(current, rewrites) catch e {

@@ -28,6 +28,23 @@ pub fn merge(current: Book, rewrites: [Rewrite]) -> Book {
     every rewrite in rewrites { is_merged(current, result, rewrite) }
   }
 
+  // An author who read the rules as they are now gets just their own list, and has no conflict.
+  claim every rewrite in rewrites {
+    if succeeds and is_current(current, rewrite) {
+      result.rules(rewrite.policy) == rewrite.proposed
+    }
+  }
+
+  claim if fails Conflict.undoes_change(policy, _) {
+    any rewrite in rewrites {
+      rewrite.policy == policy and not is_current(current, rewrite)
+    }
+  }
+
+  claim if fails Conflict(_) {
+    any rewrite in rewrites { not is_current(current, rewrite) }
+  }
+
   // Nothing else changes.
   claim if succeeds { have_same_settings(current.policies, result.policies) }
   claim every name: Text {
@@ -48,18 +65,12 @@ pub fn merge(current: Book, rewrites: [Rewrite]) -> Book {
     invariant every done in rewrites[..at] {
       chosen.get(done.policy) is some(saved)
         and combines(saved.rules, done.base, current.rules(done.policy), done.proposed)
+        and if is_current(current, done) { saved.rules == done.proposed }
     }
 
-    accepted = current.rules(policy)
-    if (moved_and_removed(base, accepted, proposed)
-          else moved_and_removed(base, proposed, accepted))
-        is some(rule) {
-      fail Conflict.moved_and_removed(policy, rule)
-    }
+    invariant ambiguous.is_empty() or any done in rewrites[..at] { not is_current(current, done) }
 
-    (rules, other_rules) =
-      (interleave(base, accepted, proposed), interleave(base, proposed, accepted))
-    if rules.size > max_rules { fail Conflict.too_many_rules(policy) }
+    (rules, other_rules) = both_orders(policy, base, current.rules(policy), proposed)
     if rules != other_rules { ambiguous.push(policy) }
     set_rules(edit chosen, policy, rules)
     set_rules(edit other, policy, other_rules)
@@ -72,6 +83,31 @@ pub fn merge(current: Book, rewrites: [Rewrite]) -> Book {
 
   check_nothing_undone(current, merged, rewrites)
   merged
+}
+
+// Returns the merged list if the accepted side goes first, and if the author's does.
+fn both_orders(
+  policy: Str,
+  base: Rules,
+  accepted: [Rule],
+  proposed: Rules,
+) -> (List<Rule>, List<Rule>) {
+  claim if succeeds { combines(result.0, base, accepted, proposed) }
+  claim if accepted == base { succeeds and result.0 == proposed and result.1 == proposed }
+
+  if accepted == base { return (proposed, proposed) }
+  if (moved_and_removed(base, accepted, proposed) else moved_and_removed(base, proposed, accepted))
+      is some(rule) {
+    fail Conflict.moved_and_removed(policy, rule)
+  }
+
+  rules = interleave(base, accepted, proposed)
+  if rules.size > max_rules { fail Conflict.too_many_rules(policy) }
+  (rules, interleave(base, proposed, accepted))
+}
+
+spec fn is_current(current: Book, rewrite: Rewrite) -> Bool {
+  rewrite.base == current.rules(rewrite.policy)
 }
 
 // Whether the merged policy has both sides' changes, and defeats neither.

@@ -279,9 +279,14 @@ fn Registry.policy(self, name: Str) -> Frozen<Policy> {
 }
 
 pub fn Registry.revision(self, name: Str) -> Int {
-  claim if @is_sound() { @history.row((name, result)) == @policies.row(name) }
+  claim if @is_sound() { @is_latest(name, result) }
 
   @revision_at(name, @version) else panic("there's no such policy")
+}
+
+// Whether that revision of the policy is the policy as it is now.
+pub spec fn Registry.is_latest(self, name: Text, revision: Int) -> Bool {
+  @policies.row(name) is not none and @history.row((name, revision)) == @policies.row(name)
 }
 
 fn saved_book(take saved: Policies) -> Book {
