@@ -11,8 +11,22 @@ pub type Flaw = inclusion_loop(List<Text>) | unknown_policy(Text) | too_many_loo
 pub fn Book.of(take policies: Policies) -> Book {
   claim if succeeds { identical(result.policies, old policies) }
 
+  // It accepts all policies that could be a book, and a loop that it shows is really there.
+  claim every book: Book {
+    if identical(book.policies, old policies) { succeeds }
+  }
+
+  claim if fails Flaw.inclusion_loop(chain) { is_loop(old policies, chain) }
+
   var counts = Map<Text, Lookups>(), path = List<Text>()
-  for name, _ in policies { _ = count_lookups(policies, name, edit path, edit counts) }
+  for name, _ in policies {
+    invariant path.is_empty()
+    invariant every book: Book {
+      if identical(book.policies, policies) { agrees(counts, book) }
+    }
+
+    _ = count_lookups(policies, name, edit path, edit counts)
+  }
 
   Book { policies, counts }
 }
@@ -28,6 +42,16 @@ fn count_lookups(
   proved require are_right(counts, policies)
   claim if succeeds { are_right(counts, policies) and counts.get(name) == result }
   claim if succeeds { path == old path and only_adds(old counts, counts, path) }
+  proved require is_chain(policies, path + [name])
+  claim if fails Flaw.inclusion_loop(chain) { is_loop(policies, chain) }
+  claim every book: Book {
+    if identical(book.policies, policies)
+        and policies.has(name)
+        and agrees(old counts, book)
+        and (every above in old path { book.lookups(above) > book.lookups(name) }) {
+      succeeds and agrees(counts, book)
+    }
+  }
 
   if counts.get(name) is some(known) { return known }
   if path.find(name) is some(start) { fail Flaw.inclusion_loop(path[start..] + [name]) }
@@ -37,9 +61,24 @@ fn count_lookups(
   for at, rule in policy.rules {
     invariant path == old path + [name] and only_adds(old counts, counts, path)
     invariant are_right(counts, policies) and adds_up(counts, policy.rules[..at], total)
+    invariant every book: Book {
+      if identical(book.policies, policies)
+          and agrees(old counts, book)
+          and (every above in old path { book.lookups(above) > book.lookups(name) }) {
+        agrees(counts, book) and total == policy.rules[..at].sum(each => cost(book.counts, each))
+      }
+    }
 
     if rule is :include(included) {
       spec earlier = counts
+      prove every book: Book {
+        if identical(book.policies, policies) {
+          book.lookups(included) < book.lookups(name) and policies.has(included)
+        }
+      } by {
+        included_needs_fewer(book, name, included)
+      }
+
       total += 1 + count_lookups(policies, included, edit path, edit counts)
       proof still_adds_up(earlier, counts, policy.rules[..at])
     }
@@ -55,6 +94,24 @@ fn count_lookups(
   }
 
   count
+}
+
+// Whether each policy includes the next.
+spec fn is_chain(policies: Policies, chain: [Text]) -> Bool {
+  every i in 1..chain.size {
+    policies.get(chain[i - 1]) is some(policy)
+      and any rule in policy.rules { rule is :include(next) and next == chain[i] }
+  }
+}
+
+spec fn is_loop(policies: Policies, chain: [Text]) -> Bool {
+  chain.size >= 2 and chain[0] == chain[chain.size - 1] and is_chain(policies, chain)
+}
+
+spec fn agrees(counts: Map<Text, Lookups>, book: Book) -> Bool {
+  every name: Text {
+    if counts.get(name) is some(count) { count == book.lookups(name) }
+  }
 }
 
 spec fn are_right(counts: Map<Text, Lookups>, policies: Policies) -> Bool {
