@@ -5,7 +5,7 @@ import ./address_sets { AddressSet, covers }
 import ./addresses { Address, Range }
 import ./blame { Blame }
 import ./books { Book }
-import ./comparison { Comparison, Verdict }
+import ./comparison { Comparison, is_cut_off, is_over_limit, Verdict }
 import ./expansion { permits }
 import ./paging { PageWanted }
 import ./policies { Sender }
@@ -82,24 +82,89 @@ spec fn is_unchanged(before: Book, after: Book, name: Str) -> Bool {
   }
 }
 
-fn report_on(edit comparison: Comparison, name: Str) -> DomainReport {
-  claim result.name == name
-  claim every address: Address {
-    covers(result.gained, address)
-      == (not permits(comparison.before.book, name, address)
-        and permits(comparison.after.book, name, address))
-  }
+// Whether the report has exactly what its domain gains and loses, and what each sender loses.
+spec fn is_exact(report: DomainReport, before: Book, after: Book) -> Bool {
+  name = report.name
+  senders = before.domain(name)?.protected_senders else []
+  (every address: Address {
+    covers(report.gained, address) == only_permits(after, before, name, address)
+  })
+    and (every address: Address {
+      covers(report.lost, address) == only_permits(before, after, name, address)
+    })
+    and are_losses(report.cut_off, senders, before, after, name)
+    and report.lookups_before == before.lookups(name)
+    and report.lookups_after == after.lookups(name)
+    and report.lookup_limit == after.domain(name)?.lookup_limit
+    and (report.over_limit is not none) == is_over_limit(after, name)
+}
 
-  claim every address: Address {
-    covers(result.lost, address)
-      == (permits(comparison.before.book, name, address)
-        and not permits(comparison.after.book, name, address))
+spec fn only_permits(one: Book, other: Book, name: Str, address: Address) -> Bool {
+  permits(one, name, address) and not permits(other, name, address)
+}
+
+spec fn are_losses(
+  losses: [SenderLoss],
+  senders: [Sender],
+  before: Book,
+  after: Book,
+  name: Str,
+) -> Bool {
+  (every loss in losses {
+    any sender in senders { is_loss(loss, sender, before, after, name) }
+  })
+    and every sender in senders {
+      keeps_all(sender, before, after, name)
+        or any loss in losses { is_loss(loss, sender, before, after, name) }
+    }
+}
+
+// Whichever sender it belongs to, an address is shown as cut off exactly if it needs an override.
+pub proof fn shows_all_that_is_cut_off(
+  report: DomainReport,
+  before: Book,
+  after: Book,
+  address: Address,
+) {
+  require is_exact(report, before, after)
+  claim is_cut_off(before, after, report.name, address)
+    == any loss in report.cut_off { covers(loss.lost, address) }
+}
+
+spec fn is_loss(loss: SenderLoss, sender: Sender, before: Book, after: Book, name: Str) -> Bool {
+  loss.sender == sender.name
+    and not keeps_all(sender, before, after, name)
+    and every address: Address {
+      covers(loss.lost, address)
+        == (sender.range.first <= address <= sender.range.last
+          and only_permits(before, after, name, address))
+    }
+}
+
+spec fn keeps_all(sender: Sender, before: Book, after: Book, name: Str) -> Bool {
+  every address: Address {
+    not (sender.range.first <= address <= sender.range.last
+      and only_permits(before, after, name, address))
   }
+}
+
+fn report_on(edit comparison: Comparison, name: Str) -> DomainReport {
+  claim identical(comparison.before.book, old comparison.before.book)
+  claim identical(comparison.after.book, old comparison.after.book)
+  claim result.name == name and is_exact(result, comparison.before.book, comparison.after.book)
 
   difference = comparison.difference(name)
   (before, after) = (comparison.before.book, comparison.after.book)
   domain = after.domain(name) else panic("it isn't a domain")
-  is_over_limit = after.lookups(name) > domain.lookup_limit
+  senders = before.domain(name)?.protected_senders else []  // as for the verdict
+  var cut_off = List<SenderLoss>()
+  for at, sender in senders {
+    invariant are_losses(cut_off, senders[..at], before, after, name)
+
+    if loss_of(sender, difference.lost, before, after, name) is some(loss) { cut_off.push(loss) }
+  }
+
+  is_over = after.lookups(name) > domain.lookup_limit
   DomainReport {
     name,
     gained: difference.gained.listed(),
@@ -107,10 +172,8 @@ fn report_on(edit comparison: Comparison, name: Str) -> DomainReport {
     lookups_before: before.lookups(name),
     lookups_after: after.lookups(name),
     lookup_limit: domain.lookup_limit,
-    over_limit: if is_over_limit { blame.for_lookups(before, after, name) } else { none },
-    cut_off: domain.protected_senders.filter_map(
-      sender => loss_of(sender, difference.lost, before, after, name)
-    ),
+    over_limit: if is_over { blame.for_lookups(before, after, name) } else { none },
+    cut_off,
   }
 }
 
@@ -121,6 +184,16 @@ fn loss_of(
   after: Book,
   domain: Str,
 ) -> SenderLoss? {
+  proved require every address: Address {
+    all_lost.has(address) == only_permits(before, after, domain, address)
+  }
+
+  claim if result is some(loss) {
+    is_loss(loss, sender, before, after, domain)
+  } else {
+    keeps_all(sender, before, after, domain)
+  }
+
   lost = all_lost.intersection(AddressSet.of(sender.range))
   first = try lost.first()
   SenderLoss {
