@@ -39,6 +39,8 @@ pub fn is_affected(before: Book, after: Book, name: Str) -> Bool {
     permits(before, name, address) == permits(after, name, address)
   }
 
+  claim result or before.lookups(name) == after.lookups(name)
+
   if before.rules(name) != after.rules(name) { return true }
   for at, rule in before.rules(name) {
     invariant every earlier in before.rules(name)[..at] {
@@ -49,9 +51,15 @@ pub fn is_affected(before: Book, after: Book, name: Str) -> Bool {
       }
     }
 
+    invariant every earlier in before.rules(name)[..at] {
+      if earlier is :include(included) { before.lookups(included) == after.lookups(included) }
+    }
+
     if rule is :include(included) and is_affected(before, after, included) { return true }
   }
 
+  proof books.lookups_add_up(before, name)
+  proof books.lookups_add_up(after, name)
   false
 }
 
@@ -74,16 +82,17 @@ spec fn is_protected(senders: [Sender], address: Address) -> Bool {
   any sender in senders { sender.range.first <= address <= sender.range.last }
 }
 
+pub spec fn Comparison.has_verdict(self, verdict: Verdict) -> Bool {
+  every name: Text {
+    verdict.over_limit.has(name) == is_over_limit(@after.book, name)
+      and verdict.cut_off.has(name)
+        == any address: Address { is_cut_off(@before.book, @after.book, name, address) }
+  }
+}
+
 pub fn Comparison.verdict(edit self) -> Verdict {
   claim identical(@before.book, old @before.book) and identical(@after.book, old @after.book)
-  claim every name: Text {
-    result.over_limit.has(name) == is_over_limit(@after.book, name)
-  }
-
-  claim every name: Text {
-    result.cut_off.has(name)
-      == any address: Address { is_cut_off(@before.book, @after.book, name, address) }
-  }
+  claim @has_verdict(result)
 
   (before, after) = (copy @before.book, copy @after.book)
   var cut_off = List<Text>()

@@ -154,6 +154,11 @@ fn show_report(caller: SignedIn<Text>, request: Request, id: Str, wanted: PageWa
 }
 
 fn preview_response(registry: Registry, changes: Changes, wanted: PageWanted) -> Response {
+  // The version that an administrator would override is that of the policies in the report.
+  claim before reports.page(shown, _, version, _) {
+    version == registry.version and edits.shows_edit(shown, registry, changes)
+  }
+
   compared = edits.preview(registry, changes) catch refusal { return refusal.response() }
   report_response(compared, registry.version, wanted)
 }

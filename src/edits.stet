@@ -59,6 +59,7 @@ pub fn Refusal.response(self) -> http.Response { http.json(409, json.encode(self
 // Merges the changes into the current policies, and saves them unless they have to be held.
 pub fn apply(edit registry: Registry, changes: Changes, override: Override?) -> Outcome {
   claim if succeeds { shows_edit(result.comparison, old registry, changes) }
+  claim if succeeds { result.comparison.has_verdict(result.verdict) }
   claim if succeeds and result.is_saved {
     registry.stores(result.comparison.after.book)
   } else {
@@ -104,7 +105,7 @@ spec fn is_stale(registry: Registry, changes: [Change]) -> Bool {
 }
 
 // Whether it compares the stored policies with what the changes make of them.
-spec fn shows_edit(compared: Comparison, registry: Registry, changes: [Change]) -> Bool {
+pub spec fn shows_edit(compared: Comparison, registry: Registry, changes: [Change]) -> Bool {
   registry.stores(compared.before.book)
     and is_edited(registry, compared.before.book, compared.after.book, changes)
 }

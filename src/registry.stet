@@ -44,6 +44,7 @@ pub fn Registry.change(
 
   claim identical(result.comparison.before.book, old before)
   claim identical(result.comparison.after.book, old after)
+  claim result.comparison.has_verdict(result.verdict)
   claim if result.is_saved { @stores(old after) } else { identical(self, old self) }
   claim result.is_saved == (old self).may_save(old before, old after, override)
 

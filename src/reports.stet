@@ -44,9 +44,37 @@ pub fn page(
   version: Int,
   wanted: PageWanted,
 ) -> Report {
+  proved require comparison.has_verdict(verdict)
+  spec before = (old comparison).before.book
+  spec after = (old comparison).after.book
+
+  // Every page names all the domains that stand in the edit's way.
+  claim result.version == version
+  claim result.over_limit == verdict.over_limit and result.cut_off == verdict.cut_off
+  claim every report in result.domains {
+    is_exact(report, before, after) and is_on_page(report.name, wanted.from, result.next)
+  }
+
+  // So the pages together leave out no domain that changes, and they come to an end.
+  claim every name: Text {
+    if after.domain(name) is not none and is_on_page(name, wanted.from, result.next) {
+      is_unchanged(before, after, name) or any report in result.domains { report.name == name }
+    }
+  }
+
+  claim result.domains.size <= wanted.limit
+  claim if result.next is some(next) { next > wanted.from and not result.domains.is_empty() }
+
   affected = affected_domains(comparison.before.book, comparison.after.book)
+  names = affected.filter(name => name >= wanted.from).sorted()
   var domains = List<DomainReport>(), ranges = 0, next: Text? = none
-  for name in affected.filter(name => name >= wanted.from).sorted() {
+  for at, name in names {
+    invariant identical(comparison.before.book, before) and identical(comparison.after.book, after)
+    invariant next is none and domains.size == at <= wanted.limit and (at > 0 or ranges == 0)
+    invariant every i in 0..at {
+      domains[i].name == names[i] and is_exact(domains[i], before, after)
+    }
+
     if domains.size == wanted.limit or ranges >= page_ranges {
       next = name
       break
@@ -60,7 +88,15 @@ pub fn page(
   Report { version, over_limit: verdict.over_limit, cut_off: verdict.cut_off, domains, next }
 }
 
+spec fn is_on_page(name: Str, from: Str, next: Text?) -> Bool {
+  from <= name and if next is some(end) { name < end }
+}
+
 fn affected_domains(before: Book, after: Book) -> List<Text> {
+  claim every j in 0..result.size {
+    every i in 0..j { result[i] != result[j] }
+  }
+
   // Nothing changes for a domain that's left out.
   claim every name: Text {
     if after.domain(name) is not none and not result.has(name) { is_unchanged(before, after, name) }
@@ -77,7 +113,7 @@ fn affected_domains(before: Book, after: Book) -> List<Text> {
 }
 
 spec fn is_unchanged(before: Book, after: Book, name: Str) -> Bool {
-  every address: Address {
+  before.lookups(name) == after.lookups(name) and every address: Address {
     permits(before, name, address) == permits(after, name, address)
   }
 }

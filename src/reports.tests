@@ -28,3 +28,19 @@ test "the pages have each domain that reaches the edit, in order, and no other" 
   second = report(lines, ["s: +::1"], PageWanted { from: "d.com", limit: 1 })
   expect second.domains.map(domain => domain.name) == ["d.com"] and second.next is none
 }
+
+test "each sender is shown its own part of a loss, even where they overlap" {
+  protected_senders = [("wide", "10.0.0.0/24"), ("safe", "10.0.0.1"), ("host", "10.0.0.9")].map(
+    ((name, range)) => Sender { name, range: samples.range(range) }
+  )
+  domain = policies.Domain { lookup_limit: 0, protected_senders }
+  books = ["+10.0.0.0/24", "-10.0.0.9 -10.0.0.7 +10.0.0.0/24"].map(text => {
+    policy = policies.Policy { rules: samples.rules(text), domain }
+    Book.of(Map.of_pairs([("a.com", Frozen.of(policy))])) catch _ { panic("a bad book") }
+  })
+
+  var compared = Comparison(books[0], books[1])
+  losses = report_on(edit compared, "a.com").cut_off
+  expect losses.map(loss => "{loss.sender} from {loss.first_lost}: {json.encode(loss.lost)}")
+    == [`wide from 10.0.0.7: ["10.0.0.7","10.0.0.9"]`, `host from 10.0.0.9: ["10.0.0.9"]`]
+}
