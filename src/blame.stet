@@ -2,7 +2,7 @@
 import json { Json }
 import ./addresses { Address }
 import ./books { Book }
-import ./expansion { Link }
+import ./expansion { decides, leads_from, Link }
 import ./names { Name }
 
 // The chain goes from the domain to a policy that the edit changes. `cause` is about its last rule.
@@ -14,8 +14,15 @@ pub type Cause = rule_removed | denied_first | include_added
 // For an address that the domain permits before the edit and not after it. This follows the chain
 // that used to permit it, as far as the link that the edit breaks.
 pub fn for_loss(before: Book, after: Book, domain: Str, address: Address) -> Blame {
+  proved require expansion.permits(before, domain, address)
+  claim explains_loss(result, before, after, domain, address)
+
   var chain = List<Link>()
-  for link in expansion.decide(before, domain, address).chain {
+  links = expansion.decide(before, domain, address).chain
+  for done, link in links {
+    invariant chain == links[..done]
+    invariant every kept in chain { after.rules(kept.policy).has(kept.rule) }
+
     rules = after.rules(link.policy)
     at = rules.find(link.rule) else return Blame { chain: chain + [link], cause: :rule_removed }
     if rules[..at].first_where(rule => rule is :deny(range) and range.has(address)) is some(deny) {
@@ -31,11 +38,60 @@ pub fn for_loss(before: Book, after: Book, domain: Str, address: Address) -> Bla
   panic("the address didn't lose its permission")
 }
 
+// Whether the chain follows includes that used to permit the address, and are still there, to a
+// policy that the edit changes. There it names the rule that permitted it, or a deny that covers
+// it.
+pub spec fn explains_loss(
+  blame: Blame,
+  before: Book,
+  after: Book,
+  domain: Str,
+  address: Address,
+) -> Bool {
+  end = blame.chain.last() else return false
+  (was, now) = (before.rules(end.policy), after.rules(end.policy))
+  leads_from(domain, blame.chain)
+    and (every link in blame.chain[..blame.chain.size - 1] {
+      decides(before, link, address) and after.rules(link.policy).has(link.rule)
+    })
+    and was != now
+    and match blame.cause {
+      :rule_removed => decides(before, end, address) and not now.has(end.rule)
+      :denied_first => end.rule is :deny(range) and range.has(address) and now.has(end.rule)
+      :include_added => false
+    }
+}
+
+// Whether the chain follows includes that were there before, and ends at one that the edit adds.
+pub spec fn explains_lookups(blame: Blame, before: Book, after: Book, domain: Str) -> Bool {
+  blame.cause is :include_added
+    and leads_from(domain, blame.chain)
+    and every i, link in blame.chain {
+      link.rule is :include(_)
+        and after.rules(link.policy).has(link.rule)
+        and before.rules(link.policy).has(link.rule) == (i < blame.chain.size - 1)
+    }
+}
+
 // For a domain that needs more lookups after the edit. This follows the largest increase down to
 // the policy where it began, and ends at the costliest include that was added there.
 pub fn for_lookups(before: Book, after: Book, domain: Str) -> Blame {
+  claim explains_lookups(result, before, after, domain)
+
   var chain = List<Link>(), policy: Text = domain
   loop {
+    invariant if chain.last() is some(last) {
+      leads_from(domain, chain) and last.rule is :include(next) and next == policy
+    } else {
+      policy == domain
+    }
+
+    invariant every link in chain {
+      link.rule is :include(_)
+        and after.rules(link.policy).has(link.rule)
+        and before.rules(link.policy).has(link.rule)
+    }
+
     kept = includes(after, policy).filter(name => before.rules(policy).has(:include(name)))
     own_increase = increase(before, after, policy) - kept.sum(name => increase(before, after, name))
     if kept.max_by(name => increase(before, after, name)) is some(worst)
@@ -55,6 +111,8 @@ pub fn for_lookups(before: Book, after: Book, domain: Str) -> Blame {
 }
 
 fn includes(book: Book, policy: Str) -> List<Name> {
+  claim every name: Name { result.has(name) == book.rules(policy).has(:include(name)) }
+
   book.rules(policy).filter_map(rule => rule.included())
 }
 

@@ -147,14 +147,32 @@ fn expand_once(
 pub data Link { policy: Text, rule: Rule }
 pub Link is Json
 
+// Whether the chain starts at the policy, and each link but the last includes the next one's.
+pub spec fn leads_from(name: Str, chain: [Link]) -> Bool {
+  chain.size > 0 and chain[0].policy == name and every i in 1..chain.size {
+    chain[i - 1].rule is :include(next) and next == chain[i].policy
+  }
+}
+
+// Whether the link's rule is the first in its policy to match the address.
+pub spec fn decides(book: Book, link: Link, address: Address) -> Bool {
+  first_match(book, book.rules(link.policy), address) == link.rule
+}
+
 // The chain ends at the range that decided. It's empty if no rule matched.
 pub data Decision { is_permitted: Bool, chain: List<Link> }
 
 // allow(may-not-terminate): a book has no loop, and its includes nest at most `max_lookups` deep.
 pub fn decide(book: Book, name: Str, address: Address) -> Decision {
   claim result.is_permitted == permits(book, name, address)
+  claim every link in result.chain { decides(book, link, address) }
+  claim if result.is_permitted {
+    leads_from(name, result.chain) and result.chain[result.chain.size - 1].rule is :allow(_)
+  }
 
   for at, rule in book.rules(name) {
+    invariant first_match(book, book.rules(name), address)
+      == first_match(book, book.rules(name)[at..], address)
     invariant permits(book, name, address) == permits_from(book, name, at, address)
 
     match rule {

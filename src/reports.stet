@@ -133,6 +133,7 @@ spec fn is_exact(report: DomainReport, before: Book, after: Book) -> Bool {
     and report.lookups_after == after.lookups(name)
     and report.lookup_limit == after.domain(name)?.lookup_limit
     and (report.over_limit is not none) == is_over_limit(after, name)
+    and if report.over_limit is some(why) { blame.explains_lookups(why, before, after, name) }
 }
 
 spec fn only_permits(one: Book, other: Book, name: Str, address: Address) -> Bool {
@@ -169,6 +170,10 @@ pub proof fn shows_all_that_is_cut_off(
 
 spec fn is_loss(loss: SenderLoss, sender: Sender, before: Book, after: Book, name: Str) -> Bool {
   loss.sender == sender.name
+    and (any address: Address {
+      covers(loss.lost, address)
+        and blame.explains_loss(loss.blame.value, before, after, name, address)
+    })
     and not keeps_all(sender, before, after, name)
     and every address: Address {
       covers(loss.lost, address)
