@@ -198,6 +198,27 @@ test "an edit that makes no sense is refused" with scenarios {
   })
 }
 
+test "changing one setting leaves the others, and the rules, as they were" with scenarios {
+  with_server(() => {
+    admin = set_up().admin
+    for name in ["first", "last"] {
+      expect admin.put("/domains/a.com/protected/{name}", `{"range":"10.0.0.0/23"}`).status() == 200
+    }
+
+    rules_before = admin.get("/policies/a.com").json_at("rules")
+    expect admin.put("/policies/a.com", `{"teams":["blue"]}`).status() == 200
+    expect admin.delete("/domains/a.com/protected/first").status() == 200
+    expect admin.get("/domains/a.com").body
+      == `{"name":"a.com","lookups":2,"lookup_limit":3,"permitted":["10.0.0.0/24"],`
+        + `"protected_senders":[{"name":"billing","range":"10.0.0.8/30","is_permitted":true},`
+        + `{"name":"last","range":"10.0.0.0/23","is_permitted":false}]}`
+
+    expect admin.put("/domains/a.com", `{"lookup_limit":2}`).status() == 200
+    policy = admin.get("/policies/a.com")
+    expect policy.json_at("teams") == `["blue"]` and policy.json_at("rules") == rules_before
+  })
+}
+
 test "a limit can't be set below what the domain needs" with scenarios {
   with_server(() => {
     admin = set_up().admin

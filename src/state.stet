@@ -88,6 +88,13 @@ pub State is saved_state.Stored {
     )
     proved require kept_closed_by_right
 
+    still_published = registry.policies.all_changes(before.registry.policies, (_, was, now) => {
+      now is some(policy) and (was?.domain is none or policy.domain is not none)
+    })
+
+    kept_still_published = tx.keeps_rule("no policy or domain is deleted", still_published)
+    proved require kept_still_published
+
     // So no route can get round the gate's rule about settings by calling it twice.
     is_new_version = registry.version == before.registry.version + 1
     one_version = is_new_version

@@ -106,6 +106,15 @@ test "only an administrator closes an edit, unless its author withdraws it" {
   })
 }
 
+test "no policy or domain is deleted" {
+  var before = with_teams()
+  put_policy(edit before, Policy { ..red_policy, domain: Domain { lookup_limit: 1 } })
+  rule = "no policy or domain is deleted"
+  expect rule
+    == broken_rule(before, "root", admin_role, state => put_policy(edit state, red_policy))
+  expect rule == broken_rule(before, "root", admin_role, state => state.registry = Registry())
+}
+
 test "changing the policies makes one new version" {
   rule = "changing the policies makes one new version"
   published = Policy { ..red_policy, domain: Domain { lookup_limit: 1 } }
@@ -115,7 +124,10 @@ test "changing the policies makes one new version" {
   })
 
   // These put another registry in its place, at an earlier version and at the same one.
-  expect rule == broken_rule(with_teams(), "root", admin_role, state => state.registry = Registry())
+  var later = with_teams()
+  put_policy(edit later, red_policy)
+  expect rule
+    == broken_rule(later, "root", admin_role, state => state.registry = with_teams().registry)
   expect rule == broken_rule(with_teams(), "root", admin_role, state => {
     state.registry = Registry()
     put_policy(edit state, published)
