@@ -322,6 +322,7 @@ test "an override doesn't cover a sender that the administrator wasn't shown" wi
     refused = admin.post("{path}/approve", consent)
     expect refused.text_at("error") == "stale_override"
     expect refused.text_at("report.domains.0.cut_off.1.sender") == "alerts"
+    expect refused.json_at("report") == admin.get("{path}/report").body
   })
 }
 
@@ -367,6 +368,60 @@ test "a held edit isn't approved once its author has left the team" with scenari
     expect admin.post("{path}/approve", overriding(admin, path)).text_at("error")
       == "author_lost_access"
     expect admin.post("{path}/reject", "").status() == 204
+  })
+}
+
+test "a held edit isn't approved if its author has lost just one of its policies" with scenarios {
+  with_server(() => {
+    People { admin, ann, bo } = set_up()
+    expect submit(bo, ["blue:"]).status() == 201
+    path = "/edits/{submit(ann, ["red:", "spare: +::1"]).text_at("id")}"
+    expect admin.put("/policies/spare", `{"teams":["blue"]}`).status() == 200
+    expect admin.post("{path}/approve", overriding(admin, path)).text_at("error")
+      == "author_lost_access"
+  })
+}
+
+test "a held edit of several policies is approved whole" with scenarios {
+  with_server(() => {
+    admin = set_up().admin
+    held = submit(admin, ["red: +::1", "blue: +::2"])
+    expect held.status() == 202
+    path = "/edits/{held.text_at("id")}"
+    expect admin.post("{path}/approve", overriding(admin, path)).json_at("report")
+      == held.json_at("report")
+    expect permitted(admin) == `["::1-::2"]`
+  })
+}
+
+test "a report's later pages can be read before, while and after it's held" with scenarios {
+  with_server(() => {
+    People { admin, ann, bo } = set_up()
+    expect admin.put("/domains/red", "\{}").status() == 201
+    expect submit(bo, ["blue:"]).status() == 201
+    body = draft(ann, ["red:"])
+    first = ann.post("/previews?limit=1", body)
+    expect first.int_at("domains.size") == 1 and first.text_at("next") == "red"
+    second = ann.post("/previews?from=red", body)
+    expect second.text_at("domains.0.name") == "red" and second.json_at("cut_off") == `["a.com"]`
+
+    path = "/edits/{ann.post("/edits", body).text_at("id")}"
+    expect admin.get("{path}/report?from=red").body == second.body
+    expect admin.post("{path}/approve", overriding(admin, path)).status() == 200
+    expect admin.get("{path}/report?from=red").body == second.body
+  })
+}
+
+test "what a domain permits takes in the denies of the policies that it includes" with scenarios {
+  with_server(() => {
+    ann = set_up().ann
+    expect submit(ann, ["red: -10.0.0.0/25 spare", "spare: -10.0.0.255 +10.0.0.0/24"]).status()
+      == 201
+    expect permitted(ann) == `["10.0.0.0/28","10.0.0.128-10.0.0.254"]`
+    for (host, expected) in [(15, true), (16, false), (254, true), (255, false)] {
+      expect ann.get("/domains/a.com/check?address=10.0.0.{host}").json_at("is_permitted")
+        == "{expected}"
+    }
   })
 }
 

@@ -44,3 +44,21 @@ test "each sender is shown its own part of a loss, even where they overlap" {
   expect losses.map(loss => "{loss.sender} from {loss.first_lost}: {json.encode(loss.lost)}")
     == [`wide from 10.0.0.7: ["10.0.0.7","10.0.0.9"]`, `host from 10.0.0.9: ["10.0.0.9"]`]
 }
+
+test "a page ends early once it has 20,000 ranges, counting those of its senders" {
+  protected_senders = List.filled_by(49, i => Sender { name: "s{i}", range: addresses.everything })
+  domain = policies.Domain { lookup_limit: 1, protected_senders }
+  books = [100, 0].map(count => {
+    var world = samples.policies_of(["s: {List.filled_by(count, i => "+10.0.{i}.1").join(" ")}"])
+    for i in 0..5 {
+      world["d{i}"] = Frozen.of(policies.Policy { rules: [:include("s")], domain })
+    }
+
+    Book.of(world) catch _ { panic("a bad book") }
+  })
+
+  var compared = Comparison(books[0], books[1])
+  verdict = compared.verdict()
+  first = page(edit compared, verdict, 7, PageWanted {})
+  expect first.domains.size == 4 and first.next == "d4" and first.cut_off.size == 5
+}
