@@ -4,6 +4,7 @@ import tasks
 import server/access_test { Customer }
 import server/request_search
 import server/scenarios { Reply, TestClient, anonymous, as_user }
+import server/two_worlds
 import ./edits { Change }
 import ./samples { rules }
 
@@ -630,6 +631,26 @@ fn set_up_team(name: Str) -> Customer {
 test "each route refuses those who may not use it" with scenarios {
   set_time_limit(5m)
   access_test.run(with_server, set_up_team, [:shared("/*")])
+}
+
+test "someone who is in no team can't tell what exists, even from a refusal" with scenarios {
+  set_time_limit(5m)
+  secret = each("policy", "domain", "edit")
+  two_worlds.run(with_server, worlds => {
+    (admin, outsider) = (log_in("root"), sign_up("cy"))
+    add_policy(admin, "a.com", [])
+    body = draft(admin, ["a.com: +::1"])
+    made = worlds.secretly(owner: admin, outsiders: [outsider, anonymous()], () => match secret {
+      "policy" => admin.put("/policies/b.com", `{"teams":[]}`)
+      "domain" => admin.put("/domains/a.com", "\{}")
+      else => admin.post("/edits", body)
+    })
+
+    for name in ["a.com", "b.com"] { _ = outsider.get("/domains/{name}/check?address=::1") }
+    id = if secret == "edit" { made.text_at("id") } else { "none" }
+    for verb in ["approve", "reject"] { _ = outsider.post("/edits/{id}/{verb}", "\{}") }
+    for path in ["/edits", "/previews"] { _ = outsider.post(path, body.replace("a.com", "b.com")) }
+  })
 }
 
 // This sends thousands of generated requests, and fails if one breaks a rule in state.stet, causes
