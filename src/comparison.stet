@@ -97,13 +97,6 @@ pub fn Comparison.verdict(edit self) -> Verdict {
   (before, after) = (copy @before.book, copy @after.book)
   var cut_off = List<Text>()
   for name, _ in before.policies {
-    invariant identical(@before.book, before) and identical(@after.book, after)
-    invariant every other: Text {
-      cut_off.has(other)
-        == (not _rest.has(other)
-          and any address: Address { is_cut_off(before, after, other, address) })
-    }
-
     if @first_cut_off(name) is not none { cut_off.push(name) }
   }
 

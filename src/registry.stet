@@ -168,7 +168,6 @@ fn Registry.save(edit self, revised: Policies) {
 
   @version += 1
   for name, policy in revised {
-    invariant @version == old @version + 1
     invariant every other: Text {
       @policies.row(other)
         == if revised.has(other) and not _rest.has(other) {

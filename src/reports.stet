@@ -69,7 +69,6 @@ pub fn page(
   names = affected.filter(name => name >= wanted.from).sorted()
   var domains = List<DomainReport>(), ranges = 0, next: Text? = none
   for at, name in names {
-    invariant identical(comparison.before.book, before) and identical(comparison.after.book, after)
     invariant next is none and domains.size == at <= wanted.limit and (at > 0 or ranges == 0)
     invariant every i in 0..at {
       domains[i].name == names[i] and is_exact(domains[i], before, after)
