@@ -94,27 +94,64 @@ one that's included ahead of the deny.
 
 ## What's proved
 
+**Saving policies.** One function can write them, and these are proved of it.
 - The stored policies never include each other in a loop.
 - A change is saved exactly when it leaves every domain within its lookup limit, and either no
-  protected address loses permission or an administrator's override names the current version. That
-  is proved of the one function that can write policies, for the policies that it's asked to save.
+  protected address loses permission or an administrator's override names the current version. Every
+  saved change makes a new version.
+- No change alters both rules and settings, so an edit can't raise the limit or drop the protection
+  that it's judged by.
+
+**Edits.** These are proved of the functions that apply and preview one.
+- Each policy is merged from its rules at the revision that the author named. It gets every rule that
+  either side added or both kept, and no other. No other policy changes, and no team, limit or
+  protected sender.
+- That merge is saved whole or not at all, and it's the one that a preview of the same version shows.
+- A merge that has a disputed address is refused. That check refuses no other merge, and gives the
+  first such policy with exactly its disputed addresses.
+- An edit of the current revisions gets just its author's lists, and never a conflict or
+  `undoes_change`. The check for loops, unknown policies and the cap of 30 lookups passes any policies
+  that have none of those faults, and a loop that it shows is really there.
+
+**Reports**, up to where they're written as JSON.
 - A domain's expanded ranges are exactly the addresses that its rules permit, read one by one.
-- The gains and losses worked out for a domain are exactly the addresses whose result differs between
-  the two sets of policies, and a domain that's passed over as unaffected has none.
-- The step that combines two lists of rules keeps every rule that either side added or both kept, and
-  no other.
-- Every merge is checked for disputed addresses, and one that has any is refused. That check refuses
-  no other merge, and gives the first such policy with exactly its disputed addresses.
+- Each domain on a page has exactly the addresses that it gains and loses, its lookups and limit, and
+  exactly what each of its protected senders loses.
+- Every page names exactly the domains that are over their limit or cut off a sender. From its start
+  up to its `next`, it leaves out no domain whose results or lookups change, and `next` moves on.
+- A chain leads by includes from the domain to a policy that the edit changes. For a sender, it ends
+  at the removed rule that permitted a lost address, or at a deny that covers one. For a limit, it
+  ends at an include that was added.
+- A preview's `version`, or a held edit's report's, is that of the policies that it starts from.
 
-The proofs trust the store to keep its rows.
+**Every route**, including any that's added later. All but the last are checked on every write too.
+- Only a policy's teams and the administrators change it. Only an administrator changes a team, adds
+  a policy or changes its settings. No policy or domain is deleted.
+- Rules change only along with an edit that's accepted as that version, and an edit is accepted only
+  as a version that's saved with it.
+- A stored edit never changes, except to be closed once, by an administrator or by its author
+  withdrawing it.
+- A policy's latest revision is the policy as it is, and its earlier ones never change. Looking up a
+  past version gives the policies as they were then.
 
-## What's only tested or checked at run time
+The proofs trust the store to keep its rows, and sign-in to say who is calling and in what role. They
+share four one-line lookups with the code: a policy's rules, its domain, its lookups, and whether a
+range has an address. Most say nothing of a call that panics, which fails its request and saves
+nothing.
 
-Who may change teams, policies and edits is checked on every write, and so is that an edit is closed
-only once.
+## What's only tested
 
-These are only tested: reading and printing addresses, finding an edit's base, the order of merged
-rules and when that's a conflict, that an edit of the current revision has no disputed address, the
-chains, each sender's share of a loss, putting a report into pages, finding the policies that an old
-edit's report compares, who may read, and recovery from crashes. The tests include a model that tries
-one address at a time, simultaneous requests and simulated disk faults.
+- What a route passes to those functions, and what it stores and sends: that a held edit is stored as
+  it was sent, the version in an override and in the reply to an edit or an approval, which versions
+  an accepted edit's report compares, and that changing one setting keeps the others.
+- The order of merged rules, and when an edit of an older revision is a conflict.
+- That a chain is found at all, that it's for the lowest lost address or the largest increase, and
+  that its deny is the first to match.
+- That a report lists the domains that reach a changed policy and keep their results, and no others.
+- Gathering the policies that a domain reaches, for `GET /domains/:name` and its `check`.
+- That a held edit can't outlast its author's right to make it, and that someone in no team learns
+  nothing about policies or edits, even from a refusal.
+- Reading and printing addresses, and recovery from crashes.
+
+The tests include a model that tries one address at a time, a model of holds and overrides that's run
+against the whole server, simultaneous requests and simulated disk faults.

@@ -4,10 +4,14 @@
 // - A loop is saved. Only a `Book` can be, and books.stet proves that one has no loop.
 // - A domain passes its lookup limit, or a protected sender is cut off with no override. Only
 //   `Registry.change` can write policies, and its claims rule both out.
+// - An edit changes the limit or the protection that it's judged by. `Registry.change` has its
+//   callers prove that they change rules or settings, and never both.
 // - A report has an address too many or too few. The claims in reports.stet rule that out.
 // - A merge loses one side's change, or lets a blocked address back in. See the claims in
-//   merging.stet.
-// - Someone edits another team's policy. `State.rules` refuses that, whichever route tries.
+//   merging.stet, and those in edits.stet, which tie it to the revision that the author named.
+// - Someone edits another team's policy. `State.rules` proves that no route allows it.
+// - Rules change with no accepted edit, or the history is rewritten. `State.rules` covers those
+//   too.
 // - An edit is applied in part or twice. Each is one change to the store, and is closed only once.
 
 import cores

@@ -257,6 +257,7 @@ fn Registry.revision_at(self, name: Str, version: Int) -> Int? {
   revision
 }
 
+// A policy that was there at one version is there at every later one.
 proof fn is_never_removed(registry: Registry, name: Text, since: Int, version: Int) {
   require since <= version <= Int.max_value()
   decreases version - since
