@@ -110,8 +110,8 @@ one that's included ahead of the deny.
 - A merge that has a disputed address is refused. That check refuses no other merge, and gives the
   first such policy with exactly its disputed addresses.
 - An edit of the current revisions gets just its author's lists, and never a conflict or
-  `undoes_change`. The check for loops, unknown policies and the cap of 30 lookups passes any policies
-  that have none of those faults, and a loop that it shows is really there.
+  `undoes_change`. The check for loops, unknown policies and the cap of 30 lookups passes any
+  policies that have none of those faults, and a loop that it shows is really there.
 
 **Reports**, up to where they're written as JSON.
 - A domain's expanded ranges are exactly the addresses that its rules permit, read one by one.
@@ -132,7 +132,8 @@ one that's included ahead of the deny.
 - A stored edit never changes, except to be closed once, by an administrator or by its author
   withdrawing it.
 - A policy's latest revision is the policy as it is, and its earlier ones never change. Looking up a
-  past version gives the policies as they were then.
+  past version gives the policies as they were then. That holds from an empty store, and nothing
+  checks the rows that an older build saved.
 
 The proofs trust the store to keep its rows, and sign-in to say who is calling and in what role. They
 share four one-line lookups with the code: a policy's rules, its domain, its lookups, and whether a

@@ -56,7 +56,8 @@ pub spec fn explains_loss(
     })
     and was != now
     and match blame.cause {
-      :rule_removed => decides(before, end, address) and not now.has(end.rule)
+      :rule_removed =>
+        decides(before, end, address) and end.rule is not :deny(_) and not now.has(end.rule)
       :denied_first => end.rule is :deny(range) and range.has(address) and now.has(end.rule)
       :include_added => false
     }
