@@ -528,6 +528,22 @@ test "of a block and a reordering at once that would undo it, one is refused" wi
   })
 }
 
+test "a block made by moving a deny up is refused if another edit has removed the deny"
+    with scenarios {
+  with_server(() => {
+    People { ann, bo, .. } = set_up_shared("N H")
+    blocking = short_draft(ann, "H N")
+    expect bo.post("/edits", short_draft(bo, "N")).status() == 201
+    for path in ["/edits", "/previews"] {
+      refused = ann.post(path, blocking)
+      expect refused.status() == 409 and refused.text_at("error") == "moved_and_removed"
+      expect refused.json_at("rule") == `{"deny":"192.0.2.7"}`
+    }
+
+    expect has_rules(ann, "N")
+  })
+}
+
 test "an author who has read a block can lift it" with scenarios {
   with_server(() => {
     People { ann, bo, .. } = set_up_shared("X Y N")

@@ -31,6 +31,18 @@ test "a rule that's moved by one side and removed by the other is a conflict" {
   expect merged("a b -all", accepted, proposed) fails Conflict.moved_and_removed("p", :deny(_))
 }
 
+test "that holds even if it looks as though the rules that it passed were the ones that moved" {
+  (base, accepted, proposed, rule) = each(
+    ("a -10.0.1.7", "a", "-10.0.1.7 a", "-10.0.1.7"),
+    ("a -10.0.1.7 -10.0.1.8", "a -10.0.1.7", "-10.0.1.7 -10.0.1.8 a", "-10.0.1.8"),
+    ("-all a", "-all", "a -all", "a"),
+    ("-all a", "a -all", "-all", "a"),
+  )
+
+  expect merged(base, accepted, proposed) fails Conflict.moved_and_removed("p", removed)
+    and [removed] == rules(rule)
+}
+
 test "every disputed address is named, whichever side shut it out" {
   expect merged(
     "a b c +::/64",
