@@ -115,6 +115,7 @@ pub spec fn is_merged(current: Book, merged: Book, rewrite: Rewrite) -> Bool {
   Rewrite { policy, base, proposed } = rewrite
   combines(merged.rules(policy), base, current.rules(policy), proposed)
     and is_undisputed(current, merged, rewrite)
+    and keeps_moves(current, merged, rewrite)
 }
 
 // Whether `rules` has what either side added or both kept, and nothing else.
@@ -205,6 +206,30 @@ fn disputed_addresses(current: Book, edit merged: Expander, rewrite: Rewrite) ->
 
 fn lift_if_new(rule: Rule, base: [Rule]) -> Rule {
   if rule is :deny(range) and not base.has(rule) { :allow(range) } else { rule }
+}
+
+spec fn keeps_moves(current: Book, merged: Book, rewrite: Rewrite) -> Bool {
+  Rewrite { policy, base, proposed } = rewrite
+  is_current(current, rewrite) or every address: Address {
+    not loses_move(merged, policy, base, proposed, address)
+      and not loses_move(merged, policy, base, current.rules(policy), address)
+  }
+}
+
+// Whether one side changed the address's result by reordering, and the merge changes it back,
+// having dropped the rule that decided it.
+spec fn loses_move(
+  merged: Book,
+  policy: Str,
+  base: [Rule],
+  side: [Rule],
+  address: Address,
+) -> Bool {
+  is_wanted = list_permits(merged, side, address)
+  list_permits(merged, base.filter(rule => side.has(rule)), address) != is_wanted
+    and permits(merged, policy, address) != is_wanted
+    and first_match(merged, side, address) is some(rule)
+    and not merged.rules(policy).has(rule)
 }
 
 fn set_rules(edit policies: Policies, name: Str, take rules: Rules) {

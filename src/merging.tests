@@ -1,3 +1,4 @@
+import random
 import ./samples { book_of, rules }
 
 // Merges into the policy p, which may include a, b and c.
@@ -147,4 +148,33 @@ test "the rules that a side adds stay in its order" (
   )
   expect all.filter(rule => from_first.has(rule)) == from_first
   expect all.filter(rule => from_second.has(rule)) == from_second
+}
+
+fn is_permitted_by(list: [Rule], address: Str) -> Bool {
+  var world = samples.policies_of(["a: +10.0.1.0/24"])
+  world["p"] = Frozen.of(Policy { rules: copy list })
+  book = Book.of(world) catch _ { panic("a bad book") }
+  expansion.decide(book, "p", samples.address(address)).is_permitted
+}
+
+test "if a reordering is merged with a removal, it keeps every result that it changed" (seed: u64) {
+  var rng = random.new(seed)
+  var pool: List<Text> = ["a", "+10.0.1.0/25", "+10.0.2.7", "-10.0.1.7", "-10.0.0.0/16", "-all"]
+  for _ in 0..20 {
+    rng.shuffle(edit pool)
+    base = copy pool[..2 + rng.below(5)]
+    var reordered = copy base, thinned = copy base
+    rng.shuffle(edit reordered)
+    for _ in 0..=rng.below(2) { _ = thinned.remove(rng.below(thinned.size)) }
+
+    for (first, second) in [(reordered, thinned), (thinned, reordered)] {
+      result = merged(base.join(" "), first.join(" "), second.join(" ")) catch _ { continue }
+      for address in ["10.0.1.7", "10.0.1.8", "10.0.1.200", "10.0.2.7"] {
+        is_wanted = is_permitted_by(rules(reordered.join(" ")), address)
+        if is_permitted_by(rules(base.join(" ")), address) != is_wanted {
+          expect is_permitted_by(result, address) == is_wanted
+        }
+      }
+    }
+  }
 }
