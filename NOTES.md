@@ -39,7 +39,9 @@ None.
 - If two edits put rules in the same place, or one rule in different places, the edit that was
   accepted first wins. But if that choice changes what the policy permits, the later edit is refused,
   with the disputed ranges. That holds even if no domain would notice today.
-- A rule that one edit moves and the other removes is a conflict too.
+- A rule that one edit moves and the other removes is a conflict too. Where the lists don't show which
+  rule moved, as when two swap, it's always a conflict if the removal would take back a result that the
+  reordering changed. That's checked last, so such an edit may get `undoes_change` instead.
 - A deny shuts an address out only if it's the first rule to match it. A deny is new if the base has
   none with the same range, so moving one doesn't make it new.
 - An edit that's refused as `undoes_change` isn't judged for limits or protected senders. So it gets

@@ -85,9 +85,10 @@ reply names the first such policy in the edit, with all of its disputed addresse
 
     {"error":"undoes_change","message":"…","policy":"relays","disputed":["192.0.2.7"]}
 
-A loop or any other conflict is reported first. A preview, and a held edit's report and approval, get
-the same 409. No override lifts it, and that edit stays held. An edit that's based on the current
-revision is never refused for this, so read the policy again and send a new one.
+A loop or another conflict is reported first, with one exception in NOTES.md. A preview, and a held
+edit's report and approval, get the same 409. No override lifts it, and that edit stays held. An edit
+that's based on the current revision is never refused for this, so read the policy again and send a
+new one.
 
 This compares one policy's lists, so a block can still be undone by editing another policy, such as
 one that's included ahead of the deny.
@@ -109,6 +110,8 @@ one that's included ahead of the deny.
 - That merge is saved whole or not at all, and it's the one that a preview of the same version shows.
 - A merge that has a disputed address is refused. That check refuses no other merge, and gives the
   first such policy with exactly its disputed addresses.
+- If one side changed an address's result by reordering, a merge never takes that back by dropping the
+  rule that decided it. That check refuses no other merge.
 - An edit of the current revisions gets just its author's lists, and never a conflict or
   `undoes_change`. The check for loops, unknown policies and the cap of 30 lookups passes any
   policies that have none of those faults, and a loop that it shows is really there.
@@ -145,7 +148,7 @@ nothing.
 - What a route passes to those functions, and what it stores and sends: that a held edit is stored as
   it was sent, the version in an override and in the reply to an edit or an approval, which versions
   an accepted edit's report compares, and that changing one setting keeps the others.
-- The order of merged rules, and when an edit of an older revision is a conflict.
+- The order of merged rules, and when else an edit of an older revision is a conflict.
 - That a chain is found at all, that it's for the lowest lost address or the largest increase, and
   that its deny is the first to match.
 - That a report lists the domains that reach a changed policy and keep their results, and no others.

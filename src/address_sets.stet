@@ -121,6 +121,13 @@ pub fn AddressSet.intersection(self, other: AddressSet) -> AddressSet {
   @without(other.complement())
 }
 
+// Returns the addresses that are in just one of the two sets.
+pub fn AddressSet.mismatches(self, other: AddressSet) -> AddressSet {
+  claim every address: Address { result.has(address) == (@has(address) != other.has(address)) }
+
+  @without(other).union(other.without(self))
+}
+
 // The ranges as a client is shown them.
 pub fn AddressSet.listed(self) -> List<Range> {
   claim every address: Address { covers(result, address) == @has(address) }

@@ -18,7 +18,7 @@ pub type Conflict =
 
 // Returns the book with each rewrite merged in. Where both sides put rules in the same place, or
 // one rule in different places, nothing says which side should win. So it tries both, and the merge
-// stands only if they permit the same addresses, and none of those is disputed.
+// stands only if they permit the same addresses, none of those is disputed, and no move is lost.
 pub fn merge(current: Book, rewrites: [Rewrite]) -> Book {
   proved require every j in 0..rewrites.size {
     every i in 0..j { rewrites[i].policy != rewrites[j].policy }
@@ -82,6 +82,7 @@ pub fn merge(current: Book, rewrites: [Rewrite]) -> Book {
   }
 
   check_nothing_undone(current, merged, rewrites)
+  check_moves_kept(current, merged, rewrites)
   merged
 }
 
@@ -208,6 +209,25 @@ fn lift_if_new(rule: Rule, base: [Rule]) -> Rule {
   if rule is :deny(range) and not base.has(rule) { :allow(range) } else { rule }
 }
 
+// A list doesn't say which rule was moved. If two neighbors swap, `moved_and_removed` may take
+// either for the one that stayed. So this finds the rest of those conflicts by the addresses that
+// they affect.
+fn check_moves_kept(current: Book, merged: Book, rewrites: [Rewrite]) {
+  claim succeeds == every rewrite in rewrites { keeps_moves(current, merged, rewrite) }
+  claim if fails { fails Conflict.moved_and_removed(_, _) }
+
+  var expander = Expander(merged)
+  for at, Rewrite { policy, base, proposed } in rewrites {
+    invariant every earlier in rewrites[..at] { keeps_moves(current, merged, earlier) }
+
+    accepted = current.rules(policy)
+    if accepted == base { continue }
+    lost = lost_move(edit expander, policy, base, proposed)
+      else lost_move(edit expander, policy, base, accepted)
+    if lost is some(rule) { fail Conflict.moved_and_removed(policy, rule) }
+  }
+}
+
 spec fn keeps_moves(current: Book, merged: Book, rewrite: Rewrite) -> Bool {
   Rewrite { policy, base, proposed } = rewrite
   is_current(current, rewrite) or every address: Address {
@@ -230,6 +250,42 @@ spec fn loses_move(
     and permits(merged, policy, address) != is_wanted
     and first_match(merged, side, address) is some(rule)
     and not merged.rules(policy).has(rule)
+}
+
+// Returns a rule that the side's reordering relies on, and that the merge drops.
+fn lost_move(edit merged: Expander, policy: Str, base: [Rule], side: [Rule]) -> Rule? {
+  claim identical(merged.book, old merged.book)
+  claim (result is none)
+    == every address: Address { not loses_move(merged.book, policy, base, side, address) }
+
+  wanted = merged.permitted_by(side)
+  changed = wanted.mismatches(merged.permitted_by(base.filter(rule => side.has(rule))))
+  var undone = changed.intersection(wanted.mismatches(merged.permitted(policy)))
+  for at, rule in side {
+    invariant every address: Address {
+      if undone.has(address) {
+        first_match(merged.book, side, address) == first_match(merged.book, side[at..], address)
+          and changed.has(address)
+          and permits(merged.book, policy, address) != wanted.has(address)
+      } else {
+        not loses_move(merged.book, policy, base, side, address)
+      }
+    }
+
+    matched = match rule {
+      :allow(range) | :deny(range) => AddressSet.of(range)
+      :include(included) => merged.permitted(included)
+    }
+
+    if not merged.book.rules(policy).has(rule)
+        and undone.intersection(matched).first() is not none {
+      return rule
+    }
+
+    undone = undone.without(matched)
+  }
+
+  none
 }
 
 fn set_rules(edit policies: Policies, name: Str, take rules: Rules) {

@@ -44,6 +44,18 @@ test "that holds even if it looks as though the rules that it passed were the on
     and [removed] == rules(rule)
 }
 
+test "a rule that was only passed may be removed, if the reordering still does what it did" {
+  expect merged("a b -10.0.3.7", "a b", "b -10.0.3.7 a") == rules("b a")
+  expect merged("a b -10.0.1.7", "-10.0.1.0/25 a b", "b -10.0.1.7 a") == rules("-10.0.1.0/25 b a")
+
+  // Nothing is reordered here, though each side's removal leaves the other's rule to decide.
+  expect merged("-all a", "a", "-all") == rules("")
+}
+
+test "a removal that would undo an accepted reordering's block is still `undoes_change`" {
+  expect merged("a -10.0.1.7", "-10.0.1.7 a", "a") fails Conflict.undoes_change("p", _)
+}
+
 test "every disputed address is named, whichever side shut it out" {
   expect merged(
     "a b c +::/64",
