@@ -62,3 +62,26 @@ test "a page ends early once it has 20,000 ranges, counting those of its senders
   first = page(edit compared, verdict, 7, PageWanted {})
   expect first.domains.size == 4 and first.next == "d4" and first.cut_off.size == 5
 }
+
+// Each of 200 domains has 50 senders, who all lose their permission at the end of 30 includes.
+test "a page of the longest chains fits in a request's memory" {
+  long = "{"a".repeat(60)}.".repeat(4)
+  protected_senders =
+    List.filled_by(50, i => Sender { name: "{long}s{i}", range: samples.range("10.0.0.{i}") })
+  domain = policies.Domain { lookup_limit: 30, protected_senders }
+  books = ["+10.0.0.0/24", ""].map(end => {
+    lines = List.filled_by(29, i => "{long}p{i}: {long}p{i + 1}") + ["{long}p29: {end}"]
+    var world = samples.policies_of(lines.map(line => line[..]))
+    for i in 0..200 {
+      world["{long}d{i}"] = Frozen.of(policies.Policy { rules: [:include("{long}p0")], domain })
+    }
+
+    Book.of(world) catch _ { panic("a bad book") }
+  })
+
+  var compared = Comparison(books[0], books[1])
+  verdict = compared.verdict()
+  first = page(edit compared, verdict, 7, PageWanted { limit: 200 })
+  expect first.cut_off.size == 200 and first.domains[0].cut_off[49].blame.value.chain.size == 31
+  expect json.encode(first).size < 16 << 20
+}
