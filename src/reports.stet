@@ -35,8 +35,14 @@ pub data DomainReport {
 // The chain explains `first_lost`, which is the lowest address that the sender loses.
 pub data SenderLoss { sender: Text, lost: List<Range>, first_lost: Text, blame: format.Flat<Blame> }
 
-// A page ends early once it has this many ranges.
-const page_ranges = 20_000
+// A page ends early once it has this many ranges and links.
+const page_entries = 20_000
+
+// Counts all that can make a report long, which is its ranges and the links of its chains.
+fn DomainReport.entries(self) -> Int {
+  own = @gained.size + @lost.size + (@over_limit?.chain.size else 0)
+  own + @cut_off.sum(loss => loss.lost.size + loss.blame.value.chain.size)
+}
 
 pub fn page(
   edit comparison: Comparison,
@@ -65,6 +71,11 @@ pub fn page(
   claim result.domains.size <= wanted.limit
   claim if result.next is some(next) { next > wanted.from and not result.domains.is_empty() }
 
+  // Only its last domain can take a page past its size.
+  claim every at in 0..result.domains.size {
+    result.domains[..at].sum(report => report.entries()) < page_entries
+  }
+
   affected = affected_domains(comparison.before.book, comparison.after.book)
   names = affected.filter(name => name >= wanted.from).sorted()
   var domains = List<DomainReport>(), ranges = 0, next: Text? = none
@@ -74,7 +85,7 @@ pub fn page(
       domains[i].name == names[i] and is_exact(domains[i], before, after)
     }
 
-    if domains.size == wanted.limit or ranges >= page_ranges {
+    if domains.size == wanted.limit or ranges >= page_entries {
       next = name
       break
     }
