@@ -62,6 +62,7 @@ None.
 - A sender's chain explains the lowest address that it loses. A limit's chain follows the largest
   increase in lookups. Each ends in a policy that the edit changes, at the rule that was removed, the
   deny that now comes first, or the include that was added.
+- A page ends early once it has 20,000 ranges and links of chains.
 - An accepted edit's report never changes. A rejected edit has none.
 
 **Limits**

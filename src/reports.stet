@@ -78,20 +78,23 @@ pub fn page(
 
   affected = affected_domains(comparison.before.book, comparison.after.book)
   names = affected.filter(name => name >= wanted.from).sorted()
-  var domains = List<DomainReport>(), ranges = 0, next: Text? = none
+  var domains = List<DomainReport>(), entries = 0, next: Text? = none
   for at, name in names {
-    invariant next is none and domains.size == at <= wanted.limit and (at > 0 or ranges == 0)
+    invariant next is none and domains.size == at <= wanted.limit and (at > 0 or entries == 0)
     invariant every i in 0..at {
       domains[i].name == names[i] and is_exact(domains[i], before, after)
     }
 
-    if domains.size == wanted.limit or ranges >= page_entries {
+    invariant entries == domains.sum(report => report.entries())
+    invariant every i in 0..at { domains[..i].sum(report => report.entries()) < page_entries }
+
+    if domains.size == wanted.limit or entries >= page_entries {
       next = name
       break
     }
 
     report = report_on(edit comparison, name)
-    ranges += report.gained.size + report.lost.size + report.cut_off.sum(loss => loss.lost.size)
+    entries += report.entries()
     domains.push(report)
   }
 
