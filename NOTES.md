@@ -1,7 +1,32 @@
 # Notes
 
 ## Open questions about the spec
-None.
+In the examples, N allows 192.0.2.0/24, H denies 192.0.2.7, END denies all, and W to Z allow other
+addresses. Two edits start from the same base, and arrive in the order given.
+
+1. **Should a block that's made by moving a deny be protected as a new one is?** The base is X Y N Z W
+   H. One edit sends N X Y Z W H, and the other X Y H N Z W. The second gets 201, and 192.0.2.7 is
+   still permitted. So does a new deny of an address that only the other edit permits. Both follow
+   from the rule for `undoes_change`. Widening that rule would refuse them.
+2. **Should a merge be refused if it shuts out an address that nobody meant to?** The base is N X Y Z
+   END. One edit sends N X END Y Z, and the other X Y Z N END. All three lists permit N, but the merge
+   is X END Y Z N. It gets 201 and reports the loss, and is held only if a protected sender is in it.
+   A new allow can land behind another edit's deny too, and then grants nothing. The alternative is a
+   rule like `undoes_change` for losses.
+3. **Should an old edit be able to add a rule that has since been added and removed?** A merge sees
+   only the base and the current list. So if an edit that added an allow is sent again without an
+   `idempotency-key`, it brings the allow back after another team has removed it. The alternative is
+   to look at the revisions between, and refuse it.
+4. **Should each author have a quota of edits?** Every edit is kept in memory for good. With a memory
+   limit of 512 MB, one team member filled it with 4,100 large edits in 15 seconds, and the next got
+   507. The alternatives are a rate limit, or keeping edits and history on disk.
+5. **Should one team be able to stall another's work?** Any accepted edit, even one that changes
+   nothing, makes every pending override stale. And an unpublished policy that needs 30 lookups stops
+   any policy that it includes from gaining an include, with no hold and no chain. An override could
+   be tied to the losses that it covers, and the cap could spare policies that no domain reaches.
+6. **If an edit both replaces an allow and adds a deny, which is responsible?** When N becomes H and
+   an allow of 192.0.2.0/23, the chain for 192.0.2.7 ends at N's removal, and not at H. Naming the deny
+   would be plainer, but would change the reports of accepted edits.
 
 ## What must always hold
 1. No accepted edit makes a policy include itself, however long the way round.
@@ -30,7 +55,8 @@ None.
 - Names are spelled as in DNS, in lower case and with no final dot. Other spellings are refused.
 - A policy can't have the same rule twice, or include a policy that doesn't exist.
 - Policies, domains and accounts are never deleted. To retire a policy, edit it to have no rules.
-- A lookup limit can't be set below what the domain needs now.
+- A lookup limit can't be set below what the domain needs now. Publishing a domain again without one
+  sets it back to 10.
 - Protection is for one domain. A range can be protected before it's permitted, and stays protected
   after an override. Only the addresses that are permitted can be cut off.
 

@@ -69,6 +69,10 @@ An administrator may also do whatever a team may. Lists and reports come in page
 NOTES.md has the finer rules and the limits. With every limit reached, an edit that touches all of
 1,970 domains takes a little over a second, and other writes wait for it.
 
+Send each edit with an `idempotency-key` header of its own, and the same one if you retry. A retry
+within a day then gets the first reply, or 409 `already_done` if that was very large. Without the key,
+a retry is a new edit, and can bring back a rule that someone has removed meanwhile.
+
 ## When a merge would undo a change
 
 A merge can keep both sides' rules and still defeat one of them, as when one edit adds a deny and
@@ -121,7 +125,8 @@ one that's included ahead of the deny.
 - Each domain on a page has exactly the addresses that it gains and loses, its lookups and limit, and
   exactly what each of its protected senders loses.
 - Every page names exactly the domains that are over their limit or cut off a sender. From its start
-  up to its `next`, it leaves out no domain whose results or lookups change, and `next` moves on.
+  up to its `next`, it leaves out no domain whose results or lookups change, and `next` moves on. Only
+  its last domain can take it to 20,000 ranges and links.
 - A chain leads by includes from the domain to a policy that the edit changes. For a sender, it ends
   at the removed rule that permitted a lost address, or at a deny that covers one. For a limit, it
   ends at an include that was added.
@@ -148,7 +153,8 @@ nothing.
 - What a route passes to those functions, and what it stores and sends: that a held edit is stored as
   it was sent, the version in an override and in the reply to an edit or an approval, which versions
   an accepted edit's report compares, and that changing one setting keeps the others.
-- The order of merged rules, and when else an edit of an older revision is a conflict.
+- The order of merged rules, and when else an edit of an older revision is a conflict. A merge can
+  shut out an address that both sides permit, which its report then shows as lost.
 - That a chain is found at all, that it's for the lowest lost address or the largest increase, and
   that its deny is the first to match.
 - That a report lists the domains that reach a changed policy and keep their results, and no others.
