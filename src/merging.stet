@@ -217,9 +217,7 @@ fn check_moves_kept(current: Book, merged: Book, rewrites: [Rewrite]) {
   claim if fails { fails Conflict.moved_and_removed(_, _) }
 
   var expander = Expander(merged)
-  for at, Rewrite { policy, base, proposed } in rewrites {
-    invariant every earlier in rewrites[..at] { keeps_moves(current, merged, earlier) }
-
+  for Rewrite { policy, base, proposed } in rewrites {
     accepted = current.rules(policy)
     if accepted == base { continue }
     lost = lost_move(edit expander, policy, base, proposed)

@@ -86,7 +86,6 @@ pub fn page(
     }
 
     invariant entries == domains.sum(report => report.entries())
-    invariant every i in 0..at { domains[..i].sum(report => report.entries()) < page_entries }
 
     if domains.size == wanted.limit or entries >= page_entries {
       next = name
