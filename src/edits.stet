@@ -110,8 +110,8 @@ pub spec fn shows_edit(compared: Comparison, registry: Registry, changes: [Chang
     and is_edited(registry, compared.before.book, compared.after.book, changes)
 }
 
-// Each change is merged from the revision that its author named, and one that names the latest
-// gets just the author's list. Nothing else differs.
+// Each change is merged from the revision that its author named, and repeats nothing that's been
+// taken back since. One that names the latest gets just the author's list. Nothing else differs.
 spec fn is_edited(registry: Registry, before: Book, after: Book, changes: [Change]) -> Bool {
   have_same_settings(before.policies, after.policies)
     and (every change in changes {
@@ -122,6 +122,7 @@ spec fn is_edited(registry: Registry, before: Book, after: Book, changes: [Chang
           proposed: change.rules,
         })
     })
+    and (every change in changes { respects_reversals(registry, change) })
     and (every change in changes {
       if registry.is_latest(change.policy, change.base_revision) {
         after.rules(change.policy) == change.rules
@@ -131,6 +132,23 @@ spec fn is_edited(registry: Registry, before: Book, after: Book, changes: [Chang
       changes.any(change => change.policy == name)
         or after.policies.get(name) == before.policies.get(name)
     }
+}
+
+spec fn respects_reversals(registry: Registry, change: Change) -> Bool {
+  every rule: Rule { not is_taken_back(registry, change, rule) }
+}
+
+// Whether the change adds or removes the rule, a later revision than its base did the same, and the
+// policy now has that reversed.
+spec fn is_taken_back(registry: Registry, change: Change, rule: Rule) -> Bool {
+  base = registry.history.row((change.policy, change.base_revision)) else return false
+  current = registry.policies.row(change.policy) else return false
+  is_wanted = change.rules.has(rule)
+  base.rules.has(rule) != is_wanted and current.rules.has(rule) != is_wanted and any revision: Int {
+    revision > change.base_revision
+      and registry.history.row((change.policy, revision)) is some(later)
+      and later.rules.has(rule) == is_wanted
+  }
 }
 
 fn rewrite_for(registry: Registry, change: Change) -> Rewrite {

@@ -232,3 +232,56 @@ test "whatever revision an edit is based on, it lets no blocked address back in"
     }
   }
 }
+
+// `lists` are a policy's rules at each step from the edit's base until now. Returns the first of
+// the edit's additions, or else of its removals, that one of those steps made and that no longer
+// stands.
+fn model_taken_back(lists: [List<ModelRule>], proposed: [ModelRule]) -> ModelRule? {
+  (base, current) = (lists[0], lists[lists.size - 1])
+  var added = List<ModelRule>(), removed = List<ModelRule>()
+  for i in 1..lists.size {
+    added += lists[i].filter(rule => not lists[i - 1].has(rule))
+    removed += lists[i - 1].filter(rule => not lists[i].has(rule))
+  }
+
+  proposed.first_where(rule => not base.has(rule) and added.has(rule) and not current.has(rule))
+    else base.first_where(
+      rule => not proposed.has(rule) and removed.has(rule) and current.has(rule)
+    )
+}
+
+// There are only four rules, so the same ones keep coming and going. They don't overlap, so the
+// only other conflict is a rule that's moved and removed.
+test "an edit is refused as `taken_back` just when the model says" (seed: u64) {
+  var rng = random.new(seed), registry = empty_world(), past = List<(Model, List<Int>)>()
+  var pool = List.filled_by(4, host => ModelRule.allow(host, host))
+  for _ in 0..40 {
+    current = stored_model(registry)
+    past.push((current, policy_names.map(name => registry.revision(name))))
+    if rng.below(8) == 0 { rng.shuffle(edit pool) }
+    var changes = List<Change>(), expected = List<(Text, Rule)>()
+    for slot in Set.of([2 + rng.below(3), 2 + rng.below(3)]) {
+      (policy, since) = (policy_names[slot], past.last_items(1 + rng.below(10)))
+      proposed = pool.filter(_ => rng.below(2) == 0)
+      changes.push(Change {
+        policy,
+        base_revision: since[0].1[slot],
+        rules: proposed.map(real_rule),
+      })
+
+      if model_taken_back(since.map(step => copy step.0[slot]), proposed) is some(rule) {
+        expected.push((policy, real_rule(rule)))
+      }
+    }
+
+    outcome = apply(edit registry, changes, none) catch refusal {
+      expect stored_model(registry) == current
+      if refusal.error == "moved_and_removed" { continue }
+      expect refusal.error == "taken_back" and not expected.is_empty()
+      expect refusal.policy == expected[0].0 and refusal.rule == expected[0].1
+      continue
+    }
+
+    expect outcome.is_saved and expected.is_empty()
+  }
+}
