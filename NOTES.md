@@ -13,18 +13,14 @@ addresses. Two edits start from the same base, and arrive in the order given.
    is X END Y Z N. It gets 201 and reports the loss, and is held only if a protected sender is in it.
    A new allow can land behind another edit's deny too, and then grants nothing. The alternative is a
    rule like `undoes_change` for losses.
-3. **Should an old edit be able to add a rule that has since been added and removed?** A merge sees
-   only the base and the current list. So if an edit that added an allow is sent again without an
-   `idempotency-key`, it brings the allow back after another team has removed it. The alternative is
-   to look at the revisions between, and refuse it.
-4. **Should each author have a quota of edits?** Every edit is kept in memory for good. With a memory
+3. **Should each author have a quota of edits?** Every edit is kept in memory for good. With a memory
    limit of 512 MB, one team member filled it with 4,100 large edits in 15 seconds, and the next got
    507. The alternatives are a rate limit, or keeping edits and history on disk.
-5. **Should one team be able to stall another's work?** Any accepted edit, even one that changes
+4. **Should one team be able to stall another's work?** Any accepted edit, even one that changes
    nothing, makes every pending override stale. And an unpublished policy that needs 30 lookups stops
    any policy that it includes from gaining an include, with no hold and no chain. An override could
    be tied to the losses that it covers, and the cap could spare policies that no domain reaches.
-6. **If an edit both replaces an allow and adds a deny, which is responsible?** When N becomes H and
+5. **If an edit both replaces an allow and adds a deny, which is responsible?** When N becomes H and
    an allow of 192.0.2.0/23, the chain for 192.0.2.7 ends at N's removal, and not at H. Naming the deny
    would be plainer, but would change the reports of accepted edits.
 
@@ -41,7 +37,8 @@ addresses. Two edits start from the same base, and arrive in the order given.
    it.
 9. A merge never accepts a new deny while leaving permitted an address that it took away in its
    author's list.
-10. An edit based on the current revision is never refused as `undoes_change`.
+10. An edit based on the current revision is never refused as `undoes_change` or `taken_back`.
+11. An edit of an older revision never repeats an addition or removal that has since been reversed.
 
 ## Other rules
 **Policies and domains**
@@ -70,9 +67,11 @@ addresses. Two edits start from the same base, and arrive in the order given.
   reordering changed. That's checked last, so such an edit may get `undoes_change` instead.
 - A deny shuts an address out only if it's the first rule to match it. A deny is new if the base has
   none with the same range, so moving one doesn't make it new.
-- An edit that's refused as `undoes_change` isn't judged for limits or protected senders. So it gets
-  that error, and not `too_many_held`, or on approval `over_limit`, `needs_override` or
-  `stale_override`.
+- For `taken_back`, it doesn't matter who made the change or reversed it. Rules are the same only if
+  they're equal, so an allow of another range is a new change, even if it covers the same addresses.
+- An edit that's refused as `undoes_change` or `taken_back` isn't judged for domains' limits or
+  protected senders. So it gets that error, and not `too_many_held`, or on approval `over_limit`,
+  `needs_override` or `stale_override`. The caps of 100 rules and 30 lookups come before both.
 
 **Held edits**
 - An edit that makes a loop is refused, with the loop, and not held. So is one that makes any policy,

@@ -71,7 +71,21 @@ NOTES.md has the finer rules and the limits. With every limit reached, an edit t
 
 Send each edit with an `idempotency-key` header of its own, and the same one if you retry. A retry
 within a day then gets the first reply, or 409 `already_done` if that was very large. Without the key,
-a retry is a new edit, and can bring back a rule that someone has removed meanwhile.
+a retry is a new edit, and is merged like any other.
+
+## When a change has been taken back
+
+An edit is refused if it adds or removes a rule, compared with its base, and a later revision made that
+same change, and the current list has it reversed. So a resent edit can't bring back an allow that
+another team has removed, or remove a deny that they've restored. It gets 409:
+
+    {"error":"taken_back","message":"…","policy":"relays","rule":{"allow":"192.0.2.0/24"}}
+
+That's the first such policy in the edit. The rule is the first such addition in the author's list, or
+else the first such removal in the base. Every other conflict is reported first. Otherwise it's
+refused just as for `undoes_change`, below. To make the change again, base it on the current revision.
+
+Reorderings aren't covered. Without its key, a resent edit can repeat a move that has been reversed.
 
 ## When a merge would undo a change
 
@@ -116,9 +130,11 @@ one that's included ahead of the deny.
   first such policy with exactly its disputed addresses.
 - If one side changed an address's result by reordering, a merge never takes that back by dropping the
   rule that decided it. That check refuses no other merge.
-- An edit of the current revisions gets just its author's lists, and never a conflict or
-  `undoes_change`. The check for loops, unknown policies and the cap of 30 lookups passes any
-  policies that have none of those faults, and a loop that it shows is really there.
+- An edit that repeats an addition or removal that has since been reversed is refused. No other edit
+  gets `taken_back`, which names the first such policy and rule.
+- An edit of the current revisions gets just its author's lists, and never a conflict, `undoes_change`
+  or `taken_back`. The check for loops, unknown policies and the cap of 30 lookups passes any policies
+  that have none of those faults, and a loop that it shows is really there.
 
 **Reports**, up to where they're written as JSON.
 - A domain's expanded ranges are exactly the addresses that its rules permit, read one by one.

@@ -74,8 +74,8 @@ pub fn apply(edit registry: Registry, changes: Changes, override: Override?) -> 
     )
   }
 
-  // An edit of the latest revisions has no conflict, and is never refused as `undoes_change`.
-  claim if fails Refusal(refusal) { is_flaw(refusal) or is_stale(old registry, changes) }
+  // An edit of the latest revisions is only ever refused for a flaw.
+  claim if fails Refusal(refusal) { has_grounds(refusal, old registry, changes) }
 
   // What's judged is what a preview or a held edit's report shows.
   claim if succeeds and preview(old registry, changes) returns shown {
@@ -89,10 +89,23 @@ pub fn apply(edit registry: Registry, changes: Changes, override: Override?) -> 
 // Compares the current policies with what the changes would make of them.
 pub fn preview(registry: Registry, changes: Changes) -> Comparison {
   claim if succeeds { shows_edit(result, registry, changes) }
-  claim if fails Refusal(refusal) { is_flaw(refusal) or is_stale(registry, changes) }
+  claim if fails Refusal(refusal) { has_grounds(refusal, registry, changes) }
 
   current = registry.book()
   Comparison(current, merge(registry, current, changes))
+}
+
+// `taken_back` names the edit's first such policy, and its first such addition or else removal. Any
+// other conflict takes a base that differs from the policy as it is now.
+spec fn has_grounds(refusal: Refusal, registry: Registry, changes: [Change]) -> Bool {
+  if refusal.error != "taken_back" { return is_flaw(refusal) or is_stale(registry, changes) }
+  any at in 0..changes.size {
+    refusal.policy is some(policy)
+      and policy == changes[at].policy
+      and refusal.rule is not none
+      and refusal.rule == first_taken_back(registry, changes[at])
+      and every earlier in changes[..at] { respects_reversals(registry, earlier) }
+  }
 }
 
 // Whether the refusal is for the policies that the edit would make, and not for its merge.
@@ -138,6 +151,12 @@ spec fn respects_reversals(registry: Registry, change: Change) -> Bool {
   every rule: Rule { not is_taken_back(registry, change, rule) }
 }
 
+spec fn first_taken_back(registry: Registry, change: Change) -> Rule? {
+  base = try registry.history.row((change.policy, change.base_revision))
+  change.rules.first_where(rule => is_taken_back(registry, change, rule))
+    else base.rules.first_where(rule => is_taken_back(registry, change, rule))
+}
+
 // Whether the change adds or removes the rule, a later revision than its base did the same, and the
 // policy now has that reversed.
 spec fn is_taken_back(registry: Registry, change: Change, rule: Rule) -> Bool {
@@ -164,15 +183,53 @@ fn rewrite_for(registry: Registry, change: Change) -> Rewrite {
 fn merge(registry: Registry, current: Book, changes: Changes) -> Book {
   proved require registry.stores(current)
   claim if succeeds { is_edited(registry, current, result, changes) }
-  claim if fails Refusal(refusal) { is_flaw(refusal) or is_stale(registry, changes) }
+  claim if fails Refusal(refusal) { has_grounds(refusal, registry, changes) }
 
   rewrites = changes.map(change => rewrite_for(registry, change))
-  merging.merge(current, rewrites) catch e {
+  merged = merging.merge(current, rewrites) catch e {
     fail match e {
       Flaw(flaw) => refusal_for_flaw(flaw)
       Conflict(conflict) => refusal_for_conflict(conflict)
     }
   }
+
+  check_nothing_taken_back(registry, changes)
+  merged
+}
+
+// A merge can't see a change that was made and then reversed, so this goes by the history.
+fn check_nothing_taken_back(registry: Registry, changes: [Change]) {
+  claim if succeeds {
+    every change in changes { respects_reversals(registry, change) }
+  }
+
+  claim if fails Refusal(refusal) { has_grounds(refusal, registry, changes) }
+
+  for at, change in changes {
+    invariant every earlier in changes[..at] { respects_reversals(registry, earlier) }
+
+    rule = find_taken_back(registry, change) else continue
+    fail Refusal {
+      error: "taken_back",
+      message: "since your base revision, the same change has been made and then reversed",
+      policy: change.policy,
+      rule,
+    }
+  }
+}
+
+fn find_taken_back(registry: Registry, change: Change) -> Rule? {
+  claim result == first_taken_back(registry, change)
+  claim if result is none { respects_reversals(registry, change) }
+
+  Change { policy, base_revision, rules } = change
+  base = registry.history.get((policy, base_revision)) else panic("it was merged from this base")
+  current = registry.policies.get(policy) else panic("it was merged into this policy")
+  added = rules.filter(rule => not base.rules.has(rule) and not current.rules.has(rule))
+  removed = base.rules.filter(rule => not rules.has(rule) and current.rules.has(rule))
+  changed = registry.changed_since(policy, base_revision, added + removed)
+  rules.first_where(rule => changed.has(rule))
+    else base.rules.first_where(rule => changed.has(rule))
 }
 
 fn refusal_for_flaw(flaw: Flaw) -> Refusal {

@@ -285,3 +285,44 @@ test "an edit is refused as `taken_back` just when the model says" (seed: u64) {
     expect outcome.is_saved and expected.is_empty()
   }
 }
+
+// Each change is a policy, the revision that it's based on and its rules.
+fn send(edit registry: Registry, changes: [(Str, Int, Str)]) -> Bool {
+  sent = changes.map(((policy, base_revision, text)) => Change {
+    policy,
+    base_revision,
+    rules: samples.rules(text),
+  })
+
+  apply(edit registry, sent, none).is_saved
+}
+
+test "every other conflict comes before `taken_back`, even in a later policy" {
+  var registry = empty_world()
+  expect send(edit registry, [("p2", 1, "+::1"), ("p3", 1, "+::/64 -::7")])
+  expect send(edit registry, [("p2", 2, ""), ("p3", 2, "+::/65")])
+  (revision, text, expected) = each(
+    (3, "", "taken_back"),
+    (3, "p3", "inclusion_loop"),
+    (9, "", "unknown_revision"),
+    (1, "-::1", "order_matters"),
+    (2, "+::8000:0:0:0/65", "undoes_change"),
+  )
+
+  expect send(edit registry, [("p2", 1, "+::1"), ("p3", revision, text)]) fails Refusal {
+    error,
+    ..,
+  } and error == expected
+}
+
+test "`taken_back` comes before a domain's lookup limit" {
+  var registry = empty_world()
+  expect send(edit registry, [("p0", 1, "p2")]) and send(edit registry, [("p0", 2, "")])
+  expect send(edit registry, [("p0", 1, "p4 p3 p2")]) fails Refusal {
+    error: "taken_back",
+    rule,
+    ..,
+  } and rule == Rule.include("p2")
+
+  expect not send(edit registry, [("p0", 3, "p4 p3 p2")])
+}

@@ -9,6 +9,8 @@
 // - A report has an address too many or too few. The claims in reports.stet rule that out.
 // - A merge loses one side's change, or lets a blocked address back in. See the claims in
 //   merging.stet, and those in edits.stet, which tie it to the revision that the author named.
+// - An old edit repeats an addition or removal that has since been reversed. The claims in
+//   edits.stet rule that out, from every revision since its base.
 // - Someone edits another team's policy. `State.rules` proves that no route allows it.
 // - Rules change with no accepted edit, or the history is rewritten. `State.rules` covers those
 //   too.

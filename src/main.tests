@@ -728,8 +728,12 @@ type Action =
 type Actions = List<Action> where it.size <= 12
 type Grant = (Side, Host)
 
-// `version` is the one in the report that its author was sent.
-data HeldEdit { path: Text, removed: List<Grant>, version: Int }
+data HeldEdit {
+  path: Text,
+  removed: List<Grant>,
+  version: Int,                         // the one in the report that its author was sent
+  removed_by_others: List<Grant> = [],  // since it was held
+}
 
 data Model {
   grants: List<Grant> = [(:red, 1), (:red, 2), (:blue, 2)],
@@ -756,6 +760,8 @@ fn Model.cuts_off(self, grants: [Grant]) -> Bool {
 fn Model.accept(edit self, take grants: List<Grant>, reply: Reply) {
   expect reply.text_at("status") == "accepted" and reply.int_at("report.version") == @version
   @reports.push(("/edits/{reply.text_at("id")}", reply.json_at("report")))
+  removed = @grants.filter(grant => not grants.has(grant))
+  for edit held in @held { held.removed_by_others += removed }
   @grants = grants
   @version += 1
 }
@@ -781,7 +787,9 @@ fn Model.approve_oldest(edit self, admin: TestClient, consent: Consent) {
 
   reply = admin.post("{oldest.path}/approve", body.finish())
   grants = @grants.filter(grant => not oldest.removed.has(grant))
-  if @cuts_off(grants) and (consent is :missing or version != @version) {
+  if oldest.removed.any(grant => oldest.removed_by_others.has(grant) and @grants.has(grant)) {
+    expect reply.text_at("error") == "taken_back"
+  } else if @cuts_off(grants) and (consent is :missing or version != @version) {
     expect reply.text_at("error")
       == if consent is :missing { "needs_override" } else { "stale_override" }
   } else {
@@ -855,6 +863,11 @@ fn set_up_team(name: Str) -> Customer {
   for policy in [domain, part] { add_policy(admin, policy, [name]) }
   expect admin.put("/domains/{domain}", `{"lookup_limit":1}`).status() == 201
   expect admin.put("/domains/{domain}/protected/{name}", `{"range":"10.0.0.8"}`).status() == 200
+
+  // The access test needs an edit that it can send again, so nothing takes this one back.
+  add_policy(admin, "relays.{name}", [name])
+  expect submit(member, ["relays.{name}: -::1 +::2 {part}"]).status() == 201
+
   expect submit(member, ["{domain}: {part}", "{part}: -10.0.0.1 +10.0.0.0/24"]).status() == 201
   expect member.get("/domains/{domain}/check?address=10.0.0.8").status() == 200
   expect member.post("/previews", draft(member, ["{part}: +::1 -all"])).status() == 200

@@ -5,7 +5,7 @@ import server/store
 import ./addresses { Address }
 import ./books { Book }
 import ./comparison { Comparison, is_cut_off, is_over_limit, Verdict }
-import ./policies { have_same_settings, Policies, Policy }
+import ./policies { Rule, have_same_settings, Policies, Policy }
 
 // Each saved change makes a new version. A policy's revision is the version that last changed it.
 pub type Registry {
@@ -241,6 +241,10 @@ fn Registry.revision_at(self, name: Str, version: Int) -> Int? {
       == if result is some(revision) { @history.row((name, revision)) } else { none }
   }
 
+  claim every later: Int {
+    if (result else 0) < later <= version { @history.row((name, later)) is none }
+  }
+
   found = @history.all().under(name).through((name, version)).reversed().limit(1).keys()
   revision = found.first()?.1
   prove if revision is some(last) { last <= version and @history.row((name, last)) is not none }
@@ -281,6 +285,9 @@ fn Registry.policy(self, name: Str) -> Frozen<Policy> {
 
 pub fn Registry.revision(self, name: Str) -> Int {
   claim if @is_sound() { @is_latest(name, result) }
+  claim every later: Int {
+    if @is_sound() and later > result { @history.row((name, later)) is none }
+  }
 
   @revision_at(name, @version) else panic("there's no such policy")
 }
@@ -288,6 +295,43 @@ pub fn Registry.revision(self, name: Str) -> Int {
 // Whether that revision of the policy is the policy as it is now.
 pub spec fn Registry.is_latest(self, name: Text, revision: Int) -> Bool {
   @policies.row(name) is not none and @history.row((name, revision)) == @policies.row(name)
+}
+
+// Returns those of `rules` that have been added to the policy or removed from it since a revision,
+// whether or not that has been reversed. There may be very many revisions, so it reads one at a
+// time.
+pub fn Registry.changed_since(self, name: Str, since: Int, rules: [Rule]) -> Set<Rule> {
+  claim every rule: Rule {
+    result.has(rule)
+      == (rules.has(rule)
+        and any revision: Int { revision > since and @differ_on(name, since, revision, rule) })
+  }
+
+  was = @rule_set(name, since)
+  var changed = Set<Rule>()
+  later = @history.all().under(name).after((name, since)).keys()
+  for at, key in later {
+    invariant every rule: Rule {
+      changed.has(rule)
+        == (rules.has(rule) and any done in later[..at] { @differ_on(name, since, done.1, rule) })
+    }
+
+    now = @rule_set(name, key.1)
+    changed.extend(rules.filter(rule => now.has(rule) != was.has(rule)))
+  }
+
+  changed
+}
+
+// Whether both are revisions of the policy, and just one of them has the rule.
+pub spec fn Registry.differ_on(self, name: Text, one: Int, other: Int, rule: Rule) -> Bool {
+  @history.row((name, one)) is some(was)
+    and @history.row((name, other)) is some(now)
+    and was.rules.has(rule) != now.rules.has(rule)
+}
+
+fn Registry.rule_set(self, name: Str, revision: Int) -> Set<Rule> {
+  Set.of((@history.get((name, revision)) else panic("there's no such revision")).rules)
 }
 
 fn saved_book(take saved: Policies) -> Book {
