@@ -503,6 +503,7 @@ test "a merge that would undo either side's block is refused" with scenarios {
     ("X Y N", "N X Y", "X Y H N", "192.0.2.7"),
     ("H X Y N", "X Y H N", "H N X Y", "192.0.2.7"),
     ("N END", "LOW END", "HIGH END", "192.0.2.128/25"),
+    ("X Y N H", "LOW X Y N H", "X Y H N", "192.0.2.7"),
   )
 
   with_server(() => {
@@ -579,16 +580,17 @@ test "removing an allow isn't a block, so another edit's allow may outlast it" w
 }
 
 test "a held block that would no longer block stays held, even with an override" with scenarios {
+  (base, meanwhile) = each(("X Y N", "N X Y"), ("X Y N H", "LOW X Y N H"))
   with_server(() => {
-    People { admin, ann, bo } = set_up_shared("X Y N")
+    People { admin, ann, bo } = set_up_shared(base)
     protect_host(admin)
     held = ann.post("/edits", short_draft(ann, "X Y H N"))
     expect held.status() == 202
-    reordered = bo.post("/edits", short_draft(bo, "N X Y"))
-    expect reordered.status() == 201
+    accepted = bo.post("/edits", short_draft(bo, meanwhile))
+    expect accepted.status() == 201
 
     path = "/edits/{held.text_at("id")}"
-    version = admin.get("/edits/{reordered.text_at("id")}").int_at("accepted_as_version")
+    version = admin.get("/edits/{accepted.text_at("id")}").int_at("accepted_as_version")
     consent = json.object().put("version", version).put("reason", "compromised")
     expect_undoes_change(admin.get("{path}/report"), "192.0.2.7")
     for body in ["\{}", json.object().object("override", consent).finish()] {

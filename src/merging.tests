@@ -64,6 +64,21 @@ test "every disputed address is named, whichever side shut it out" {
   ) fails Conflict.undoes_change("p", disputed) and samples.shown(disputed) == "10.0.1.0/25 ::1"
 }
 
+test "a block made by reordering is protected, whichever rule was moved" {
+  (base, accepted, proposed) = each(
+    ("b c a -10.0.1.7", "+10.0.1.0/25 b c a -10.0.1.7", "b c -10.0.1.7 a"),
+    ("b c a +::1 +::2 -10.0.1.7", "a b c +::1 +::2 -10.0.1.7", "b c -10.0.1.7 a +::1 +::2"),
+    ("b a -10.0.1.7 c +::1", "+10.0.1.0/25 b a -10.0.1.7 c +::1", "b -10.0.1.7 c +::1 a"),
+  )
+
+  expect merged(base, accepted, proposed) fails Conflict.undoes_change("p", disputed)
+    and samples.shown(disputed) == "10.0.1.7"
+}
+
+test "an address that the author shuts out by removing its allow isn't blocked" {
+  expect merged("b a c -all", "+10.0.1.7 b a c -all", "b -all c") == rules("+10.0.1.7 b -all c")
+}
+
 test "an author may grant what the base didn't permit, though another edit denies it" {
   expect merged("a", "a -10.0.2.0/24", "b a") == rules("b a -10.0.2.0/24")
 }
