@@ -228,6 +228,10 @@ test "whatever revision an edit is based on, it lets no blocked address back in"
         is_granted = model_allows(merged, proposed, host) and not was_permitted
         expect model_allows(merged, current[slot], host) or is_granted
         expect not (was_permitted and is_blocked(merged, base[slot], proposed, host))
+        if was_permitted
+            and model_allows(merged, base[slot].filter(rule => proposed.has(rule)), host) {
+          expect model_allows(merged, proposed, host)
+        }
       }
     }
   }

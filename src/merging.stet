@@ -172,8 +172,22 @@ spec fn is_disputed(current: Book, merged: Book, rewrite: Rewrite, address: Addr
     and rule is :deny(_)
     and not rewrite.base.has(rule)
 
+  // The author's removals don't account for it.
+  is_blocked = not list_permits(merged, rewrite.proposed, address)
+    and list_permits(merged, rewrite.base.filter(rule => rewrite.proposed.has(rule)), address)
+
   permits(merged, rewrite.policy, address)
-    and ((is_shut_out_now and not is_granted) or (was_permitted and is_newly_denied))
+    and ((is_shut_out_now and not is_granted)
+      or (was_permitted and (is_newly_denied or is_blocked)))
+}
+
+// If the author removes no rule, all that they shut out is shut out, whatever the other side did.
+pub proof fn reordering_blocks(current: Book, merged: Book, rewrite: Rewrite, address: Address) {
+  require is_merged(current, merged, rewrite)
+  require every rule in rewrite.base { rewrite.proposed.has(rule) }
+  require list_permits(merged, rewrite.base, address)
+  require not list_permits(merged, rewrite.proposed, address)
+  claim not permits(merged, rewrite.policy, address)
 }
 
 fn disputed_addresses(current: Book, edit merged: Expander, rewrite: Rewrite) -> AddressSet {

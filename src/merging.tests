@@ -205,3 +205,38 @@ test "if a reordering is merged with a removal, it keeps every result that it ch
     }
   }
 }
+
+const overlapping: List<Text> = [
+  "a", "+10.0.1.0/25", "+10.0.2.7", "+::1", "+::2", "-10.0.1.7", "-all",
+]
+
+const tried_addresses: [Str] = ["10.0.1.7", "10.0.1.8", "10.0.1.200", "10.0.2.7", "::1"]
+
+// Puts one or two of `choices` anywhere in the list, which moves those that it has and adds others.
+fn with_placed(edit rng: random.Rng, take list: List<Text>, choices: [Text]) -> Text {
+  for _ in 0..=rng.below(2) {
+    rule = choices[rng.below(choices.size)]
+    list.retain(other => other != rule)
+    list.insert(rng.below(list.size + 1), rule)
+  }
+
+  list.join(" ")
+}
+
+test "whatever a reordering is merged with, what it shuts out stays out" (seed: u64) {
+  var rng = random.new(seed), pool = copy overlapping
+  for _ in 0..40 {
+    rng.shuffle(edit pool)
+    base = copy pool[..4 + rng.below(4)]
+    (reordered, other) = (with_placed(edit rng, base, base), with_placed(edit rng, base, pool))
+    for (first, second) in [(reordered, other), (other, reordered)] {
+      result = merged(base.join(" "), first, second) catch _ { continue }
+      for address in tried_addresses {
+        if is_permitted_by(rules(base.join(" ")), address)
+            and not is_permitted_by(rules(reordered), address) {
+          expect not is_permitted_by(result, address)
+        }
+      }
+    }
+  }
+}
