@@ -95,18 +95,19 @@ base, the current one, the author's and the merged one. In all four, an include 
 policy would permit after the edit. An address is disputed if the merged list permits it and either:
 
 - the current list doesn't, and the author didn't grant it. To grant it, the author's list must
-  permit it and the base must not; or
-- the base permits it, and the author's list shuts it out by a deny that isn't in the base.
+  permit it and the base must not;
+- the base permits it, and the author's list shuts it out by a deny that isn't in the base; or
+- the author's list doesn't, and the base permits it both with and without the rules that the author
+  removed.
 
 Such an edit gets 409, whether or not a domain reaches the policy, and nothing is saved or held. The
 reply names the first such policy in the edit, with all of its disputed addresses:
 
     {"error":"undoes_change","message":"…","policy":"relays","disputed":["192.0.2.7"]}
 
-A loop or another conflict is reported first, with one exception in NOTES.md. A preview, and a held
-edit's report and approval, get the same 409. No override lifts it, and that edit stays held. An edit
-that's based on the current revision is never refused for this, so read the policy again and send a
-new one.
+A loop or another conflict is reported first, except `taken_back`. A preview, and a held edit's report
+and approval, get the same 409. No override lifts it, and that edit stays held. An edit that's based on
+the current revision is never refused for this, so read the policy again and send a new one.
 
 This compares one policy's lists, so a block can still be undone by editing another policy, such as
 one that's included ahead of the deny.

@@ -597,7 +597,7 @@ test "a held block that would no longer block stays held, even with an override"
       expect_undoes_change(admin.post("{path}/approve", body), "192.0.2.7")
     }
 
-    expect has_rules(admin, "N X Y") and admin.get(path).text_at("status") == "held"
+    expect has_rules(admin, meanwhile) and admin.get(path).text_at("status") == "held"
     expect ann.post("{path}/reject", "").status() == 204
   })
 }

@@ -18,7 +18,7 @@ pub type Conflict =
 
 // Returns the book with each rewrite merged in. Where both sides put rules in the same place, or
 // one rule in different places, nothing says which side should win. So it tries both, and the merge
-// stands only if they permit the same addresses, none of those is disputed, and no move is lost.
+// stands only if they permit the same addresses, no move is lost, and no address is disputed.
 pub fn merge(current: Book, rewrites: [Rewrite]) -> Book {
   proved require every j in 0..rewrites.size {
     every i in 0..j { rewrites[i].policy != rewrites[j].policy }
@@ -81,8 +81,8 @@ pub fn merge(current: Book, rewrites: [Rewrite]) -> Book {
     check_agreement(Comparison(merged, Book.of(other)), ambiguous)
   }
 
-  check_nothing_undone(current, merged, rewrites)
   check_moves_kept(current, merged, rewrites)
+  check_nothing_undone(current, merged, rewrites)
   merged
 }
 
@@ -216,7 +216,8 @@ fn disputed_addresses(current: Book, edit merged: Expander, rewrite: Rewrite) ->
   // The new denies decide just the addresses that would be gained if they were allows.
   lifted = proposed.map(rule => lift_if_new(rule, base))
   newly_denied = merged.permitted_by(lifted).without(wanted)
-  reopened.union(permitted.intersection(was).intersection(newly_denied))
+  blocked = merged.permitted_by(base.filter(rule => proposed.has(rule))).without(wanted)
+  reopened.union(permitted.intersection(was).intersection(newly_denied.union(blocked)))
 }
 
 fn lift_if_new(rule: Rule, base: [Rule]) -> Rule {

@@ -52,8 +52,14 @@ test "a rule that was only passed may be removed, if the reordering still does w
   expect merged("-all a", "a", "-all") == rules("")
 }
 
-test "a removal that would undo an accepted reordering's block is still `undoes_change`" {
-  expect merged("a -10.0.1.7", "-10.0.1.7 a", "a") fails Conflict.undoes_change("p", _)
+test "`moved_and_removed` comes before `undoes_change`, even if it's in a later policy" {
+  expect merged("a -10.0.1.7", "-10.0.1.7 a", "a") fails Conflict.moved_and_removed("p", :deny(_))
+
+  current = book_of(["p: +::/65", "q: +::/64"])
+  (p, q) =
+    (rewrite_of("p", "+::/64", "+::8000:0:0:0/65"), rewrite_of("q", "+::/64 -::7", "-::7 +::/64"))
+  expect merge(current, [p]) fails Conflict.undoes_change("p", _)
+  expect merge(current, [p, q]) fails Conflict.moved_and_removed("q", :deny(_))
 }
 
 test "every disputed address is named, whichever side shut it out" {
