@@ -461,7 +461,8 @@ const short_rules: Map<Text, Text> = Map.of_pairs([
   ("N", "+192.0.2.0/24"),
   ("X", "+198.51.100.1"),
   ("Y", "+198.51.100.2"),
-  ("Z", "+203.0.113.0/24"),
+  ("Z", "+198.51.100.3"),
+  ("FAR", "+203.0.113.0/24"),
   ("LOW", "+192.0.2.0/25"),
   ("HIGH", "+192.0.2.128/25"),
   ("END", "-all"),
@@ -557,7 +558,7 @@ test "an author who has read a block can lift it" with scenarios {
 test "a grant of other addresses is merged with a block" with scenarios {
   with_server(() => {
     People { ann, bo, .. } = set_up_shared("X Y N")
-    late = short_draft(bo, "Z X Y N")
+    late = short_draft(bo, "FAR X Y N")
     expect ann.post("/edits", short_draft(ann, "X Y H N")).status() == 201
     reply = bo.post("/edits", late)
     expect reply.status() == 201 and reply.json_at("report.domains.0.lost") == "[]"
@@ -599,6 +600,51 @@ test "a held block that would no longer block stays held, even with an override"
 
     expect has_rules(admin, meanwhile) and admin.get(path).text_at("status") == "held"
     expect ann.post("{path}/reject", "").status() == 204
+  })
+}
+
+test "a merge that would shut out what both sides permit is refused, and not held" with scenarios {
+  is_protected = each(false, true)
+  with_server(() => {
+    People { admin, ann, bo } = set_up_shared("N X Y Z END")
+    if is_protected { protect_host(admin) }
+    late = short_draft(bo, "X Y Z N END")
+    expect ann.post("/edits", short_draft(ann, "N X END Y Z")).status() == 201
+    for path in ["/edits", "/previews"] {
+      expect_undoes_change(bo.post(path, late), "192.0.2.0/24")
+    }
+
+    expect has_rules(bo, "N X END Y Z") and bo.get("/edits").int_at("edits.size") == 2
+  })
+}
+
+// The edit is held for the protected host, whose chain is that one rule of a.com.
+fn expect_held_for(reply: Reply, short: Str, cause: Str) {
+  expect reply.status() == 202
+  loss = "report.domains.0.cut_off.0"
+  expect reply.text_at("{loss}.cause") == cause and reply.int_at("{loss}.chain.size") == 1
+  expect reply.json_at("{loss}.chain.0.rule") == json.encode(rules(in_full(short))[0])
+}
+
+test "if each side removes the allow that the other relied on, the loss is held" with scenarios {
+  with_server(() => {
+    People { admin, ann, bo } = set_up_shared("LOW N END")
+    protect_host(admin)
+    late = short_draft(bo, "LOW END")
+    expect ann.post("/edits", short_draft(ann, "N END")).status() == 201
+    expect_held_for(bo.post("/edits", late), "N", "rule_removed")
+  })
+}
+
+test "a new allow may land on either side of another edit's new deny" with scenarios {
+  (base, first, second, both) =
+    each(("X", "N X", "X END", "N X END"), ("X END", "H X END", "X N END", "H X N END"))
+
+  with_server(() => {
+    People { ann, bo, .. } = set_up_shared(base)
+    late = short_draft(bo, second)
+    expect ann.post("/edits", short_draft(ann, first)).status() == 201
+    expect bo.post("/edits", late).status() == 201 and has_rules(bo, both)
   })
 }
 

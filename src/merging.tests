@@ -85,6 +85,25 @@ test "an address that the author shuts out by removing its allow isn't blocked" 
   expect merged("b a c -all", "+10.0.1.7 b a c -all", "b -all c") == rules("+10.0.1.7 b -all c")
 }
 
+test "an address that both sides permit is disputed if either side's rule for it is still there" {
+  base = "+10.0.1.0/25 a b c +::1 -all"
+  (accepted, proposed) = each(
+    ("+10.0.1.0/25 a b -all c +::1", "b c +::1 a -all"),
+    ("b c +::1 a -all", "+10.0.1.0/25 a b -all c +::1"),
+  )
+
+  expect merged(base, accepted, proposed) fails Conflict.undoes_change("p", disputed)
+    and samples.shown(disputed) == "10.0.1.0/24"
+}
+
+test "addresses that are wrongly shut out are named along with those that are wrongly permitted" {
+  expect merged(
+    "+::/64 +1::1 a b c +2::2 -all",
+    "+1::1 a b -all c +2::2",
+    "+::7 +1::1 b c +2::2 a -all",
+  ) fails Conflict.undoes_change("p", disputed) and samples.shown(disputed) == "10.0.1.0/24 ::7"
+}
+
 test "an author may grant what the base didn't permit, though another edit denies it" {
   expect merged("a", "a -10.0.2.0/24", "b a") == rules("b a -10.0.2.0/24")
 }
