@@ -199,7 +199,7 @@ fn is_blocked(model: Model, base: [ModelRule], proposed: [ModelRule], host: Int)
 }
 
 // The domains' own policies stay empty, so nothing is held.
-test "whatever revision an edit is based on, it lets no blocked address back in" (seed: u64) {
+test "whatever revision an edit is based on, it defeats neither side" (seed: u64) {
   var rng = random.new(seed), registry = empty_world(), past = List<(Model, List<Int>)>()
   for _ in 0..40 {
     current = stored_model(registry)
@@ -231,6 +231,15 @@ test "whatever revision an edit is based on, it lets no blocked address back in"
         if was_permitted
             and model_allows(merged, base[slot].filter(rule => proposed.has(rule)), host) {
           expect model_allows(merged, proposed, host)
+        }
+      }
+
+      for host in all_hosts.filter(host => not model_permits(merged, slot, host)) {
+        if model_allows(merged, current[slot], host) and model_allows(merged, proposed, host) {
+          for side in [current[slot], proposed] {
+            expect side.first_where(rule => model_allows(merged, [rule], host)) is some(deciding)
+              and not merged[slot].has(deciding)
+          }
         }
       }
     }

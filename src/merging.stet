@@ -162,9 +162,19 @@ spec fn is_undisputed(current: Book, merged: Book, rewrite: Rewrite) -> Bool {
   every address: Address { not is_disputed(current, merged, rewrite, address) }
 }
 
-// Whether the merged policy permits an address against the wishes of either side. In every list, an
-// include stands for what that policy permits after the merge.
+// In every list that these compare, an include stands for what that policy permits after the merge.
 spec fn is_disputed(current: Book, merged: Book, rewrite: Rewrite, address: Address) -> Bool {
+  is_wrongly_permitted(current, merged, rewrite, address)
+    or is_wrongly_shut_out(current, merged, rewrite, address)
+}
+
+// Whether the merged policy permits an address against the wishes of either side.
+spec fn is_wrongly_permitted(
+  current: Book,
+  merged: Book,
+  rewrite: Rewrite,
+  address: Address,
+) -> Bool {
   was_permitted = list_permits(merged, rewrite.base, address)
   is_granted = list_permits(merged, rewrite.proposed, address) and not was_permitted
   is_shut_out_now = not list_permits(merged, current.rules(rewrite.policy), address)
@@ -179,6 +189,26 @@ spec fn is_disputed(current: Book, merged: Book, rewrite: Rewrite, address: Addr
   permits(merged, rewrite.policy, address)
     and ((is_shut_out_now and not is_granted)
       or (was_permitted and (is_newly_denied or is_blocked)))
+}
+
+// Whether the merged policy shuts out an address that both sides permit, though it still has a rule
+// that one of them permits it by.
+spec fn is_wrongly_shut_out(
+  current: Book,
+  merged: Book,
+  rewrite: Rewrite,
+  address: Address,
+) -> Bool {
+  Rewrite { policy, proposed, .. } = rewrite
+  list_permits(merged, current.rules(policy), address)
+    and list_permits(merged, proposed, address)
+    and not permits(merged, policy, address)
+    and (keeps_deciding_rule(merged, policy, current.rules(policy), address)
+      or keeps_deciding_rule(merged, policy, proposed, address))
+}
+
+spec fn keeps_deciding_rule(merged: Book, policy: Str, side: [Rule], address: Address) -> Bool {
+  first_match(merged, side, address) is some(rule) and merged.rules(policy).has(rule)
 }
 
 // If the author removes no rule, all that they shut out is shut out, whatever the other side did.

@@ -265,3 +265,18 @@ test "whatever a reordering is merged with, what it shuts out stays out" (seed: 
     }
   }
 }
+
+test "if neither side removes a rule, what both permit stays permitted" (seed: u64) {
+  var rng = random.new(seed), pool = copy overlapping
+  for _ in 0..40 {
+    rng.shuffle(edit pool)
+    base = copy pool[..4 + rng.below(4)]
+    (first, second) = (with_placed(edit rng, base, pool), with_placed(edit rng, base, pool))
+    result = merged(base.join(" "), first, second) catch _ { continue }
+    for address in tried_addresses {
+      if is_permitted_by(rules(first), address) and is_permitted_by(rules(second), address) {
+        expect is_permitted_by(result, address)
+      }
+    }
+  }
+}
