@@ -4,19 +4,14 @@
 In the examples, N allows 192.0.2.0/24, H denies 192.0.2.7, END denies all, and W to Z allow other
 addresses. Two edits start from the same base, and arrive in the order given.
 
-1. **Should a merge be refused if it shuts out an address that nobody meant to?** The base is N X Y Z
-   END. One edit sends N X END Y Z, and the other X Y Z N END. All three lists permit N, but the merge
-   is X END Y Z N. It gets 201 and reports the loss, and is held only if a protected sender is in it.
-   A new allow can land behind another edit's deny too, and then grants nothing. The alternative is a
-   rule like `undoes_change` for losses.
-2. **Should each author have a quota of edits?** Every edit is kept in memory for good. With a memory
+1. **Should each author have a quota of edits?** Every edit is kept in memory for good. With a memory
    limit of 512 MB, one team member filled it with 4,100 large edits in 15 seconds, and the next got
    507. The alternatives are a rate limit, or keeping edits and history on disk.
-3. **Should one team be able to stall another's work?** Any accepted edit, even one that changes
+2. **Should one team be able to stall another's work?** Any accepted edit, even one that changes
    nothing, makes every pending override stale. And an unpublished policy that needs 30 lookups stops
    any policy that it includes from gaining an include, with no hold and no chain. An override could
    be tied to the losses that it covers, and the cap could spare policies that no domain reaches.
-4. **If an edit both replaces an allow and adds a deny, which is responsible?** When N becomes H and
+3. **If an edit both replaces an allow and adds a deny, which is responsible?** When N becomes H and
    an allow of 192.0.2.0/23, the chain for 192.0.2.7 ends at N's removal, and not at H. Naming the deny
    would be plainer, but would change the reports of accepted edits.
 
@@ -36,6 +31,8 @@ addresses. Two edits start from the same base, and arrive in the order given.
 10. An edit based on the current revision is never refused as `undoes_change` or `taken_back`.
 11. An edit of an older revision never repeats an addition or removal that has since been reversed.
 12. A merge never leaves permitted an address that its author shut out by reordering alone.
+13. A merge never shuts out an address that both sides permit, unless it drops the rules that decided
+    it for both.
 
 ## Other rules
 **Policies and domains**

@@ -92,7 +92,7 @@ Reorderings aren't covered. Without its key, a resent edit can repeat a move tha
 A merge can keep both sides' rules and still defeat one of them, as when one edit adds a deny and
 another moves an allow above it. So the service compares four lists for each policy in an edit: the
 base, the current one, the author's and the merged one. In all four, an include stands for what that
-policy would permit after the edit. An address is disputed if the merged list permits it and either:
+policy would permit after the edit. An address is disputed if the merged list permits it and:
 
 - the current list doesn't, and the author didn't grant it. To grant it, the author's list must
   permit it and the base must not;
@@ -100,8 +100,14 @@ policy would permit after the edit. An address is disputed if the merged list pe
 - the author's list doesn't, and the base permits it both with and without the rules that the author
   removed.
 
-Such an edit gets 409, whether or not a domain reaches the policy, and nothing is saved or held. The
-reply names the first such policy in the edit, with all of its disputed addresses:
+An address is also disputed if the current list and the author's both permit it, the merged list
+doesn't, and the merged list still has the rule that decided it in at least one of those two. If each
+side removed the rule that the other relied on, the loss is reported or held like any other. A new deny
+protects only what it took away, and a new allow may land behind another edit's deny.
+
+An edit with a disputed address gets 409, whether or not a domain reaches the policy, and nothing is
+saved or held. The reply names the first such policy in the edit, with its disputed addresses of every
+kind:
 
     {"error":"undoes_change","message":"…","policy":"relays","disputed":["192.0.2.7"]}
 
@@ -170,8 +176,8 @@ nothing.
 - What a route passes to those functions, and what it stores and sends: that a held edit is stored as
   it was sent, the version in an override and in the reply to an edit or an approval, which versions
   an accepted edit's report compares, and that changing one setting keeps the others.
-- The order of merged rules, and when else an edit of an older revision is a conflict. A merge can
-  shut out an address that both sides permit, which its report then shows as lost.
+- The order of merged rules, and when else an edit of an older revision is a conflict.
+- Which refusal comes first, if an edit has several.
 - That a chain is found at all, that it's for the lowest lost address or the largest increase, and
   that its deny is the first to match.
 - That a report lists the domains that reach a changed policy and keep their results, and no others.

@@ -273,7 +273,7 @@ fn refusal_for_conflict(conflict: Conflict) -> Refusal {
     }
     :undoes_change(policy, disputed) => Refusal {
       error: "undoes_change",
-      message: "the merged policy would permit addresses that your edit or another shuts out",
+      message: "the merge would overturn what your edit or another decides for these addresses",
       policy,
       disputed: disputed.listed(),
     }

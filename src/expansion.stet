@@ -88,6 +88,13 @@ pub fn Expander.permitted_by(edit self, rules: [Rule]) -> AddressSet {
   expand_list(@book, rules, edit @known)
 }
 
+pub fn Expander.matched_by(edit self, rule: Rule) -> AddressSet {
+  match rule {
+    :allow(range) | :deny(range) => AddressSet.of(range)
+    :include(included) => @permitted(included)
+  }
+}
+
 // allow(may-not-terminate): a book has no loop, and its includes nest at most `max_lookups` deep.
 fn expand(book: Book, name: Str, edit known: Map<Text, Frozen<AddressSet>>) -> AddressSet {
   proved require are_expansions(known, book)

@@ -7,8 +7,9 @@
 // - An edit changes the limit or the protection that it's judged by. `Registry.change` has its
 //   callers prove that they change rules or settings, and never both.
 // - A report has an address too many or too few. The claims in reports.stet rule that out.
-// - A merge loses one side's change, or lets a blocked address back in. See the claims in
-//   merging.stet, and those in edits.stet, which tie it to the revision that the author named.
+// - A merge loses one side's change, lets a blocked address back in, or shuts out one that both
+//   sides permit while it keeps a rule that decided that. See the claims in merging.stet, and those
+//   in edits.stet, which tie it to the revision that the author named.
 // - An old edit repeats an addition or removal that has since been reversed. The claims in
 //   edits.stet rule that out, from every revision since its base.
 // - Someone edits another team's policy. `State.rules` proves that no route allows it.

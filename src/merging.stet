@@ -239,6 +239,17 @@ fn disputed_addresses(current: Book, edit merged: Expander, rewrite: Rewrite) ->
     return AddressSet()
   }
 
+  let_in = wrongly_permitted(current, edit merged, rewrite)
+  let_in.union(wrongly_shut_out(current, edit merged, rewrite))
+}
+
+fn wrongly_permitted(current: Book, edit merged: Expander, rewrite: Rewrite) -> AddressSet {
+  claim identical(merged.book, old merged.book)
+  claim every address: Address {
+    result.has(address) == is_wrongly_permitted(current, merged.book, rewrite, address)
+  }
+
+  Rewrite { policy, base, proposed } = rewrite
   (was, wanted) = (merged.permitted_by(base), merged.permitted_by(proposed))
   (accepted, permitted) = (merged.permitted_by(current.rules(policy)), merged.permitted(policy))
   reopened = permitted.without(accepted).without(wanted.without(was))
@@ -252,6 +263,56 @@ fn disputed_addresses(current: Book, edit merged: Expander, rewrite: Rewrite) ->
 
 fn lift_if_new(rule: Rule, base: [Rule]) -> Rule {
   if rule is :deny(range) and not base.has(rule) { :allow(range) } else { rule }
+}
+
+fn wrongly_shut_out(current: Book, edit merged: Expander, rewrite: Rewrite) -> AddressSet {
+  claim identical(merged.book, old merged.book)
+  claim every address: Address {
+    result.has(address) == is_wrongly_shut_out(current, merged.book, rewrite, address)
+  }
+
+  Rewrite { policy, proposed, .. } = rewrite
+  accepted = current.rules(policy)
+  agreed = merged.permitted_by(accepted).intersection(merged.permitted_by(proposed))
+  lost = agreed.without(merged.permitted(policy))
+  by_accepted = decided_by_kept_rules(edit merged, policy, accepted, lost)
+  by_accepted.union(decided_by_kept_rules(edit merged, policy, proposed, lost))
+}
+
+// Returns the addresses in `among` that the side decides by a rule which the merged policy still
+// has.
+fn decided_by_kept_rules(
+  edit merged: Expander,
+  policy: Str,
+  side: [Rule],
+  among: AddressSet,
+) -> AddressSet {
+  claim identical(merged.book, old merged.book)
+  claim every address: Address {
+    result.has(address)
+      == (among.has(address) and keeps_deciding_rule(merged.book, policy, side, address))
+  }
+
+  var found = AddressSet(), undecided = copy among
+  for at, rule in side {
+    invariant every address: Address {
+      if undecided.has(address) {
+        first_match(merged.book, side, address) == first_match(merged.book, side[at..], address)
+          and among.has(address)
+          and not found.has(address)
+      } else {
+        found.has(address)
+          == (among.has(address) and keeps_deciding_rule(merged.book, policy, side, address))
+      }
+    }
+
+    if undecided.first() is none { break }
+    matched = merged.matched_by(rule)
+    if merged.book.rules(policy).has(rule) { found = found.union(undecided.intersection(matched)) }
+    undecided = undecided.without(matched)
+  }
+
+  found
 }
 
 // A list doesn't say which rule was moved. If two neighbors swap, `moved_and_removed` may take
@@ -315,11 +376,7 @@ fn lost_move(edit merged: Expander, policy: Str, base: [Rule], side: [Rule]) -> 
       }
     }
 
-    matched = match rule {
-      :allow(range) | :deny(range) => AddressSet.of(range)
-      :include(included) => merged.permitted(included)
-    }
-
+    matched = merged.matched_by(rule)
     if not merged.book.rules(policy).has(rule)
         and undone.intersection(matched).first() is not none {
       return rule
