@@ -30,6 +30,25 @@ test "a loss is traced to a deny that was added or moved up" {
   expect loss(nested, ["top: -all a"]) == blamed(:denied_first, [("top", "-all")])
 }
 
+test "a replaced rule isn't blamed if a new deny comes before what would take its place" {
+  expect loss(nested, ["b: -10.0.0.9 -10.0.0.8 -10.0.0.8/30 +10.0.0.0/23 -all"])
+    == blamed(:denied_first, [("top", "a"), ("a", "b"), ("b", "-10.0.0.8")])
+  expect loss(nested, ["top: -10.0.0.8 b -all"]) == blamed(:denied_first, [("top", "-10.0.0.8")])
+}
+
+test "it's still blamed if the first deny isn't new, or nothing later permits the address" {
+  line = each("b: -all -10.0.0.8 +10.0.0.0/23", "b: -10.0.0.8 +10.0.1.0/24 -all")
+  expect loss(nested, [line])
+    == blamed(:rule_removed, [("top", "a"), ("a", "b"), ("b", "+10.0.0.0/24")])
+}
+
+test "an include after a new deny stands for what its policy permits after the edit" {
+  expect loss(["top: +10.0.0.8", "a:"], ["top: -10.0.0.8 a", "a: +all"])
+    == blamed(:denied_first, [("top", "-10.0.0.8")])
+  expect loss(["top: +10.0.0.8", "a: +all"], ["top: -10.0.0.8 a", "a: -10.0.0.8 +all"])
+    == blamed(:rule_removed, [("top", "+10.0.0.8")])
+}
+
 const spare: [Str] = ["top: a b", "a: x", "b:", "x:", "y:", "z: x y"]
 
 test "lookups are traced to the costliest new include" {

@@ -465,6 +465,7 @@ const short_rules: Map<Text, Text> = Map.of_pairs([
   ("FAR", "+203.0.113.0/24"),
   ("LOW", "+192.0.2.0/25"),
   ("HIGH", "+192.0.2.128/25"),
+  ("WIDE", "+192.0.2.0/23"),
   ("END", "-all"),
 ])
 
@@ -633,6 +634,20 @@ test "if each side removes the allow that the other relied on, the loss is held"
     late = short_draft(bo, "LOW END")
     expect ann.post("/edits", short_draft(ann, "N END")).status() == 201
     expect_held_for(bo.post("/edits", late), "N", "rule_removed")
+  })
+}
+
+test "a chain ends at a new deny if that's what cuts the sender off" with scenarios {
+  (sent, blamed, cause) = each(
+    ("H WIDE END", "H", "denied_first"),
+    ("END", "N", "rule_removed"),
+    ("H END", "N", "rule_removed"),
+  )
+
+  with_server(() => {
+    People { admin, ann, .. } = set_up_shared("N END")
+    protect_host(admin)
+    expect_held_for(ann.post("/edits", short_draft(ann, sent)), blamed, cause)
   })
 }
 
