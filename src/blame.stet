@@ -2,7 +2,7 @@
 import json { Json }
 import ./addresses { Address }
 import ./books { Book }
-import ./expansion { decides, leads_from, Link }
+import ./expansion { decides, first_match, leads_from, Link, list_permits }
 import ./names { Name }
 
 // The chain goes from the domain to a policy that the edit changes. `cause` is about its last rule.
@@ -39,8 +39,8 @@ pub fn for_loss(before: Book, after: Book, domain: Str, address: Address) -> Bla
 }
 
 // Whether the chain follows includes that used to permit the address, and are still there, to a
-// policy that the edit changes. There it names the rule that permitted it, or a deny that covers
-// it.
+// policy that the edit changes. There it names the first deny that covers the address, if that has
+// come to stand in its way, and otherwise the removed rule that permitted it.
 pub spec fn explains_loss(
   blame: Blame,
   before: Book,
@@ -56,10 +56,29 @@ pub spec fn explains_loss(
     })
     and was != now
     and match blame.cause {
-      :rule_removed =>
-        decides(before, end, address) and end.rule is not :deny(_) and not now.has(end.rule)
-      :denied_first => end.rule is :deny(range) and range.has(address) and now.has(end.rule)
+      :rule_removed => decides(before, end, address)
+        and end.rule is not :deny(_)
+        and not now.has(end.rule)
+        and every at in 0..now.size { not stands_in_way(before, after, end.policy, at, address) }
+      :denied_first => any at in 0..now.size {
+        now[at] == end.rule and stands_in_way(before, after, end.policy, at, address)
+      }
       :include_added => false
+    }
+}
+
+// Whether the policy's new list has its first deny of the address at `at`, ahead of the rule that
+// used to decide it. If that rule is gone, the deny has to be new, and ahead of one that would
+// permit it.
+spec fn stands_in_way(before: Book, after: Book, policy: Str, at: Int, address: Address) -> Bool {
+  (was, now) = (before.rules(policy), after.rules(policy))
+  old_rule = first_match(before, was, address) else return false
+  now.find_where(rule => rule is :deny(range) and range.has(address)) is some(first)
+    and first == at
+    and if now.has(old_rule) {
+      now[at..].has(old_rule)
+    } else {
+      not was.has(now[at]) and any later in now[at..] { list_permits(after, [later], address) }
     }
 }
 
