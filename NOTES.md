@@ -11,9 +11,6 @@ addresses. Two edits start from the same base, and arrive in the order given.
    nothing, makes every pending override stale. And an unpublished policy that needs 30 lookups stops
    any policy that it includes from gaining an include, with no hold and no chain. An override could
    be tied to the losses that it covers, and the cap could spare policies that no domain reaches.
-3. **If an edit both replaces an allow and adds a deny, which is responsible?** When N becomes H and
-   an allow of 192.0.2.0/23, the chain for 192.0.2.7 ends at N's removal, and not at H. Naming the deny
-   would be plainer, but would change the reports of accepted edits.
 
 ## What must always hold
 1. No accepted edit makes a policy include itself, however long the way round.
@@ -81,8 +78,12 @@ addresses. Two edits start from the same base, and arrive in the order given.
 - A sender's chain explains the lowest address that it loses. A limit's chain follows the largest
   increase in lookups. Each ends in a policy that the edit changes, at the rule that was removed, the
   deny that now comes first, or the include that was added.
+- In place of a removed rule, a sender's chain names the first deny in that policy's new list that
+  covers the address, if the edit added that deny and any later allow or include there would permit the
+  address. An include stands for what its policy would permit after the edit.
 - A page ends early once it has 20,000 ranges and links of chains.
-- An accepted edit's report never changes. A rejected edit has none.
+- Later edits never change an accepted edit's report. Its chains follow the rules above, whichever
+  build accepted it. A rejected edit has no report.
 
 **Limits**
 - There can be 2,000 policies, each with 100 rules and 50 teams, and 50 protected senders for each

@@ -151,8 +151,9 @@ one that's included ahead of the deny.
   up to its `next`, it leaves out no domain whose results or lookups change, and `next` moves on. Only
   its last domain can take it to 20,000 ranges and links.
 - A chain leads by includes from the domain to a policy that the edit changes. For a sender, it ends
-  at the removed rule that permitted a lost address, or at a deny that covers one. For a limit, it
-  ends at an include that was added.
+  at that policy's first deny of a lost address, if that's ahead of the rule that permitted it. If that
+  rule was removed, it ends there, unless the deny is new and a later rule would permit the address.
+  For a limit, it ends at an include that was added.
 - A preview's `version`, or a held edit's report's, is that of the policies that it starts from.
 
 **Every route**, including any that's added later. All but the last are checked on every write too.
@@ -179,7 +180,7 @@ nothing.
 - The order of merged rules, and when else an edit of an older revision is a conflict.
 - Which refusal comes first, if an edit has several.
 - That a chain is found at all, that it's for the lowest lost address or the largest increase, and
-  that its deny is the first to match.
+  that it ends in the first policy on its way that has such a deny.
 - That a report lists the domains that reach a changed policy and keep their results, and no others.
 - Gathering the policies that a domain reaches, for `GET /domains/:name` and its `check`.
 - That a held edit can't outlast its author's right to make it, and that someone in no team learns

@@ -4,6 +4,7 @@ import ./addresses { Address }
 import ./books { Book }
 import ./expansion { decides, first_match, leads_from, Link, list_permits }
 import ./names { Name }
+import ./policies { Rule }
 
 // The chain goes from the domain to a policy that the edit changes. `cause` is about its last rule.
 pub data Blame { chain: List<Link>, cause: Cause }
@@ -23,9 +24,7 @@ pub fn for_loss(before: Book, after: Book, domain: Str, address: Address) -> Bla
     invariant chain == links[..done]
     invariant every kept in chain { after.rules(kept.policy).has(kept.rule) }
 
-    rules = after.rules(link.policy)
-    at = rules.find(link.rule) else return Blame { chain: chain + [link], cause: :rule_removed }
-    if rules[..at].first_where(rule => rule is :deny(range) and range.has(address)) is some(deny) {
+    if deny_in_way(before, after, link, address) is some(deny) {
       return Blame {
         chain: chain + [Link { policy: link.policy, rule: deny }],
         cause: :denied_first,
@@ -33,9 +32,36 @@ pub fn for_loss(before: Book, after: Book, domain: Str, address: Address) -> Bla
     }
 
     chain.push(link)
+    if not after.rules(link.policy).has(link.rule) { return Blame { chain, cause: :rule_removed } }
   }
 
   panic("the address didn't lose its permission")
+}
+
+// Returns the deny that's to blame, if there's one in the policy of a link that used to permit the
+// address.
+fn deny_in_way(before: Book, after: Book, link: Link, address: Address) -> Rule? {
+  rules = after.rules(link.policy)
+  at = try rules.find_where(rule => rule is :deny(range) and range.has(address))
+  (deny, later) = (rules[at], rules[at..])
+  is_in_way = if rules.has(link.rule) {
+    later.has(link.rule)
+  } else {
+    not before.rules(link.policy).has(deny)
+      and later.any(rule => would_permit(after, rule, address))
+  }
+
+  if is_in_way { deny } else { none }
+}
+
+fn would_permit(book: Book, rule: Rule, address: Address) -> Bool {
+  claim result == list_permits(book, [rule], address)
+
+  match rule {
+    :allow(range) => range.has(address)
+    :deny(_) => false
+    :include(included) => expansion.decide(book, included, address).is_permitted
+  }
 }
 
 // Whether the chain follows includes that used to permit the address, and are still there, to a
