@@ -1,16 +1,7 @@
 # Notes
 
 ## Open questions about the spec
-In the examples, N allows 192.0.2.0/24, H denies 192.0.2.7, END denies all, and W to Z allow other
-addresses. Two edits start from the same base, and arrive in the order given.
-
-1. **Should each author have a quota of edits?** Every edit is kept in memory for good. With a memory
-   limit of 512 MB, one team member filled it with 4,100 large edits in 15 seconds, and the next got
-   507. The alternatives are a rate limit, or keeping edits and history on disk.
-2. **Should one team be able to stall another's work?** Any accepted edit, even one that changes
-   nothing, makes every pending override stale. And an unpublished policy that needs 30 lookups stops
-   any policy that it includes from gaining an include, with no hold and no chain. An override could
-   be tied to the losses that it covers, and the cap could spare policies that no domain reaches.
+None.
 
 ## What must always hold
 1. No accepted edit makes a policy include itself, however long the way round.
@@ -66,11 +57,13 @@ addresses. Two edits start from the same base, and arrive in the order given.
 
 **Held edits**
 - An edit that makes a loop is refused, with the loop, and not held. So is one that makes any policy,
-  published or not, need over 30 lookups.
+  published or not, need over 30 lookups. So an unpublished policy at that cap stops those that it
+  includes from gaining an include.
 - A held edit changes nothing, and is never applied by itself. An administrator's own are held too.
 - Its report and its approval merge it afresh. If it would now loop or conflict, both get that 409.
 - An override covers every sender in the report of its `version`. Any saved change to any policy or
   domain makes a new version, so the administrator then has to read the report again.
+  That includes an accepted edit that changes nothing.
 - It can't be approved while its author may no longer edit its policies.
 
 **Reports**

@@ -45,6 +45,20 @@ That report is:
                   {"policy":"relays","rule":{"allow":"192.0.2.0/24"}}],
          "cause":"rule_removed"}]}]}
 
+### When memory is full
+
+Team members are trusted, so there's no quota of edits. Every edit stays in memory for good, even a
+rejected one, and so does every revision of a policy. A limit of 512 MB holds about 4,000 of the largest
+edits. The limit is `STET_MEMORY`, or else the container's or the machine's memory.
+
+Once three quarters of it is in use, a write that adds data gets 507 and saves nothing, and the log
+warns that memory is nearly full. Even an administrator's edit can be refused. Nothing that was saved is
+lost, and reads, previews, signing in and removing someone from a team still work.
+
+Nothing deletes edits, so a restart alone doesn't help. The operator restarts the server on the same
+`DATA` with a higher limit, as in `STET_MEMORY=2G`, on a larger machine if need be. Authors then send
+the refused edits again. If a runaway client filled it, remove that member from their teams first.
+
 ## Routes
 
 | Route | Who | What it does |
