@@ -1,7 +1,10 @@
 # Notes
 
 ## Open questions about the spec
-None.
+1. **Does a later allow "permit the address" for a chain, if a second deny comes before it?** Say that
+   an edit replaces an allow with a new deny of a host, then a deny of all, then a wider allow. The
+   chain ends at the host's deny, since any later allow or include counts. The alternative is to name
+   the removed allow unless dropping that one deny would be enough.
 
 ## What must always hold
 1. No accepted edit makes a policy include itself, however long the way round.

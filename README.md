@@ -81,7 +81,8 @@ the refused edits again. If a runaway client filled it, remove that member from 
 An administrator may also do whatever a team may. Lists and reports come in pages: pass a page's
 `next` as `?from=`. A range is `all`, an IPv4 or IPv6 address, a CIDR network, or `FIRST-LAST`.
 NOTES.md has the finer rules and the limits. With every limit reached, an edit that touches all of
-1,970 domains takes a little over a second, and other writes wait for it.
+1,970 domains takes a little over a second, and other writes wait for it. An edit of an old revision
+also reads each later one, at about 15 ms for 1,000 revisions of a full policy.
 
 Send each edit with an `idempotency-key` header of its own, and the same one if you retry. A retry
 within a day then gets the first reply, or 409 `already_done` if that was very large. Without the key,

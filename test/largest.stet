@@ -1,5 +1,5 @@
 // Fills the built server to its limits, makes an edit that cuts off a sender in every domain, and
-// checks that its override survives a kill. Then it has a merge of ten full policies refused. It
+// checks that its override survives a kill. Then it has two edits of ten full policies refused. It
 // prints how long each of the heavy requests takes.
 import exec
 import json
@@ -88,12 +88,13 @@ fn fill(api: web.Client) {
     _ = call(api, "PUT", "/domains/d0/protected/s{number}", `{"range":"all"}`)
   }
 
-  for first in 0..shared_count by 10 {
-    _ = call(api, "POST", "/edits", edit_of(api, "s", first, policy => shared_rules(policy, 0)))
-  }
-
+  // These go first, since their reports are short while the shared policies are empty.
   for first in 0..domain_count by 10 {
     _ = call(api, "POST", "/edits", edit_of(api, "d", first, _ => domain_rules()))
+  }
+
+  for first in 0..shared_count by 10 {
+    _ = call(api, "POST", "/edits", edit_of(api, "s", first, policy => shared_rules(policy, 0)))
   }
 }
 
@@ -104,16 +105,28 @@ fn check_undone_block(api: web.Client) {
   blocking = edit_of(api, "d", 0, _ => own[1..] + [`{"deny":"all"}`] + includes)
   _ = timed(api, "POST", "/edits", edit_of(api, "d", 0, _ => includes[..1] + own + includes[1..]))
 
-  began = Clock.monotonic()
-  request = web.Request { method: "POST", body: :bytes("application/json", blocking) }
-  :response(reply) = api.send("/edits", request) else panic("there's no reply")
-  Console.print("POST /edits, refused: {Clock.monotonic() - began}")
-  refusal = json.parse(reply.body)
-  verify(
-    reply.status == 409 and refusal.at("error").text() == "undoes_change",
-    "a block was undone",
-  )
+  refusal = refused(api, blocking, "undoes_change")
   verify(refusal.at("disputed").items().count() == 100, "the wrong addresses are disputed")
+}
+
+// In ten domains, a deny that matches nothing permitted is removed and restored again and again.
+fn check_resent_edit(api: web.Client) {
+  removing = edit_of(api, "d", 10, _ => domain_rules()[1..])
+  for turn in 1..=10 {
+    _ = call(api, "POST", "/edits", edit_of(api, "d", 10, _ => domain_rules()[turn % 2..]))
+  }
+
+  verify(refused(api, removing, "taken_back").at("policy").text() == "d10", "the wrong policy")
+}
+
+fn refused(api: web.Client, body: Str, code: Str) -> json.Doc {
+  began = Clock.monotonic()
+  request = web.Request { method: "POST", body: :bytes("application/json", body) }
+  :response(reply) = api.send("/edits", request) else panic("there's no reply")
+  Console.print("POST /edits, {code}: {Clock.monotonic() - began}")
+  refusal = json.parse(reply.body)
+  verify(reply.status == 409 and refusal.at("error").text() == code, "the edit didn't get that 409")
+  refusal
 }
 
 fn main() {
@@ -156,5 +169,6 @@ fn main() {
     "the edit was lost",
   )
   check_undone_block(api)
+  check_resent_edit(api)
   verify(exec.stop(server, :term, 10s) is :exited(0), "the server didn't stop cleanly")
 }
