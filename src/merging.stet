@@ -376,6 +376,7 @@ fn lost_move(edit merged: Expander, policy: Str, base: [Rule], side: [Rule]) -> 
       }
     }
 
+    if undone.first() is none { break }
     matched = merged.matched_by(rule)
     if not merged.book.rules(policy).has(rule)
         and undone.intersection(matched).first() is not none {
