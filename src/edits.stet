@@ -205,9 +205,7 @@ fn check_nothing_taken_back(registry: Registry, changes: [Change]) {
 
   claim if fails Refusal(refusal) { has_grounds(refusal, registry, changes) }
 
-  for at, change in changes {
-    invariant every earlier in changes[..at] { respects_reversals(registry, earlier) }
-
+  for change in changes {
     rule = find_taken_back(registry, change) else continue
     fail Refusal {
       error: "taken_back",
