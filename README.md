@@ -149,7 +149,8 @@ one that's included ahead of the deny.
   protected sender.
 - That merge is saved whole or not at all, and it's the one that a preview of the same version shows.
 - A merge that has a disputed address is refused. That check refuses no other merge, and gives the
-  first such policy with exactly its disputed addresses.
+  first such policy with exactly its disputed addresses. So if an author removes no rule, all that
+  they shut out of that policy is shut out.
 - If one side changed an address's result by reordering, a merge never takes that back by dropping the
   rule that decided it. That check refuses no other merge.
 - An edit that repeats an addition or removal that has since been reversed is refused. No other edit
@@ -167,8 +168,8 @@ one that's included ahead of the deny.
   its last domain can take it to 20,000 ranges and links.
 - A chain leads by includes from the domain to a policy that the edit changes. For a sender, it ends
   at that policy's first deny of a lost address, if that's ahead of the rule that permitted it. If that
-  rule was removed, it ends there, unless the deny is new and a later rule would permit the address.
-  For a limit, it ends at an include that was added.
+  rule was removed, it ends at the rule, unless the deny is new and a later rule would permit the
+  address. For a limit, it ends at an include that was added.
 - A preview's `version`, or a held edit's report's, is that of the policies that it starts from.
 
 **Every route**, including any that's added later. All but the last are checked on every write too.
