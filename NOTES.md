@@ -1,14 +1,15 @@
 # Notes
 
 ## Open questions about the spec
-1. **Does a later allow "permit the address" for a chain, if a second deny comes before it?** Say that
-   an edit replaces an allow with a new deny of a host, then a deny of all, then a wider allow. The
-   chain ends at the host's deny, since any later allow or include counts. The alternative is to name
-   the removed allow unless dropping that one deny would be enough.
+1. **Should a domain that needs over 10 lookups get its records, if its own limit allows that many?**
+   It gets them, since only its `lookup_limit` refuses them. But a receiver that keeps RFC 7208's
+   limit gives up after 10, so rule 14 holds for such a domain only at a receiver that goes as far as
+   the domain's limit. The alternative is to refuse the records past 10, whatever the limit is.
 
 ## What must always hold
 1. No accepted edit makes a policy include itself, however long the way round.
-2. No domain needs more lookups than its limit. An administrator can't override that.
+2. No accepted edit pushes a domain over its lookup limit, or further over. An administrator can't
+   override that.
 3. The gains and losses reported for a domain are exactly the addresses whose result changed.
 4. A protected sender never loses permission unless an administrator overrides that, having seen the
    edit as it would be applied.
@@ -24,6 +25,10 @@
 12. A merge never leaves permitted an address that its author shut out by reordering alone.
 13. A merge never shuts out an address that both sides permit, unless it drops the rules that decided
     it for both.
+14. A receiver that follows RFC 7208 through a domain's records passes exactly the addresses that the
+    domain permits, and fails all others.
+15. The records that are given never exceed 450 bytes each, or need more lookups than are shown or the
+    domain's limit allows.
 
 ## Other rules
 **Policies and domains**
@@ -31,16 +36,25 @@
 - As in SPF (RFC 7208, 5.2), an include permits what the included policy permits, and for any other
   address the next rule is tried. So a deny inside an included policy doesn't bind the includer.
 - Each include costs one lookup, each time that the full expansion reaches it, even if an earlier rule
-  would have settled every address.
+  would have settled every address. So does each redirect between a policy's records, even if its name
+  couldn't be published.
 - An IPv4-mapped address is the IPv4 address inside it, so `::/0` doesn't cover it.
 - A range is refused if it has bits set after its prefix, or only one of its ends is IPv4.
 - Names are spelled as in DNS, in lower case and with no final dot. Other spellings are refused.
 - A policy can't have the same rule twice, or include a policy that doesn't exist.
 - Policies, domains and accounts are never deleted. To retire a policy, edit it to have no rules.
 - A lookup limit can't be set below what the domain needs now. Publishing a domain again without one
-  sets it back to 10.
+  sets it back to 10. For a domain that's already over its limit, that refuses the limit it has too,
+  and a higher one that's still too low.
+- A domain whose stored rules are over its limit holds only the edits that raise its count, and is in
+  `over_limit` only for those. Its teams and protected senders can still be changed.
 - Protection is for one domain. A range can be protected before it's permitted, and stays protected
   after an override. Only the addresses that are permitted can be cut off.
+
+**Records**
+- The networks for a range all lie between its ends. An IPv6 range that spans the IPv4-mapped
+  addresses gets no network just for those, since a receiver takes them for IPv4.
+- Only `all` is written as `all`. `0.0.0.0/0` and `::/0` are networks like any other.
 
 **Merging**
 - An edit gives each policy's whole new list, and applies to all of its policies or to none.
@@ -60,8 +74,8 @@
 
 **Held edits**
 - An edit that makes a loop is refused, with the loop, and not held. So is one that makes any policy,
-  published or not, need over 30 lookups. So an unpublished policy at that cap stops those that it
-  includes from gaining an include.
+  published or not, need over 30 lookups for its includes alone. So an unpublished policy at that cap
+  stops those that it includes from gaining an include.
 - A held edit changes nothing, and is never applied by itself. An administrator's own are held too.
 - Its report and its approval merge it afresh. If it would now loop or conflict, both get that 409.
 - An override covers every sender in the report of its `version`. Any saved change to any policy or
@@ -74,12 +88,17 @@
 - A sender's chain explains the lowest address that it loses. A limit's chain follows the largest
   increase in lookups. Each ends in a policy that the edit changes, at the rule that was removed, the
   deny that now comes first, or the include that was added.
+- If that policy's own redirects rose by more than the net cost of the includes that it added and
+  removed, a limit's `cause` is `records_added`. The chain then ends at the added rule whose terms are
+  longest (the first, on a tie), or at the policy's last rule if none was added.
 - In place of a removed rule, a sender's chain names the first deny in that policy's new list that
   covers the address, if the edit added that deny and any later allow or include there would permit the
-  address. An include stands for what its policy would permit after the edit.
+  address. That counts even if a second deny comes before it. An include stands for what its policy
+  would permit after the edit.
 - A page ends early once it has 20,000 ranges and links of chains.
-- Later edits never change an accepted edit's report. Its chains follow the rules above, whichever
-  build accepted it. A rejected edit has no report.
+- Later edits never change an accepted edit's report. Its lookups and chains follow the rules above,
+  whichever build accepted it, so an old one may show a domain going over its limit. A rejected edit has
+  no report.
 
 **Limits**
 - There can be 2,000 policies, each with 100 rules and 50 teams, and 50 protected senders for each
