@@ -91,3 +91,65 @@ pub fn Range.by_family(self) -> List<Range> {
   if @last < first_ipv6 or @first >= first_ipv6 { return [self] }
   [Range { first: @first, last: first_ipv6 - 1 }, Range { first: first_ipv6, last: @last }]
 }
+
+// One CIDR network, and the addresses that it has.
+pub type Network { pub readonly range: Range, net: addr.Net }
+
+// As for a range, one address has no prefix length.
+pub Network is Shown {
+  fn text(self) -> Text {
+    if @range.first == @range.last { "{@net.first}" } else { "{@net}" }
+  }
+}
+
+pub fn Network.is_ipv4(self) -> Bool { @range.first < first_ipv6 }
+
+// Returns the fewest networks that cover the range exactly, lowest first.
+pub fn Range.networks(self) -> List<Network> {
+  claim every address: Address {
+    @has(address) == any network in result { network.range.has(address) }
+  }
+
+  var networks = List<Network>(), first = @first
+  loop {
+    invariant @first <= first <= @last
+    invariant every address: Address {
+      (@first <= address < first) == any network in networks { network.range.has(address) }
+    }
+
+    network = widest_network(Range { first, last: @last })
+    networks.push(network)
+    if network.range.last == @last { return networks }
+    first = network.range.last + 1
+  }
+}
+
+// Returns the widest network that starts where the range does, and doesn't go past its end.
+fn widest_network(range: Range) -> Network {
+  claim result.range.first == range.first and result.range.last <= range.last
+
+  (start, end) = (at_position(range.first), at_position(range.last))
+  if network_between(start, end) is some(net) { return Network { range, net } }
+
+  // It has to keep every bit that's set in `start`, and the first bit in which `end` differs.
+  prefix_length = match (start, end) {
+    (:v4(a), :v4(b)) => max(32 - a.trailing_zeros(), (a ^ b).leading_zeros() + 1)
+    (:v4(a), _) => 32 - a.trailing_zeros()
+    (:v6(a, 0), :v6(b, _)) if a != b => max(64 - a.trailing_zeros(), (a ^ b).leading_zeros() + 1)
+    (:v6(a, low), :v6(b, _)) if a != b => 128 - low.trailing_zeros()
+    (:v6(_, a), :v6(_, b)) => 64 + max(64 - a.trailing_zeros(), (a ^ b).leading_zeros() + 1)
+    else => panic("IPv4 comes first")
+  }
+
+  net = addr.Net.new(start, prefix_length) else panic("the ends differ in some bit")
+
+  // An IPv6 network that ends among the mapped addresses has none of them.
+  last = if net.last() == :v6(0, mapped_start + ipv4_count - 1) {
+    first_ipv6 + mapped_start - 1
+  } else {
+    position_of(net.last())
+  }
+
+  if last > range.last { panic("the network is too wide") }
+  Network { range: Range { first: range.first, last }, net }
+}
