@@ -41,3 +41,8 @@ pub fn book_of(lines: [Str]) -> Book {
 }
 
 pub fn shown(set: AddressSet) -> Text { set.listed().map(each => "{each}").join(" ") }
+
+// That many allows of single addresses, counting up from .100 in the network.
+pub fn hosts(count: Int, network: Str = "192.0.2") -> Text {
+  List.filled_by(count, i => "+{network}.{100 + i}").join(" ")
+}
