@@ -66,8 +66,13 @@ pub fn is_affected(before: Book, after: Book, name: Str) -> Bool {
 // The domains that stand in an edit's way.
 pub data Verdict { over_limit: List<Text>, cut_off: List<Text> }
 
-pub spec fn is_over_limit(book: Book, name: Str) -> Bool {
-  book.domain(name) is some(domain) and book.lookups(name) > domain.lookup_limit
+// A domain that an older build saved may be over its limit already. It's only in the way of a
+// change that raises its count, or that gives it another limit which is too low.
+pub spec fn is_pushed_over(before: Book, after: Book, name: Str) -> Bool {
+  after.domain(name) is some(domain)
+    and after.lookups(name) > domain.lookup_limit
+    and (after.lookups(name) > before.lookups(name)
+      or before.domain(name)?.lookup_limit != domain.lookup_limit)
 }
 
 // Whether a protected sender at this address loses its permission to send for the domain.
@@ -84,7 +89,7 @@ spec fn is_protected(senders: [Sender], address: Address) -> Bool {
 
 pub spec fn Comparison.has_verdict(self, verdict: Verdict) -> Bool {
   every name: Text {
-    verdict.over_limit.has(name) == is_over_limit(@after.book, name)
+    verdict.over_limit.has(name) == is_pushed_over(@before.book, @after.book, name)
       and verdict.cut_off.has(name)
         == any address: Address { is_cut_off(@before.book, @after.book, name, address) }
   }
@@ -100,20 +105,21 @@ pub fn Comparison.verdict(edit self) -> Verdict {
     if @first_cut_off(name) is not none { cut_off.push(name) }
   }
 
-  Verdict { over_limit: domains_over_limit(after), cut_off }
-}
-
-fn domains_over_limit(book: Book) -> List<Text> {
-  claim every name: Text { result.has(name) == is_over_limit(book, name) }
-
-  var found = List<Text>()
-  for name, policy in book.policies {
-    if policy.domain is some(domain) and book.lookups(name) > domain.lookup_limit {
-      found.push(name)
-    }
+  var over_limit = List<Text>()
+  for name, _ in after.policies {
+    if @pushes_over(name) { over_limit.push(name) }
   }
 
-  found
+  Verdict { over_limit, cut_off }
+}
+
+pub fn Comparison.pushes_over(self, name: Str) -> Bool {
+  claim result == is_pushed_over(@before.book, @after.book, name)
+
+  limit = @after.book.domain(name)?.lookup_limit else return false
+  is_new_limit = @before.book.domain(name)?.lookup_limit != limit
+  needed = @after.book.lookups(name)
+  (is_new_limit or needed > @before.book.lookups(name)) and needed > limit
 }
 
 fn Comparison.first_cut_off(edit self, name: Str) -> Address? {

@@ -38,3 +38,9 @@ test "a domain may reach its limit, but not pass it" {
   expect verdict(lines, ["s: u"]) == clear
   expect verdict(lines, ["s: u v"]).over_limit == ["b.com"]
 }
+
+test "a domain that's already over its limit is only in the way of an increase" {
+  lines = ["a.com: s t u v w", "s:", "t:", "u:", "v:", "w:"]
+  expect verdict(lines, [each("s: +::1", "a.com: s t u v", "a.com: w v u t s")]) == clear
+  expect verdict(lines, ["s: t"]).over_limit == ["a.com"]
+}

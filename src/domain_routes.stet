@@ -82,6 +82,11 @@ data Publication is Json { lookup_limit: Lookups = 10 }  // The default is SPF's
 fn publish(caller: Staff<Text>, request: Request, name: Name, body: Publication) -> Response {
   database.write(request, caller, (state, _) => {
     earlier = error.found(state.registry.policies.get(name)).domain
+    needed = state.registry.book_under(name).lookups(name)
+    if body.lookup_limit < needed {
+      fail error.conflict("the domain already needs {needed} lookups", code: "limit_too_low")
+    }
+
     domain = Domain {
       lookup_limit: body.lookup_limit,
       protected_senders: earlier?.protected_senders else [],

@@ -73,17 +73,14 @@ fn add_or_assign(caller: Staff<Text>, request: Request, name: Name, body: Assign
   })
 }
 
-// Changes anything about a policy but its rules, and adds the policy if it's new.
+// Changes anything about a policy but its rules, and adds the policy if it's new. A caller that
+// sets a lookup limit has to check that it's high enough.
 pub fn configure<E>(edit registry: Registry, name: Str, change: fn(edit Policy) fails E) {
   current = registry.book()
   var policies = copy current.policies
   policies.get_or_insert(name, Frozen.of(Policy {})).edit_value(policy => change(edit policy))
   revised = Book.of(policies) catch _ { panic("the rules were changed") }
-  outcome = registry.change(current, revised, none)
 
-  // The rules are the same, so nobody is cut off, and only a limit can be in the way.
-  if not outcome.is_saved {
-    needed = outcome.comparison.after.book.lookups(name)
-    fail error.conflict("the domain already needs {needed} lookups", code: "limit_too_low")
-  }
+  // The rules are the same, so nobody is cut off, and only a new limit can be in the way.
+  if not registry.change(current, revised, none).is_saved { panic("the new limit is too low") }
 }

@@ -4,7 +4,7 @@ import server/http
 import server/store
 import ./addresses { Address }
 import ./books { Book }
-import ./comparison { Comparison, is_cut_off, is_over_limit, Verdict }
+import ./comparison { Comparison, is_cut_off, is_pushed_over, Verdict }
 import ./policies { Rule, have_same_settings, Policies, Policy }
 
 // Each saved change makes a new version. A policy's revision is the version that last changed it.
@@ -59,9 +59,12 @@ pub fn Registry.change(
   var comparison = Comparison(before, after)
   verdict = comparison.verdict()
   prove if verdict.cut_off.first() is some(name) { verdict.cut_off.has(name) }
-  prove if verdict.over_limit.first() is some(name) { is_over_limit(comparison.after.book, name) }
+  prove if verdict.over_limit.first() is some(name) {
+    is_pushed_over(comparison.before.book, comparison.after.book, name)
+  }
+
   prove verdict.cut_off.is_empty() == keeps_senders(comparison.before.book, comparison.after.book)
-  prove verdict.over_limit.is_empty() == keeps_limits(comparison.after.book)
+  prove verdict.over_limit.is_empty() == keeps_limits(comparison.before.book, comparison.after.book)
   is_saved =
     verdict.over_limit.is_empty() and (verdict.cut_off.is_empty() or override?.version == @version)
   if is_saved { @save(comparison.after.book.policies) }
@@ -81,15 +84,15 @@ pub spec fn Registry.stores(self, book: Book) -> Bool {
 }
 
 pub spec fn Registry.may_save(self, before: Book, after: Book, override: Override?) -> Bool {
-  keeps_limits(after) and (override?.version == @version or keeps_senders(before, after))
+  keeps_limits(before, after) and (override?.version == @version or keeps_senders(before, after))
 }
 
 spec fn have_same_rules(before: Book, after: Book) -> Bool {
   every name: Text { before.rules(name) == after.rules(name) }
 }
 
-spec fn keeps_limits(book: Book) -> Bool {
-  every name: Text { not is_over_limit(book, name) }
+spec fn keeps_limits(before: Book, after: Book) -> Bool {
+  every name: Text { not is_pushed_over(before, after, name) }
 }
 
 spec fn keeps_senders(before: Book, after: Book) -> Bool {

@@ -37,3 +37,11 @@ test "each version can be read again" {
   expect registry.book_at(2) == registry.book()
   expect registry.book_under("t2") == book_of(["t2: t", "t: u", "u:"])
 }
+
+test "a limit that's too low isn't saved, though the count stays the same" {
+  var registry = sample(), revised = samples.policies_of(first_lines)
+  revised["a.com"] =
+    Frozen.of(Policy { rules: samples.rules("s"), domain: policies.Domain { lookup_limit: 0 } })
+
+  expect not registry.change(registry.book(), Book.of(revised), none).is_saved
+}

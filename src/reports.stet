@@ -5,7 +5,7 @@ import ./address_sets { AddressSet, covers }
 import ./addresses { Address, Range }
 import ./blame { Blame }
 import ./books { Book }
-import ./comparison { Comparison, is_cut_off, is_over_limit, Verdict }
+import ./comparison { Comparison, is_cut_off, is_pushed_over, Verdict }
 import ./expansion { permits }
 import ./paging { PageWanted }
 import ./policies { Sender }
@@ -144,7 +144,7 @@ spec fn is_exact(report: DomainReport, before: Book, after: Book) -> Bool {
     and report.lookups_before == before.lookups(name)
     and report.lookups_after == after.lookups(name)
     and report.lookup_limit == after.domain(name)?.lookup_limit
-    and (report.over_limit is not none) == is_over_limit(after, name)
+    and (report.over_limit is not none) == is_pushed_over(before, after, name)
     and if report.over_limit is some(why) { blame.explains_lookups(why, before, after, name) }
 }
 
@@ -217,7 +217,7 @@ fn report_on(edit comparison: Comparison, name: Str) -> DomainReport {
     if loss_of(sender, difference.lost, before, after, name) is some(loss) { cut_off.push(loss) }
   }
 
-  is_over = after.lookups(name) > domain.lookup_limit
+  is_over = comparison.pushes_over(name)
   DomainReport {
     name,
     gained: difference.gained.listed(),
