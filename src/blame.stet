@@ -148,7 +148,7 @@ pub fn for_lookups(before: Book, after: Book, domain: Str) -> Blame {
     }
 
     added = includes(after, policy).filter(name => not kept.has(name))
-    costliest = added.max_by(name => after.lookups(name)) else panic("no lookups were added")
+    costliest = added.max_by(name => after.include_count(name)) else panic("no lookups were added")
     return Blame {
       chain: chain + [Link { policy, rule: :include(costliest) }],
       cause: :include_added,
@@ -163,5 +163,5 @@ fn includes(book: Book, policy: Str) -> List<Name> {
 }
 
 fn increase(before: Book, after: Book, policy: Str) -> Int {
-  after.lookups(policy) - before.lookups(policy)
+  after.include_count(policy) - before.include_count(policy)
 }

@@ -1,4 +1,5 @@
-// A set of policies whose inclusions are known to end, with the lookups that each one needs.
+// A set of policies whose inclusions are known to end, with the lookups that each one's includes
+// need. lookups.stet adds those for redirects.
 import ./policies { Domain, Lookups, Policies, Rule }
 
 pub type Book { pub readonly policies: Policies, counts: Map<Text, Lookups> }
@@ -48,7 +49,7 @@ fn count_lookups(
     if identical(book.policies, policies)
         and policies.has(name)
         and agrees(old counts, book)
-        and (every above in old path { book.lookups(above) > book.lookups(name) }) {
+        and (every above in old path { book.include_count(above) > book.include_count(name) }) {
       succeeds and agrees(counts, book)
     }
   }
@@ -64,7 +65,7 @@ fn count_lookups(
     invariant every book: Book {
       if identical(book.policies, policies)
           and agrees(old counts, book)
-          and (every above in old path { book.lookups(above) > book.lookups(name) }) {
+          and (every above in old path { book.include_count(above) > book.include_count(name) }) {
         agrees(counts, book) and total == policy.rules[..at].sum(each => cost(book.counts, each))
       }
     }
@@ -73,7 +74,7 @@ fn count_lookups(
       spec earlier = counts
       prove every book: Book {
         if identical(book.policies, policies) {
-          book.lookups(included) < book.lookups(name) and policies.has(included)
+          book.include_count(included) < book.include_count(name) and policies.has(included)
         }
       } by {
         included_needs_fewer(book, name, included)
@@ -110,7 +111,7 @@ spec fn is_loop(policies: Policies, chain: [Text]) -> Bool {
 
 spec fn agrees(counts: Map<Text, Lookups>, book: Book) -> Bool {
   every name: Text {
-    if counts.get(name) is some(count) { count == book.lookups(name) }
+    if counts.get(name) is some(count) { count == book.include_count(name) }
   }
 }
 
@@ -149,19 +150,19 @@ proof fn still_adds_up(before: Map<Text, Lookups>, after: Map<Text, Lookups>, ru
   claim rules.sum(rule => cost(after, rule)) == rules.sum(rule => cost(before, rule))
 }
 
-// A name that isn't in the book has no rules, so it permits nothing and needs no lookups.
+// A name that isn't in the book has no rules, so it permits nothing and includes nothing.
 pub fn Book.rules(self, name: Str) -> [Rule] {
   if @policies.get(name) is some(policy) { policy.rules } else { [] }
 }
 
 pub fn Book.domain(self, name: Str) -> Domain? { (try @policies.get(name)).domain }
 
-pub fn Book.lookups(self, name: Str) -> Lookups { @counts.get(name) else 0 }
+pub fn Book.include_count(self, name: Str) -> Lookups { @counts.get(name) else 0 }
 
-// Each include costs one lookup, and whatever the included policy needs.
-pub proof fn lookups_add_up(book: Book, name: Str) {
-  claim book.lookups(name) == book.rules(name).sum(rule => {
-    if rule is :include(included) { 1 + book.lookups(included) } else { 0 }
+// Each include costs one lookup, and whatever the included policy's includes need.
+pub proof fn includes_add_up(book: Book, name: Str) {
+  claim book.include_count(name) == book.rules(name).sum(rule => {
+    if rule is :include(included) { 1 + book.include_count(included) } else { 0 }
   })
 }
 
@@ -171,13 +172,13 @@ pub spec fn Book.includes(self, name: Str, included: Str) -> Bool {
 
 pub proof fn included_needs_fewer(book: Book, name: Str, included: Str) {
   require book.includes(name, included)
-  claim book.lookups(included) < book.lookups(name)
+  claim book.include_count(included) < book.include_count(name)
 }
 
 // No chain of inclusions comes back to where it began.
 pub proof fn has_no_loop(book: Book, chain: [Text]) {
   require chain.size >= 2, every i in 1..chain.size { book.includes(chain[i - 1], chain[i]) }
-  claim book.lookups(chain[chain.size - 1]) < book.lookups(chain[0])
+  claim book.include_count(chain[chain.size - 1]) < book.include_count(chain[0])
   claim chain[chain.size - 1] != chain[0]
 
   included_needs_fewer(book, chain[chain.size - 2], chain[chain.size - 1])

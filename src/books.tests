@@ -8,7 +8,7 @@ test "a policy that's reached twice is counted twice" {
     "base: leaf",
     "leaf:",
   ]))
-  expect ["top", "left", "base", "leaf"].map(name => book.lookups(name)) == [6, 2, 1, 0]
+  expect ["top", "left", "base", "leaf"].map(name => book.include_count(name)) == [6, 2, 1, 0]
 }
 
 test "a loop is shown without the way into it" {
@@ -28,7 +28,7 @@ fn chain(links: Int, end: Str) -> Policies {
 }
 
 test "a policy may need 30 lookups, and no more" {
-  expect Book.of(chain(30, "")).lookups("p0") == 30
+  expect Book.of(chain(30, "")).include_count("p0") == 30
   expect Book.of(chain(31, "")) fails Flaw.too_many_lookups("p0")
 }
 

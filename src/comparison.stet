@@ -39,7 +39,7 @@ pub fn is_affected(before: Book, after: Book, name: Str) -> Bool {
     permits(before, name, address) == permits(after, name, address)
   }
 
-  claim result or before.lookups(name) == after.lookups(name)
+  claim result or before.include_count(name) == after.include_count(name)
 
   if before.rules(name) != after.rules(name) { return true }
   for at, rule in before.rules(name) {
@@ -52,14 +52,16 @@ pub fn is_affected(before: Book, after: Book, name: Str) -> Bool {
     }
 
     invariant every earlier in before.rules(name)[..at] {
-      if earlier is :include(included) { before.lookups(included) == after.lookups(included) }
+      if earlier is :include(included) {
+        before.include_count(included) == after.include_count(included)
+      }
     }
 
     if rule is :include(included) and is_affected(before, after, included) { return true }
   }
 
-  proof books.lookups_add_up(before, name)
-  proof books.lookups_add_up(after, name)
+  proof books.includes_add_up(before, name)
+  proof books.includes_add_up(after, name)
   false
 }
 
@@ -70,8 +72,8 @@ pub data Verdict { over_limit: List<Text>, cut_off: List<Text> }
 // change that raises its count, or that gives it another limit which is too low.
 pub spec fn is_pushed_over(before: Book, after: Book, name: Str) -> Bool {
   after.domain(name) is some(domain)
-    and after.lookups(name) > domain.lookup_limit
-    and (after.lookups(name) > before.lookups(name)
+    and after.include_count(name) > domain.lookup_limit
+    and (after.include_count(name) > before.include_count(name)
       or before.domain(name)?.lookup_limit != domain.lookup_limit)
 }
 
@@ -118,8 +120,8 @@ pub fn Comparison.pushes_over(self, name: Str) -> Bool {
 
   limit = @after.book.domain(name)?.lookup_limit else return false
   is_new_limit = @before.book.domain(name)?.lookup_limit != limit
-  needed = @after.book.lookups(name)
-  (is_new_limit or needed > @before.book.lookups(name)) and needed > limit
+  needed = @after.book.include_count(name)
+  (is_new_limit or needed > @before.book.include_count(name)) and needed > limit
 }
 
 fn Comparison.first_cut_off(edit self, name: Str) -> Address? {

@@ -50,7 +50,7 @@ fn view_of(registry: Registry, name: Str) -> DomainView {
 
   DomainView {
     name,
-    lookups: expander.book.lookups(name),
+    lookups: expander.book.include_count(name),
     lookup_limit: domain.lookup_limit,
     permitted: permitted.listed(),
     protected_senders,
@@ -82,7 +82,7 @@ data Publication is Json { lookup_limit: Lookups = 10 }  // The default is SPF's
 fn publish(caller: Staff<Text>, request: Request, name: Name, body: Publication) -> Response {
   database.write(request, caller, (state, _) => {
     earlier = error.found(state.registry.policies.get(name)).domain
-    needed = state.registry.book_under(name).lookups(name)
+    needed = state.registry.book_under(name).include_count(name)
     if body.lookup_limit < needed {
       fail error.conflict("the domain already needs {needed} lookups", code: "limit_too_low")
     }

@@ -12,7 +12,7 @@ pub spec fn permits(book: Book, name: Str, address: Address) -> Bool {
 }
 
 spec fn permits_from(book: Book, name: Str, at: Int, address: Address) -> Bool {
-  decreases (book.lookups(name), book.rules(name).size - at)
+  decreases (book.include_count(name), book.rules(name).size - at)
 
   rule = book.rules(name).get(at) else return false
   match rule {

@@ -3,8 +3,8 @@ import json { Json }
 import ./addresses { Range }
 import ./names { Name }
 
-// No policy may need more lookups than this, whether or not it's a domain's. It bounds the work of
-// expanding one.
+// No policy may need more lookups than this for its includes alone, whether or not it's a domain's.
+// It bounds the work of expanding one.
 pub const max_lookups = 30
 
 pub type Lookups = Int where 0 <= it <= max_lookups

@@ -125,7 +125,7 @@ fn affected_domains(before: Book, after: Book) -> List<Text> {
 }
 
 spec fn is_unchanged(before: Book, after: Book, name: Str) -> Bool {
-  before.lookups(name) == after.lookups(name) and every address: Address {
+  before.include_count(name) == after.include_count(name) and every address: Address {
     permits(before, name, address) == permits(after, name, address)
   }
 }
@@ -141,8 +141,8 @@ spec fn is_exact(report: DomainReport, before: Book, after: Book) -> Bool {
       covers(report.lost, address) == only_permits(before, after, name, address)
     })
     and are_losses(report.cut_off, senders, before, after, name)
-    and report.lookups_before == before.lookups(name)
-    and report.lookups_after == after.lookups(name)
+    and report.lookups_before == before.include_count(name)
+    and report.lookups_after == after.include_count(name)
     and report.lookup_limit == after.domain(name)?.lookup_limit
     and (report.over_limit is not none) == is_pushed_over(before, after, name)
     and if report.over_limit is some(why) { blame.explains_lookups(why, before, after, name) }
@@ -222,8 +222,8 @@ fn report_on(edit comparison: Comparison, name: Str) -> DomainReport {
     name,
     gained: difference.gained.listed(),
     lost: difference.lost.listed(),
-    lookups_before: before.lookups(name),
-    lookups_after: after.lookups(name),
+    lookups_before: before.include_count(name),
+    lookups_after: after.include_count(name),
     lookup_limit: domain.lookup_limit,
     over_limit: if is_over { blame.for_lookups(before, after, name) } else { none },
     cut_off,
