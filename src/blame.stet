@@ -2,15 +2,18 @@
 import json { Json }
 import ./addresses { Address }
 import ./books { Book }
+import ./comparison { Comparison }
 import ./expansion { decides, first_match, leads_from, Link, list_permits }
+import ./lookups { needed, redirects_of }
 import ./names { Name }
 import ./policies { Rule }
+import ./terms
 
 // The chain goes from the domain to a policy that the edit changes. `cause` is about its last rule.
 pub data Blame { chain: List<Link>, cause: Cause }
 pub Blame is Json
 
-pub type Cause = rule_removed | denied_first | include_added
+pub type Cause = rule_removed | denied_first | include_added | records_added
 
 // For an address that the domain permits before the edit and not after it. This follows the chain
 // that used to permit it, as far as the link that the edit breaks.
@@ -89,7 +92,7 @@ pub spec fn explains_loss(
       :denied_first => any at in 0..now.size {
         now[at] == end.rule and stands_in_way(before, after, end.policy, at, address)
       }
-      :include_added => false
+      :include_added | :records_added => false
     }
 }
 
@@ -108,22 +111,47 @@ spec fn stands_in_way(before: Book, after: Book, policy: Str, at: Int, address: 
     }
 }
 
-// Whether the chain follows includes that were there before, and ends at one that the edit adds.
+// Whether the chain follows includes that were there before, to a policy that the edit changes. It
+// ends at an include that was added, unless that policy's own records are more to blame.
 pub spec fn explains_lookups(blame: Blame, before: Book, after: Book, domain: Str) -> Bool {
-  blame.cause is :include_added
-    and leads_from(domain, blame.chain)
-    and every i, link in blame.chain {
-      link.rule is :include(_)
-        and after.rules(link.policy).has(link.rule)
-        and before.rules(link.policy).has(link.rule) == (i < blame.chain.size - 1)
+  end = blame.chain.last() else return false
+  (was, now) = (before.rules(end.policy), after.rules(end.policy))
+  has_more_records = redirects_of(after, end.policy) - redirects_of(before, end.policy)
+    > cost_of_own(after, before, end.policy) - cost_of_own(before, after, end.policy)
+  leads_from(domain, blame.chain)
+    and (every link in blame.chain[..blame.chain.size - 1] {
+      after.rules(link.policy).has(link.rule) and before.rules(link.policy).has(link.rule)
+    })
+    and was != now
+    and now.has(end.rule)
+    and match blame.cause {
+      :include_added => not has_more_records and end.rule is :include(_) and not was.has(end.rule)
+      :records_added => has_more_records and is_longest_added(end.rule, was, now)
+      :rule_removed | :denied_first => false
     }
 }
 
-// For a domain that needs more lookups after the edit. This follows the largest increase down to
-// the policy where it began, and ends at the costliest include that was added there.
-pub fn for_lookups(before: Book, after: Book, domain: Str) -> Blame {
-  claim explains_lookups(result, before, after, domain)
+// The cost of the includes that the policy has in `book`, and not in `other`.
+spec fn cost_of_own(book: Book, other: Book, policy: Str) -> Int {
+  includes(book, policy)
+    .filter(name => not other.rules(policy).has(:include(name)))
+    .sum(name => 1 + needed(book, name))
+}
 
+// If no rule was added, the last one stands in for it.
+spec fn is_longest_added(rule: Rule, was: [Rule], now: [Rule]) -> Bool {
+  if now.all(each => was.has(each)) { return now.last() == rule }
+  not was.has(rule) and every other in now { was.has(other) or size_of(other) <= size_of(rule) }
+}
+
+// For a domain that needs more lookups after the edit. This follows the largest increase down to
+// the policy where it began.
+pub fn for_lookups(edit comparison: Comparison, domain: Str) -> Blame {
+  claim identical(comparison.before.book, old comparison.before.book)
+  claim identical(comparison.after.book, old comparison.after.book)
+  claim explains_lookups(result, comparison.before.book, comparison.after.book, domain)
+
+  (before, after) = (copy comparison.before.book, copy comparison.after.book)
   var chain = List<Link>(), policy: Text = domain
   loop {
     invariant if chain.last() is some(last) {
@@ -139,29 +167,50 @@ pub fn for_lookups(before: Book, after: Book, domain: Str) -> Blame {
     }
 
     kept = includes(after, policy).filter(name => before.rules(policy).has(:include(name)))
-    own_increase = increase(before, after, policy) - kept.sum(name => increase(before, after, name))
-    if kept.max_by(name => increase(before, after, name)) is some(worst)
-        and increase(before, after, worst) > max(own_increase, 0) {
-      chain.push(Link { policy, rule: :include(worst) })
-      policy = worst
+    increases = kept.map(name => comparison.added_lookups(name))
+    own_increase = comparison.added_lookups(policy) - increases.sum()
+    if increases.find_max_by(increase => increase) is some(worst)
+        and increases[worst] > max(own_increase, 0) {
+      chain.push(Link { policy, rule: :include(kept[worst]) })
+      policy = kept[worst]
       continue
     }
 
-    added = includes(after, policy).filter(name => not kept.has(name))
-    costliest = added.max_by(name => after.include_count(name)) else panic("no lookups were added")
-    return Blame {
-      chain: chain + [Link { policy, rule: :include(costliest) }],
-      cause: :include_added,
-    }
+    (rule, cause) = own_cause(edit comparison, policy)
+    return Blame { chain: chain + [Link { policy, rule }], cause }
   }
 }
+
+// For a policy whose own rules have come to cost more. That's down to its new records or to the
+// costliest include that was added, and a tie goes to the include.
+fn own_cause(edit comparison: Comparison, policy: Str) -> (Rule, Cause) {
+  (before, after) = (copy comparison.before.book, copy comparison.after.book)
+  (was, now) = (before.rules(policy), after.rules(policy))
+  added = includes(after, policy).filter(name => not was.has(:include(name)))
+  removed = includes(before, policy).filter(name => not now.has(:include(name)))
+  from_includes = added.sum(name => 1 + comparison.lookups_after(name))
+    - removed.sum(name => 1 + comparison.lookups_before(name))
+  if comparison.added_redirects(policy) > from_includes {
+    return (longest_added(was, now), :records_added)
+  }
+
+  costliest =
+    added.max_by(name => comparison.lookups_after(name)) else panic("no lookups were added")
+  (:include(costliest), :include_added)
+}
+
+// Removing or moving rules can add a record too, since the terms then fill them differently.
+fn longest_added(was: [Rule], now: [Rule]) -> Rule {
+  claim now.has(result) and is_longest_added(result, was, now)
+
+  added = now.filter(rule => not was.has(rule))
+  added.max_by(rule => size_of(rule)) else now.last() else panic("an empty policy has one record")
+}
+
+fn size_of(rule: Rule) -> Int { terms.of_rule(rule).sum(term => term.size()) }
 
 fn includes(book: Book, policy: Str) -> List<Name> {
   claim every name: Name { result.has(name) == book.rules(policy).has(:include(name)) }
 
   book.rules(policy).filter_map(rule => rule.included())
-}
-
-fn increase(before: Book, after: Book, policy: Str) -> Int {
-  after.include_count(policy) - before.include_count(policy)
 }

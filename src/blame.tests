@@ -1,4 +1,4 @@
-import ./samples { book_of }
+import ./samples { book_of, hosts }
 
 fn blamed(cause: Cause, links: [(Str, Str)]) -> Blame {
   Blame {
@@ -13,7 +13,8 @@ fn loss(lines: [Str], edited: [Str]) -> Blame {
 }
 
 fn lookups(lines: [Str], edited: [Str]) -> Blame {
-  for_lookups(book_of(lines), book_of(lines + edited), "top")
+  var compared = Comparison(book_of(lines), book_of(lines + edited))
+  for_lookups(edit compared, "top")
 }
 
 const nested: [Str] = ["top: a -all", "a: b -all", "b: +10.0.0.0/24 -all"]
@@ -58,4 +59,42 @@ test "lookups are traced to the costliest new include" {
 test "swapping one include for another isn't blamed for an increase below it" {
   expect lookups(spare, ["top: a y", "a: x y"])
     == blamed(:include_added, [("top", "a"), ("a", "y")])
+}
+
+// One record of "a" has room for 27 hosts, or for 26 and an include.
+fn added_to_a(was: Str, now: Str) -> Blame {
+  lookups(["top: a", "a: {was}", "x:", "y:", "long.example.com:"], ["a: {now}"])
+}
+
+test "a new record is traced to the added rule with the longest terms, and the first of equals" {
+  (added, longest) = each(
+    ("+10.0.0.1 +::3-::9 -10.0.0.100", "+::3-::9"),
+    ("+::1 -::2 +::3", "-::2"),
+    ("-::2 -::1", "-::2"),
+  )
+
+  expect added_to_a(hosts(27), "{hosts(27)} {added}")
+    == blamed(:records_added, [("top", "a"), ("a", longest)])
+}
+
+test "new records are blamed only if they cost more than the includes do" {
+  (was, now, cause, rule) = each(
+    (hosts(27), "{hosts(27)} x", Cause.include_added, "x"),
+    (hosts(27), "{hosts(60)} x", Cause.records_added, "+192.0.2.127"),
+    ("x {hosts(26)}", "y {hosts(27)}", :records_added, "+192.0.2.126"),
+    ("x {hosts(26)}", "long.example.com {hosts(26)}", :records_added, "long.example.com"),
+  )
+
+  expect added_to_a(was, now) == blamed(cause, [("top", "a"), ("a", rule)])
+}
+
+test "if moving a rule takes another record, the chain ends at the last rule" {
+  expect added_to_a("x {hosts(26)} +1.0.0.1 -all", "x {hosts(26)} -all +1.0.0.1")
+    == blamed(:records_added, [("top", "a"), ("a", "+1.0.0.1")])
+}
+
+test "the largest increase may be in an included policy's records" {
+  expect added_to_a("x", "x y") == blamed(:include_added, [("top", "a"), ("a", "y")])
+  expect lookups(["top: a", "a:", "y:"], ["top: a y", "a: {hosts(60)}"])
+    == blamed(:records_added, [("top", "a"), ("a", "+192.0.2.100")])
 }

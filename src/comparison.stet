@@ -3,15 +3,65 @@ import ./address_sets { AddressSet }
 import ./addresses { Address }
 import ./books { Book }
 import ./expansion { Expander, permits }
+import ./lookups { Counter, needed, needed_by_first, redirects_of }
 import ./policies { Sender }
 
 // The policies before and after an edit.
-pub type Comparison { pub readonly before: Expander, pub readonly after: Expander }
+pub type Comparison {
+  pub readonly before: Expander,
+  pub readonly after: Expander,
+  counted_before: Counter,
+  counted_after: Counter,
+}
+  claim identical(@counted_before.book, @before.book)
+    and identical(@counted_after.book, @after.book)
 
 pub fn Comparison.new(take before: Book, take after: Book) -> Comparison {
   claim identical(result.before.book, old before) and identical(result.after.book, old after)
 
-  Comparison { before: Expander(before), after: Expander(after) }
+  (was, now) = (Expander(before), Expander(after))
+  (counted_before, counted_after) = (Counter(was.book), Counter(now.book))
+  Comparison { before: was, after: now, counted_before, counted_after }
+}
+
+pub fn Comparison.lookups_before(edit self, name: Str) -> Int {
+  claim identical(@before.book, old @before.book) and identical(@after.book, old @after.book)
+  claim result == needed(@before.book, name)
+
+  @counted_before.lookups(name)
+}
+
+pub fn Comparison.lookups_after(edit self, name: Str) -> Int {
+  claim identical(@before.book, old @before.book) and identical(@after.book, old @after.book)
+  claim result == needed(@after.book, name)
+
+  @counted_after.lookups(name)
+}
+
+pub fn Comparison.added_redirects(edit self, name: Str) -> Int {
+  claim identical(@before.book, old @before.book) and identical(@after.book, old @after.book)
+  claim result == redirects_of(@after.book, name) - redirects_of(@before.book, name)
+
+  @counted_after.redirects(name) - @counted_before.redirects(name)
+}
+
+// Every write asks this of every domain, so it counts nothing until it meets rules that changed.
+// allow(may-not-terminate): a book has no loop, and its includes nest at most `max_lookups` deep.
+pub fn Comparison.added_lookups(edit self, name: Str) -> Int {
+  claim identical(@before.book, old @before.book) and identical(@after.book, old @after.book)
+  claim result == needed(@after.book, name) - needed(@before.book, name)
+
+  (before, after) = (copy @before.book, copy @after.book)
+  if before.rules(name) != after.rules(name) { return @lookups_after(name) - @lookups_before(name) }
+  var total = 0
+  for at, rule in before.rules(name) {
+    invariant identical(@before.book, before) and identical(@after.book, after)
+    invariant total == needed_by_first(after, name, at) - needed_by_first(before, name, at)
+
+    if rule is :include(included) { total += @added_lookups(included) }
+  }
+
+  total
 }
 
 pub data Difference { gained: AddressSet, lost: AddressSet }
@@ -39,7 +89,7 @@ pub fn is_affected(before: Book, after: Book, name: Str) -> Bool {
     permits(before, name, address) == permits(after, name, address)
   }
 
-  claim result or before.include_count(name) == after.include_count(name)
+  claim result or needed(before, name) == needed(after, name)
 
   if before.rules(name) != after.rules(name) { return true }
   for at, rule in before.rules(name) {
@@ -51,17 +101,11 @@ pub fn is_affected(before: Book, after: Book, name: Str) -> Bool {
       }
     }
 
-    invariant every earlier in before.rules(name)[..at] {
-      if earlier is :include(included) {
-        before.include_count(included) == after.include_count(included)
-      }
-    }
+    invariant needed_by_first(before, name, at) == needed_by_first(after, name, at)
 
     if rule is :include(included) and is_affected(before, after, included) { return true }
   }
 
-  proof books.includes_add_up(before, name)
-  proof books.includes_add_up(after, name)
   false
 }
 
@@ -72,8 +116,8 @@ pub data Verdict { over_limit: List<Text>, cut_off: List<Text> }
 // change that raises its count, or that gives it another limit which is too low.
 pub spec fn is_pushed_over(before: Book, after: Book, name: Str) -> Bool {
   after.domain(name) is some(domain)
-    and after.include_count(name) > domain.lookup_limit
-    and (after.include_count(name) > before.include_count(name)
+    and needed(after, name) > domain.lookup_limit
+    and (needed(after, name) > needed(before, name)
       or before.domain(name)?.lookup_limit != domain.lookup_limit)
 }
 
@@ -115,13 +159,13 @@ pub fn Comparison.verdict(edit self) -> Verdict {
   Verdict { over_limit, cut_off }
 }
 
-pub fn Comparison.pushes_over(self, name: Str) -> Bool {
+pub fn Comparison.pushes_over(edit self, name: Str) -> Bool {
+  claim identical(@before.book, old @before.book) and identical(@after.book, old @after.book)
   claim result == is_pushed_over(@before.book, @after.book, name)
 
   limit = @after.book.domain(name)?.lookup_limit else return false
   is_new_limit = @before.book.domain(name)?.lookup_limit != limit
-  needed = @after.book.include_count(name)
-  (is_new_limit or needed > @before.book.include_count(name)) and needed > limit
+  (is_new_limit or @added_lookups(name) > 0) and @lookups_after(name) > limit
 }
 
 fn Comparison.first_cut_off(edit self, name: Str) -> Address? {

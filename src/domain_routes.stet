@@ -8,6 +8,7 @@ import ./access
 import ./address_sets { AddressSet }
 import ./addresses { Range }
 import ./expansion { Expander, Link }
+import ./lookups
 import ./names { Name }
 import ./policies { Domain, Lookups, Sender }
 import ./policy_routes { configure }
@@ -50,7 +51,7 @@ fn view_of(registry: Registry, name: Str) -> DomainView {
 
   DomainView {
     name,
-    lookups: expander.book.include_count(name),
+    lookups: lookups.count(expander.book, name),
     lookup_limit: domain.lookup_limit,
     permitted: permitted.listed(),
     protected_senders,
@@ -82,7 +83,7 @@ data Publication is Json { lookup_limit: Lookups = 10 }  // The default is SPF's
 fn publish(caller: Staff<Text>, request: Request, name: Name, body: Publication) -> Response {
   database.write(request, caller, (state, _) => {
     earlier = error.found(state.registry.policies.get(name)).domain
-    needed = state.registry.book_under(name).include_count(name)
+    needed = lookups.count(Frozen.of(state.registry.book_under(name)), name)
     if body.lookup_limit < needed {
       fail error.conflict("the domain already needs {needed} lookups", code: "limit_too_low")
     }

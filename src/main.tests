@@ -6,7 +6,7 @@ import server/request_search
 import server/scenarios { Reply, TestClient, anonymous, as_user }
 import server/two_worlds
 import ./edits { Change }
-import ./samples { rules }
+import ./samples { hosts, rules }
 
 fn with_server(scene: fn()) {
   scenarios.run(main, settings: ["ADMIN_NAME=root", "ADMIN_PASSWORD=root password"], scene)
@@ -232,6 +232,7 @@ test "of two edits at once that are each harmless alone, one is held" with scena
   (lines, reason) = each(
     (["red:", "blue:"], "report.cut_off"),
     (["red: spare +10.0.0.0/24", "blue: spare +10.0.0.0/28"], "report.over_limit"),
+    (["red: +10.0.0.0/24 {hosts(30)}", "blue: +10.0.0.0/28 {hosts(30)}"], "report.over_limit"),
   )
 
   with_server(() => {
@@ -756,6 +757,72 @@ test "a held removal that has been made and reversed stays held, even with an ov
   })
 }
 
+const relays = "relays.example.com"
+
+// Publishes example.com, and adds the policies on `lines` with their rules.
+fn set_up_example(lines: [Str], limit: Int = 10) -> TestClient {
+  admin = log_in("root")
+  for line in lines { add_policy(admin, line.cut(':').0, []) }
+  expect set_limit(admin, limit).status() == 201
+  expect submit(admin, lines).status() == 201
+  admin
+}
+
+fn set_limit(admin: TestClient, limit: Int) -> Reply {
+  admin.put("/domains/example.com", json.object().put("lookup_limit", limit).finish())
+}
+
+fn expect_lookups(reply: Reply, status: Int, before: Int, after: Int) {
+  expect reply.status() == status
+  expect reply.int_at("report.domains.0.lookups_before") == before
+  expect reply.int_at("report.domains.0.lookups_after") == after
+}
+
+test "one more byte takes a second record, which costs a lookup" with scenarios {
+  with_server(() => {
+    admin = set_up_example(["example.com: {hosts(26)} +1.0.0.1"])
+    expect admin.get("/domains/example.com").int_at("lookups") == 0
+
+    expect_lookups(submit(admin, ["example.com: {hosts(26)} +10.0.0.1"]), 201, 0, 1)
+    expect admin.get("/domains/example.com").int_at("lookups") == 1
+    refused = set_limit(admin, 0)
+    expect refused.status() == 409 and refused.text_at("error") == "limit_too_low"
+  })
+}
+
+test "an allow that takes a record too many waits for room, and can't be overridden"
+    with scenarios {
+  with_server(() => {
+    admin = set_up_example(["example.com: {relays}", "{relays}: {hosts(26)}"], limit: 1)
+    held = submit(admin, ["{relays}: {hosts(27)}"])
+    expect_lookups(held, 202, 1, 2)
+    expect held.json_at("report.domains.0.over_limit")
+      == `{"chain":[{"policy":"example.com","rule":{"include":"relays.example.com"}},`
+        + `{"policy":"relays.example.com","rule":{"allow":"192.0.2.126"}}],"cause":"records_added"}`
+
+    path = "/edits/{held.text_at("id")}"
+    for body in ["\{}", overriding(admin, path)] {
+      refused = admin.post("{path}/approve", body)
+      expect refused.status() == 409 and refused.text_at("error") == "over_limit"
+    }
+
+    expect set_limit(admin, 2).status() == 200
+    expect admin.post("{path}/approve", "\{}").status() == 200
+  })
+}
+
+test "a range of many networks is blamed for the records that it takes" with scenarios {
+  with_server(() => {
+    admin = set_up_example(["example.com: {relays}", "{relays}: +192.0.2.1"], limit: 3)
+    range = "2001:db8::1-2001:db8::ffff:fffe"
+    held = submit(admin, ["{relays}: +192.0.2.1 +192.0.2.2 +{range} +192.0.2.3"])
+    expect_lookups(held, 202, 1, 4)
+    why = "report.domains.0.over_limit"
+    expect held.text_at("{why}.cause") == "records_added" and held.int_at("{why}.chain.size") == 2
+    expect held.text_at("{why}.chain.1.rule.allow") == range
+  })
+}
+
 test "whatever fails, an edit is applied whole and once, and kept if it was acknowledged"
     with scenarios {
   with_server(() => {
@@ -812,8 +879,8 @@ fn hosts_of(grants: [Grant]) -> List<Host> { Set.of(grants.map(grant => grant.1)
 fn address_of(host: Host) -> Text { "10.0.{host}.1" }
 
 fn line_for(side: Side, grants: [Grant]) -> Text {
-  hosts = hosts_of(grants.filter(grant => grant.0 == side))
-  "{side.name}: {hosts.map(host => "+{address_of(host)}").join(" ")}"
+  allowed = hosts_of(grants.filter(grant => grant.0 == side))
+  "{side.name}: {allowed.map(host => "+{address_of(host)}").join(" ")}"
 }
 
 fn Model.cuts_off(self, grants: [Grant]) -> Bool {

@@ -7,6 +7,7 @@ import ./blame { Blame }
 import ./books { Book }
 import ./comparison { Comparison, is_cut_off, is_pushed_over, Verdict }
 import ./expansion { permits }
+import ./lookups { needed }
 import ./paging { PageWanted }
 import ./policies { Sender }
 
@@ -125,7 +126,7 @@ fn affected_domains(before: Book, after: Book) -> List<Text> {
 }
 
 spec fn is_unchanged(before: Book, after: Book, name: Str) -> Bool {
-  before.include_count(name) == after.include_count(name) and every address: Address {
+  needed(before, name) == needed(after, name) and every address: Address {
     permits(before, name, address) == permits(after, name, address)
   }
 }
@@ -141,8 +142,8 @@ spec fn is_exact(report: DomainReport, before: Book, after: Book) -> Bool {
       covers(report.lost, address) == only_permits(before, after, name, address)
     })
     and are_losses(report.cut_off, senders, before, after, name)
-    and report.lookups_before == before.include_count(name)
-    and report.lookups_after == after.include_count(name)
+    and report.lookups_before == needed(before, name)
+    and report.lookups_after == needed(after, name)
     and report.lookup_limit == after.domain(name)?.lookup_limit
     and (report.over_limit is not none) == is_pushed_over(before, after, name)
     and if report.over_limit is some(why) { blame.explains_lookups(why, before, after, name) }
@@ -207,7 +208,7 @@ fn report_on(edit comparison: Comparison, name: Str) -> DomainReport {
   claim result.name == name and is_exact(result, comparison.before.book, comparison.after.book)
 
   difference = comparison.difference(name)
-  (before, after) = (comparison.before.book, comparison.after.book)
+  (before, after) = (copy comparison.before.book, copy comparison.after.book)
   domain = after.domain(name) else panic("it isn't a domain")
   senders = before.domain(name)?.protected_senders else []  // as for the verdict
   var cut_off = List<SenderLoss>()
@@ -222,10 +223,10 @@ fn report_on(edit comparison: Comparison, name: Str) -> DomainReport {
     name,
     gained: difference.gained.listed(),
     lost: difference.lost.listed(),
-    lookups_before: before.include_count(name),
-    lookups_after: after.include_count(name),
+    lookups_before: comparison.lookups_before(name),
+    lookups_after: comparison.lookups_after(name),
     lookup_limit: domain.lookup_limit,
-    over_limit: if is_over { blame.for_lookups(before, after, name) } else { none },
+    over_limit: if is_over { blame.for_lookups(edit comparison, name) } else { none },
     cut_off,
   }
 }
