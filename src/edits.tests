@@ -17,7 +17,8 @@ type Slot = Int where 0 <= it < 5
 // The addresses are 10.0.0.0 to 10.0.0.7, and both domains protect .2 and .3.
 type Host = Int where 0 <= it < 8
 
-type ModelRule = allow(Host, Host) | deny(Host, Host) | include(Slot)
+// A filler only takes up room in the records. It denies an IPv6 range of that many networks.
+type ModelRule = allow(Host, Host) | deny(Host, Host) | include(Slot) | filler(networks: Int)
 type Model = List<List<ModelRule>>
 
 fn model_permits(model: Model, slot: Int, host: Int) -> Bool {
@@ -31,16 +32,53 @@ fn model_allows(model: Model, rules: [ModelRule], host: Int) -> Bool {
       :allow(low, high) => if low <= host <= high { return true }
       :deny(low, high) => if low <= host <= high { return false }
       :include(other) => if model_permits(model, other, host) { return true }
+      :filler(_) => continue
     }
   }
 
   false
 }
 
+fn model_terms(rule: ModelRule) -> List<Text> {
+  match rule {
+    :allow(low, high) => model_networks(low, high).map(network => "ip4:{network}")
+    :deny(low, high) => model_networks(low, high).map(network => "-ip4:{network}")
+    :include(slot) => ["include:{policy_names[slot]}"]
+    :filler(networks) => List.filled_by(networks, i => {
+      "-ip6:2001:db8::{(1 << i).hex(1)}{if i == 0 { "" } else { "/{128 - i}" }}"
+    })
+  }
+}
+
+fn model_networks(low: Int, high: Int) -> List<Text> {
+  for (size, suffix) in [(8, "/29"), (4, "/30"), (2, "/31"), (1, "")] {
+    if low % size == 0 and low + size - 1 <= high {
+      return ["10.0.0.{low}{suffix}"] + model_networks(low + size, high)
+    }
+  }
+
+  []
+}
+
+fn model_redirects(model: Model, slot: Int) -> Int {
+  var left = model[slot].flat_map(model_terms) + ["-all"]
+  var name: Text = policy_names[slot], count = 0
+  while "{name}v=spf1 {left.join(" ")}".size > 450 {
+    next = "_part{count + 2}.{policy_names[slot]}"
+    var taken = 1
+    while "{name}v=spf1 {left[..taken + 1].join(" ")} redirect={next}".size <= 450 { taken += 1 }
+    left.remove_range(0, taken)
+    name = next
+    count += 1
+  }
+
+  count
+}
+
 // Returns none if there's a loop, which is the only way to go deeper than there are policies.
 fn model_lookups(model: Model, slot: Int, depth: Int = 0) -> Int? {
   if depth > model.size { return none }
-  var total = 0
+  var total = model_redirects(model, slot)
   for rule in model[slot] {
     if rule is :include(other) { total += 1 + try model_lookups(model, other, depth + 1) }
   }
@@ -67,6 +105,8 @@ fn real_rule(rule: ModelRule) -> Rule {
     :allow(low, high) => :allow(samples.range("10.0.0.{low}-10.0.0.{high}"))
     :deny(low, high) => :deny(samples.range("10.0.0.{low}-10.0.0.{high}"))
     :include(slot) => :include(policy_names[slot])
+    :filler(networks) =>
+      :deny(samples.range("2001:db8::1-2001:db8::{((1 << networks) - 1).hex(1)}"))
   }
 }
 
@@ -86,18 +126,34 @@ fn random_rules(edit rng: random.Rng, slot: Int) -> List<ModelRule> {
   rules
 }
 
-fn empty_world() -> Registry {
+fn with_fillers(edit rng: random.Rng, take rules: List<ModelRule>) -> List<ModelRule> {
+  for networks in Set.of(List.filled_by(rng.below(3), _ => 6 + rng.below(11))) {
+    rules.insert(rng.below(rules.size + 1), :filler(networks))
+  }
+
+  rules
+}
+
+fn has_loop(model: Model) -> Bool {
+  [0, 1, 2, 3, 4].any(slot => model_lookups(model, slot) is none)
+}
+
+fn real_book(model: Model) -> Book {
   protected_senders: List<Sender> = [
     Sender { name: "billing", range: samples.range("10.0.0.2/31") },
   ]
-  var registry = Registry(), world = policies.Policies()
+  var world = policies.Policies()
   for slot, name in policy_names {
     domain = lookup_limits.get(slot).map(lookup_limit => Domain { lookup_limit, protected_senders })
-    world[name] = Frozen.of(Policy { domain })
+    world[name] = Frozen.of(Policy { rules: model[slot].map(real_rule), domain })
   }
 
-  book = Book.of(world) catch _ { panic("a bad book") }
-  _ = registry.change(registry.book(), book, none)
+  Book.of(world) catch _ { panic("a bad book") }
+}
+
+fn empty_world() -> Registry {
+  var registry = Registry()
+  _ = registry.change(registry.book(), real_book(List.filled(5, [])), none)
   registry
 }
 
@@ -106,7 +162,8 @@ test "edits are accepted, held, refused and reported as the model says" (seed: u
   for _ in 0..20 {
     var proposed = copy model, changes = List<Change>()
     for slot in Set.of([rng.below(5), rng.below(5)]) {
-      proposed[slot] = random_rules(edit rng, slot)
+      rules = random_rules(edit rng, slot)
+      proposed[slot] = with_fillers(edit rng, rules)
       policy = policy_names[slot]
       changes.push(Change {
         policy,
@@ -115,7 +172,7 @@ test "edits are accepted, held, refused and reported as the model says" (seed: u
       })
     }
 
-    if [0, 1, 2, 3, 4].any(slot => model_lookups(proposed, slot) is none) {
+    if has_loop(proposed) {
       expect apply(edit registry, changes, none) fails Refusal { error: "inclusion_loop", .. }
       continue
     }
@@ -131,11 +188,31 @@ test "edits are accepted, held, refused and reported as the model says" (seed: u
   }
 }
 
+// An older build may have saved any of these, since it didn't count redirects.
+test "a domain that starts over its limit is judged as the model says" (seed: u64) {
+  var rng = random.new(seed), was: Model = List.filled(5, [])
+  for _ in 0..20 {
+    var now = copy was
+    slot = rng.below(5)
+    rules = random_rules(edit rng, slot)
+    now[slot] = with_fillers(edit rng, rules)
+    if has_loop(now) { continue }
+
+    var compared = Comparison(real_book(was), real_book(now))
+    verdict = compared.verdict()
+    report = reports.page(edit compared, verdict, 0, PageWanted {})
+    for domain in [0, 1] { _ = expect_report(report, was, now, domain) }
+    was = now
+  }
+}
+
 // Checks one domain's part of the report. Returns whether the model would hold the edit for it.
 fn expect_report(report: reports.Report, was: Model, now: Model, slot: Int) -> Bool {
   (gained, lost) = (model_only(now, was, slot), model_only(was, now, slot))
   cut_off = lost.filter(host => host is 2 | 3)
-  is_over = (model_lookups(now, slot) else panic("a loop")) > lookup_limits[slot]
+  before = model_lookups(was, slot) else panic("a loop")
+  after = model_lookups(now, slot) else panic("a loop")
+  is_over = after > lookup_limits[slot] and after > before
   name = policy_names[slot]
   expect report.over_limit.has(name) == is_over
     and report.cut_off.has(name) == not cut_off.is_empty()
@@ -145,7 +222,7 @@ fn expect_report(report: reports.Report, was: Model, now: Model, slot: Int) -> B
   }
 
   expect hosts_in(domain.gained) == gained and hosts_in(domain.lost) == lost
-  expect model_lookups(now, slot) == domain.lookups_after
+  expect domain.lookups_before == before and domain.lookups_after == after
   expect hosts_in(domain.cut_off.flat_map(loss => loss.lost)) == cut_off
   expect (domain.over_limit is not none) == is_over
   if domain.over_limit is some(blame) { expect_chain(blame.chain, was, now, name) }
