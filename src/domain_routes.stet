@@ -1,5 +1,5 @@
-// The routes for publishing a policy as a domain, protecting its senders and asking what it
-// permits.
+// The routes for publishing a policy as a domain, protecting its senders, asking what it permits
+// and getting its records.
 import error
 import json { Json }
 import server/http { Request, Response, SignedIn, Staff }
@@ -14,12 +14,14 @@ import ./policies { Domain, Lookups, Sender }
 import ./policy_routes { configure }
 import ./registry { Registry }
 import ./state { database }
+import ./zones
 
 const max_senders = 50
 
 pub fn add_routes(edit router: http.Router<Text>) {
   router.read("GET /domains/:name", show)
   router.read("GET /domains/:name/check", check_address)
+  router.read("GET /domains/:name/records", show_records)
   router.write("PUT /domains/:name", publish)
   router.write("PUT /domains/:name/protected/:sender", protect)
   router.write("DELETE /domains/:name/protected/:sender", stop_protecting)
@@ -75,6 +77,24 @@ fn check_address(caller: SignedIn<Text>, request: Request, name: Name, asked: Qu
     _ = find_domain(state.registry, name)
     decision = expansion.decide(state.registry.book_under(name), name, address)
     Answer { is_permitted: decision.is_permitted, chain: decision.chain }
+  })
+}
+
+data RecordView { name: Text, strings: List<Text> }
+data ZoneView is Json { version: Int, lookups: Int, records: List<RecordView> }
+
+fn show_records(caller: SignedIn<Text>, request: Request, name: Name) -> Response {
+  database.read(request, state => {
+    access.check_insider(state, caller)
+    registry = state.registry
+    _ = find_domain(registry, name)
+    book = Frozen.of(registry.book_under(name))
+    zone = zones.of_domain(book, name, other => registry.policies.has(other)) catch refusal {
+      return http.json(409, json.encode(refusal))
+    }
+
+    records = zone.records.map(each => RecordView { name: each.name, strings: each.strings() })
+    http.json_of(200, ZoneView { version: registry.version, lookups: zone.lookups, records })
   })
 }
 

@@ -778,13 +778,99 @@ fn expect_lookups(reply: Reply, status: Int, before: Int, after: Int) {
   expect reply.int_at("report.domains.0.lookups_after") == after
 }
 
+const records_path = "/domains/example.com/records"
+
+// Each of example.com's records, as its name, a colon and its text with a bar between the strings.
+fn records_of(reader: TestClient) -> List<Text> {
+  reply = reader.get(records_path)
+  expect reply.status() == 200
+  List.filled_by(reply.int_at("records.size"), i => {
+    strings = List.filled_by(
+      reply.int_at("records.{i}.strings.size"),
+      j => reply.text_at("records.{i}.strings.{j}"),
+    )
+    "{reply.text_at("records.{i}.name")}: {strings.join("|")}"
+  })
+}
+
+fn string_sizes(record: Str) -> List<Int> {
+  (record.cut_text(": ").1 else panic("no colon")).split('|').map(string => Int(string.size))
+}
+
+test "whoever may read a domain gets its records, and those of what it includes" with scenarios {
+  with_server(() => {
+    admin = set_up_example([
+      "example.com: -192.0.2.7 {relays} +2001:db8::/32",
+      "{relays}: +192.0.2.0/24 +198.51.100.5-198.51.100.10",
+    ])
+
+    ann = join_team(admin, "ann", "red")
+    expected = `{"version":4,"lookups":1,"records":[{"name":"example.com","strings":[`
+      + `"v=spf1 -ip4:192.0.2.7 include:relays.example.com ip6:2001:db8::/32 -all"]},`
+      + `{"name":"relays.example.com","strings":["v=spf1 ip4:192.0.2.0/24 ip4:198.51.100.5 `
+      + `ip4:198.51.100.6/31 ip4:198.51.100.8/31 ip4:198.51.100.10 -all"]}]}`
+
+    expect ann.get(records_path).body == expected
+    scenarios.kill()
+    scenarios.start([])
+    expect ann.get(records_path).body == expected
+    expect sign_up("cy").get(records_path).status() == 403
+    for name in [relays, "nowhere.com"] {
+      expect ann.get("/domains/{name}/records").status() == 404
+    }
+  })
+}
+
+test "a policy that's reached twice costs lookups twice, and is listed once" with scenarios {
+  with_server(() => {
+    admin =
+      set_up_example(["example.com: b.test a.test -all", "b.test: a.test +all -::1", "a.test:"])
+    expect admin.get(records_path).int_at("lookups") == 3
+    expect records_of(admin) == [
+      "example.com: v=spf1 include:b.test include:a.test -all",
+      "a.test: v=spf1 -all",
+      "b.test: v=spf1 include:a.test +all -ip6:::1 -all",
+    ]
+  })
+}
+
+fn expect_bad_name(reader: TestClient, policy: Str) {
+  reply = reader.get(records_path)
+  expect reply.status() == 409
+  expect reply.text_at("error") == "bad_name" and reply.text_at("policy") == policy
+}
+
+test "a name that SPF can't use stops only the records" with scenarios {
+  name = each("relays", "relays.10", "relays._spf")
+  with_server(() => {
+    admin = set_up_example(["example.com:", "{name}:"])
+    expect submit(admin, ["example.com: {name}"]).status() == 201
+    expect_bad_name(admin, name)
+  })
+}
+
+test "a policy with a `_part` name stops the records once they need that name" with scenarios {
+  with_server(() => {
+    admin = set_up_example(["example.com: {hosts(26)}", "_part2.example.com:"])
+    expect records_of(admin).size == 1
+    expect submit(admin, ["example.com: {hosts(60)}"]).status() == 201
+    expect_bad_name(admin, "example.com")
+  })
+}
+
 test "one more byte takes a second record, which costs a lookup" with scenarios {
   with_server(() => {
     admin = set_up_example(["example.com: {hosts(26)} +1.0.0.1"])
     expect admin.get("/domains/example.com").int_at("lookups") == 0
+    expect records_of(admin).map(record => string_sizes(record)) == [[255, 184]]
 
     expect_lookups(submit(admin, ["example.com: {hosts(26)} +10.0.0.1"]), 201, 0, 1)
     expect admin.get("/domains/example.com").int_at("lookups") == 1
+    [first, second] = records_of(admin) else panic("it isn't two records")
+    expect string_sizes(first) == [255, 179]
+    expect first.ends_with(" ip4:192.0.2.124 redirect=_part2.example.com")
+    expect second == "_part2.example.com: v=spf1 ip4:192.0.2.125 ip4:10.0.0.1 -all"
+
     refused = set_limit(admin, 0)
     expect refused.status() == 409 and refused.text_at("error") == "limit_too_low"
   })
@@ -794,6 +880,7 @@ test "an allow that takes a record too many waits for room, and can't be overrid
     with scenarios {
   with_server(() => {
     admin = set_up_example(["example.com: {relays}", "{relays}: {hosts(26)}"], limit: 1)
+    earlier = admin.get(records_path).body
     held = submit(admin, ["{relays}: {hosts(27)}"])
     expect_lookups(held, 202, 1, 2)
     expect held.json_at("report.domains.0.over_limit")
@@ -806,8 +893,11 @@ test "an allow that takes a record too many waits for room, and can't be overrid
       expect refused.status() == 409 and refused.text_at("error") == "over_limit"
     }
 
+    expect admin.get(records_path).body == earlier
     expect set_limit(admin, 2).status() == 200
     expect admin.post("{path}/approve", "\{}").status() == 200
+    expect records_of(admin).last()
+      == "_part2.{relays}: v=spf1 ip4:192.0.2.124 ip4:192.0.2.125 ip4:192.0.2.126 -all"
   })
 }
 
@@ -1000,6 +1090,7 @@ fn set_up_team(name: Str) -> Customer {
 
   expect submit(member, ["{domain}: {part}", "{part}: -10.0.0.1 +10.0.0.0/24"]).status() == 201
   expect member.get("/domains/{domain}/check?address=10.0.0.8").status() == 200
+  expect member.get("/domains/{domain}/records").status() == 200
   expect member.post("/previews", draft(member, ["{part}: +::1 -all"])).status() == 200
   approved = "/edits/{submit(member, ["{part}: +10.0.1.0/24"]).text_at("id")}"
   expect admin.post("{approved}/approve", overriding(admin, approved)).status() == 200
@@ -1033,7 +1124,10 @@ test "someone who is in no team can't tell what exists, even from a refusal" wit
       else => admin.post("/edits", body)
     })
 
-    for name in ["a.com", "b.com"] { _ = outsider.get("/domains/{name}/check?address=::1") }
+    for name in ["a.com", "b.com"] {
+      for view in ["check?address=::1", "records"] { _ = outsider.get("/domains/{name}/{view}") }
+    }
+
     id = if secret == "edit" { made.text_at("id") } else { "none" }
     for verb in ["approve", "reject"] { _ = outsider.post("/edits/{id}/{verb}", "\{}") }
     for path in ["/edits", "/previews"] { _ = outsider.post(path, body.replace("a.com", "b.com")) }

@@ -18,6 +18,14 @@ pub fn Record.text(self) -> Text {
   text
 }
 
+pub fn Record.size(self) -> Int { @name.size + @text().size }
+
+// A TXT record holds its text in strings of at most 255 bytes, which a receiver joins.
+pub fn Record.strings(self) -> List<Text> {
+  text = @text()
+  text.bytes.chunks(255).map(chunk => copy (chunk.utf8() else panic("a record is ASCII")))
+}
+
 fn redirect_to(next: Str) -> Text { " redirect={next}" }
 
 // Records are numbered from 1.

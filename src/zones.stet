@@ -1,0 +1,68 @@
+// All the DNS records that a domain needs, if they can be published.
+import json { Json }
+import ./books { Book }
+import ./lookups { needed }
+import ./records { max_bytes, Record }
+
+// With no longer names than this, any one term fits in a record along with a redirect.
+const max_name_bytes = 100
+
+pub data Zone { lookups: Int, records: List<Record> }
+
+// Why a domain gets no records. It's sent as a 409, in the shape of other errors.
+pub data Refusal {
+  error: Text,
+  message: Text,
+  lookups: Int? = none,
+  lookup_limit: Int? = none,
+  policy: Text? = none,
+}
+
+pub Refusal is Json
+
+// `book` has just the domain and all that it reaches, and `is_policy` knows the other policies too.
+pub fn of_domain(take book: Frozen<Book>, name: Str, is_policy: fn(Str) -> Bool) -> Zone {
+  claim if succeeds { result.lookups == needed(old book, name) }
+  claim if succeeds {
+    (old book).domain(name) is some(domain) and result.lookups <= domain.lookup_limit
+  }
+
+  claim if succeeds {
+    every record in result.records { record.size() <= max_bytes }
+  }
+
+  lookup_limit = book.domain(name)?.lookup_limit else panic("it isn't a domain")
+  count = lookups.count(book, name)
+  if count > lookup_limit {
+    fail Refusal {
+      error: "over_limit",
+      message: "the domain needs {count} lookups, and its limit is {lookup_limit}",
+      lookups: count,
+      lookup_limit,
+    }
+  }
+
+  var found = List<Record>()
+  for policy in [name] + book.policies.keys().filter(other => other != name).sorted() {
+    if not is_publishable(policy) { fail bad_name(policy, "SPF can't use this policy's name") }
+    own = records.of_policy(policy, book.rules(policy))
+    if own[1..].first_where(record => is_policy(record.name)) is some(clash) {
+      fail bad_name(policy, "this policy needs a record named {clash.name}, and that's a policy")
+    }
+
+    found.append(own)
+  }
+
+  if found.any(record => record.size() > max_bytes) { panic("a record is too long") }
+  Zone { lookups: count, records: found }
+}
+
+fn bad_name(policy: Str, message: Str) -> Refusal { Refusal { error: "bad_name", message, policy } }
+
+// A receiver refuses a name whose last label couldn't be a top-level domain (RFC 7208, 7.1).
+fn is_publishable(name: Str) -> Bool {
+  (_, some(last)) = name.cut_last('.') else return false
+  name.size <= max_name_bytes
+    and not last.bytes.all(byte => byte.is_digit())
+    and not (last.has('_') or last.starts_with("-") or last.ends_with("-"))
+}
