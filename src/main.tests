@@ -6,6 +6,7 @@ import server/request_search
 import server/scenarios { Reply, TestClient, anonymous, as_user }
 import server/two_worlds
 import ./edits { Change }
+import ./receiver
 import ./samples { hosts, rules }
 
 fn with_server(scene: fn()) {
@@ -793,8 +794,10 @@ fn records_of(reader: TestClient) -> List<Text> {
   })
 }
 
+fn text_of(record: Str) -> Str { record.cut_text(": ").1 else panic("no colon") }
+
 fn string_sizes(record: Str) -> List<Int> {
-  (record.cut_text(": ").1 else panic("no colon")).split('|').map(string => Int(string.size))
+  text_of(record).split('|').map(string => Int(string.size))
 }
 
 test "whoever may read a domain gets its records, and those of what it includes" with scenarios {
@@ -831,6 +834,30 @@ test "a policy that's reached twice costs lookups twice, and is listed once" wit
       "a.test: v=spf1 -all",
       "b.test: v=spf1 include:a.test +all -ip6:::1 -all",
     ]
+  })
+}
+
+test "a deny in an included policy's first record binds its second, and not the includer"
+    with scenarios {
+  with_server(() => {
+    admin = set_up_example([
+      "example.com: {relays} +192.0.2.8",
+      "{relays}: -192.0.2.7 -192.0.2.8 {hosts(30)} +192.0.2.0/24",
+    ])
+
+    expect admin.get(records_path).int_at("lookups") == 2
+    records = records_of(admin)
+    expect records[1].ends_with(" ip4:192.0.2.121 redirect=_part2.{relays}")
+    expect records[2].ends_with(" ip4:192.0.2.129 ip4:192.0.2.0/24 -all")
+
+    dns = Map.of(records, record => (copy record.cut(':').0, text_of(record).replace("|", "")))
+    for sender in ["192.0.2.7", "198.51.100.1"] {
+      expect receiver.receive(dns, "example.com", sender).0 is :failed
+    }
+
+    for sender in ["192.0.2.8", "192.0.2.9", "192.0.2.129"] {
+      expect receiver.receive(dns, "example.com", sender).0 is :passed
+    }
   })
 }
 

@@ -1,3 +1,8 @@
+import random
+import ./addresses { Address, Range }
+import ./expansion
+import ./policies { Domain, Policy, Rule }
+import ./receiver
 import ./samples { book_of, hosts }
 
 fn zone_of(lines: [Str], others: [Str] = []) -> Zone {
@@ -39,5 +44,69 @@ test "`over_limit` comes before `bad_name`" {
     lookups: some(4),
     lookup_limit: some(3),
     ..,
+  }
+}
+
+// Ranges gather round these, so that they overlap, and meet the ends of each family and the mapped
+// addresses.
+const landmarks: [Str] = [
+  "0.0.0.0",
+  "192.0.2.0",
+  "255.255.255.255",
+  "::",
+  "::fffe:ffff:ffff",
+  "2001:db8:0:1::",
+  "ffff:ffff:ffff:ffff:ffff:ffff:ffff:ffff",
+]
+
+fn nearby(address: Address, distance: Int) -> Address {
+  address.checked_add(i128(distance)) else address
+}
+
+fn random_rule(edit rng: random.Rng, later: [Text]) -> Rule? {
+  if rng.below(6) == 0 { return :include(try rng.choice(later)) }
+  at = rng.below(landmarks.size)
+  other = if rng.below(20) == 0 { rng.below(landmarks.size) } else { at }
+  ends = [at, other].map(i => nearby(samples.address(landmarks[i]), rng.below(80) - 40)).sorted()
+  spelled = "{addresses.format(ends[0])}-{addresses.format(ends[1])}"
+  range = try Range.read(if rng.below(30) == 0 { "all" } else { spelled })
+  if rng.below(3) == 0 { :deny(range) } else { :allow(range) }
+}
+
+// The names may have up to 100 bytes. The first is the domain's.
+fn random_book(edit rng: random.Rng) -> (Book, Text) {
+  names = List.filled_by(4, i => "{"ab.".repeat(rng.choice([1, 5, 32]) else 1)}net{i}")
+  var world = policies.Policies()
+  for at, name in names {
+    rules = List.filled_by(rng.below(9), _ => random_rule(edit rng, names[at + 1..]))
+    world[name] = Frozen.of(Policy {
+      rules: Set.of(rules.filter_map(rule => copy rule)).keys(),
+      domain: Domain { lookup_limit: 30 },
+    })
+  }
+
+  (Book.of(world) catch _ { panic("a bad book") }, names[0])
+}
+
+test "a receiver passes just what the domain permits, within the lookups that are shown" (
+  seed: u64,
+) {
+  var rng = random.new(seed)
+  (book, name) = random_book(edit rng)
+  zone = of_domain(Frozen.of(book), name, _ => false) catch refusal {
+    expect refusal.error == "over_limit" and (refusal.lookups else 0) > 30
+    return
+  }
+
+  dns = Map.of(zone.records, record => (copy record.name, record.strings().join("")))
+  expect dns.size == zone.records.size and dns.all((at, text) => at.size + text.size <= 450)
+  for landmark in landmarks {
+    for distance in -41..=41 {
+      address = nearby(samples.address(landmark), distance)
+      (found, used) = receiver.receive(dns, name, addresses.format(address))
+      is_permitted = expansion.decide(book, name, address).is_permitted
+      expect found == if is_permitted { receiver.Result.passed } else { :failed }
+      expect used <= zone.lookups <= 30
+    }
   }
 }
