@@ -1,0 +1,2 @@
+
+513439124 21544 13 2 4186

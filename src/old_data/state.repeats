@@ -1,0 +1,1 @@
+Ágvõ>ü§xÏY«BL4·Ç<2M?òD½Ÿlvæ0^=ŠPê
