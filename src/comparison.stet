@@ -12,9 +12,15 @@ pub type Comparison {
   pub readonly after: Expander,
   counted_before: Counter,
   counted_after: Counter,
+  increases: Map<Text, Int> = Map(),  // the answers of `added_lookups` so far
 }
   claim identical(@counted_before.book, @before.book)
     and identical(@counted_after.book, @after.book)
+  claim every name: Text {
+    if @increases.get(name) is some(increase) {
+      increase == needed(@after.book, name) - needed(@before.book, name)
+    }
+  }
 
 pub fn Comparison.new(take before: Book, take after: Book) -> Comparison {
   claim identical(result.before.book, old before) and identical(result.after.book, old after)
@@ -51,6 +57,7 @@ pub fn Comparison.added_lookups(edit self, name: Str) -> Int {
   claim identical(@before.book, old @before.book) and identical(@after.book, old @after.book)
   claim result == needed(@after.book, name) - needed(@before.book, name)
 
+  if @increases.get(name) is some(known) { return known }
   (before, after) = (copy @before.book, copy @after.book)
   if before.rules(name) != after.rules(name) { return @lookups_after(name) - @lookups_before(name) }
   var total = 0
@@ -61,6 +68,7 @@ pub fn Comparison.added_lookups(edit self, name: Str) -> Int {
     if rule is :include(included) { total += @added_lookups(included) }
   }
 
+  @increases[name] = total
   total
 }
 
