@@ -1,13 +1,15 @@
 // Fills the built server to its limits, makes an edit that cuts off a sender in every domain, and
-// checks that its override survives a kill. Then it has two edits of ten full policies refused. It
-// prints how long each of the heavy requests takes.
+// checks that its override survives a kill. Then it has two edits of ten full policies refused, and
+// one held for the records of its ranges. It prints how long each of the heavy requests takes.
 import exec
 import json
 import settings
 import web
 
-// Each domain includes every one of the shared policies, which takes all the lookups it may have.
-const shared_count = 30
+// Each domain has 100 rules in four records, and includes every one of the shared policies, which
+// have three records each. That takes all the lookups it may have.
+const shared_count = 9
+const own_count = 100 - shared_count
 const domain_count = 2_000 - shared_count
 const password = "a long password"
 
@@ -49,27 +51,30 @@ fn verify(holds: Bool, what: Literal) {
   if not holds { panic(what) }
 }
 
-// No two of these ranges touch, and those of different policies alternate.
+// No two of these addresses touch, and those of different policies alternate. They're short, so
+// that a record holds many.
 fn rule(kind: Str, policy: Int, number: Int, variant: Int) -> Text {
-  json.object().put(kind, "2001:db8:{number}:{policy}:{variant}::/96").finish()
+  json.object().put(kind, "1.{number}.{policy}.{2 * variant}").finish()
 }
 
 fn shared_rules(policy: Int, variant: Int) -> List<Text> {
-  List.filled_by(100, number => rule("allow", policy, number, variant))
+  List.filled_by(90, number => rule("allow", policy, number, variant))
 }
 
 fn domain_rules() -> List<Text> {
-  List.filled_by(70, number => rule(if number % 2 == 0 { "deny" } else { "allow" }, 99, number, 0))
-    + List.filled_by(shared_count, policy => json.object().put("include", "s{policy}").finish())
+  List.filled_by(
+    own_count,
+    number => rule(if number % 2 == 0 { "deny" } else { "allow" }, 9, number, 0),
+  ) + List.filled_by(shared_count, policy => json.object().put("include", "s{policy}.net").finish())
 }
 
-// An edit of ten policies, which are numbered from `first`.
+// An edit of ten policies, or as many as there are, which are numbered from `first`.
 fn edit_of(api: web.Client, prefix: Str, first: Int, rules: fn(Int) -> List<Text>) -> Text {
   var changes = List<Text>()
-  for number in first..first + 10 {
-    revision = call(api, "GET", "/policies/{prefix}{number}").at("revision").int()
+  for number in first..min(first + 10, if prefix == "s" { shared_count } else { domain_count }) {
+    revision = call(api, "GET", "/policies/{prefix}{number}.net").at("revision").int()
     changes.push(
-      "\{\"policy\":\"{prefix}{number}\",\"base_revision\":{revision},\"rules\":[{rules(number).join(",")}]}"
+      "\{\"policy\":\"{prefix}{number}.net\",\"base_revision\":{revision},\"rules\":[{rules(number).join(",")}]}"
     )
   }
 
@@ -77,15 +82,18 @@ fn edit_of(api: web.Client, prefix: Str, first: Int, rules: fn(Int) -> List<Text
 }
 
 fn fill(api: web.Client) {
-  for number in 0..shared_count { _ = call(api, "PUT", "/policies/s{number}", `{"teams":[]}`) }
+  for number in 0..shared_count {
+    _ = call(api, "PUT", "/policies/s{number}.net", `{"teams":[]}`)
+  }
+
   for number in 0..domain_count {
-    _ = call(api, "PUT", "/policies/d{number}", `{"teams":[]}`)
-    _ = call(api, "PUT", "/domains/d{number}", `{"lookup_limit":30}`)
-    _ = call(api, "PUT", "/domains/d{number}/protected/s0", `{"range":"all"}`)
+    _ = call(api, "PUT", "/policies/d{number}.net", `{"teams":[]}`)
+    _ = call(api, "PUT", "/domains/d{number}.net", `{"lookup_limit":30}`)
+    _ = call(api, "PUT", "/domains/d{number}.net/protected/s0", `{"range":"all"}`)
   }
 
   for number in 1..50 {
-    _ = call(api, "PUT", "/domains/d0/protected/s{number}", `{"range":"all"}`)
+    _ = call(api, "PUT", "/domains/d0.net/protected/s{number}", `{"range":"all"}`)
   }
 
   // These go first, since their reports are short while the shared policies are empty.
@@ -93,20 +101,18 @@ fn fill(api: web.Client) {
     _ = call(api, "POST", "/edits", edit_of(api, "d", first, _ => domain_rules()))
   }
 
-  for first in 0..shared_count by 10 {
-    _ = call(api, "POST", "/edits", edit_of(api, "s", first, policy => shared_rules(policy, 0)))
-  }
+  _ = call(api, "POST", "/edits", edit_of(api, "s", 0, policy => shared_rules(policy, 0)))
 }
 
 // In ten domains, one edit moves the first include to the top, and another denies all that's
 // included.
 fn check_undone_block(api: web.Client) {
-  (own, includes) = (domain_rules()[..70], domain_rules()[70..])
+  (own, includes) = (domain_rules()[..own_count], domain_rules()[own_count..])
   blocking = edit_of(api, "d", 0, _ => own[1..] + [`{"deny":"all"}`] + includes)
   _ = timed(api, "POST", "/edits", edit_of(api, "d", 0, _ => includes[..1] + own + includes[1..]))
 
   refusal = refused(api, blocking, "undoes_change")
-  verify(refusal.at("disputed").items().count() == 100, "the wrong addresses are disputed")
+  verify(refusal.at("disputed").items().count() == 90, "the wrong addresses are disputed")
 }
 
 // In ten domains, a deny that matches nothing permitted is removed and restored again and again.
@@ -116,7 +122,23 @@ fn check_resent_edit(api: web.Client) {
     _ = call(api, "POST", "/edits", edit_of(api, "d", 10, _ => domain_rules()[turn % 2..]))
   }
 
-  verify(refused(api, removing, "taken_back").at("policy").text() == "d10", "the wrong policy")
+  verify(refused(api, removing, "taken_back").at("policy").text() == "d10.net", "the wrong policy")
+}
+
+// Each shared policy gets 100 ranges of over 200 networks each.
+fn check_widest_ranges(api: web.Client) {
+  widening = edit_of(api, "s", 0, policy => List.filled_by(100, number => {
+    json.object()
+      .put("allow", "1:{policy}:{number}::1-fffe:ffff:ffff:ffff:ffff:ffff:ffff:fffe")
+      .finish()
+  }))
+
+  report = timed(api, "POST", "/edits", widening).at("report")
+  verify(report.at("over_limit").items().count() == domain_count, "a domain wasn't over its limit")
+  verify(
+    report.at("domains").item(0).at("over_limit").at("cause").text() == "records_added",
+    "a wrong cause",
+  )
 }
 
 fn refused(api: web.Client, body: Str, code: Str) -> json.Doc {
@@ -143,10 +165,15 @@ fn main() {
 
   verify(extra is :response(refusal) and refusal.status == 409, "there's no limit on policies")
   verify(
-    timed(api, "GET", "/domains/d0").at("permitted").items().count() == 3_035,
+    timed(api, "GET", "/domains/d0.net").at("permitted").items().count() == 855,
     "a wrong expansion",
   )
-  _ = timed(api, "PUT", "/domains/d1/protected/s1", `{"range":"::1"}`)
+  zone = timed(api, "GET", "/domains/d0.net/records")
+  verify(
+    zone.at("lookups").int() == 30 and zone.at("records").items().count() == 31,
+    "wrong records",
+  )
+  _ = timed(api, "PUT", "/domains/d1.net/protected/s1", `{"range":"::1"}`)
 
   moving = edit_of(api, "s", 0, policy => shared_rules(policy, 1))
   _ = timed(api, "POST", "/previews", moving)
@@ -161,14 +188,15 @@ fn main() {
   server = start()
   last = timed(api, "GET", "/edits/{id}/report?from=d999").at("domains").item(0)
   verify(
-    last.at("gained").items().count() == 1_000 and last.at("lost").items().count() == 1_000,
+    last.at("gained").items().count() == 810 and last.at("lost").items().count() == 810,
     "a wrong report",
   )
   verify(
-    timed(api, "GET", "/domains/d999/check?address=2001:db8:0:0:1::").at("is_permitted").bool(),
+    timed(api, "GET", "/domains/d999.net/check?address=1.0.0.2").at("is_permitted").bool(),
     "the edit was lost",
   )
   check_undone_block(api)
   check_resent_edit(api)
+  check_widest_ranges(api)
   verify(exec.stop(server, :term, 10s) is :exited(0), "the server didn't stop cleanly")
 }
