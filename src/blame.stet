@@ -115,27 +115,31 @@ spec fn stands_in_way(before: Book, after: Book, policy: Str, at: Int, address: 
 // ends at an include that was added, unless that policy's own records are more to blame.
 pub spec fn explains_lookups(blame: Blame, before: Book, after: Book, domain: Str) -> Bool {
   end = blame.chain.last() else return false
-  (was, now) = (before.rules(end.policy), after.rules(end.policy))
-  has_more_records = redirects_of(after, end.policy) - redirects_of(before, end.policy)
-    > cost_of_own(after, before, end.policy) - cost_of_own(before, after, end.policy)
   leads_from(domain, blame.chain)
     and (every link in blame.chain[..blame.chain.size - 1] {
       after.rules(link.policy).has(link.rule) and before.rules(link.policy).has(link.rule)
     })
-    and was != now
-    and now.has(end.rule)
-    and match blame.cause {
-      :include_added => not has_more_records and end.rule is :include(_) and not was.has(end.rule)
-      :records_added => has_more_records and is_longest_added(end.rule, was, now)
-      :rule_removed | :denied_first => false
-    }
+    and is_own_cause(end.rule, blame.cause, before, after, end.policy)
 }
 
-// The cost of the includes that the policy has in `book`, and not in `other`.
-spec fn cost_of_own(book: Book, other: Book, policy: Str) -> Int {
-  includes(book, policy)
-    .filter(name => not other.rules(policy).has(:include(name)))
-    .sum(name => 1 + needed(book, name))
+spec fn is_own_cause(rule: Rule, cause: Cause, before: Book, after: Book, policy: Str) -> Bool {
+  (was, now) = (before.rules(policy), after.rules(policy))
+  has_more_records = redirects_of(after, policy) - redirects_of(before, policy)
+    > cost_of_own(after, now, was) - cost_of_own(before, was, now)
+  was != now and now.has(rule) and match cause {
+    :include_added => not has_more_records and rule is :include(_) and not was.has(rule)
+    :records_added => has_more_records and is_longest_added(rule, was, now)
+    :rule_removed | :denied_first => false
+  }
+}
+
+// The cost of the includes that are in `rules`, and not in `others`.
+spec fn cost_of_own(book: Book, rules: [Rule], others: [Rule]) -> Int {
+  rules.sum(rule => if rule is :include(name) and not others.has(rule) {
+    1 + needed(book, name)
+  } else {
+    0
+  })
 }
 
 // If no rule was added, the last one stands in for it.
@@ -184,19 +188,45 @@ pub fn for_lookups(edit comparison: Comparison, domain: Str) -> Blame {
 // For a policy whose own rules have come to cost more. That's down to its new records or to the
 // costliest include that was added, and a tie goes to the include.
 fn own_cause(edit comparison: Comparison, policy: Str) -> (Rule, Cause) {
+  claim identical(comparison.before.book, old comparison.before.book)
+  claim identical(comparison.after.book, old comparison.after.book)
+  claim is_own_cause(result.0, result.1, comparison.before.book, comparison.after.book, policy)
+
   (before, after) = (copy comparison.before.book, copy comparison.after.book)
   (was, now) = (before.rules(policy), after.rules(policy))
-  added = includes(after, policy).filter(name => not was.has(:include(name)))
-  removed = includes(before, policy).filter(name => not now.has(:include(name)))
-  from_includes = added.sum(name => 1 + comparison.lookups_after(name))
-    - removed.sum(name => 1 + comparison.lookups_before(name))
-  if comparison.added_redirects(policy) > from_includes {
+  if comparison.added_redirects(policy) > net_cost_of_includes(edit comparison, was, now) {
     return (longest_added(was, now), :records_added)
   }
 
+  added = includes(after, policy).filter(name => not was.has(:include(name)))
   costliest =
     added.max_by(name => comparison.lookups_after(name)) else panic("no lookups were added")
   (:include(costliest), :include_added)
+}
+
+// What the includes that were added cost, less what the removed ones did.
+fn net_cost_of_includes(edit comparison: Comparison, was: [Rule], now: [Rule]) -> Int {
+  spec before = (old comparison).before.book
+  spec after = (old comparison).after.book
+  claim identical(comparison.before.book, before) and identical(comparison.after.book, after)
+  claim result == cost_of_own(after, now, was) - cost_of_own(before, was, now)
+
+  var added = 0, removed = 0
+  for at, rule in now {
+    invariant added == cost_of_own(after, now[..at], was)
+
+    if rule is :include(name) and not was.has(rule) { added += 1 + comparison.lookups_after(name) }
+  }
+
+  for at, rule in was {
+    invariant removed == cost_of_own(before, was[..at], now)
+
+    if rule is :include(name) and not now.has(rule) {
+      removed += 1 + comparison.lookups_before(name)
+    }
+  }
+
+  added - removed
 }
 
 // Removing or moving rules can add a record too, since the terms then fill them differently.

@@ -40,6 +40,11 @@ pub fn of_policy(policy: Str, rules: [Rule]) -> List<Record> {
   all = terms.of_rules(rules)
   var records = List<Record>(), done = 0
   loop {
+    invariant 0 <= done < all.size and records.flat_map(record => record.terms) == all[..done]
+    invariant every i, record in records {
+      record.name == name_of(policy, i + 1) and record.redirect == name_of(policy, i + 2)
+    }
+
     (name, next) = (name_of(policy, records.size + 1), name_of(policy, records.size + 2))
     end = done + count_to_take(name, next, all[done..])
     is_last = end == all.size
@@ -65,6 +70,8 @@ pub spec fn are_linked(policy: Str, records: [Record]) -> Bool {
 // A record takes all the terms that are left, if they fit. Otherwise it takes as many as fit along
 // with its redirect, and at least one.
 fn count_to_take(name: Str, next: Str, left: [Term]) -> Int {
+  claim if not left.is_empty() { 1 <= result <= left.size }
+
   room = max_bytes - name.size - version.size
   room_with_redirect = room - redirect_to(next).size
   var size = 0, count = 1

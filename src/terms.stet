@@ -1,7 +1,7 @@
 // A policy's rules as the terms of an SPF record (RFC 7208).
 import ./addresses { Address, everything, Network, Range }
 import ./books { Book }
-import ./expansion { list_permits, permits }
+import ./expansion { first_match, list_permits, permits }
 import ./names { Name }
 import ./policies { Rule }
 
@@ -35,6 +35,11 @@ spec fn matches(book: Book, term: Term, address: Address) -> Bool {
   }
 }
 
+// Whether the first rule to match the address permits it, or none if no rule does.
+spec fn ruling(book: Book, rules: [Rule], address: Address) -> Bool? {
+  (try first_match(book, rules, address)) is not :deny(_)
+}
+
 // They always end with an `all`, since a receiver doesn't fail an address that no term matches.
 pub fn of_rules(rules: [Rule]) -> List<Term> {
   claim result.last() is some(:all(_))
@@ -45,13 +50,27 @@ pub fn of_rules(rules: [Rule]) -> List<Term> {
   }
 
   var terms = List<Term>()
-  for rule in rules { terms.append(of_rule(rule)) }
+  for at, rule in rules {
+    invariant every book: Book {
+      every address: Address {
+        passes(book, terms, address) == ruling(book, rules[..at], address)
+      }
+    }
+
+    terms.append(of_rule(rule))
+  }
 
   if terms.last() is not some(:all(_)) { terms.push(:all(false)) }
   terms
 }
 
 pub fn of_rule(rule: Rule) -> List<Term> {
+  claim every book: Book {
+    every address: Address {
+      passes(book, result, address) == ruling(book, [rule], address)
+    }
+  }
+
   match rule {
     :allow(range) => of_range(range, is_allowed: true)
     :deny(range) => of_range(range, is_allowed: false)
@@ -60,6 +79,12 @@ pub fn of_rule(rule: Rule) -> List<Term> {
 }
 
 fn of_range(range: Range, is_allowed: Bool) -> List<Term> {
+  claim every book: Book {
+    every address: Address {
+      passes(book, result, address) == if range.has(address) { some(is_allowed) } else { none }
+    }
+  }
+
   if range == everything { return [:all(is_allowed)] }
   range.networks().map(network => Term.network(is_allowed, network))
 }
