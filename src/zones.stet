@@ -31,6 +31,13 @@ pub fn of_domain(take book: Frozen<Book>, name: Str, is_policy: fn(Str) -> Bool)
     every record in result.records { record.size() <= max_bytes }
   }
 
+  // No record that a receiver could be sent to is left out.
+  claim if succeeds {
+    every policy: Text {
+      if (old book).policies.has(policy) { has_records_of(result.records, old book, policy) }
+    }
+  }
+
   lookup_limit = book.domain(name)?.lookup_limit else panic("it isn't a domain")
   count = lookups.count(book, name)
   if count > lookup_limit {
@@ -43,7 +50,10 @@ pub fn of_domain(take book: Frozen<Book>, name: Str, is_policy: fn(Str) -> Bool)
   }
 
   var found = List<Record>()
-  for policy in [name] + book.policies.keys().filter(other => other != name).sorted() {
+  names = [name] + book.policies.keys().filter(other => other != name).sorted()
+  for at, policy in names {
+    invariant every earlier in names[..at] { has_records_of(found, book, earlier) }
+
     if not is_publishable(policy) { fail bad_name(policy, "SPF can't use this policy's name") }
     own = records.of_policy(policy, book.rules(policy))
     if own[1..].first_where(record => is_policy(record.name)) is some(clash) {
@@ -55,6 +65,10 @@ pub fn of_domain(take book: Frozen<Book>, name: Str, is_policy: fn(Str) -> Bool)
 
   if found.any(record => record.size() > max_bytes) { panic("a record is too long") }
   Zone { lookups: count, records: found }
+}
+
+spec fn has_records_of(found: [Record], book: Book, policy: Str) -> Bool {
+  every record in records.of_policy(policy, book.rules(policy)) { found.has(record) }
 }
 
 fn bad_name(policy: Str, message: Str) -> Refusal { Refusal { error: "bad_name", message, policy } }
