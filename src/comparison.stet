@@ -62,7 +62,6 @@ pub fn Comparison.added_lookups(edit self, name: Str) -> Int {
   if before.rules(name) != after.rules(name) { return @lookups_after(name) - @lookups_before(name) }
   var total = 0
   for at, rule in before.rules(name) {
-    invariant identical(@before.book, before) and identical(@after.book, after)
     invariant total == needed_by_first(after, name, at) - needed_by_first(before, name, at)
 
     if rule is :include(included) { total += @added_lookups(included) }

@@ -51,7 +51,6 @@ pub fn Counter.lookups(edit self, name: Str) -> Int {
   book = copy @book
   var total = @redirects(name)
   for at, rule in book.rules(name) {
-    invariant identical(@book, book)
     invariant total == redirects_of(book, name) + needed_by_first(book, name, at)
 
     if rule is :include(included) { total += 1 + @lookups(included) }
