@@ -4,7 +4,8 @@ An HTTP service where teams edit the policies that say which addresses may send 
 A policy is an ordered list of allow ranges, deny ranges and includes of other policies. The first
 rule that matches decides, as in SPF. The service merges each edit with those made meanwhile, and
 reports what every affected domain gains and loses. It holds an edit that would pass a domain's
-lookup limit or cut off a protected sender, and shows the chain of includes that's responsible.
+lookup limit or cut off a protected sender, and shows the chain of includes that's responsible. It also
+writes each domain's SPF records.
 
 ## Running it
 
@@ -21,17 +22,18 @@ shell, set up a domain with a protected sender, and a team that looks after one 
 
     api $root PUT /teams/ops/members/ann
     api $root PUT /policies/example.com '{"teams":["ops"]}'
-    api $root PUT /policies/relays '{"teams":["ops"]}'
+    api $root PUT /policies/relays.example.com '{"teams":["ops"]}'
     api $root PUT /domains/example.com '{"lookup_limit":10}'
     api $root PUT /domains/example.com/protected/billing '{"range":"192.0.2.8/30"}'
 
 Ann's first edit is accepted. Her second would cut off billing, so it's held until it's overridden:
 
     api $ann POST /edits '{"changes":[
-      {"policy":"example.com","base_revision":4,"rules":[{"include":"relays"},{"deny":"all"}]},
-      {"policy":"relays","base_revision":2,"rules":[{"allow":"192.0.2.0/24"}]}]}'
+      {"policy":"example.com","base_revision":4,"rules":[{"include":"relays.example.com"},{"deny":"all"}]},
+      {"policy":"relays.example.com","base_revision":2,"rules":[{"allow":"192.0.2.0/24"}]}]}'
     id=$(api $ann POST /edits '{"changes":[
-      {"policy":"relays","base_revision":5,"rules":[{"allow":"192.0.2.128/25"}]}]}' | field id)
+      {"policy":"relays.example.com","base_revision":5,"rules":[{"allow":"192.0.2.128/25"}]}]}' |
+      field id)
     api $root GET /edits/$id/report
     api $root POST /edits/$id/approve '{"override":{"version":5,"reason":"billing has moved"}}'
 
@@ -41,9 +43,19 @@ That report is:
       {"name":"example.com","gained":[],"lost":["192.0.2.0/25"],
        "lookups_before":1,"lookups_after":1,"lookup_limit":10,
        "cut_off":[{"sender":"billing","lost":["192.0.2.8/30"],"first_lost":"192.0.2.8",
-         "chain":[{"policy":"example.com","rule":{"include":"relays"}},
-                  {"policy":"relays","rule":{"allow":"192.0.2.0/24"}}],
+         "chain":[{"policy":"example.com","rule":{"include":"relays.example.com"}},
+                  {"policy":"relays.example.com","rule":{"allow":"192.0.2.0/24"}}],
          "cause":"rule_removed"}]}]}
+
+Last, get the records to put in DNS:
+
+    api $ann GET /domains/example.com/records
+
+They are:
+
+    {"version":6,"lookups":1,"records":[
+      {"name":"example.com","strings":["v=spf1 include:relays.example.com -all"]},
+      {"name":"relays.example.com","strings":["v=spf1 ip4:192.0.2.128/25 -all"]}]}
 
 ### When memory is full
 
@@ -72,6 +84,7 @@ the refused edits again. If a runaway client filled it, remove that member from 
 | `GET /policies/:name?revision=` | any team | Its rules, and the `revision` to base an edit on |
 | `GET /domains/:name` | any team | Every range that it permits, its lookups and its protected senders |
 | `GET /domains/:name/check?address=` | any team | Whether it permits an address, and by which chain |
+| `GET /domains/:name/records` | any team | Its SPF records, and those of the policies that it reaches |
 | `POST /edits` | the policies' teams | 201 if it's accepted, 202 if it's held, and 409 for a loop or a conflict |
 | `POST /previews` | any team | The report for the same body, with nothing saved |
 | `GET /edits/:id`, `/edits/:id/report` | any team | The edit, and what it did or would do now |
@@ -81,12 +94,38 @@ the refused edits again. If a runaway client filled it, remove that member from 
 An administrator may also do whatever a team may. Lists and reports come in pages: pass a page's
 `next` as `?from=`. A range is `all`, an IPv4 or IPv6 address, a CIDR network, or `FIRST-LAST`.
 NOTES.md has the finer rules and the limits. With every limit reached, an edit that touches all of
-1,970 domains takes a little over a second, and other writes wait for it. An edit of an old revision
-also reads each later one, at about 15 ms for 1,000 revisions of a full policy.
+1,991 domains takes about half a second, and other writes wait for it. It can take a few seconds if an
+older build saved domains that are far over their limits. An edit of an old revision also reads each
+later one, at about 15 ms for 1,000 revisions of a full policy.
 
 Send each edit with an `idempotency-key` header of its own, and the same one if you retry. A retry
 within a day then gets the first reply, or 409 `already_done` if that was very large. Without the key,
 a retry is a new edit, and is merged like any other.
+
+## Records and lookups
+
+A domain's own records come first, and then those of each policy that it reaches, by the policy's name.
+Publish each as a TXT record at its `name`. Its `strings` are its text, cut after every 255 bytes.
+
+Every rule is written, in order, and a range becomes the fewest networks that cover it exactly. There's
+a closing `-all` unless the last rule is an `all`. A record's name and text together have at most 450
+bytes. What doesn't fit goes on in `_part2.NAME`, `_part3.NAME` and so on, each reached by a
+`redirect=` from the one before.
+
+Each include and each redirect costs one lookup, each time that the expansion reaches it. So adding
+allows can take a domain over its limit. That edit is held, and no override lifts it. If new records
+cost more than new includes do, its chain has the `cause` `records_added`.
+
+The route gives 409 in place of records that a receiver couldn't use:
+
+- `over_limit`, with `lookups` and `lookup_limit`, if the domain is over its limit. Only a domain that
+  was saved before redirects were counted can be. It holds just the edits that raise its count, so
+  shorten its policies or raise its limit.
+- Otherwise `bad_name`, with the first such `policy`, if one that it would list has a name of over 100
+  bytes or with no dot; has a last label that's all digits, has an underscore, or begins or ends with a
+  hyphen; or needs a `_part` name that any policy has. Such names are legal everywhere else.
+
+Receivers that follow RFC 7208 give up after 10 lookups, whatever a domain's limit is.
 
 ## When a change has been taken back
 
@@ -137,9 +176,9 @@ one that's included ahead of the deny.
 
 **Saving policies.** One function can write them, and these are proved of it.
 - The stored policies never include each other in a loop.
-- A change is saved exactly when it leaves every domain within its lookup limit, and either no
-  protected address loses permission or an administrator's override names the current version. Every
-  saved change makes a new version.
+- A change is saved exactly when it pushes no domain over its lookup limit or further over, sets no
+  new limit that's too low, and either no protected address loses permission or an administrator's
+  override names the current version. Every saved change makes a new version.
 - No change alters both rules and settings, so an edit can't raise the limit or drop the protection
   that it's judged by.
 
@@ -163,14 +202,27 @@ one that's included ahead of the deny.
 - A domain's expanded ranges are exactly the addresses that its rules permit, read one by one.
 - Each domain on a page has exactly the addresses that it gains and loses, its lookups and limit, and
   exactly what each of its protected senders loses.
-- Every page names exactly the domains that are over their limit or cut off a sender. From its start
-  up to its `next`, it leaves out no domain whose results or lookups change, and `next` moves on. Only
-  its last domain can take it to 20,000 ranges and links.
+- Every page names exactly the domains that the edit pushes over their limit or further over, or where
+  it cuts off a sender. From its start up to its `next`, it leaves out no domain whose results or
+  lookups change, and `next` moves on. Only its last domain can take it to 20,000 ranges and links.
 - A chain leads by includes from the domain to a policy that the edit changes. For a sender, it ends
   at that policy's first deny of a lost address, if that's ahead of the rule that permitted it. If that
   rule was removed, it ends at the rule, unless the deny is new and a later rule would permit the
-  address. For a limit, it ends at an include that was added.
+  address. For a limit, it ends at an include that was added, unless that policy's redirects rose by
+  more than the net cost of its added and removed includes. Then it ends at an added rule whose terms
+  are longest, or at the last rule if none was added.
 - A preview's `version`, or a held edit's report's, is that of the policies that it starts from.
+
+**Records**, up to where their terms are written as text.
+- Read in order, a policy's terms pass exactly the addresses that it permits, and fail all others. That
+  takes an include to pass what its policy permits, and a network to have the addresses that were
+  worked out for it. That those are the addresses in its spelling is only tested.
+- A policy's records have all its terms, in order. The first has the policy's name, and each but the
+  last redirects to the next.
+- A domain's records have all those of each policy that was gathered for it. The lookups shown with
+  them count every include and redirect that the expansion reaches, and are within its limit. Edits
+  and reports go by the same count.
+- That no record has over 450 bytes is checked on every call.
 
 **Every route**, including any that's added later. All but the last are checked on every write too.
 - Only a policy's teams and the administrators change it. Only an administrator changes a team, adds
@@ -184,8 +236,9 @@ one that's included ahead of the deny.
   checks the rows that an older build saved.
 
 The proofs trust the store to keep its rows, and sign-in to say who is calling and in what role. They
-share four one-line lookups with the code: a policy's rules, its domain, its lookups, and whether a
-range has an address. Most say nothing of a call that panics, which fails its request and saves
+share four one-line lookups with the code: a policy's rules, its domain, its includes' count, and
+whether a range has an address. They take a policy's number of redirects, and a term's length, from the
+code that writes the records. Most say nothing of a call that panics, which fails its request and saves
 nothing.
 
 ## What's only tested
@@ -195,13 +248,17 @@ nothing.
   an accepted edit's report compares, and that changing one setting keeps the others.
 - The order of merged rules, and when else an edit of an older revision is a conflict.
 - Which refusal comes first, if an edit has several.
-- That a chain is found at all, that it's for the lowest lost address or the largest increase, and
-  that it ends in the first policy on its way that has such a deny.
+- That a chain is found at all, that it's for the lowest lost address or the largest increase, that
+  it ends in the first policy on its way that has such a deny, and which rule it takes on a tie.
 - That a report lists the domains that reach a changed policy and keep their results, and no others.
-- Gathering the policies that a domain reaches, for `GET /domains/:name` and its `check`.
+- Gathering the policies that a domain reaches, for `GET /domains/:name`, its `check`, its `records`
+  and setting its limit.
+- The records' text and order, that a range's networks are the fewest, where one record ends and the
+  next begins, and which domains are refused their records.
 - That a held edit can't outlast its author's right to make it, and that someone in no team learns
   nothing about policies or edits, even from a refusal.
 - Reading and printing addresses, and recovery from crashes.
 
 The tests include a model that tries one address at a time, a model of holds and overrides that's run
-against the whole server, simultaneous requests and simulated disk faults.
+against the whole server, a receiver that follows RFC 7208 through the records' text, data that an
+older build saved, simultaneous requests and simulated disk faults.

@@ -2,8 +2,12 @@
 //
 // What must never happen, and what stops it:
 // - A loop is saved. Only a `Book` can be, and books.stet proves that one has no loop.
-// - A domain passes its lookup limit, or a protected sender is cut off with no override. Only
-//   `Registry.change` can write policies, and its claims rule both out.
+// - A domain is pushed over its lookup limit or further over, or a protected sender is cut off with
+//   no override. Only `Registry.change` can write policies, and its claims rule both out.
+// - A domain's records pass an address that it doesn't permit, or fail one that it does. See the
+//   claims in terms.stet and records.stet, and the receiver that zones.tests runs on their text.
+// - A record has over 450 bytes, or the records need more lookups than are shown or allowed.
+//   `zones.of_domain` checks each size, and its claims cover the lookups.
 // - An edit changes the limit or the protection that it's judged by. `Registry.change` has its
 //   callers prove that they change rules or settings, and never both.
 // - A report has an address too many or too few. The claims in reports.stet rule that out.
