@@ -1,15 +1,16 @@
 # Notes
 
 ## Open questions about the spec
-1. **Should a domain that needs over 10 lookups get its records, if its own limit allows that many?**
-   It gets them, since only its `lookup_limit` refuses them. But a receiver that keeps RFC 7208's
-   limit gives up after 10, so rule 14 holds for such a domain only at a receiver that goes as far as
-   the domain's limit. The alternative is to refuse the records past 10, whatever the limit is.
+1. **Should a DNS name be refused if it would push a domain over its lookup limit?** Names take up
+   room in records, so setting, replacing or removing one can add a redirect. The ticket lists no such
+   refusal, but rule 2 outranks it. So that request gets 409 `over_limit`, after every other refusal,
+   and the administrator first raises the limit or shortens a policy. The alternative is to save it, and
+   leave those domains without their records.
 
 ## What must always hold
 1. No accepted edit makes a policy include itself, however long the way round.
-2. No accepted edit pushes a domain over its lookup limit, or further over. An administrator can't
-   override that.
+2. No accepted edit pushes a domain over its lookup limit, or further over, and nor does a change of a
+   DNS name. An administrator can't override that.
 3. The gains and losses reported for a domain are exactly the addresses whose result changed.
 4. A protected sender never loses permission unless an administrator overrides that, having seen the
    edit as it would be applied.
@@ -26,9 +27,11 @@
 13. A merge never shuts out an address that both sides permit, unless it drops the rules that decided
     it for both.
 14. A receiver that follows RFC 7208 through a domain's records passes exactly the addresses that the
-    domain permits, and fails all others.
+    domain permits, and fails all others, if it allows as many lookups as the domain's limit does.
 15. The records that are given never exceed 450 bytes each, or need more lookups than are shown or the
     domain's limit allows.
+16. No two policies ever have the same published name, and a domain is always published under its own.
+17. Setting or removing a DNS name changes no rule, and no address's result in any domain.
 
 ## Other rules
 **Policies and domains**
@@ -46,8 +49,8 @@
 - A lookup limit can't be set below what the domain needs now. Publishing a domain again without one
   sets it back to 10. For a domain that's already over its limit, that refuses the limit it has too,
   and a higher one that's still too low.
-- A domain whose stored rules are over its limit holds only the edits that raise its count, and is in
-  `over_limit` only for those. Its teams and protected senders can still be changed.
+- A domain whose stored rules are over its limit stops only the edits and DNS names that raise its
+  count, and is in `over_limit` only for those. Its teams and protected senders can still be changed.
 - Protection is for one domain. A range can be protected before it's permitted, and stays protected
   after an override. Only the addresses that are permitted can be cut off.
 
@@ -55,6 +58,15 @@
 - The networks for a range all lie between its ends. An IPv6 range that spans the IPv4-mapped
   addresses gets no network just for those, since a receiver takes them for IPv4.
 - Only `all` is written as `all`. `0.0.0.0/0` and `::/0` are networks like any other.
+- A domain whose limit is over 10 gets its records even if it needs more than 10 lookups.
+
+**DNS names**
+- A policy that isn't a domain may have its own name as its DNS name. That still gets `has_dns_name`.
+- Setting the DNS name that a policy already has makes a new version, but no new revision.
+- A policy's own name stays taken while it has a DNS name, but isn't in the way of a `_part` record.
+- `has_dns_name` comes before `limit_too_low`, and `name_taken` before `too_many_policies`.
+- Lookups, and the lengths of a rule's terms, go by published names. An accepted edit's report goes by
+  those of its time, and a held edit's by today's.
 
 **Merging**
 - An edit gives each policy's whole new list, and applies to all of its policies or to none.
