@@ -20,3 +20,26 @@ expect not is_name(
 )
 
 expect is_name("a.".repeat(126) + "a") and not is_name("a.".repeat(126) + "aa")
+
+// A name that records can be published at.
+pub type DnsName = Name
+  where is_publishable(it), "must be a name that SPF can use, such as relays.example.com"
+
+// With no longer names than this, any one term fits in a record along with a redirect.
+const max_name_bytes = 100
+
+// A receiver refuses a name whose last label couldn't be a top-level domain (RFC 7208, 7.1).
+pub fn is_publishable(name: Str) -> Bool {
+  (_, some(last)) = name.cut_last('.') else return false
+  name.size <= max_name_bytes
+    and not last.bytes.all(byte => byte.is_digit())
+    and not (last.has('_') or last.starts_with("-") or last.ends_with("-"))
+}
+
+expect is_publishable(
+  each("a.b", "_spf.a.com", "10.-a-.x1", "a.1-2", "a.1a", "a.".repeat(49) + "aa")
+)
+
+expect not is_publishable(
+  each("relays", "relays.10", "relays._spf", "a.b_c", "a.-b", "a.b-", "a.".repeat(50) + "a")
+)

@@ -1,7 +1,7 @@
 // What a policy is made of.
 import json { Json }
 import ./addresses { Range }
-import ./names { Name }
+import ./names { DnsName, Name }
 
 // No policy may need more lookups than this for its includes alone, whether or not it's a domain's.
 // It bounds the work of expanding one.
@@ -26,7 +26,13 @@ pub type Rules = List<Rule>
   }, "must be at most 100 rules, with no repeats"
 
 // Any member of `teams` may edit the rules. A domain is a policy that's published under its name.
-pub data Policy { teams: List<Name> = [], rules: Rules = [], domain: Domain? = none }
+// Any other may have a `dns_name` to be published under.
+pub data Policy {
+  teams: List<Name> = [],
+  rules: Rules = [],
+  domain: Domain? = none,
+  dns_name: DnsName? = none,
+} where domain is none or dns_name is none
 
 pub data Domain { lookup_limit: Lookups, protected_senders: List<Sender> = [] }
 
@@ -35,11 +41,13 @@ pub data Sender { name: Name, range: Range }
 // Policies by name. They're frozen so that the policies before and after an edit can share them.
 pub type Policies = Map<Text, Frozen<Policy>>
 
-// Whether both have the same policies, with the same teams, lookup limits and protected senders.
+// Whether both have the same policies, with the same teams, lookup limits, protected senders and
+// DNS names.
 pub spec fn have_same_settings(before: Policies, after: Policies) -> Bool {
   every name: Text {
     match (before.get(name), after.get(name)) {
-      (some(was), some(now)) => was.teams == now.teams and was.domain == now.domain
+      (some(was), some(now)) =>
+        was.teams == now.teams and was.domain == now.domain and was.dns_name == now.dns_name
       (none, none) => true
       else => false
     }

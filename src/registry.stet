@@ -7,10 +7,22 @@ import ./books { Book }
 import ./comparison { Comparison, is_cut_off, is_pushed_over, Verdict }
 import ./policies { Rule, have_same_settings, Policies, Policy }
 
+// The store refuses a change that gives two policies one name. A policy keeps its own name while it
+// has a DNS name, so that it can always go back to it.
+pub data PolicyIndexes { names: store.Index<Text> }
+
+pub PolicyIndexes is store.Indexes<Text, Frozen<Policy>> {
+  fn add_keys(edit self, name: Text, policy: Frozen<Policy>) {
+    @names.add_unique(name)
+    if policy.dns_name is some(dns_name) and dns_name != name { @names.add_unique(dns_name) }
+  }
+}
+
 // Each saved change makes a new version. A policy's revision is the version that last changed it.
 pub type Registry {
   pub readonly version: Int = 0,
-  pub readonly policies: store.Table<Text, Frozen<Policy>> = store.Table(),
+  pub readonly policies: store.Table<Text, Frozen<Policy>, store.InMemory, PolicyIndexes> =
+    store.Table(),
   pub readonly history: store.Table<(Text, Int), Frozen<Policy>> = store.Table(),  // by revision
 }
 
@@ -284,6 +296,11 @@ pub fn Registry.book_under(self, name: Str) -> Book {
 
 fn Registry.policy(self, name: Str) -> Frozen<Policy> {
   @policies.get(name) else panic("there's no such policy")
+}
+
+// Whether any policy but `name` has `wanted` as its own name or its DNS name.
+pub fn Registry.is_taken(self, wanted: Str, name: Str) -> Bool {
+  @policies.find(it => it.names, wanted) is some((owner, _)) and owner != name
 }
 
 pub fn Registry.revision(self, name: Str) -> Int {

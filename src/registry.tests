@@ -45,3 +45,14 @@ test "a limit that's too low isn't saved, though the count stays the same" {
 
   expect not registry.change(registry.book(), Book.of(revised), none).is_saved
 }
+
+test "a policy's own name and its DNS name are both taken, for every other policy" {
+  var registry = Registry()
+  expect write(edit registry, none, ["s.net at old.net:", "t.net at t.net:"])
+  expect write(edit registry, none, ["s.net at new.net:"])
+  for name in ["s.net", "new.net"] {
+    expect registry.is_taken(name, "t.net") and not registry.is_taken(name, "s.net")
+  }
+
+  expect not registry.is_taken("old.net", "t.net") and not registry.is_taken("t.net", "t.net")
+}

@@ -2,6 +2,7 @@
 import ./address_sets { AddressSet }
 import ./addresses { Address, Range }
 import ./books { Book }
+import ./names { DnsName }
 import ./policies { Domain, Policies, Policy, Rule, Sender }
 
 pub fn range(text: Str) -> Range { Range.read(text) else panic("a bad range") }
@@ -18,19 +19,22 @@ fn rule(word: Str) -> Rule {
 }
 
 // Each line is a name, a colon and that policy's rules. A name such as example.com is a domain's.
-// It may need 3 lookups, and 10.0.0.8/30 is its protected sender.
+// It may need 3 lookups, and 10.0.0.8/30 is its protected sender. "relays at r.net:" gives a DNS
+// name too.
 pub fn policies_of(lines: [Str]) -> Policies {
   billing = Sender { name: "billing", range: range("10.0.0.8/30") }
   var found = Policies()
   for line in lines {
-    (name, some(text)) = line.cut(':') else panic("no colon")
+    (head, some(text)) = line.cut(':') else panic("no colon")
+    (name, published) = head.cut_text(" at ")
+    dns_name = published.map(each => DnsName.of(each) else panic("a bad DNS name"))
     domain: Domain? = if name.ends_with(".com") {
       Domain { lookup_limit: 3, protected_senders: [billing] }
     } else {
       none
     }
 
-    found[name] = Frozen.of(Policy { rules: rules(text), domain })
+    found[name] = Frozen.of(Policy { rules: rules(text), domain, dns_name })
   }
 
   found

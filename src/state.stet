@@ -52,7 +52,10 @@ pub State is saved_state.Stored {
     proved require kept_seats_by_admin
 
     settings_by_admin = registry.policies.all_changes(before.registry.policies, (_, was, now) => {
-      is_admin or (was?.teams == now?.teams and was?.domain == now?.domain)
+      is_admin
+        or (was?.teams == now?.teams
+          and was?.domain == now?.domain
+          and was?.dns_name == now?.dns_name)
     })
 
     kept_settings_by_admin = tx.keeps_rule(

@@ -51,6 +51,7 @@ test "only an administrator adds a policy or changes its settings" {
   (before, policy) = each(
     (State {}, Policy {}),
     (with_teams(), Policy { teams: ["red", "blue"] }),
+    (with_teams(), Policy { ..red_policy, dns_name: "shared.example.com" }),
     (with_teams(), Policy { ..red_policy, domain: Domain { lookup_limit: 1 } }),
   )
 

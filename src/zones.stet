@@ -2,10 +2,8 @@
 import json { Json }
 import ./books { Book }
 import ./lookups { needed }
+import ./names { is_publishable }
 import ./records { max_bytes, Record }
-
-// With no longer names than this, any one term fits in a record along with a redirect.
-const max_name_bytes = 100
 
 pub data Zone { lookups: Int, records: List<Record> }
 
@@ -72,11 +70,3 @@ spec fn has_records_of(found: [Record], book: Book, policy: Str) -> Bool {
 }
 
 fn bad_name(policy: Str, message: Str) -> Refusal { Refusal { error: "bad_name", message, policy } }
-
-// A receiver refuses a name whose last label couldn't be a top-level domain (RFC 7208, 7.1).
-fn is_publishable(name: Str) -> Bool {
-  (_, some(last)) = name.cut_last('.') else return false
-  name.size <= max_name_bytes
-    and not last.bytes.all(byte => byte.is_digit())
-    and not (last.has('_') or last.starts_with("-") or last.ends_with("-"))
-}

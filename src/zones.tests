@@ -10,14 +10,6 @@ fn zone_of(lines: [Str], others: [Str] = []) -> Zone {
   of_domain(book, "a.com", name => book.policies.has(name) or others.has(name))
 }
 
-expect is_publishable(
-  each("a.b", "_spf.a.com", "10.-a-.x1", "a.1-2", "a.1a", "a.".repeat(49) + "aa")
-)
-
-expect not is_publishable(
-  each("relays", "relays.10", "relays._spf", "a.b_c", "a.-b", "a.b-", "a.".repeat(50) + "a")
-)
-
 test "the domain's records come first, and then each policy's by its name" {
   zone = zone_of(["a.com: z.net {hosts(30)}", "z.net: 0.net", "0.net:"])
   expect zone.records.map(record => copy record.name) == ["a.com", "_part2.a.com", "0.net", "z.net"]
