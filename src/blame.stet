@@ -128,7 +128,7 @@ spec fn is_own_cause(rule: Rule, cause: Cause, before: Book, after: Book, policy
     > cost_of_own(after, now, was) - cost_of_own(before, was, now)
   was != now and now.has(rule) and match cause {
     :include_added => not has_more_records and rule is :include(_) and not was.has(rule)
-    :records_added => has_more_records and is_longest_added(rule, was, now)
+    :records_added => has_more_records and is_longest_added(after, rule, was, now)
     :rule_removed | :denied_first => false
   }
 }
@@ -143,9 +143,11 @@ spec fn cost_of_own(book: Book, rules: [Rule], others: [Rule]) -> Int {
 }
 
 // If no rule was added, the last one stands in for it.
-spec fn is_longest_added(rule: Rule, was: [Rule], now: [Rule]) -> Bool {
+spec fn is_longest_added(after: Book, rule: Rule, was: [Rule], now: [Rule]) -> Bool {
   if now.all(each => was.has(each)) { return now.last() == rule }
-  not was.has(rule) and every other in now { was.has(other) or size_of(other) <= size_of(rule) }
+  not was.has(rule) and every other in now {
+    was.has(other) or size_of(after, other) <= size_of(after, rule)
+  }
 }
 
 // For a domain that needs more lookups after the edit. This follows the largest increase down to
@@ -194,8 +196,12 @@ fn own_cause(edit comparison: Comparison, policy: Str) -> (Rule, Cause) {
 
   (before, after) = (copy comparison.before.book, copy comparison.after.book)
   (was, now) = (before.rules(policy), after.rules(policy))
+  if was == now {
+    panic("an edit changes no DNS name, so only its rules can add lookups")
+  }
+
   if comparison.added_redirects(policy) > net_cost_of_includes(edit comparison, was, now) {
-    return (longest_added(was, now), :records_added)
+    return (longest_added(after, was, now), :records_added)
   }
 
   added = includes(after, policy).filter(name => not was.has(:include(name)))
@@ -230,14 +236,18 @@ fn net_cost_of_includes(edit comparison: Comparison, was: [Rule], now: [Rule]) -
 }
 
 // Removing or moving rules can add a record too, since the terms then fill them differently.
-fn longest_added(was: [Rule], now: [Rule]) -> Rule {
-  claim now.has(result) and is_longest_added(result, was, now)
+fn longest_added(after: Book, was: [Rule], now: [Rule]) -> Rule {
+  claim now.has(result) and is_longest_added(after, result, was, now)
 
   added = now.filter(rule => not was.has(rule))
-  added.max_by(rule => size_of(rule)) else now.last() else panic("an empty policy has one record")
+  added.max_by(rule => size_of(after, rule))
+    else now.last()
+    else panic("an empty policy has one record")
 }
 
-fn size_of(rule: Rule) -> Int { terms.of_rule(rule).sum(term => term.size()) }
+fn size_of(book: Book, rule: Rule) -> Int {
+  terms.of_rule(book.published_rule(rule)).sum(term => term.size())
+}
 
 fn includes(book: Book, policy: Str) -> List<Name> {
   claim every name: Name { result.has(name) == book.rules(policy).has(:include(name)) }

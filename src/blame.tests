@@ -98,3 +98,9 @@ test "the largest increase may be in an included policy's records" {
   expect lookups(["top: a", "a:", "y:"], ["top: a y", "a: {hosts(60)}"])
     == blamed(:records_added, [("top", "a"), ("a", "+192.0.2.100")])
 }
+
+test "an include's term is as long as its published name makes it, and its chain has its own" {
+  lines = ["top: a", "a at a.net: x {hosts(25)}", "x:", "y at a.very.long.name.example.com:"]
+  expect lookups(lines.map(line => line[..]), ["a at a.net: y {hosts(26)}"])
+    == blamed(:records_added, [("top", "a"), ("a", "y")])
+}

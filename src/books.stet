@@ -1,5 +1,6 @@
 // A set of policies whose inclusions are known to end, with the lookups that each one's includes
 // need. lookups.stet adds those for redirects.
+import ./names { DnsName }
 import ./policies { Domain, Lookups, Policies, Rule }
 
 pub type Book { pub readonly policies: Policies, counts: Map<Text, Lookups> }
@@ -156,6 +157,24 @@ pub fn Book.rules(self, name: Str) -> [Rule] {
 }
 
 pub fn Book.domain(self, name: Str) -> Domain? { (try @policies.get(name)).domain }
+
+pub fn Book.dns_name(self, name: Str) -> DnsName? { (try @policies.get(name)).dns_name }
+
+// Records know a policy by its DNS name, or else by its own.
+pub fn Book.published_name(self, name: Str) -> Text { @dns_name(name) else name }
+
+// The rule as a record gives it, with an include naming where its policy is published.
+pub fn Book.published_rule(self, rule: Rule) -> Rule {
+  if rule is :include(name) and @dns_name(name) is some(dns_name) {
+    :include(dns_name)
+  } else {
+    rule
+  }
+}
+
+pub fn Book.published_rules(self, name: Str) -> List<Rule> {
+  @rules(name).map(rule => @published_rule(rule))
+}
 
 pub fn Book.include_count(self, name: Str) -> Lookups { @counts.get(name) else 0 }
 

@@ -51,7 +51,8 @@ pub fn Comparison.added_redirects(edit self, name: Str) -> Int {
   @counted_after.redirects(name) - @counted_before.redirects(name)
 }
 
-// Every write asks this of every domain, so it counts nothing until it meets rules that changed.
+// Every write asks this of every domain, so it counts nothing until it meets records that
+// changed.
 // allow(may-not-terminate): a book has no loop, and its includes nest at most `max_lookups` deep.
 pub fn Comparison.added_lookups(edit self, name: Str) -> Int {
   claim identical(@before.book, old @before.book) and identical(@after.book, old @after.book)
@@ -59,7 +60,10 @@ pub fn Comparison.added_lookups(edit self, name: Str) -> Int {
 
   if @increases.get(name) is some(known) { return known }
   (before, after) = (copy @before.book, copy @after.book)
-  if before.rules(name) != after.rules(name) { return @lookups_after(name) - @lookups_before(name) }
+  if not has_same_records(before, after, name) {
+    return @lookups_after(name) - @lookups_before(name)
+  }
+
   var total = 0
   for at, rule in before.rules(name) {
     invariant total == needed_by_first(after, name, at) - needed_by_first(before, name, at)
@@ -69,6 +73,17 @@ pub fn Comparison.added_lookups(edit self, name: Str) -> Int {
 
   @increases[name] = total
   total
+}
+
+// A policy's records depend on its rules, and on where it and those that it includes are published.
+fn has_same_records(before: Book, after: Book, name: Str) -> Bool {
+  claim if result { redirects_of(before, name) == redirects_of(after, name) }
+
+  before.rules(name) == after.rules(name)
+    and before.dns_name(name) == after.dns_name(name)
+    and before.rules(name).all(rule => {
+      rule is not :include(_) or before.published_rule(rule) == after.published_rule(rule)
+    })
 }
 
 pub data Difference { gained: AddressSet, lost: AddressSet }
@@ -89,7 +104,7 @@ pub fn Comparison.difference(edit self, name: Str) -> Difference {
   Difference { gained: now.without(was), lost: was.without(now) }
 }
 
-// Returns whether the policy's rules changed, or those of any that it reaches.
+// Returns whether the policy's records changed, or those of any that it reaches.
 // allow(may-not-terminate): a book has no loop, and its includes nest at most `max_lookups` deep.
 pub fn is_affected(before: Book, after: Book, name: Str) -> Bool {
   claim result or every address: Address {
@@ -98,7 +113,7 @@ pub fn is_affected(before: Book, after: Book, name: Str) -> Bool {
 
   claim result or needed(before, name) == needed(after, name)
 
-  if before.rules(name) != after.rules(name) { return true }
+  if not has_same_records(before, after, name) { return true }
   for at, rule in before.rules(name) {
     invariant every earlier in before.rules(name)[..at] {
       if earlier is :include(included) {

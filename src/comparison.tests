@@ -1,4 +1,4 @@
-import ./samples { book_of, shown }
+import ./samples { book_of, hosts, shown }
 
 // The lines of `edited` replace those with the same names.
 fn compare(lines: [Str], edited: [Str]) -> Comparison {
@@ -43,4 +43,19 @@ test "a domain that's already over its limit is only in the way of an increase" 
   lines = ["a.com: s t u v w", "s:", "t:", "u:", "v:", "w:"]
   expect verdict(lines, [each("s: +::1", "a.com: s t u v", "a.com: w v u t s")]) == clear
   expect verdict(lines, ["s: t"]).over_limit == ["a.com"]
+}
+
+// With its name, each record here has 450 bytes, so one more takes another record.
+test "a DNS name counts in its policy's own records, and in those that include it" {
+  (own, including) = ("{hosts(26)} +1.0.0.1", "{hosts(25)} +1.0.10.10 s")
+  (lines, renamed, added) = each(
+    (["a.com: s", "s at example.net: {own}"], "s at examples.net: {own}", 1),
+    (["a.com: s", "s at examples.net: {own}"], "s: {own}", -1),
+    (["a.com: {including}", "s at aaaaaaa.net:"], "s at aaaaaaaa.net:", 1),
+    (["a.com: {including}", "s at aaaaaaa.net:"], "s at bbbbbbb.net:", 0),
+  )
+
+  var comparison = compare(lines.map(line => line[..]), [renamed])
+  expect comparison.added_lookups("a.com") == added
+  expect comparison.lookups_after("a.com") - comparison.lookups_before("a.com") == added
 }

@@ -89,7 +89,7 @@ fn show_records(caller: SignedIn<Text>, request: Request, name: Name) -> Respons
     registry = state.registry
     _ = find_domain(registry, name)
     book = Frozen.of(registry.book_under(name))
-    zone = zones.of_domain(book, name, other => registry.policies.has(other)) catch refusal {
+    zone = zones.of_domain(book, name, other => registry.publishes_at(other)) catch refusal {
       return http.json(409, json.encode(refusal))
     }
 

@@ -9,7 +9,9 @@ pub spec fn needed(book: Book, name: Str) -> Int {
   redirects_of(book, name) + needed_by_first(book, name, book.rules(name).size)
 }
 
-pub spec fn redirects_of(book: Book, name: Str) -> Int { records.redirects(name, book.rules(name)) }
+pub spec fn redirects_of(book: Book, name: Str) -> Int {
+  records.redirects(book.published_name(name), book.published_rules(name))
+}
 
 // What the includes among the policy's first `count` rules cost.
 pub spec fn needed_by_first(book: Book, name: Str, count: Int) -> Int {
@@ -39,7 +41,7 @@ pub fn Counter.redirects(edit self, name: Str) -> Int {
   claim identical(@book, old @book) and result == redirects_of(@book, name)
 
   if @known.get(name) is some(count) { return count }
-  count = records.redirects(name, @book.rules(name))
+  count = records.redirects(@book.published_name(name), @book.published_rules(name))
   @known[name] = count
   count
 }

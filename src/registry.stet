@@ -303,6 +303,12 @@ pub fn Registry.is_taken(self, wanted: Str, name: Str) -> Bool {
   @policies.find(it => it.names, wanted) is some((owner, _)) and owner != name
 }
 
+// Whether that's any policy's published name.
+pub fn Registry.publishes_at(self, name: Str) -> Bool {
+  (owner, policy) = @policies.find(it => it.names, name) else return false
+  (policy.dns_name else owner) == name
+}
+
 pub fn Registry.revision(self, name: Str) -> Int {
   claim if @is_sound() { @is_latest(name, result) }
   claim every later: Int {

@@ -56,3 +56,10 @@ test "a policy's own name and its DNS name are both taken, for every other polic
 
   expect not registry.is_taken("old.net", "t.net") and not registry.is_taken("t.net", "t.net")
 }
+
+test "a policy that has a DNS name isn't published under its own" {
+  var registry = Registry()
+  expect write(edit registry, none, ["s.net at new.net:", "t.net at t.net:", "u:"])
+  expect ["s.net", "new.net", "t.net", "u", "v"].map(name => registry.publishes_at(name))
+    == [false, true, true, true, false]
+}

@@ -18,8 +18,9 @@ pub data Refusal {
 
 pub Refusal is Json
 
-// `book` has just the domain and all that it reaches, and `is_policy` knows the other policies too.
-pub fn of_domain(take book: Frozen<Book>, name: Str, is_policy: fn(Str) -> Bool) -> Zone {
+// `book` has just the domain and all that it reaches, and `is_published` says whether any policy at
+// all is published under a name.
+pub fn of_domain(take book: Frozen<Book>, name: Str, is_published: fn(Str) -> Bool) -> Zone {
   claim if succeeds { result.lookups == needed(old book, name) }
   claim if succeeds {
     (old book).domain(name) is some(domain) and result.lookups <= domain.lookup_limit
@@ -52,9 +53,10 @@ pub fn of_domain(take book: Frozen<Book>, name: Str, is_policy: fn(Str) -> Bool)
   for at, policy in names {
     invariant every earlier in names[..at] { has_records_of(found, book, earlier) }
 
-    if not is_publishable(policy) { fail bad_name(policy, "SPF can't use this policy's name") }
-    own = records.of_policy(policy, book.rules(policy))
-    if own[1..].first_where(record => is_policy(record.name)) is some(clash) {
+    published = book.published_name(policy)
+    if not is_publishable(published) { fail bad_name(policy, "SPF can't use this policy's name") }
+    own = records.of_policy(published, book.published_rules(policy))
+    if own[1..].first_where(record => is_published(record.name)) is some(clash) {
       fail bad_name(policy, "this policy needs a record named {clash.name}, and that's a policy")
     }
 
@@ -66,7 +68,9 @@ pub fn of_domain(take book: Frozen<Book>, name: Str, is_policy: fn(Str) -> Bool)
 }
 
 spec fn has_records_of(found: [Record], book: Book, policy: Str) -> Bool {
-  every record in records.of_policy(policy, book.rules(policy)) { found.has(record) }
+  every record in records.of_policy(book.published_name(policy), book.published_rules(policy)) {
+    found.has(record)
+  }
 }
 
 fn bad_name(policy: Str, message: Str) -> Refusal { Refusal { error: "bad_name", message, policy } }

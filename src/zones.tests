@@ -7,7 +7,11 @@ import ./samples { book_of, hosts }
 
 fn zone_of(lines: [Str], others: [Str] = []) -> Zone {
   book = Frozen.of(book_of(lines))
-  of_domain(book, "a.com", name => book.policies.has(name) or others.has(name))
+  of_domain(
+    book,
+    "a.com",
+    name => book.policies.any((each, _) => book.published_name(each) == name) or others.has(name),
+  )
 }
 
 test "the domain's records come first, and then each policy's by its name" {
@@ -28,6 +32,18 @@ test "the first bad name in that order is the one that's refused" {
     policy,
     ..,
   } and policy == first
+}
+
+test "records go by published names, and their order and refusals by the policies' own" {
+  lines = ["a.com: y z", "y at z.net: {hosts(30)}", "z at y.net:"]
+  records = zone_of(lines.map(line => line[..])).records
+  expect records.map(record => copy record.name) == ["a.com", "z.net", "_part2.z.net", "y.net"]
+  expect records[0].text() == "v=spf1 include:z.net include:y.net -all"
+  expect zone_of(lines.map(line => line[..]), ["_part2.z.net"]) fails Refusal {
+    error: "bad_name",
+    policy,
+    ..,
+  } and policy == "y"
 }
 
 test "`over_limit` comes before `bad_name`" {
