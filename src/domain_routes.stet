@@ -102,7 +102,12 @@ data Publication is Json { lookup_limit: Lookups = 10 }  // The default is SPF's
 
 fn publish(caller: Staff<Text>, request: Request, name: Name, body: Publication) -> Response {
   database.write(request, caller, (state, _) => {
-    earlier = error.found(state.registry.policies.get(name)).domain
+    policy = error.found(state.registry.policies.get(name))
+    if policy.dns_name is not none {
+      fail error.conflict("a domain is published under its own name", code: "has_dns_name")
+    }
+
+    earlier = policy.domain
     needed = lookups.count(Frozen.of(state.registry.book_under(name)), name)
     if body.lookup_limit < needed {
       fail error.conflict("the domain already needs {needed} lookups", code: "limit_too_low")

@@ -940,6 +940,164 @@ test "a range of many networks is blamed for the records that it takes" with sce
   })
 }
 
+// example.com includes "relays", which Ann's team looks after. Returns the administrator and Ann.
+fn set_up_relays() -> (TestClient, TestClient) {
+  admin = set_up_example(["example.com: relays -all", "relays: +192.0.2.0/24"])
+  expect admin.put("/policies/relays", `{"teams":["red"]}`).status() == 200
+  (admin, join_team(admin, "ann", "red"))
+}
+
+fn set_dns_name(client: TestClient, policy: Str, dns_name: Str) -> Reply {
+  client.put("/policies/{policy}/dns_name", json.object().put("dns_name", dns_name).finish())
+}
+
+fn expect_conflict(reply: Reply, code: Str) {
+  expect reply.status() == 409 and reply.text_at("error") == code
+}
+
+test "a DNS name is used in the records, and nowhere else" with scenarios {
+  with_server(() => {
+    (admin, ann) = set_up_relays()
+    expect_bad_name(ann, "relays")
+    (earlier, domain) = (ann.get("/policies/relays"), ann.get("/domains/example.com").body)
+    named = set_dns_name(admin, "relays", relays)
+    expect named.status() == 200 and named.body == ann.get("/policies/relays").body
+    expect named.text_at("dns_name") == relays
+      and named.json_at("rules") == earlier.json_at("rules")
+    expect named.int_at("revision") > earlier.int_at("revision")
+      and not earlier.contains("dns_name")
+    expect ann.get("/policies/relays?revision={earlier.int_at("revision")}").body == earlier.body
+
+    expected = `{"version":6,"lookups":1,"records":[`
+      + `{"name":"example.com","strings":["v=spf1 include:relays.example.com -all"]},`
+      + `{"name":"relays.example.com","strings":["v=spf1 ip4:192.0.2.0/24 -all"]}]}`
+
+    expect ann.get(records_path).body == expected
+    scenarios.kill()
+    scenarios.start([])
+    expect ann.get(records_path).body == expected
+    expect ann.get("/domains/example.com").body == domain
+    expect ann.get("/domains/example.com/check?address=192.0.2.1").json_at("chain")
+      == `[{"policy":"example.com","rule":{"include":"relays"}},`
+        + `{"policy":"relays","rule":{"allow":"192.0.2.0/24"}}]`
+
+    expect ann.get("/policies/{relays}").status() == 404
+    expect_conflict(submit(admin, ["example.com: {relays}"]), "unknown_policy")
+  })
+}
+
+test "a DNS name outlasts an edit of an earlier revision, and a change of teams" with scenarios {
+  with_server(() => {
+    (admin, ann) = set_up_relays()
+    body = draft(ann, ["relays: {hosts(30)}"])
+    expect set_dns_name(admin, "relays", relays).status() == 200
+    expect_lookups(ann.post("/edits", body), 201, 1, 2)
+    expect admin.put("/policies/relays", `{"teams":["red","blue"]}`).text_at("dns_name") == relays
+
+    expect ann.get(records_path).int_at("lookups") == 2
+    [_, second, third] = records_of(ann) else panic("it isn't three records")
+    expect second.starts_with("{relays}: ")
+    expect second.ends_with(" ip4:192.0.2.123 redirect=_part2.{relays}")
+    expect third.starts_with("_part2.{relays}: v=spf1 ip4:192.0.2.124 ")
+  })
+}
+
+test "records stay in the order of their policies' own names" with scenarios {
+  with_server(() => {
+    admin = set_up_example(["example.com: zeta alpha", "zeta:", "alpha:"])
+    expect set_dns_name(admin, "alpha", "z.example.com").status() == 200
+    expect set_dns_name(admin, "zeta", "a.example.com").status() == 200
+    expect records_of(admin) == [
+      "example.com: v=spf1 include:a.example.com include:z.example.com -all",
+      "z.example.com: v=spf1 -all",
+      "a.example.com: v=spf1 -all",
+    ]
+  })
+}
+
+test "a DNS name is refused for its caller, its spelling or its policy, in that order"
+    with scenarios {
+  with_server(() => {
+    (admin, ann) = set_up_relays()
+    paths = ["/policies/relays", "/policies/example.com", "/policies"]
+    earlier = paths.map(path => copy admin.get(path).body)
+    for name in [relays, "relays2"] { expect set_dns_name(ann, "relays", name).status() == 403 }
+    expect ann.delete("/policies/relays/dns_name").status() == 403
+
+    too_long = "a.".repeat(50) + "a"
+    for name in ["relays2", "relays.10", "Relays.example.com", "{relays}.", "", too_long] {
+      for policy in ["relays", "nowhere", "Nowhere", "example.com"] {
+        expect set_dns_name(admin, policy, name).status() == 400
+      }
+    }
+
+    for body in ["\{}", `{"dns_name":null}`] {
+      expect admin.put("/policies/relays/dns_name", body).status() == 400
+    }
+
+    for policy in ["nowhere", "Nowhere", "a".repeat(4_000)] {
+      expect set_dns_name(admin, policy, "example.com").status() == 404
+      expect admin.delete("/policies/{policy}/dns_name").status() == 404
+    }
+
+    for name in ["mail.example.com", "example.com"] {
+      expect_conflict(set_dns_name(admin, "example.com", name), "is_domain")
+    }
+
+    expect admin.delete("/policies/example.com/dns_name").status() == 404
+    expect paths.map(path => copy admin.get(path).body) == earlier
+  })
+}
+
+test "a name is taken for as long as another policy has it" with scenarios {
+  with_server(() => {
+    (admin, _) = set_up_relays()
+    named = set_dns_name(admin, "relays", relays)
+    add_policy(admin, "spare", [])
+    for name in [relays, "example.com"] {
+      expect_conflict(set_dns_name(admin, "spare", name), "name_taken")
+    }
+
+    expect_conflict(admin.put("/policies/{relays}", `{"teams":[]}`), "name_taken")
+    expect_conflict(admin.put("/domains/relays", "\{}"), "has_dns_name")
+    expect_conflict(set_dns_name(admin, "example.com", relays), "is_domain")
+
+    again = set_dns_name(admin, "relays", relays)
+    expect again.status() == 200 and again.body == named.body
+    expect set_dns_name(admin, "relays", "mta.example.com").status() == 200
+    expect set_dns_name(admin, "spare", relays).status() == 200
+  })
+}
+
+test "removing a DNS name frees it, and the records go back to the policy's own" with scenarios {
+  with_server(() => {
+    (admin, _) = set_up_relays()
+    expect set_dns_name(admin, "relays", relays).status() == 200
+    removed = admin.delete("/policies/relays/dns_name")
+    expect removed.status() == 200 and removed.body == admin.get("/policies/relays").body
+    expect not removed.contains("dns_name")
+    expect_bad_name(admin, "relays")
+    expect admin.delete("/policies/relays/dns_name").status() == 404
+    add_policy(admin, relays, [])
+  })
+}
+
+test "a `_part` name is taken by the policy that's published there, and no other" with scenarios {
+  with_server(() => {
+    (admin, _) = set_up_relays()
+    expect submit(admin, ["example.com: {hosts(60)}"]).status() == 201
+    expect records_of(admin).size == 3
+    expect set_dns_name(admin, "relays", "_part2.example.com").status() == 200
+    expect_bad_name(admin, "example.com")
+
+    expect admin.delete("/policies/relays/dns_name").status() == 200
+    add_policy(admin, "_part2.example.com", [])
+    expect_bad_name(admin, "example.com")
+    expect set_dns_name(admin, "_part2.example.com", relays).status() == 200
+    expect records_of(admin).size == 3
+  })
+}
+
 // The last build that didn't count redirects saved these files. In them, example.com has a limit of
 // 10, and includes a.example.com, b.example.com and c.example.com, which each have 100 hosts.
 const old_data = embed "old_data/"
@@ -1167,6 +1325,7 @@ fn set_up_team(name: Str) -> Customer {
 
   // The access test needs an edit that it can send again, so nothing takes this one back.
   add_policy(admin, "relays.{name}", [name])
+  expect set_dns_name(admin, "relays.{name}", "relays.{domain}").status() == 200
   expect submit(member, ["relays.{name}: -::1 +::2 {part}"]).status() == 201
 
   expect submit(member, ["{domain}: {part}", "{part}: -10.0.0.1 +10.0.0.0/24"]).status() == 201
