@@ -1098,6 +1098,70 @@ test "a `_part` name is taken by the policy that's published there, and no other
   })
 }
 
+fn expect_over_limit(reply: Reply) {
+  expect_conflict(reply, "over_limit")
+  expect reply.json_at("domains") == `["example.com"]`
+}
+
+test "a DNS name that would take a record too many waits for room" with scenarios {
+  // The new record is the policy's own, or else its includer's.
+  lines = each(
+    ["example.com: r.net", "r.net: {hosts(27)}"],
+    ["example.com: {hosts(25)} +1.0.0.1 r.net", "r.net:"],
+  )
+
+  with_server(() => {
+    admin = set_up_example(lines.map(line => line[..]), limit: 1)
+    paths = [records_path, "/policies/r.net"]
+    earlier = paths.map(path => copy admin.get(path).body)
+    expect_over_limit(set_dns_name(admin, "r.net", relays))
+    expect paths.map(path => copy admin.get(path).body) == earlier
+
+    expect set_limit(admin, 2).status() == 200
+    expect set_dns_name(admin, "r.net", relays).status() == 200
+    expect admin.get("/domains/example.com").int_at("lookups") == 2
+    expect_conflict(set_limit(admin, 1), "limit_too_low")
+  })
+}
+
+test "a DNS name can make room for a held edit, and then can't be removed" with scenarios {
+  with_server(() => {
+    admin = set_up_example(["example.com: {relays}", "{relays}:"], limit: 1)
+    held = submit(admin, ["{relays}: {hosts(27)}"])
+    expect_lookups(held, 202, 1, 2)
+    expect set_dns_name(admin, relays, "r.net").status() == 200
+    path = "/edits/{held.text_at("id")}"
+    approved = admin.post("{path}/approve", "\{}")
+    expect_lookups(approved, 200, 1, 1)
+
+    expect_over_limit(admin.delete("/policies/{relays}/dns_name"))
+    expect admin.get("/policies/{relays}").text_at("dns_name") == "r.net"
+
+    // Its report still goes by the name that the policy had then.
+    expect set_limit(admin, 2).status() == 200
+    expect admin.delete("/policies/{relays}/dns_name").status() == 200
+    expect admin.get(records_path).int_at("lookups") == 2
+    expect admin.get("{path}/report").body == approved.json_at("report")
+  })
+}
+
+test "of a DNS name and an edit at once that each fit alone, only one is saved" with scenarios {
+  with_server(() => {
+    admin = set_up_example(["example.com: r.net", "r.net:"], limit: 1)
+    body = draft(admin, ["r.net: {hosts(27)}"])
+    statuses = simulate(only: [], () => tasks.map_index(2, i => {
+      if i == 0 {
+        set_dns_name(admin, "r.net", relays).status()
+      } else {
+        admin.post("/edits", body).status()
+      }
+    }))
+
+    expect statuses == [200, 202] or statuses == [409, 201]
+    expect admin.get(records_path).int_at("lookups") == 1
+  })
+}
+
 // The last build that didn't count redirects saved these files. In them, example.com has a limit of
 // 10, and includes a.example.com, b.example.com and c.example.com, which each have 100 hosts.
 const old_data = embed "old_data/"
@@ -1149,6 +1213,18 @@ test "such a domain's settings can be changed, but not to a limit that's too low
     }
 
     expect set_limit(admin, 15).status() == 200 and records_of(admin).size == 16
+  })
+}
+
+test "its policies have no DNS names, and can be given any that doesn't raise its count"
+    with scenarios {
+  with_old_data(() => {
+    admin = log_in("ops")
+    expect not admin.get("/policies/a.example.com").contains("dns_name")
+    expect_conflict(set_dns_name(admin, "a.example.com", "b.example.com"), "name_taken")
+    expect_over_limit(set_dns_name(admin, "a.example.com", "a.".repeat(48) + "net"))
+    expect set_dns_name(admin, "a.example.com", "z.example.com").status() == 200
+    expect admin.get("/domains/example.com").int_at("lookups") == 15
   })
 }
 
@@ -1366,6 +1442,7 @@ test "someone who is in no team can't tell what exists, even from a refusal" wit
 
     for name in ["a.com", "b.com"] {
       for view in ["check?address=::1", "records"] { _ = outsider.get("/domains/{name}/{view}") }
+      _ = set_dns_name(outsider, name, "b.com")
     }
 
     id = if secret == "edit" { made.text_at("id") } else { "none" }

@@ -113,19 +113,36 @@ fn remove_dns_name(caller: Staff<Text>, request: Request, name: Name) -> Respons
   })
 }
 
+data OverLimit is Json { error: Text, message: Text, domains: List<Text> }
+
+// Names take up room in records, so a longer one can cost a redirect.
 fn save_dns_name(edit registry: Registry, name: Str, dns_name: DnsName?) -> Response {
-  configure(edit registry, name, policy => policy.dns_name = dns_name)
-  http.json_of(200, view_of(registry, name, none))
+  domains = try_to_configure(edit registry, name, policy => policy.dns_name = dns_name)
+  if domains.is_empty() { return http.json_of(200, view_of(registry, name, none)) }
+  message = "under that name, the records would take these domains over their lookup limits"
+  http.json(409, json.encode(OverLimit { error: "over_limit", message, domains }))
 }
 
 // Changes anything about a policy but its rules, and adds the policy if it's new. A caller that
 // sets a lookup limit has to check that it's high enough.
 pub fn configure<E>(edit registry: Registry, name: Str, change: fn(edit Policy) fails E) {
+  if not try_to_configure(edit registry, name, change).is_empty() {
+    panic("the new limit is too low")
+  }
+}
+
+// Returns the domains that the change would push over their limits. If there are any, it isn't
+// saved.
+fn try_to_configure<E>(
+  edit registry: Registry,
+  name: Str,
+  change: fn(edit Policy) fails E,
+) -> List<Text> {
   current = registry.book()
   var policies = copy current.policies
   policies.get_or_insert(name, Frozen.of(Policy {})).edit_value(policy => change(edit policy))
   revised = Book.of(policies) catch _ { panic("the rules were changed") }
-
-  // The rules are the same, so nobody is cut off, and only a new limit can be in the way.
-  if not registry.change(current, revised, none).is_saved { panic("the new limit is too low") }
+  verdict = registry.change(current, revised, none).verdict
+  if not verdict.cut_off.is_empty() { panic("the rules are the same, so nobody is cut off") }
+  verdict.over_limit
 }
