@@ -2,6 +2,7 @@
 // written from the spec, and calls nothing that it checks.
 import random
 import ./books
+import ./names { DnsName }
 import ./paging { PageWanted }
 import ./policies { Domain, Policy, Sender }
 import ./reports
@@ -21,6 +22,12 @@ type Host = Int where 0 <= it < 8
 type ModelRule = allow(Host, Host) | deny(Host, Host) | include(Slot) | filler(networks: Int)
 type Model = List<List<ModelRule>>
 
+// Each policy's DNS name, if it has one.
+type DnsNames = List<DnsName?>
+const no_dns_names: DnsNames = List.filled(5, none)
+
+fn model_name(dns_names: DnsNames, slot: Int) -> Text { dns_names[slot] else policy_names[slot] }
+
 fn model_permits(model: Model, slot: Int, host: Int) -> Bool {
   model_allows(model, model[slot], host)
 }
@@ -39,11 +46,11 @@ fn model_allows(model: Model, rules: [ModelRule], host: Int) -> Bool {
   false
 }
 
-fn model_terms(rule: ModelRule) -> List<Text> {
+fn model_terms(dns_names: DnsNames, rule: ModelRule) -> List<Text> {
   match rule {
     :allow(low, high) => model_networks(low, high).map(network => "ip4:{network}")
     :deny(low, high) => model_networks(low, high).map(network => "-ip4:{network}")
-    :include(slot) => ["include:{policy_names[slot]}"]
+    :include(slot) => ["include:{model_name(dns_names, slot)}"]
     :filler(networks) => List.filled_by(networks, i => {
       "-ip6:2001:db8::{(1 << i).hex(1)}{if i == 0 { "" } else { "/{128 - i}" }}"
     })
@@ -60,11 +67,11 @@ fn model_networks(low: Int, high: Int) -> List<Text> {
   []
 }
 
-fn model_redirects(model: Model, slot: Int) -> Int {
-  var left = model[slot].flat_map(model_terms) + ["-all"]
-  var name: Text = policy_names[slot], count = 0
+fn model_redirects(model: Model, dns_names: DnsNames, slot: Int) -> Int {
+  var left = model[slot].flat_map(rule => model_terms(dns_names, rule)) + ["-all"]
+  var name = model_name(dns_names, slot), count = 0
   while "{name}v=spf1 {left.join(" ")}".size > 450 {
-    next = "_part{count + 2}.{policy_names[slot]}"
+    next = "_part{count + 2}.{model_name(dns_names, slot)}"
     var taken = 1
     while "{name}v=spf1 {left[..taken + 1].join(" ")} redirect={next}".size <= 450 { taken += 1 }
     left.remove_range(0, taken)
@@ -76,11 +83,13 @@ fn model_redirects(model: Model, slot: Int) -> Int {
 }
 
 // Returns none if there's a loop, which is the only way to go deeper than there are policies.
-fn model_lookups(model: Model, slot: Int, depth: Int = 0) -> Int? {
+fn model_lookups(model: Model, dns_names: DnsNames, slot: Int, depth: Int = 0) -> Int? {
   if depth > model.size { return none }
-  var total = model_redirects(model, slot)
+  var total = model_redirects(model, dns_names, slot)
   for rule in model[slot] {
-    if rule is :include(other) { total += 1 + try model_lookups(model, other, depth + 1) }
+    if rule is :include(other) {
+      total += 1 + try model_lookups(model, dns_names, other, depth + 1)
+    }
   }
 
   total
@@ -135,17 +144,18 @@ fn with_fillers(edit rng: random.Rng, take rules: List<ModelRule>) -> List<Model
 }
 
 fn has_loop(model: Model) -> Bool {
-  [0, 1, 2, 3, 4].any(slot => model_lookups(model, slot) is none)
+  [0, 1, 2, 3, 4].any(slot => model_lookups(model, no_dns_names, slot) is none)
 }
 
-fn real_book(model: Model) -> Book {
+fn real_book(model: Model, dns_names: DnsNames = no_dns_names) -> Book {
   protected_senders: List<Sender> = [
     Sender { name: "billing", range: samples.range("10.0.0.2/31") },
   ]
   var world = policies.Policies()
   for slot, name in policy_names {
     domain = lookup_limits.get(slot).map(lookup_limit => Domain { lookup_limit, protected_senders })
-    world[name] = Frozen.of(Policy { rules: model[slot].map(real_rule), domain })
+    world[name] =
+      Frozen.of(Policy { rules: model[slot].map(real_rule), domain, dns_name: dns_names[slot] })
   }
 
   Book.of(world) catch _ { panic("a bad book") }
@@ -157,9 +167,31 @@ fn empty_world() -> Registry {
   registry
 }
 
+// Sets or removes one DNS name, which is saved unless it takes a domain over its limit.
+fn rename(edit rng: random.Rng, edit registry: Registry, model: Model, edit dns_names: DnsNames) {
+  var proposed = copy dns_names
+  slot = 2 + rng.below(3)
+  proposed[slot] = if rng.below(3) == 0 {
+    none
+  } else {
+    DnsName.of("{"a.".repeat(1 + rng.below(48))}net{slot}")
+  }
+
+  over_limit = [0, 1].filter(domain => {
+    (model_lookups(model, proposed, domain) else panic("a loop")) > lookup_limits[domain]
+  })
+
+  outcome = registry.change(registry.book(), real_book(model, proposed), none)
+  expect outcome.verdict.over_limit == over_limit.map(domain => copy policy_names[domain])
+  expect outcome.is_saved == over_limit.is_empty()
+  if outcome.is_saved { dns_names = proposed }
+}
+
 test "edits are accepted, held, refused and reported as the model says" (seed: u64) {
   var rng = random.new(seed), registry = empty_world(), model: Model = List.filled(5, [])
+  var dns_names = no_dns_names
   for _ in 0..20 {
+    if rng.below(2) == 0 { rename(edit rng, edit registry, model, edit dns_names) }
     var proposed = copy model, changes = List<Change>()
     for slot in Set.of([rng.below(5), rng.below(5)]) {
       rules = random_rules(edit rng, slot)
@@ -179,7 +211,7 @@ test "edits are accepted, held, refused and reported as the model says" (seed: u
 
     var outcome = apply(edit registry, changes, none)
     report = reports.page(edit outcome.comparison, outcome.verdict, 0, PageWanted {})
-    harms = [0, 1].map(slot => expect_report(report, model, proposed, slot))
+    harms = [0, 1].map(slot => expect_report(report, model, proposed, dns_names, slot))
     expect outcome.is_saved == not harms.has(true)
     if outcome.is_saved { model = proposed }
     expect [0, 1, 2, 3, 4].all(
@@ -201,17 +233,23 @@ test "a domain that starts over its limit is judged as the model says" (seed: u6
     var compared = Comparison(real_book(was), real_book(now))
     verdict = compared.verdict()
     report = reports.page(edit compared, verdict, 0, PageWanted {})
-    for domain in [0, 1] { _ = expect_report(report, was, now, domain) }
+    for domain in [0, 1] { _ = expect_report(report, was, now, no_dns_names, domain) }
     was = now
   }
 }
 
 // Checks one domain's part of the report. Returns whether the model would hold the edit for it.
-fn expect_report(report: reports.Report, was: Model, now: Model, slot: Int) -> Bool {
+fn expect_report(
+  report: reports.Report,
+  was: Model,
+  now: Model,
+  dns_names: DnsNames,
+  slot: Int,
+) -> Bool {
   (gained, lost) = (model_only(now, was, slot), model_only(was, now, slot))
   cut_off = lost.filter(host => host is 2 | 3)
-  before = model_lookups(was, slot) else panic("a loop")
-  after = model_lookups(now, slot) else panic("a loop")
+  before = model_lookups(was, dns_names, slot) else panic("a loop")
+  after = model_lookups(now, dns_names, slot) else panic("a loop")
   is_over = after > lookup_limits[slot] and after > before
   name = policy_names[slot]
   expect report.over_limit.has(name) == is_over

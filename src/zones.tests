@@ -1,6 +1,7 @@
 import random
 import ./addresses { Address, Range }
 import ./expansion
+import ./names { DnsName }
 import ./policies { Domain, Policy, Rule }
 import ./receiver
 import ./samples { book_of, hosts }
@@ -81,15 +82,29 @@ fn random_rule(edit rng: random.Rng, later: [Text]) -> Rule? {
   if rng.below(3) == 0 { :deny(range) } else { :allow(range) }
 }
 
-// The names may have up to 100 bytes. The first is the domain's.
+// It may have up to 100 bytes.
+fn random_name(edit rng: random.Rng, last_label: Str) -> DnsName {
+  DnsName("{"ab.".repeat(rng.choice([1, 5, 32]) else 1)}{last_label}")
+}
+
+// The first policy is the domain. About half of the others have a DNS name, and a short one of
+// their own.
 fn random_book(edit rng: random.Rng) -> (Book, Text) {
-  names = List.filled_by(4, i => "{"ab.".repeat(rng.choice([1, 5, 32]) else 1)}net{i}")
+  dns_names: List<DnsName?> = List.filled_by(4, i => {
+    if i == 0 or rng.below(2) == 0 { none } else { some(random_name(edit rng, "org{i}")) }
+  })
+
+  names: List<Text> = List.filled_by(4, i => {
+    if dns_names[i] is none { Text(random_name(edit rng, "net{i}")) } else { "p{i}" }
+  })
+
   var world = policies.Policies()
   for at, name in names {
     rules = List.filled_by(rng.below(9), _ => random_rule(edit rng, names[at + 1..]))
     world[name] = Frozen.of(Policy {
       rules: Set.of(rules.filter_map(rule => copy rule)).keys(),
-      domain: Domain { lookup_limit: 30 },
+      domain: if at == 0 { Domain { lookup_limit: 30 } } else { none },
+      dns_name: dns_names[at],
     })
   }
 
