@@ -63,3 +63,11 @@ test "a policy that has a DNS name isn't published under its own" {
   expect ["s.net", "new.net", "t.net", "u", "v"].map(name => registry.publishes_at(name))
     == [false, true, true, true, false]
 }
+
+test "the store is told to refuse a second policy with either name, whatever a route checks" {
+  var registry = Registry()
+  expect write(edit registry, none, ["s.net at new.net:", "t.net:"])
+  line = each("new.net:", "t.net at new.net:", "t.net at s.net:", "s.net at t.net:")
+  expect samples.policies_of([line])
+    .all((name, policy) => registry.policies.has_conflict(name, policy))
+}
