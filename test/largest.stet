@@ -1,6 +1,7 @@
 // Fills the built server to its limits, makes an edit that cuts off a sender in every domain, and
 // checks that its override survives a kill. Then it has two edits of ten full policies refused, and
-// one held for the records of its ranges. It prints how long each of the heavy requests takes.
+// one held for the records of its ranges, and it changes a DNS name that's in every domain's
+// records. It prints how long each of the heavy requests takes.
 import exec
 import json
 import settings
@@ -111,7 +112,7 @@ fn check_undone_block(api: web.Client) {
   blocking = edit_of(api, "d", 0, _ => own[1..] + [`{"deny":"all"}`] + includes)
   _ = timed(api, "POST", "/edits", edit_of(api, "d", 0, _ => includes[..1] + own + includes[1..]))
 
-  refusal = refused(api, blocking, "undoes_change")
+  refusal = refused(api, "POST", "/edits", blocking, "undoes_change")
   verify(refusal.at("disputed").items().count() == 90, "the wrong addresses are disputed")
 }
 
@@ -122,7 +123,8 @@ fn check_resent_edit(api: web.Client) {
     _ = call(api, "POST", "/edits", edit_of(api, "d", 10, _ => domain_rules()[turn % 2..]))
   }
 
-  verify(refused(api, removing, "taken_back").at("policy").text() == "d10.net", "the wrong policy")
+  refusal = refused(api, "POST", "/edits", removing, "taken_back")
+  verify(refusal.at("policy").text() == "d10.net", "the wrong policy")
 }
 
 // Each shared policy gets 100 ranges of over 200 networks each.
@@ -141,13 +143,25 @@ fn check_widest_ranges(api: web.Client) {
   )
 }
 
-fn refused(api: web.Client, body: Str, code: Str) -> json.Doc {
+// A name of the same length fits, and the longest takes every domain over its limit.
+fn check_dns_names(api: web.Client) {
+  _ = timed(api, "PUT", "/policies/s0.net/dns_name", `{"dns_name":"t0.net"}`)
+  zone = timed(api, "GET", "/domains/d0.net/records")
+  verify(zone.at("records").item(4).at("name").text() == "t0.net", "the DNS name isn't used")
+
+  longest = json.object().put("dns_name", "a.".repeat(49) + "aa").finish()
+  refusal = refused(api, "PUT", "/policies/s0.net/dns_name", longest, "over_limit")
+  verify(refusal.at("domains").items().count() == domain_count, "a domain wasn't over its limit")
+  _ = timed(api, "DELETE", "/policies/s0.net/dns_name")
+}
+
+fn refused(api: web.Client, method: Str, path: Url, body: Str, code: Str) -> json.Doc {
   began = Clock.monotonic()
-  request = web.Request { method: "POST", body: :bytes("application/json", body) }
-  :response(reply) = api.send("/edits", request) else panic("there's no reply")
-  Console.print("POST /edits, {code}: {Clock.monotonic() - began}")
+  request = web.Request { method, body: :bytes("application/json", body) }
+  :response(reply) = api.send(path, request) else panic("there's no reply")
+  Console.print("{method} {Str(path)}, {code}: {Clock.monotonic() - began}")
   refusal = json.parse(reply.body)
-  verify(reply.status == 409 and refusal.at("error").text() == code, "the edit didn't get that 409")
+  verify(reply.status == 409 and refusal.at("error").text() == code, "it didn't get that 409")
   refusal
 }
 
@@ -198,5 +212,6 @@ fn main() {
   check_undone_block(api)
   check_resent_edit(api)
   check_widest_ranges(api)
+  check_dns_names(api)
   verify(exec.stop(server, :term, 10s) is :exited(0), "the server didn't stop cleanly")
 }
