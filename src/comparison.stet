@@ -60,30 +60,32 @@ pub fn Comparison.added_lookups(edit self, name: Str) -> Int {
 
   if @increases.get(name) is some(known) { return known }
   (before, after) = (copy @before.book, copy @after.book)
-  if not has_same_records(before, after, name) {
-    return @lookups_after(name) - @lookups_before(name)
-  }
-
+  if not keeps_rules_and_name(before, after, name) { return @recount(name) }
   var total = 0
   for at, rule in before.rules(name) {
     invariant total == needed_by_first(after, name, at) - needed_by_first(before, name, at)
 
-    if rule is :include(included) { total += @added_lookups(included) }
+    :include(included) = rule else continue
+    if before.dns_name(included) != after.dns_name(included) { return @recount(name) }
+    total += @added_lookups(included)
   }
 
   @increases[name] = total
   total
 }
 
-// A policy's records depend on its rules, and on where it and those that it includes are published.
-fn has_same_records(before: Book, after: Book, name: Str) -> Bool {
-  claim if result { redirects_of(before, name) == redirects_of(after, name) }
+fn Comparison.recount(edit self, name: Str) -> Int { @lookups_after(name) - @lookups_before(name) }
 
-  before.rules(name) == after.rules(name)
-    and before.dns_name(name) == after.dns_name(name)
-    and before.rules(name).all(rule => {
-      rule is not :include(_) or before.published_rule(rule) == after.published_rule(rule)
-    })
+// A policy's records depend on these, and on the DNS names of those that it includes.
+fn keeps_rules_and_name(before: Book, after: Book, name: Str) -> Bool {
+  claim if result {
+    before.rules(name) == after.rules(name) and before.dns_name(name) == after.dns_name(name)
+  }
+
+  match (before.policies.get(name), after.policies.get(name)) {
+    (some(was), some(now)) => was.rules == now.rules and was.dns_name == now.dns_name
+    else => false
+  }
 }
 
 pub data Difference { gained: AddressSet, lost: AddressSet }
@@ -104,7 +106,7 @@ pub fn Comparison.difference(edit self, name: Str) -> Difference {
   Difference { gained: now.without(was), lost: was.without(now) }
 }
 
-// Returns whether the policy's records changed, or those of any that it reaches.
+// Returns whether the policy's rules or DNS name changed, or those of any that it reaches.
 // allow(may-not-terminate): a book has no loop, and its includes nest at most `max_lookups` deep.
 pub fn is_affected(before: Book, after: Book, name: Str) -> Bool {
   claim result or every address: Address {
@@ -113,7 +115,7 @@ pub fn is_affected(before: Book, after: Book, name: Str) -> Bool {
 
   claim result or needed(before, name) == needed(after, name)
 
-  if not has_same_records(before, after, name) { return true }
+  if not keeps_rules_and_name(before, after, name) { return true }
   for at, rule in before.rules(name) {
     invariant every earlier in before.rules(name)[..at] {
       if earlier is :include(included) {
