@@ -114,6 +114,7 @@ pub fn is_affected(before: Book, after: Book, name: Str) -> Bool {
   }
 
   claim result or needed(before, name) == needed(after, name)
+  claim result or before.dns_name(name) == after.dns_name(name)
 
   if not keeps_rules_and_name(before, after, name) { return true }
   for at, rule in before.rules(name) {
@@ -126,10 +127,14 @@ pub fn is_affected(before: Book, after: Book, name: Str) -> Bool {
     }
 
     invariant needed_by_first(before, name, at) == needed_by_first(after, name, at)
+    invariant every earlier in before.rules(name)[..at] {
+      before.published_rule(earlier) == after.published_rule(earlier)
+    }
 
     if rule is :include(included) and is_affected(before, after, included) { return true }
   }
 
+  prove before.published_rules(name) == after.published_rules(name)
   false
 }
 

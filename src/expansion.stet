@@ -54,6 +54,65 @@ proof fn permits_rest(book: Book, name: Str, at: Int, address: Address) {
   if at < book.rules(name).size { permits_rest(book, name, at + 1, address) }
 }
 
+// Whether every policy has the same rules in both, and the same result for every address.
+pub spec fn mean_the_same(one: Book, other: Book) -> Bool {
+  every name: Text {
+    one.rules(name) == other.rules(name)
+      and every address: Address { permits(one, name, address) == permits(other, name, address) }
+  }
+}
+
+// So no setting changes a result.
+pub proof fn rules_decide_results(one: Book, other: Book) {
+  require every name: Text { one.rules(name) == other.rules(name) }
+  claim mean_the_same(one, other)
+
+  prove every name: Text {
+    every address: Address { permits(one, name, address) == permits(other, name, address) }
+  } by {
+    same_rules_permit_alike(one, other, name, 0, address)
+  }
+}
+
+proof fn same_rules_permit_alike(one: Book, other: Book, name: Str, at: Int, address: Address) {
+  require every each: Text { one.rules(each) == other.rules(each) }
+  decreases (one.include_count(name), one.rules(name).size - at)
+  claim permits_from(one, name, at, address) == permits_from(other, name, at, address)
+
+  rule = one.rules(name).get(at) else return
+  if rule is :include(included) {
+    books.included_needs_fewer(one, name, included)
+    same_rules_permit_alike(one, other, included, 0, address)
+  }
+
+  same_rules_permit_alike(one, other, name, at + 1, address)
+}
+
+// Whether `dns` has each of the book's policies as its records give it, under its published name.
+pub spec fn publishes(dns: Book, book: Book) -> Bool {
+  every name: Text {
+    if book.policies.has(name) {
+      dns.rules(book.published_name(name)) == book.published_rules(name)
+    }
+  }
+}
+
+// Following published names gives the results that following the policies' own does.
+pub proof fn published_permits_alike(dns: Book, book: Book, name: Str, at: Int, address: Address) {
+  require publishes(dns, book), book.policies.has(name)
+  decreases (book.include_count(name), book.rules(name).size - at)
+  claim permits_from(dns, book.published_name(name), at, address)
+    == permits_from(book, name, at, address)
+
+  rule = book.rules(name).get(at) else return
+  if rule is :include(included) {
+    books.included_needs_fewer(book, name, included)
+    published_permits_alike(dns, book, included, 0, address)
+  }
+
+  published_permits_alike(dns, book, name, at + 1, address)
+}
+
 // Expands a book's policies, and remembers the included ones, since many domains share them.
 pub type Expander { pub readonly book: Frozen<Book>, known: Map<Text, Frozen<AddressSet>> }
   claim are_expansions(@known, @book)

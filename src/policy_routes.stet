@@ -7,6 +7,7 @@ import server/verbs { Verbs }
 import ./access
 import ./books { Book }
 import ./edit_routes
+import ./expansion
 import ./names { DnsName, Name }
 import ./paging { PageWanted }
 import ./policies { Policy, Rule }
@@ -117,6 +118,17 @@ data OverLimit is Json { error: Text, message: Text, domains: List<Text> }
 
 // Names take up room in records, so a longer one can cost a redirect.
 fn save_dns_name(edit registry: Registry, name: Str, dns_name: DnsName?) -> Response {
+  // It changes no rule, and no address's result.
+  claim every before: Book {
+    every after: Book {
+      if (old registry).stores(before) and registry.stores(after) {
+        expansion.mean_the_same(before, after)
+      }
+    }
+  } by {
+    expansion.rules_decide_results(before, after)
+  }
+
   domains = try_to_configure(edit registry, name, policy => policy.dns_name = dns_name)
   if domains.is_empty() { return http.json_of(200, view_of(registry, name, none)) }
   message = "under that name, the records would take these domains over their lookup limits"

@@ -113,6 +113,22 @@ spec fn keeps_senders(before: Book, after: Book) -> Bool {
   }
 }
 
+// No policy's DNS name is another's own name or DNS name, so no two are published under one.
+pub spec fn Registry.has_distinct_names(self) -> Bool {
+  every one: Text {
+    every other: Text {
+      if one != other and @policies.row(one)?.dns_name is some(dns_name) {
+        not @has_name(other, dns_name)
+      }
+    }
+  }
+}
+
+spec fn Registry.has_name(self, name: Text, wanted: Text) -> Bool {
+  @policies.row(name) is some(policy)
+    and (name == wanted or (policy.dns_name is some(dns_name) and dns_name == wanted))
+}
+
 // The history runs from version 1 to the current one, and it ends with the policies as they are.
 pub spec fn Registry.is_sound(self) -> Bool {
   @version >= 0 and every name: Text {
@@ -300,6 +316,8 @@ fn Registry.policy(self, name: Str) -> Frozen<Policy> {
 
 // Whether any policy but `name` has `wanted` as its own name or its DNS name.
 pub fn Registry.is_taken(self, wanted: Str, name: Str) -> Bool {
+  claim result == any other: Text { other != name and @has_name(other, wanted) }
+
   @policies.find(it => it.names, wanted) is some((owner, _)) and owner != name
 }
 

@@ -129,8 +129,13 @@ pub State is saved_state.Stored {
       proved require if before.registry.is_sound() {
         registry.is_sound() and registry.continues(before.registry)
       }
+
+      // The store checks this one on every write, by the policies' unique index.
+      proved require if before.registry.has_distinct_names() { registry.has_distinct_names() }
     }
   }
 }
 
-pub proof fn new_state_is_sound() { claim State {}.registry.is_sound() }
+pub proof fn new_state_is_sound() {
+  claim State {}.registry.is_sound() and State {}.registry.has_distinct_names()
+}
