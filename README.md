@@ -78,10 +78,11 @@ the refused edits again. If a runaway client filled it, remove that member from 
 | `POST /join`, `/login`, `/logout` | anyone | Accounts. A new one can do nothing until it's in a team |
 | `PUT`, `DELETE /teams/:team/members/:member` | administrator | Adds someone to a team, or removes them |
 | `PUT /policies/:name` | administrator | Adds an empty policy, or sets the `teams` that may edit it |
+| `PUT`, `DELETE /policies/:name/dns_name` | administrator | Sets the `dns_name` that it's published under, or removes it |
 | `PUT /domains/:name` | administrator | Publishes that policy as a domain, or sets its `lookup_limit` (10) |
 | `PUT`, `DELETE /domains/:name/protected/:sender` | administrator | Protects a `range`, or stops |
 | `GET /teams`, `/policies`, `/edits?status=` | any team | Lists them |
-| `GET /policies/:name?revision=` | any team | Its rules, and the `revision` to base an edit on |
+| `GET /policies/:name?revision=` | any team | Its rules, any `dns_name`, and the `revision` to base an edit on |
 | `GET /domains/:name` | any team | Every range that it permits, its lookups and its protected senders |
 | `GET /domains/:name/check?address=` | any team | Whether it permits an address, and by which chain |
 | `GET /domains/:name/records` | any team | Its SPF records, and those of the policies that it reaches |
@@ -104,8 +105,8 @@ a retry is a new edit, and is merged like any other.
 
 ## Records and lookups
 
-A domain's own records come first, and then those of each policy that it reaches, by the policy's name.
-Publish each as a TXT record at its `name`. Its `strings` are its text, cut after every 255 bytes.
+A domain's own records come first, and then those of each policy that it reaches, by the policy's own
+name. Publish each as a TXT record at its `name`. Its `strings` are its text, cut after every 255 bytes.
 
 Every rule is written, in order, and a range becomes the fewest networks that cover it exactly. There's
 a closing `-all` unless the last rule is an `all`. A record's name and text together have at most 450
@@ -121,11 +122,35 @@ The route gives 409 in place of records that a receiver couldn't use:
 - `over_limit`, with `lookups` and `lookup_limit`, if the domain is over its limit. Only a domain that
   was saved before redirects were counted can be. It holds just the edits that raise its count, so
   shorten its policies or raise its limit.
-- Otherwise `bad_name`, with the first such `policy`, if one that it would list has a name of over 100
-  bytes or with no dot; has a last label that's all digits, has an underscore, or begins or ends with a
-  hyphen; or needs a `_part` name that any policy has. Such names are legal everywhere else.
+- Otherwise `bad_name`, with the first such `policy`, if one that it would list has a published name of
+  over 100 bytes or with no dot; has a last label that's all digits, has an underscore, or begins or ends
+  with a hyphen; or needs a `_part` name that any policy is published under. Such names are legal as
+  policies' own, and the remedy is a DNS name.
 
 Receivers that follow RFC 7208 give up after 10 lookups, whatever a domain's limit is.
+
+### DNS names
+
+A policy with a short name, such as `relays`, can be published under another:
+
+    api $root PUT /policies/relays '{"teams":["ops"]}'
+    api $root PUT /policies/relays/dns_name '{"dns_name":"mta.example.com"}'
+
+A policy's *published name* is its DNS name, or else its own. Records use it in their names, `_part`
+names, redirects and includes. Rules, routes, chains and errors still go by the policy's own name.
+
+It's a setting, like `teams`: changing it makes a new revision, and changing anything else keeps it.
+`PUT` and `DELETE` both reply with the policy. A refused request changes nothing. After 403, it gets the
+first of these:
+
+- 400 for a DNS name that isn't spelled as policies' names are, or whose spelling would get `bad_name`.
+- 404 for an unknown policy, or for removing a DNS name that isn't there.
+- 409 `is_domain` for a domain. Publishing a policy that has a DNS name gets 409 `has_dns_name`.
+- 409 `name_taken` for another policy's own name or DNS name. So does adding a policy whose name is
+  another's DNS name.
+- 409 `over_limit`, with the `domains` that it would push over their lookup limits or further over. A
+  longer name leaves less room in the policy's records and in those that include it, so it can cost a
+  redirect. That goes for removing a short DNS name too. Raise those limits or shorten a policy first.
 
 ## When a change has been taken back
 
@@ -181,11 +206,12 @@ one that's included ahead of the deny.
   override names the current version. Every saved change makes a new version.
 - No change alters both rules and settings, so an edit can't raise the limit or drop the protection
   that it's judged by.
+- Setting or removing a DNS name changes no policy's rules, and no address's result.
 
 **Edits.** These are proved of the functions that apply and preview one.
 - Each policy is merged from its rules at the revision that the author named. It gets every rule that
-  either side added or both kept, and no other. No other policy changes, and no team, limit or
-  protected sender.
+  either side added or both kept, and no other. No other policy changes, and no team, limit,
+  protected sender or DNS name.
 - That merge is saved whole or not at all, and it's the one that a preview of the same version shows.
 - A merge that has a disputed address is refused. That check refuses no other merge, and gives the
   first such policy with exactly its disputed addresses. So if an author removes no rule, all that
@@ -217,7 +243,9 @@ one that's included ahead of the deny.
 - Read in order, a policy's terms pass exactly the addresses that it permits, and fail all others. That
   takes an include to pass what its policy permits, and a network to have the addresses that were
   worked out for it. That those are the addresses in its spelling is only tested.
-- A policy's records have all its terms, in order. The first has the policy's name, and each but the
+- If each policy is found at its published name, and each include is written with that name, every
+  address has the same result as it does by the policies' own names.
+- A policy's records have all its terms, in order. The first has its published name, and each but the
   last redirects to the next.
 - A domain's records have all those of each policy that was gathered for it. The lookups shown with
   them count every include and redirect that the expansion reaches, and are within its limit. Edits
@@ -227,6 +255,8 @@ one that's included ahead of the deny.
 **Every route**, including any that's added later. All but the last are checked on every write too.
 - Only a policy's teams and the administrators change it. Only an administrator changes a team, adds
   a policy or changes its settings. No policy or domain is deleted.
+- No policy's DNS name is another's own name or DNS name, so no two are published under one name. That
+  a domain has no DNS name is checked whenever a policy is made or changed.
 - Rules change only along with an edit that's accepted as that version, and an edit is accepted only
   as a version that's saved with it.
 - A stored edit never changes, except to be closed once, by an administrator or by its author
@@ -236,10 +266,10 @@ one that's included ahead of the deny.
   checks the rows that an older build saved.
 
 The proofs trust the store to keep its rows, and sign-in to say who is calling and in what role. They
-share four one-line lookups with the code: a policy's rules, its domain, its includes' count, and
-whether a range has an address. They take a policy's number of redirects, and a term's length, from the
-code that writes the records. Most say nothing of a call that panics, which fails its request and saves
-nothing.
+share a few short lookups with the code: a policy's rules, its domain, its includes' count, its DNS and
+published names, its rules with those names in them, and whether a range has an address. They take a
+policy's number of redirects, and a term's length, from the code that writes the records. Most say
+nothing of a call that panics, which fails its request and saves nothing.
 
 ## What's only tested
 
@@ -255,10 +285,11 @@ nothing.
   and setting its limit.
 - The records' text and order, that a range's networks are the fewest, where one record ends and the
   next begins, and which domains are refused their records.
+- Which DNS names are refused and why, and that the one that's saved is the one that was sent.
 - That a held edit can't outlast its author's right to make it, and that someone in no team learns
   nothing about policies or edits, even from a refusal.
 - Reading and printing addresses, and recovery from crashes.
 
-The tests include a model that tries one address at a time, a model of holds and overrides that's run
-against the whole server, a receiver that follows RFC 7208 through the records' text, data that an
-older build saved, simultaneous requests and simulated disk faults.
+The tests include a model that tries one address at a time, models of holds, overrides and names that
+are run against the whole server, a receiver that follows RFC 7208 through the records' text, data that
+an older build saved, simultaneous requests and simulated disk faults.

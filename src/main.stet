@@ -8,6 +8,10 @@
 //   claims in terms.stet and records.stet, and the receiver that zones.tests runs on their text.
 // - A record has over 450 bytes, or the records need more lookups than are shown or allowed.
 //   `zones.of_domain` checks each size, and its claims cover the lookups.
+// - Two policies are published under one name, or a domain under another than its own. A unique
+//   index refuses the first, which `State.rules` proves no route tries, and `Policy` the second.
+// - A DNS name changes a rule or a result. See the claim on `save_dns_name`. It can add lookups, so
+//   it goes through `Registry.change` like any other change.
 // - An edit changes the limit or the protection that it's judged by. `Registry.change` has its
 //   callers prove that they change rules or settings, and never both.
 // - A report has an address too many or too few. The claims in reports.stet rule that out.

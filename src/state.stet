@@ -124,14 +124,14 @@ pub State is saved_state.Stored {
       tx.keeps_rule("an edit is accepted only as the version that's saved", accepted_as_saved)
     proved require kept_accepted_as_saved
 
-    // The history stays true, and its past is never rewritten.
     if not tx.skips_proof {
+      // The store checks this one on every write, by the policies' unique index.
+      proved require if before.registry.has_distinct_names() { registry.has_distinct_names() }
+
+      // The history stays true, and its past is never rewritten.
       proved require if before.registry.is_sound() {
         registry.is_sound() and registry.continues(before.registry)
       }
-
-      // The store checks this one on every write, by the policies' unique index.
-      proved require if before.registry.has_distinct_names() { registry.has_distinct_names() }
     }
   }
 }
