@@ -201,9 +201,9 @@ one that's included ahead of the deny.
 
 **Saving policies.** One function can write them, and these are proved of it.
 - The stored policies never include each other in a loop.
-- A change is saved exactly when it pushes no domain over its lookup limit or further over, sets no
-  new limit that's too low, and either no protected address loses permission or an administrator's
-  override names the current version. Every saved change makes a new version.
+- A change isn't saved if it pushes a domain over its lookup limit or further over, or sets a new limit
+  that's too low. Nor is it if a protected address loses permission, unless an administrator's override
+  names the current version. That function saves any other change, as a new version.
 - No change alters both rules and settings, so an edit can't raise the limit or drop the protection
   that it's judged by.
 - Setting or removing a DNS name changes no policy's rules, and no address's result.
@@ -213,9 +213,10 @@ one that's included ahead of the deny.
   either side added or both kept, and no other. No other policy changes, and no team, limit,
   protected sender or DNS name.
 - That merge is saved whole or not at all, and it's the one that a preview of the same version shows.
-- A merge that has a disputed address is refused. That check refuses no other merge, and gives the
-  first such policy with exactly its disputed addresses. So if an author removes no rule, all that
-  they shut out of that policy is shut out.
+- A merge that has a disputed address, as defined above, is refused. That check refuses no other merge,
+  and gives the first such policy with exactly its disputed addresses.
+- If an author removes no rule, an address that their base permits and their list shuts out is shut
+  out of the merged policy. A deny of an address that the base didn't permit has no such promise.
 - If one side changed an address's result by reordering, a merge never takes that back by dropping the
   rule that decided it. That check refuses no other merge.
 - An edit that repeats an addition or removal that has since been reversed is refused. No other edit
@@ -224,6 +225,10 @@ one that's included ahead of the deny.
   or `taken_back`. The check for loops, unknown policies and the cap of 30 lookups passes any policies
   that have none of those faults, and a loop that it shows is really there.
 
+These cover which rules a merge keeps, and what it permits when it's saved. They don't cover the order
+of the rules, even one that both sides agree on. So a deny can end up behind an include, and fail to
+block its address once the included policy permits it. REVIEWS.md has an example.
+
 **Reports**, up to where they're written as JSON.
 - A domain's expanded ranges are exactly the addresses that its rules permit, read one by one.
 - Each domain on a page has exactly the addresses that it gains and loses, its lookups and limit, and
@@ -231,15 +236,16 @@ one that's included ahead of the deny.
 - Every page names exactly the domains that the edit pushes over their limit or further over, or where
   it cuts off a sender. From its start up to its `next`, it leaves out no domain whose results or
   lookups change, and `next` moves on. Only its last domain can take it to 20,000 ranges and links.
-- A chain leads by includes from the domain to a policy that the edit changes. For a sender, it ends
-  at that policy's first deny of a lost address, if that's ahead of the rule that permitted it. If that
-  rule was removed, it ends at the rule, unless the deny is new and a later rule would permit the
-  address. For a limit, it ends at an include that was added, unless that policy's redirects rose by
-  more than the net cost of its added and removed includes. Then it ends at an added rule whose terms
-  are longest, or at the last rule if none was added.
+- A chain leads by includes from the domain to a policy that the edit changes.
+- A sender's chain ends at that policy's first deny of a lost address, if that's now ahead of the rule
+  that permitted it. If the permitting rule was removed, the chain ends at that rule instead, unless
+  the deny is new and a later rule would permit the address.
+- A limit's chain ends at an include that was added, unless that policy's redirects rose by more than
+  the net cost of its added and removed includes. Then it ends at an added rule whose terms are
+  longest, or at the last rule if none was added.
 - A preview's `version`, or a held edit's report's, is that of the policies that it starts from.
 
-**Records**, up to where their terms are written as text.
+**Records**, up to where their terms, such as `ip4:192.0.2.0/24` or `-all`, are written as text.
 - Read in order, a policy's terms pass exactly the addresses that it permits, and fail all others. That
   takes an include to pass what its policy permits, and a network to have the addresses that were
   worked out for it. That those are the addresses in its spelling is only tested.
@@ -273,10 +279,10 @@ nothing of a call that panics, which fails its request and saves nothing.
 
 ## What's only tested
 
-- What a route passes to those functions, and what it stores and sends: that a held edit is stored as
+- What a route passes to those functions, and what it stores and sends: that an edit is stored as
   it was sent, the version in an override and in the reply to an edit or an approval, which versions
   an accepted edit's report compares, and that changing one setting keeps the others.
-- The order of merged rules, and when else an edit of an older revision is a conflict.
+- The order of merged rules, which has a known bug, and when else an edit of an older revision is a conflict.
 - Which refusal comes first, if an edit has several.
 - That a chain is found at all, that it's for the lowest lost address or the largest increase, that
   it ends in the first policy on its way that has such a deny, and which rule it takes on a tie.
@@ -285,6 +291,7 @@ nothing of a call that panics, which fails its request and saves nothing.
   and setting its limit.
 - The records' text and order, that a range's networks are the fewest, where one record ends and the
   next begins, and which domains are refused their records.
+- That a domain gets no extra records, and that no `_part` record has another policy's published name.
 - Which DNS names are refused and why, and that the one that's saved is the one that was sent.
 - That a held edit can't outlast its author's right to make it, and that someone in no team learns
   nothing about policies or edits, even from a refusal.
