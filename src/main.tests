@@ -460,6 +460,7 @@ test "an approval and a withdrawal at once don't both succeed" with scenarios {
 // In these scenes, a letter or a word in capitals stands for one rule of a.com.
 const short_rules: Map<Text, Text> = Map.of_pairs([
   ("H", "-192.0.2.7"),
+  ("I", "relays.example.com"),
   ("N", "+192.0.2.0/24"),
   ("X", "+198.51.100.1"),
   ("Y", "+198.51.100.2"),
@@ -481,11 +482,11 @@ fn has_rules(reader: TestClient, short: Str) -> Bool {
   reader.get("/policies/a.com").json_at("rules") == json.encode(rules(in_full(short)))
 }
 
-// Ann and Bo are in a.com's team, and it starts with the rules `base`.
+// Ann and Bo are in a.com's team, and it starts with the rules `base`. The relays have none.
 fn set_up_shared(base: Str) -> People {
   admin = log_in("root")
   (ann, bo) = (join_team(admin, "ann", "red"), join_team(admin, "bo", "red"))
-  add_policy(admin, "a.com", ["red"])
+  for name in ["a.com", relays] { add_policy(admin, name, ["red"]) }
   expect admin.put("/domains/a.com", "\{}").status() == 201
   expect admin.post("/edits", short_draft(admin, base)).status() == 201
   People { admin, ann, bo }
@@ -662,6 +663,38 @@ test "a new allow may land on either side of another edit's new deny" with scena
     late = short_draft(bo, second)
     expect ann.post("/edits", short_draft(ann, first)).status() == 201
     expect bo.post("/edits", late).status() == 201 and has_rules(bo, both)
+  })
+}
+
+fn fill_relays(author: TestClient) {
+  expect submit(author, ["{relays}: {in_full("N")}"]).status() == 201
+}
+
+fn denies_host(reader: TestClient) -> Bool {
+  reader.get("/domains/a.com/check?address=192.0.2.7").json_at("is_permitted") == "false"
+}
+
+test "a deny that both sides put ahead of an include stays there" with scenarios {
+  starts_filled = each(false, true)
+  with_server(() => {
+    People { ann, bo, .. } = set_up_shared("I X H END")
+    if starts_filled { fill_relays(ann) }
+    late = short_draft(bo, "H I X END")
+    expect ann.post("/edits", short_draft(ann, "H I END")).status() == 201
+    expect bo.post("/edits", late).status() == 201 and has_rules(bo, "H I END")
+
+    fill_relays(ann)
+    expect denies_host(ann)
+  })
+}
+
+test "a resent edit doesn't reverse the order that it made" with scenarios {
+  with_server(() => {
+    People { ann, bo, .. } = set_up_shared("I X H END")
+    moving = short_draft(bo, "H I X END")
+    expect bo.post("/edits", moving).status() == 201
+    expect ann.post("/edits", short_draft(ann, "H I END")).status() == 201
+    expect bo.post("/edits", moving).status() == 201 and has_rules(bo, "H I END")
   })
 }
 
