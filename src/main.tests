@@ -698,6 +698,44 @@ test "a resent edit doesn't reverse the order that it made" with scenarios {
   })
 }
 
+fn expect_moves_clash(reply: Reply) {
+  expect reply.status() == 409
+  expect reply.text_at("error") == "moves_clash" and reply.text_at("policy") == "a.com"
+}
+
+test "two edits that move a rule in opposite directions clash" with scenarios {
+  (base, first, second) = each(
+    ("H N X END", "N H X END", "H X N END"),
+    ("H N X END", "H X N END", "N H X END"),
+    ("I H X END", "H I X END", "I X H END"),
+  )
+
+  with_server(() => {
+    People { ann, bo, .. } = set_up_shared(base)
+    late = short_draft(bo, second)
+    expect ann.post("/edits", short_draft(ann, first)).status() == 201
+    for path in ["/edits", "/previews"] { expect_moves_clash(bo.post(path, late)) }
+    expect has_rules(bo, first) and bo.get("/edits").int_at("edits.size") == 2
+
+    // Having read Ann's list, Bo can still have his own.
+    expect bo.post("/edits", short_draft(bo, second)).status() == 201 and has_rules(bo, second)
+  })
+}
+
+test "moves that fit in one list are all kept" with scenarios {
+  (base, first, second, both) = each(
+    ("X Y Z N", "Y X Z N", "X Y N Z", "Y X N Z"),
+    ("X Y Z N END", "Y Z X N END", "Y Z N X END", "Y Z N X END"),
+  )
+
+  with_server(() => {
+    People { ann, bo, .. } = set_up_shared(base)
+    late = short_draft(bo, second)
+    expect ann.post("/edits", short_draft(ann, first)).status() == 201
+    expect bo.post("/edits", late).status() == 201 and has_rules(bo, both)
+  })
+}
+
 fn expect_taken_back(reply: Reply, rule: Str) {
   expect reply.status() == 409
   expect reply.text_at("error") == "taken_back" and reply.text_at("policy") == "a.com"
