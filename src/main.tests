@@ -736,6 +736,19 @@ test "moves that fit in one list are all kept" with scenarios {
   })
 }
 
+test "a new include stays behind the deny that it was added behind" with scenarios {
+  (first, second) = each(("H I X END", "X H END"), ("X H END", "H I X END"))
+  with_server(() => {
+    People { ann, bo, .. } = set_up_shared("H X END")
+    late = short_draft(bo, second)
+    expect ann.post("/edits", short_draft(ann, first)).status() == 201
+    expect bo.post("/edits", late).status() == 201 and has_rules(bo, "X H I END")
+
+    fill_relays(ann)
+    expect denies_host(ann)
+  })
+}
+
 fn expect_taken_back(reply: Reply, rule: Str) {
   expect reply.status() == 409
   expect reply.text_at("error") == "taken_back" and reply.text_at("policy") == "a.com"
