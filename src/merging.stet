@@ -5,6 +5,7 @@ import ./addresses { Address }
 import ./books { Book }
 import ./comparison { Comparison }
 import ./expansion { Expander, first_match, list_permits, permits }
+import ./ordering { keeps_orders }
 import ./policies { have_same_settings, max_rules, Policies, Policy, Rule, Rules }
 
 // The author saw `base` as the policy's rules, and wants `proposed` in their place.
@@ -65,6 +66,7 @@ pub fn merge(current: Book, rewrites: [Rewrite]) -> Book {
     invariant every done in rewrites[..at] {
       chosen.get(done.policy) is some(saved)
         and combines(saved.rules, done.base, current.rules(done.policy), done.proposed)
+        and keeps_orders(saved.rules, done.base, current.rules(done.policy), done.proposed)
         and if is_current(current, done) { saved.rules == done.proposed }
     }
 
@@ -94,6 +96,7 @@ fn both_orders(
   proposed: Rules,
 ) -> (List<Rule>, List<Rule>) {
   claim if succeeds { combines(result.0, base, accepted, proposed) }
+  claim if succeeds { keeps_orders(result.0, base, accepted, proposed) }
   claim if accepted == base { succeeds and result.0 == proposed and result.1 == proposed }
 
   if accepted == base { return (proposed, proposed) }
@@ -115,6 +118,7 @@ spec fn is_current(current: Book, rewrite: Rewrite) -> Bool {
 pub spec fn is_merged(current: Book, merged: Book, rewrite: Rewrite) -> Bool {
   Rewrite { policy, base, proposed } = rewrite
   combines(merged.rules(policy), base, current.rules(policy), proposed)
+    and keeps_orders(merged.rules(policy), base, current.rules(policy), proposed)
     and is_undisputed(current, merged, rewrite)
     and keeps_moves(current, merged, rewrite)
 }
