@@ -21,7 +21,8 @@
    it.
 9. A merge never accepts a new deny while leaving permitted an address that it took away in its
    author's list.
-10. An edit based on the current revision is never refused as `undoes_change` or `taken_back`.
+10. An edit based on the current revision is never refused as `moves_clash`, `undoes_change` or
+    `taken_back`.
 11. An edit of an older revision never repeats an addition or removal that has since been reversed.
 12. A merge never leaves permitted an address that its author shut out by reordering alone.
 13. A merge never shuts out an address that both sides permit, unless it drops the rules that decided
@@ -32,6 +33,10 @@
     domain's limit allows.
 16. No two policies ever have the same published name, and a domain is always published under its own.
 17. Setting or removing a DNS name changes no rule, and no address's result in any domain.
+18. An accepted merge keeps every order that both sides agree on, and every reordering that either made,
+    among the rules that it keeps.
+19. A merge never puts a deny behind an allow or include that it's ahead of on one side, unless the other
+    side has it behind.
 
 ## Other rules
 **Policies and domains**
@@ -70,19 +75,23 @@
 
 **Merging**
 - An edit gives each policy's whole new list, and applies to all of its policies or to none.
-- If two edits put rules in the same place, or one rule in different places, the edit that was
-  accepted first wins. But if that choice changes what the policy permits, the later edit is refused,
-  with the disputed ranges. That holds even if no domain would notice today.
+- If two edits put rules in the same place, or one rule in different places, and rules 18 and 19 leave
+  a choice, the edit that was accepted first wins. But if that choice changes what the policy permits,
+  the later edit gets `order_matters`, with the disputed ranges. That holds even if no domain would
+  notice today.
 - A rule that one edit moves and the other removes is a conflict too. Where the lists don't show which
   rule moved, as when two swap, it's always a conflict if the removal would take back a result that the
   reordering changed.
+- A loop, an unknown policy, and a rule that's plainly moved and removed come before `moves_clash`,
+  whichever policies they're in. It names the edit's first policy that has a clash.
 - A deny shuts an address out only if it's the first rule to match it. A deny is new if the base has
   none with the same range, so moving one doesn't make it new.
 - For `taken_back`, it doesn't matter who made the change or reversed it. Rules are the same only if
   they're equal, so an allow of another range is a new change, even if it covers the same addresses.
-- An edit that's refused as `undoes_change` or `taken_back` isn't judged for domains' limits or
-  protected senders. So it gets that error, and not `too_many_held`, or on approval `over_limit`,
-  `needs_override` or `stale_override`. The caps of 100 rules and 30 lookups come before both.
+- An edit that's refused as `moves_clash`, `undoes_change` or `taken_back` isn't judged for domains'
+  limits or protected senders. So it gets that error, and not `too_many_held`, or on approval
+  `over_limit`, `needs_override` or `stale_override`. The caps of 100 rules and 30 lookups come before
+  all three.
 
 **Held edits**
 - An edit that makes a loop is refused, with the loop, and not held. So is one that makes any policy,

@@ -264,6 +264,11 @@ fn refusal_for_conflict(conflict: Conflict) -> Refusal {
       policy,
       rule,
     }
+    :moves_clash(policy) => Refusal {
+      error: "moves_clash",
+      message: "no order of the rules suits both your edit and another",
+      policy,
+    }
     :too_many_rules(policy) => Refusal {
       error: "too_many_rules",
       message: "the merged policy would have over {max_rules} rules",

@@ -378,16 +378,39 @@ fn model_taken_back(lists: [List<ModelRule>], proposed: [ModelRule]) -> ModelRul
     )
 }
 
+fn every_order(rules: [ModelRule]) -> List<List<ModelRule>> {
+  if rules.is_empty() { return [[]] }
+  rules.flat_map(head => every_order(rules.filter(rule => rule != head)).map(rest => [head] + rest))
+}
+
+fn pairs_in_order(rules: [ModelRule]) -> List<(ModelRule, ModelRule)> {
+  var pairs = List<(ModelRule, ModelRule)>()
+  for at, rule in rules { pairs += rules[at + 1..].map(later => (rule, later)) }
+  pairs
+}
+
+// Whether every order of the kept rules breaks a pair that both sides agree on, or that either
+// reversed. It's for lists with no deny.
+fn model_clashes(base: [ModelRule], current: [ModelRule], proposed: [ModelRule]) -> Bool {
+  (was, now, wanted) = (pairs_in_order(base), pairs_in_order(current), pairs_in_order(proposed))
+  every_order(current.filter(rule => proposed.has(rule))).all(order => {
+    pairs_in_order(order).any(((a, b)) => {
+      sides_against = [now, wanted].count(side => side.has((b, a)))
+      sides_against == 2 or (sides_against == 1 and was.has((a, b)))
+    })
+  })
+}
+
 // There are only four rules, so the same ones keep coming and going. They don't overlap, so the
-// only other conflict is a rule that's moved and removed.
-test "an edit is refused as `taken_back` just when the model says" (seed: u64) {
+// only other conflicts are a rule that's moved and removed, and moves that clash.
+test "an edit is refused as `taken_back` or `moves_clash` just when the model says" (seed: u64) {
   var rng = random.new(seed), registry = empty_world(), past = List<(Model, List<Int>)>()
   var pool = List.filled_by(4, host => ModelRule.allow(host, host))
   for _ in 0..40 {
     current = stored_model(registry)
     past.push((current, policy_names.map(name => registry.revision(name))))
     if rng.below(8) == 0 { rng.shuffle(edit pool) }
-    var changes = List<Change>(), expected = List<(Text, Rule)>()
+    var changes = List<Change>(), expected = List<(Text, Rule)>(), clashing = List<Text>()
     for slot in Set.of([2 + rng.below(3), 2 + rng.below(3)]) {
       (policy, since) = (policy_names[slot], past.last_items(1 + rng.below(10)))
       proposed = pool.filter(_ => rng.below(2) == 0)
@@ -397,6 +420,7 @@ test "an edit is refused as `taken_back` just when the model says" (seed: u64) {
         rules: proposed.map(real_rule),
       })
 
+      if model_clashes(since[0].0[slot], current[slot], proposed) { clashing.push(policy) }
       if model_taken_back(since.map(step => copy step.0[slot]), proposed) is some(rule) {
         expected.push((policy, real_rule(rule)))
       }
@@ -405,12 +429,17 @@ test "an edit is refused as `taken_back` just when the model says" (seed: u64) {
     outcome = apply(edit registry, changes, none) catch refusal {
       expect stored_model(registry) == current
       if refusal.error == "moved_and_removed" { continue }
+      if clashing.first() is some(policy) {
+        expect refusal.error == "moves_clash" and refusal.policy == policy
+        continue
+      }
+
       expect refusal.error == "taken_back" and not expected.is_empty()
       expect refusal.policy == expected[0].0 and refusal.rule == expected[0].1
       continue
     }
 
-    expect outcome.is_saved and expected.is_empty()
+    expect outcome.is_saved and expected.is_empty() and clashing.is_empty()
   }
 }
 

@@ -18,6 +18,8 @@
 // - A merge loses one side's change, lets a blocked address back in, or shuts out one that both
 //   sides permit while it keeps a rule that decided that. See the claims in merging.stet, and those
 //   in edits.stet, which tie it to the revision that the author named.
+// - A merge reverses an order that both sides have, erases a move, or puts a deny behind what it
+//   was ahead of. Those same claims include `keeps_orders`, from ordering.stet.
 // - An old edit repeats an addition or removal that has since been reversed. The claims in
 //   edits.stet rule that out, from every revision since its base.
 // - Someone edits another team's policy. `State.rules` proves that no route allows it.

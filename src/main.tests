@@ -504,9 +504,8 @@ fn expect_undoes_change(reply: Reply, disputed: Str) {
 
 test "a merge that would undo either side's block is refused" with scenarios {
   (base, first, second, disputed) = each(
-    ("X Y N", "X Y H N", "N X Y", "192.0.2.7"),
-    ("X Y N", "N X Y", "X Y H N", "192.0.2.7"),
-    ("H X Y N", "X Y H N", "H N X Y", "192.0.2.7"),
+    ("X Y N", "X Y H N", "LOW X Y N", "192.0.2.7"),
+    ("X Y N", "LOW X Y N", "X Y H N", "192.0.2.7"),
     ("N END", "LOW END", "HIGH END", "192.0.2.128/25"),
     ("X Y N H", "LOW X Y N H", "X Y H N", "192.0.2.7"),
   )
@@ -521,10 +520,10 @@ test "a merge that would undo either side's block is refused" with scenarios {
   })
 }
 
-test "of a block and a reordering at once that would undo it, one is refused" with scenarios {
+test "of a block and an allow at once that would undo it, one is refused" with scenarios {
   with_server(() => {
     People { ann, bo, .. } = set_up_shared("X Y N")
-    wanted = ["X Y H N", "N X Y"]
+    wanted = ["X Y H N", "LOW X Y N"]
     sends = [(ann, short_draft(ann, wanted[0])), (bo, short_draft(bo, wanted[1]))]
     replies =
       simulate(only: [], () => tasks.map_index(2, i => sends[i].0.post("/edits", sends[i].1)))
@@ -585,7 +584,7 @@ test "removing an allow isn't a block, so another edit's allow may outlast it" w
 }
 
 test "a held block that would no longer block stays held, even with an override" with scenarios {
-  (base, meanwhile) = each(("X Y N", "N X Y"), ("X Y N H", "LOW X Y N H"))
+  (base, meanwhile) = each(("X Y N", "LOW X Y N"), ("X Y N H", "LOW X Y N H"))
   with_server(() => {
     People { admin, ann, bo } = set_up_shared(base)
     protect_host(admin)
@@ -610,9 +609,9 @@ test "a held block that would no longer block stays held, even with an override"
 test "a merge that would shut out what both sides permit is refused, and not held" with scenarios {
   is_protected = each(false, true)
   with_server(() => {
-    People { admin, ann, bo } = set_up_shared("N X Y Z END")
+    People { admin, ann, bo } = set_up_shared("N X Y Z")
     if is_protected { protect_host(admin) }
-    late = short_draft(bo, "X Y Z N END")
+    late = short_draft(bo, "X Y Z N")
     expect ann.post("/edits", short_draft(ann, "N X END Y Z")).status() == 201
     for path in ["/edits", "/previews"] {
       expect_undoes_change(bo.post(path, late), "192.0.2.0/24")
@@ -708,6 +707,8 @@ test "two edits that move a rule in opposite directions clash" with scenarios {
     ("H N X END", "N H X END", "H X N END"),
     ("H N X END", "H X N END", "N H X END"),
     ("I H X END", "H I X END", "I X H END"),
+    ("H X Y N", "X Y H N", "H N X Y"),
+    ("N X Y Z END", "N X END Y Z", "X Y Z N END"),
   )
 
   with_server(() => {
@@ -746,6 +747,17 @@ test "a new include stays behind the deny that it was added behind" with scenari
 
     fill_relays(ann)
     expect denies_host(ann)
+  })
+}
+
+test "a new deny stays ahead of an allow that the other edit moves up" with scenarios {
+  (first, second) = each(("X Y H N", "N X Y"), ("N X Y", "X Y H N"))
+  with_server(() => {
+    People { ann, bo, .. } = set_up_shared("X Y N")
+    late = short_draft(bo, second)
+    expect ann.post("/edits", short_draft(ann, first)).status() == 201
+    expect bo.post("/edits", late).status() == 201 and has_rules(bo, "H N X Y")
+    expect denies_host(bo)
   })
 }
 

@@ -5,7 +5,7 @@ import ./addresses { Address }
 import ./books { Book }
 import ./comparison { Comparison }
 import ./expansion { Expander, first_match, list_permits, permits }
-import ./ordering { keeps_orders }
+import ./ordering { arrange, keeps_orders }
 import ./policies { have_same_settings, max_rules, Policies, Policy, Rule, Rules }
 
 // The author saw `base` as the policy's rules, and wants `proposed` in their place.
@@ -14,12 +14,13 @@ pub data Rewrite { policy: Text, base: Rules, proposed: Rules }
 pub type Conflict =
   | order_matters(policy: Text, disputed: AddressSet)
   | moved_and_removed(policy: Text, rule: Rule)
+  | moves_clash(policy: Text)
   | too_many_rules(policy: Text)
   | undoes_change(policy: Text, disputed: AddressSet)
 
-// Returns the book with each rewrite merged in. Where both sides put rules in the same place, or
-// one rule in different places, nothing says which side should win. So it tries both, and the merge
-// stands only if they permit the same addresses, no move is lost, and no address is disputed.
+// Returns the book with each rewrite merged in. Where the orders that it has to keep leave a
+// choice, nothing says which side should win. So it tries both, and the merge stands only if they
+// permit the same addresses, no move is lost, and no address is disputed.
 pub fn merge(current: Book, rewrites: [Rewrite]) -> Book {
   proved require every j in 0..rewrites.size {
     every i in 0..j { rewrites[i].policy != rewrites[j].policy }
@@ -42,6 +43,12 @@ pub fn merge(current: Book, rewrites: [Rewrite]) -> Book {
     }
   }
 
+  claim if fails Conflict.moves_clash(policy) {
+    any rewrite in rewrites {
+      rewrite.policy == policy and has_clash(rewrite.base, current.rules(policy), rewrite.proposed)
+    }
+  }
+
   claim if fails Conflict(_) {
     any rewrite in rewrites { not is_current(current, rewrite) }
   }
@@ -55,6 +62,7 @@ pub fn merge(current: Book, rewrites: [Rewrite]) -> Book {
   }
 
   var chosen = copy current.policies, other = copy current.policies, ambiguous = List<Text>()
+  var clashing = List<Text>()
   for at, Rewrite { policy, base, proposed } in rewrites {
     invariant have_same_settings(current.policies, chosen)
     invariant every name: Text {
@@ -66,19 +74,29 @@ pub fn merge(current: Book, rewrites: [Rewrite]) -> Book {
     invariant every done in rewrites[..at] {
       chosen.get(done.policy) is some(saved)
         and combines(saved.rules, done.base, current.rules(done.policy), done.proposed)
-        and keeps_orders(saved.rules, done.base, current.rules(done.policy), done.proposed)
+        and (not clashing.is_empty()
+          or keeps_orders(saved.rules, done.base, current.rules(done.policy), done.proposed))
         and if is_current(current, done) { saved.rules == done.proposed }
     }
 
     invariant ambiguous.is_empty() or any done in rewrites[..at] { not is_current(current, done) }
+    invariant clashing.is_empty() or any done in rewrites[..at] {
+      done.policy == clashing[0]
+        and not is_current(current, done)
+        and has_clash(done.base, current.rules(done.policy), done.proposed)
+    }
 
-    (rules, other_rules) = both_orders(policy, base, current.rules(policy), proposed)
+    Candidates { rules, other_rules, is_clash } =
+      both_orders(policy, base, current.rules(policy), proposed)
+    if is_clash { clashing.push(policy) }
     if rules != other_rules { ambiguous.push(policy) }
     set_rules(edit chosen, policy, rules)
     set_rules(edit other, policy, other_rules)
   }
 
+  // A flaw, such as a loop, is there in any order, and is reported ahead of a clash.
   merged = Book.of(chosen)
+  if clashing.first() is some(policy) { fail Conflict.moves_clash(policy) }
   if not ambiguous.is_empty() {
     check_agreement(Comparison(merged, Book.of(other)), ambiguous)
   }
@@ -88,18 +106,25 @@ pub fn merge(current: Book, rewrites: [Rewrite]) -> Book {
   merged
 }
 
-// Returns the merged list if the accepted side goes first, and if the author's does.
-fn both_orders(
-  policy: Str,
-  base: Rules,
-  accepted: [Rule],
-  proposed: Rules,
-) -> (List<Rule>, List<Rule>) {
-  claim if succeeds { combines(result.0, base, accepted, proposed) }
-  claim if succeeds { keeps_orders(result.0, base, accepted, proposed) }
-  claim if accepted == base { succeeds and result.0 == proposed and result.1 == proposed }
+// The merged list if the accepted side goes first, and if the author's does. After a clash, they
+// have the right rules, but not in an order that can be saved.
+data Candidates { rules: List<Rule>, other_rules: List<Rule>, is_clash: Bool = false }
 
-  if accepted == base { return (proposed, proposed) }
+fn both_orders(policy: Str, base: Rules, accepted: [Rule], proposed: Rules) -> Candidates {
+  claim if succeeds { combines(result.rules, base, accepted, proposed) }
+  claim if succeeds {
+    if result.is_clash {
+      has_clash(base, accepted, proposed)
+    } else {
+      keeps_orders(result.rules, base, accepted, proposed)
+    }
+  }
+
+  claim if accepted == base {
+    succeeds and result == Candidates { rules: proposed, other_rules: proposed }
+  }
+
+  if accepted == base { return Candidates { rules: proposed, other_rules: proposed } }
   if (moved_and_removed(base, accepted, proposed) else moved_and_removed(base, proposed, accepted))
       is some(rule) {
     fail Conflict.moved_and_removed(policy, rule)
@@ -107,7 +132,18 @@ fn both_orders(
 
   rules = interleave(base, accepted, proposed)
   if rules.size > max_rules { fail Conflict.too_many_rules(policy) }
-  (rules, interleave(base, proposed, accepted))
+  other_rules = interleave(base, proposed, accepted)
+  match (arrange(rules, base, accepted, proposed), arrange(other_rules, base, accepted, proposed)) {
+    (some(one), some(other)) => Candidates { rules: one, other_rules: other }
+    else => Candidates { rules, other_rules, is_clash: true }
+  }
+}
+
+// Whether no list of the merge's rules has every order that it has to keep.
+spec fn has_clash(base: [Rule], first: [Rule], second: [Rule]) -> Bool {
+  every rules: List<Rule> {
+    not (combines(rules, base, first, second) and keeps_orders(rules, base, first, second))
+  }
 }
 
 spec fn is_current(current: Book, rewrite: Rewrite) -> Bool {
@@ -412,7 +448,8 @@ fn moved_and_removed(base: [Rule], mover: [Rule], remover: [Rule]) -> Rule? {
   mover.first_where(rule => not unmoved.has(rule) and base.has(rule) and not remover.has(rule))
 }
 
-// Applies both sides' changes to `base`. Where they compete for a place, `first` wins.
+// Applies both sides' changes to `base`. Where they compete for a place, `first` wins. It guesses
+// which rules were moved, so its order is only a preference for `arrange`.
 fn interleave(base: [Rule], first: [Rule], second: [Rule]) -> List<Rule> {
   claim combines(result, base, first, second)
 

@@ -65,7 +65,7 @@ test "`moved_and_removed` comes before `undoes_change`, even if it's in a later 
 test "every disputed address is named, whichever side shut it out" {
   expect merged(
     "a b c +::/64",
-    "+::/64 b c",
+    "+::/65 b c +::/64",
     "+10.0.1.0/25 b c -::1 +::/64",
   ) fails Conflict.undoes_change("p", disputed) and samples.shown(disputed) == "10.0.1.0/25 ::1"
 }
@@ -73,7 +73,11 @@ test "every disputed address is named, whichever side shut it out" {
 test "a block made by reordering is protected, whichever rule was moved" {
   (base, accepted, proposed) = each(
     ("b c a -10.0.1.7", "+10.0.1.0/25 b c a -10.0.1.7", "b c -10.0.1.7 a"),
-    ("b c a +::1 +::2 -10.0.1.7", "a b c +::1 +::2 -10.0.1.7", "b c -10.0.1.7 a +::1 +::2"),
+    (
+      "b c a +::1 +::2 -10.0.1.7",
+      "+10.0.1.0/25 b c a +::1 +::2 -10.0.1.7",
+      "b c -10.0.1.7 a +::1 +::2",
+    ),
     ("b a -10.0.1.7 c +::1", "+10.0.1.0/25 b a -10.0.1.7 c +::1", "b -10.0.1.7 c +::1 a"),
   )
 
@@ -86,21 +90,17 @@ test "an address that the author shuts out by removing its allow isn't blocked" 
 }
 
 test "an address that both sides permit is disputed if either side's rule for it is still there" {
-  base = "+10.0.1.0/25 a b c +::1 -all"
-  (accepted, proposed) = each(
-    ("+10.0.1.0/25 a b -all c +::1", "b c +::1 a -all"),
-    ("b c +::1 a -all", "+10.0.1.0/25 a b -all c +::1"),
-  )
-
+  base = "+10.0.1.0/25 a b"
+  (accepted, proposed) = each(("+10.0.1.0/25 a -all b", "b a"), ("b a", "+10.0.1.0/25 a -all b"))
   expect merged(base, accepted, proposed) fails Conflict.undoes_change("p", disputed)
     and samples.shown(disputed) == "10.0.1.0/24"
 }
 
 test "addresses that are wrongly shut out are named along with those that are wrongly permitted" {
   expect merged(
-    "+::/64 +1::1 a b c +2::2 -all",
-    "+1::1 a b -all c +2::2",
-    "+::7 +1::1 b c +2::2 a -all",
+    "+::/64 +1::1 a b",
+    "+1::1 a -all b",
+    "+::7 +1::1 b a",
   ) fails Conflict.undoes_change("p", disputed) and samples.shown(disputed) == "10.0.1.0/24 ::7"
 }
 
@@ -131,11 +131,11 @@ test "a merge changes the rules that it's asked to, and nothing else" {
 }
 
 test "an include stands for what its policy permits after the edit" {
-  current = book_of(["p: +::1 +::2 -10.0.0.7 a", "a: +10.0.0.7"])
-  reordering = rewrite_of("p", "+::1 +::2 a", "a +::1 +::2")
-  expect merge(current, [reordering]) fails Conflict.undoes_change("p", _)
-  expect merge(current, [reordering, rewrite_of("a", "+10.0.0.7", "")]).rules("p")
-    == rules("a +::1 +::2 -10.0.0.7")
+  current = book_of(["p: +::1 -10.0.0.7 +all", "a: +10.0.0.7"])
+  including = rewrite_of("p", "+::1 +all", "a +::1 +all")
+  expect merge(current, [including]) fails Conflict.undoes_change("p", _)
+  expect merge(current, [including, rewrite_of("a", "+10.0.0.7", "")]).rules("p")
+    == rules("a +::1 -10.0.0.7 +all")
 }
 
 test "a block can still be undone by editing another policy" {
@@ -162,6 +162,39 @@ test "the edit's first disputed policy is named, unless there's another reason t
   expect merge(current, [rewrite_of("r", "+::1", ""), q, p]) fails Conflict.undoes_change("q", _)
   expect merge(current, [p, rewrite_of("r", "", "-::1")]) fails Conflict.order_matters("r", _)
   expect merge(current, [p, rewrite_of("r", "+::1", "r")]) fails books.Flaw.inclusion_loop(_)
+}
+
+test "a new deny goes ahead of an allow or include that the other side moves up" {
+  expect merged("b c +::/64", "+::/64 b c", "b c -::1 +::/64") == rules("-::1 +::/64 b c")
+  expect merged("b c a", "b c -10.0.1.7 a", "a b c") == rules("-10.0.1.7 a b c")
+}
+
+test "it stays ahead of an include that both sides add" {
+  expect merged("", "a", "-::1 a") == rules("-::1 a")
+}
+
+test "orders that no list can keep clash, even if no result is at stake" {
+  (base, accepted, proposed) = each(
+    ("a b c", "b a c", "a c b"),
+    ("b c a +::1 +::2 -10.0.1.7", "a b c +::1 +::2 -10.0.1.7", "b c -10.0.1.7 a +::1 +::2"),
+    ("+10.0.1.0/25 a b c +::1 -all", "+10.0.1.0/25 a b -all c +::1", "b c +::1 a -all"),
+  )
+
+  expect merged(base, accepted, proposed) fails Conflict.moves_clash("p")
+  expect merged(base, proposed, accepted) fails Conflict.moves_clash("p")
+}
+
+test "the edit's first clash is named, unless its rules can't be merged in any order" {
+  current = book_of(["p: +::2 +::1 +::3", "q: +::2 +::1 +::3", "r: +::1 +::2"])
+  (base, proposed) = ("+::1 +::2 +::3", "+::1 +::3 +::2")
+  (p, q) = (rewrite_of("p", base, proposed), rewrite_of("q", base, proposed))
+  expect merge(current, [rewrite_of("r", "", "-::1"), q, p]) fails Conflict.moves_clash("q")
+  expect merge(current, [p, rewrite_of("r", "", "r")]) fails books.Flaw.inclusion_loop(_)
+
+  (moving, filling) =
+    (rewrite_of("r", base, "+::3 +::1 +::2"), rewrite_of("r", "", many("1.1.1", 99)))
+  expect merge(current, [p, moving]) fails Conflict.moved_and_removed("r", _)
+  expect merge(current, [p, filling]) fails Conflict.too_many_rules("r")
 }
 
 fn many(prefix: Str, count: Int) -> Text { List.filled_by(count, i => "+{prefix}.{i}").join(" ") }

@@ -38,3 +38,108 @@ pub proof fn denies_stay_ahead(
   require is_ahead(side, deny, grant), not is_ahead(other, grant, deny)
   claim is_ahead(rules, deny, grant)
 }
+
+// A rule, and its position in each list that has it.
+data Placed { rule: Rule, in_base: Int?, in_first: Int?, in_second: Int? }
+
+// Returns the rules in an order that both sides allow, or none if there isn't one. Where that
+// leaves a choice, it follows `preferred`.
+pub fn arrange(preferred: [Rule], base: [Rule], first: [Rule], second: [Rule]) -> List<Rule>? {
+  proved require every rule in preferred {
+    if base.has(rule) { first.has(rule) and second.has(rule) }
+  }
+
+  claim if result is some(rules) {
+    have_same_rules(rules, preferred) and keeps_orders(rules, base, first, second)
+  }
+
+  claim every rules: List<Rule> {
+    if result is none and have_same_rules(rules, preferred) {
+      not keeps_orders(rules, base, first, second)
+    }
+  }
+
+  var arranged = List<Rule>()
+  var left = preferred.map(rule => locate(rule, base, first, second))
+  while not left.is_empty() {
+    invariant every placed in left { placed == locate(placed.rule, base, first, second) }
+    invariant every rule: Rule {
+      preferred.has(rule) == (arranged.has(rule) or any placed in left { placed.rule == rule })
+    }
+
+    invariant every a in preferred {
+      every b in arranged {
+        if is_required(base, first, second, a, b) { is_ahead(arranged, a, b) }
+      }
+    }
+
+    at = find_next(left) else {
+      prove every rules: List<Rule> {
+        if have_same_rules(rules, preferred) { not keeps_orders(rules, base, first, second) }
+      } by {
+        none_can_lead(rules, left.map(placed => placed.rule), base, first, second)
+      }
+
+      return none
+    }
+
+    arranged.push(left.remove(at).rule)
+  }
+
+  arranged
+}
+
+spec fn have_same_rules(one: [Rule], other: [Rule]) -> Bool {
+  every rule: Rule { one.has(rule) == other.has(rule) }
+}
+
+// If each of some rules has to follow another of them, then whichever comes first is out of order.
+proof fn none_can_lead(rules: [Rule], stuck: [Rule], base: [Rule], first: [Rule], second: [Rule]) {
+  require stuck.size > 0, every rule in stuck { rules.has(rule) }
+  require every b in stuck {
+    any a in stuck { is_required(base, first, second, a, b) }
+  }
+
+  claim not keeps_orders(rules, base, first, second)
+
+  prove rules.has(stuck[0])
+  prove rules.find_where(rule => stuck.has(rule)) is some(at)
+    and every a in stuck { not is_ahead(rules, a, rules[at]) }
+}
+
+fn locate(rule: Rule, base: [Rule], first: [Rule], second: [Rule]) -> Placed {
+  Placed {
+    rule,
+    in_base: base.find(rule),
+    in_first: first.find(rule),
+    in_second: second.find(rule),
+  }
+}
+
+// Finds the first rule that has none of the others to wait for.
+fn find_next(left: [Placed]) -> Int? {
+  claim match result {
+    some(at) => 0 <= at < left.size and every other in left { not other.must_precede(left[at]) }
+    none => every placed in left {
+      any other in left { other.must_precede(placed) }
+    }
+  }
+
+  left.find_where(placed => not left.any(other => other.must_precede(placed)))
+}
+
+fn Placed.must_precede(self, other: Placed) -> Bool {
+  match (order_of(@in_first, other.in_first), order_of(@in_second, other.in_second)) {
+    (:ahead, :ahead) => true
+    (:ahead, :behind) | (:behind, :ahead) => order_of(@in_base, other.in_base) is :behind
+    (:ahead, :absent) | (:absent, :ahead) => @rule is :deny(_) and other.rule is not :deny(_)
+    else => false
+  }
+}
+
+type Order = ahead | behind | absent
+
+fn order_of(position: Int?, other: Int?) -> Order {
+  (some(at), some(other_at)) = (position, other) else return :absent
+  if at < other_at { :ahead } else { :behind }
+}
