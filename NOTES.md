@@ -79,6 +79,8 @@
   a choice, the edit that was accepted first wins. But if that choice changes what the policy permits,
   the later edit gets `order_matters`, with the disputed ranges. That holds even if no domain would
   notice today.
+- Where rules 18 and 19 hold a rule back, the rules after it go ahead in their order if they can. A deny
+  does so only if those rules require it, so a new `deny all` at the end doesn't jump to the top.
 - A rule that one edit moves and the other removes is a conflict too. Where the lists don't show which
   rule moved, as when two swap, it's always a conflict if the removal would take back a result that the
   reordering changed.

@@ -173,6 +173,16 @@ test "it stays ahead of an include that both sides add" {
   expect merged("", "a", "-::1 a") == rules("-::1 a")
 }
 
+test "a new deny doesn't pass what its author put ahead of it, if it needn't" {
+  (base, one, other, both) = each(
+    ("a b", "b a -all", "a -::1 b", "-::1 b a -all"),
+    ("b c a", "b c +10.0.1.7 -10.0.1.0/25 a", "a b c", "+10.0.1.7 -10.0.1.0/25 a b c"),
+    ("b c a", "a -10.0.1.0/25 b c", "b c -::1 a", "-::1 a -10.0.1.0/25 b c"),
+  )
+
+  expect merged(base, one, other) == rules(both) and merged(base, other, one) == rules(both)
+}
+
 test "orders that no list can keep clash, even if no result is at stake" {
   (base, accepted, proposed) = each(
     ("a b c", "b a c", "a c b"),

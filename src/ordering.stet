@@ -1,4 +1,5 @@
 // The order of a merge's rules. A list doesn't show which rule was moved, so this goes by pairs.
+import graph
 import ./policies { Rule }
 
 // Whether `rules` has every order that a merge of the two sides has to keep.
@@ -116,7 +117,8 @@ fn locate(rule: Rule, base: [Rule], first: [Rule], second: [Rule]) -> Placed {
   }
 }
 
-// Finds the first rule that has none of the others to wait for.
+// Finds the first rule that has none of the others to wait for. But a deny doesn't pass a waiting
+// rule unless it has to, since it could shut out what that rule permits.
 fn find_next(left: [Placed]) -> Int? {
   claim match result {
     some(at) => 0 <= at < left.size and every other in left { not other.must_precede(left[at]) }
@@ -125,8 +127,15 @@ fn find_next(left: [Placed]) -> Int? {
     }
   }
 
-  left.find_where(placed => not left.any(other => other.must_precede(placed)))
+  ready = try left.find_where(placed => placed.can_lead(left))
+  if ready == 0 { return ready }
+  awaited = graph.reachable([left[0]], placed => left.filter(other => other.must_precede(placed)))
+  left.find_where(placed => {
+    placed.can_lead(left) and (placed.rule is not :deny(_) or awaited.has(placed))
+  }) else ready
 }
+
+fn Placed.can_lead(self, left: [Placed]) -> Bool { not left.any(other => other.must_precede(self)) }
 
 fn Placed.must_precede(self, other: Placed) -> Bool {
   match (order_of(@in_first, other.in_first), order_of(@in_second, other.in_second)) {
