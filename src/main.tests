@@ -723,6 +723,39 @@ test "two edits that move a rule in opposite directions clash" with scenarios {
   })
 }
 
+test "of two opposite moves at once, one is refused" with scenarios {
+  with_server(() => {
+    People { ann, bo, .. } = set_up_shared("H N X END")
+    wanted = ["N H X END", "H X N END"]
+    sends = [(ann, short_draft(ann, wanted[0])), (bo, short_draft(bo, wanted[1]))]
+    replies =
+      simulate(only: [], () => tasks.map_index(2, i => sends[i].0.post("/edits", sends[i].1)))
+    winner = replies.find_where(reply => reply.status() == 201) else panic("both were refused")
+    expect_moves_clash(replies[1 - winner])
+    expect has_rules(ann, wanted[winner])
+  })
+}
+
+test "a held move that now clashes stays held, even with an override" with scenarios {
+  with_server(() => {
+    People { admin, ann, bo } = set_up_shared("N H X END")
+    protect_host(admin)
+    held = ann.post("/edits", short_draft(ann, "H N X END"))
+    expect held.status() == 202
+    expect bo.post("/edits", short_draft(bo, "N X H END")).status() == 201
+
+    path = "/edits/{held.text_at("id")}"
+    version = admin.get("/policies/a.com").int_at("revision")
+    consent = json.object().put("version", version).put("reason", "compromised")
+    expect_moves_clash(admin.get("{path}/report"))
+    for body in ["\{}", json.object().object("override", consent).finish()] {
+      expect_moves_clash(admin.post("{path}/approve", body))
+    }
+
+    expect has_rules(admin, "N X H END") and admin.get(path).text_at("status") == "held"
+  })
+}
+
 test "moves that fit in one list are all kept" with scenarios {
   (base, first, second, both) = each(
     ("X Y Z N", "Y X Z N", "X Y N Z", "Y X N Z"),
