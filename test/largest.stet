@@ -1,7 +1,7 @@
 // Fills the built server to its limits, makes an edit that cuts off a sender in every domain, and
-// checks that its override survives a kill. Then it has two edits of ten full policies refused, and
-// one held for the records of its ranges, and it changes a DNS name that's in every domain's
-// records. It prints how long each of the heavy requests takes.
+// checks that its override survives a kill. Then it has edits of ten full policies merged and
+// refused, and one held for the records of its ranges, and it changes a DNS name that's in every
+// domain's records. It prints how long each of the heavy requests takes.
 import exec
 import json
 import settings
@@ -105,15 +105,19 @@ fn fill(api: web.Client) {
   _ = call(api, "POST", "/edits", edit_of(api, "s", 0, policy => shared_rules(policy, 0)))
 }
 
-// In ten domains, one edit moves the first include to the top, and another denies all that's
-// included.
+// In ten domains, one edit puts a wide allow at the top, and another denies all that's included.
 fn check_undone_block(api: web.Client) {
   (own, includes) = (domain_rules()[..own_count], domain_rules()[own_count..])
   blocking = edit_of(api, "d", 0, _ => own[1..] + [`{"deny":"all"}`] + includes)
-  _ = timed(api, "POST", "/edits", edit_of(api, "d", 0, _ => includes[..1] + own + includes[1..]))
+  _ = timed(
+    api,
+    "POST",
+    "/edits",
+    edit_of(api, "d", 0, _ => [`{"allow":"1.0.0.0/8"}`] + own[2..] + includes),
+  )
 
   refusal = refused(api, "POST", "/edits", blocking, "undoes_change")
-  verify(refusal.at("disputed").items().count() == 90, "the wrong addresses are disputed")
+  verify(refusal.at("disputed").items().count() == 810, "the wrong addresses are disputed")
 }
 
 // In ten domains, a deny that matches nothing permitted is removed and restored again and again.
@@ -125,6 +129,21 @@ fn check_resent_edit(api: web.Client) {
 
   refusal = refused(api, "POST", "/edits", removing, "taken_back")
   verify(refusal.at("policy").text() == "d10.net", "the wrong policy")
+}
+
+// In ten domains, one edit moves 40 rules down, and another reverses all but the includes. A third
+// moves the includes ahead of rules that those 40 are now behind.
+fn check_reorderings(api: web.Client) {
+  (own, includes) = (domain_rules()[..own_count], domain_rules()[own_count..])
+  reversing = edit_of(api, "d", 20, _ => own.reversed() + includes)
+  clashing = edit_of(api, "d", 20, _ => own[..40] + includes + own[40..])
+  _ = call(api, "POST", "/edits", edit_of(api, "d", 20, _ => own[40..] + own[..40] + includes))
+  _ = timed(api, "POST", "/edits", reversing)
+
+  last = call(api, "GET", "/policies/d29.net").at("rules").item(own_count - 1).at("deny").text()
+  verify(last == "1.0.9.0", "the reversal was lost")
+  refusal = refused(api, "POST", "/edits", clashing, "moves_clash")
+  verify(refusal.at("policy").text() == "d20.net", "the wrong policy")
 }
 
 // Each shared policy gets 100 ranges of over 200 networks each.
@@ -211,6 +230,7 @@ fn main() {
   )
   check_undone_block(api)
   check_resent_edit(api)
+  check_reorderings(api)
   check_widest_ranges(api)
   check_dns_names(api)
   verify(exec.stop(server, :term, 10s) is :exited(0), "the server didn't stop cleanly")
