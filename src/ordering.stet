@@ -128,7 +128,7 @@ fn find_next(left: [Placed]) -> Int? {
   }
 
   ready = try left.find_where(placed => placed.can_lead(left))
-  if ready == 0 { return ready }
+  if ready == 0 or left[ready].must_precede(left[0]) { return ready }
   awaited = graph.reachable([left[0]], placed => left.filter(other => other.must_precede(placed)))
   left.find_where(placed => {
     placed.can_lead(left) and (placed.rule is not :deny(_) or awaited.has(placed))
