@@ -462,6 +462,7 @@ const short_rules: Map<Text, Text> = Map.of_pairs([
   ("H", "-192.0.2.7"),
   ("I", "relays.example.com"),
   ("N", "+192.0.2.0/24"),
+  ("Q", "+192.0.2.0/26"),
   ("X", "+198.51.100.1"),
   ("Y", "+198.51.100.2"),
   ("Z", "+198.51.100.3"),
@@ -506,7 +507,6 @@ test "a merge that would undo either side's block is refused" with scenarios {
   (base, first, second, disputed) = each(
     ("X Y N", "X Y H N", "LOW X Y N", "192.0.2.7"),
     ("X Y N", "LOW X Y N", "X Y H N", "192.0.2.7"),
-    ("N END", "LOW END", "HIGH END", "192.0.2.128/25"),
     ("X Y N H", "LOW X Y N H", "X Y H N", "192.0.2.7"),
   )
 
@@ -517,6 +517,33 @@ test "a merge that would undo either side's block is refused" with scenarios {
     for path in ["/edits", "/previews"] { expect_undoes_change(bo.post(path, late), disputed) }
 
     expect has_rules(bo, first) and bo.get("/edits").int_at("edits.size") == 2
+  })
+}
+
+test "a removal that would leave the range permitted by its replacement is refused" with scenarios {
+  (base, first, second, disputed) = each(
+    ("N", "LOW", "Q", "192.0.2.64/26"),
+    ("N", "LOW", "", "192.0.2.0/25"),
+    ("N", "", "LOW", "192.0.2.0/25"),
+    ("N END", "LOW END", "HIGH END", "192.0.2.0/24"),
+  )
+
+  with_server(() => {
+    People { ann, bo, .. } = set_up_shared(base)
+    late = short_draft(bo, second)
+    expect ann.post("/edits", short_draft(ann, first)).status() == 201
+    for path in ["/edits", "/previews"] { expect_undoes_change(bo.post(path, late), disputed) }
+    expect has_rules(bo, first) and bo.get("/edits").int_at("edits.size") == 2
+  })
+}
+
+test "a removal is merged if the other side kept the rule, or replaced it alike" with scenarios {
+  (first, second) = each(("LOW N END", "END"), ("LOW END", "LOW END"))
+  with_server(() => {
+    People { ann, bo, .. } = set_up_shared("N END")
+    late = short_draft(bo, second)
+    expect ann.post("/edits", short_draft(ann, first)).status() == 201
+    expect bo.post("/edits", late).status() == 201 and has_rules(bo, "LOW END")
   })
 }
 
@@ -654,8 +681,11 @@ test "a chain ends at a new deny if that's what cuts the sender off" with scenar
 }
 
 test "a new allow may land on either side of another edit's new deny" with scenarios {
-  (base, first, second, both) =
-    each(("X", "N X", "X END", "N X END"), ("X END", "H X END", "X N END", "H X N END"))
+  (base, first, second, both) = each(
+    ("X", "N X", "X END", "N X END"),
+    ("X", "N X", "X H", "N X H"),
+    ("X END", "H X END", "X N END", "H X N END"),
+  )
 
   with_server(() => {
     People { ann, bo, .. } = set_up_shared(base)
