@@ -347,6 +347,12 @@ test "whatever revision an edit is based on, it defeats neither side" (seed: u64
             and model_allows(merged, base[slot].filter(rule => proposed.has(rule)), host) {
           expect model_allows(merged, proposed, host)
         }
+
+        if was_permitted and not model_allows(merged, proposed, host) {
+          expect base[slot].first_where(rule => model_allows(merged, [rule], host))
+              is some(deciding)
+            and (proposed.has(deciding) or current[slot].has(deciding))
+        }
       }
 
       for host in all_hosts.filter(host => not model_permits(merged, slot, host)) {

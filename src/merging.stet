@@ -226,9 +226,14 @@ spec fn is_wrongly_permitted(
   is_blocked = not list_permits(merged, rewrite.proposed, address)
     and list_permits(merged, rewrite.base.filter(rule => rewrite.proposed.has(rule)), address)
 
+  // Both sides removed the rule that decided it.
+  is_withdrawn = not list_permits(merged, rewrite.proposed, address)
+    and first_match(merged, rewrite.base, address) is some(deciding)
+    and not (rewrite.proposed.has(deciding) or current.rules(rewrite.policy).has(deciding))
+
   permits(merged, rewrite.policy, address)
     and ((is_shut_out_now and not is_granted)
-      or (was_permitted and (is_newly_denied or is_blocked)))
+      or (was_permitted and (is_newly_denied or is_blocked or is_withdrawn)))
 }
 
 // Whether the merged policy shuts out an address that both sides permit, though it still has a rule
