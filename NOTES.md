@@ -37,6 +37,8 @@
     among the rules that it keeps.
 19. A merge never puts a deny behind an allow or include that it's ahead of on one side, unless the other
     side has it behind.
+20. Where both sides removed a rule, a merge never leaves permitted what the author took away by
+    removing it.
 
 ## Other rules
 **Policies and domains**
@@ -88,6 +90,8 @@
   whichever policies they're in. It names the edit's first policy that has a clash.
 - A deny shuts an address out only if it's the first rule to match it. A deny is new if the base has
   none with the same range, so moving one doesn't make it new.
+- For rule 20, removing a rule takes away only the addresses that it decided in the base. It doesn't
+  cover those that an earlier rule decided, if the current list still has that one.
 - For `taken_back`, it doesn't matter who made the change or reversed it. Rules are the same only if
   they're equal, so an allow of another range is a new change, even if it covers the same addresses.
 - An edit that's refused as `moves_clash`, `undoes_change` or `taken_back` isn't judged for domains'

@@ -175,9 +175,11 @@ policy would permit after the edit. An address is disputed if the merged list pe
 
 - the current list doesn't, and the author didn't grant it. To grant it, the author's list must
   permit it and the base must not;
-- the base permits it, and the author's list shuts it out by a deny that isn't in the base; or
+- the base permits it, and the author's list shuts it out by a deny that isn't in the base;
 - the author's list doesn't, and the base permits it both with and without the rules that the author
-  removed.
+  removed; or
+- the author's list doesn't, the base does, and neither the current list nor the author's still has the
+  rule that decided it in the base. So removing a /24 is refused if another edit has narrowed it to a /25.
 
 An address is also disputed if the current list and the author's both permit it, the merged list
 doesn't, and the merged list still has the rule that decided it in at least one of those two. If each

@@ -248,12 +248,12 @@ spec fn is_wrongly_shut_out(
   list_permits(merged, current.rules(policy), address)
     and list_permits(merged, proposed, address)
     and not permits(merged, policy, address)
-    and (keeps_deciding_rule(merged, policy, current.rules(policy), address)
-      or keeps_deciding_rule(merged, policy, proposed, address))
+    and (is_decided_by(merged, current.rules(policy), merged.rules(policy), address)
+      or is_decided_by(merged, proposed, merged.rules(policy), address))
 }
 
-spec fn keeps_deciding_rule(merged: Book, policy: Str, side: [Rule], address: Address) -> Bool {
-  first_match(merged, side, address) is some(rule) and merged.rules(policy).has(rule)
+spec fn is_decided_by(merged: Book, rules: [Rule], kept: [Rule], address: Address) -> Bool {
+  first_match(merged, rules, address) is some(rule) and kept.has(rule)
 }
 
 // If the author removes no rule, all that they shut out is shut out, whatever the other side did.
@@ -303,7 +303,10 @@ fn wrongly_permitted(current: Book, edit merged: Expander, rewrite: Rewrite) -> 
   lifted = proposed.map(rule => lift_if_new(rule, base))
   newly_denied = merged.permitted_by(lifted).without(wanted)
   blocked = merged.permitted_by(base.filter(rule => proposed.has(rule))).without(wanted)
-  reopened.union(permitted.intersection(was).intersection(newly_denied.union(blocked)))
+  unwanted = permitted.intersection(was).without(wanted)
+  withdrawn =
+    unwanted.without(decided_by(edit merged, base, current.rules(policy) + proposed, unwanted))
+  reopened.union(unwanted.intersection(newly_denied.union(blocked))).union(withdrawn)
 }
 
 fn lift_if_new(rule: Rule, base: [Rule]) -> Rule {
@@ -320,40 +323,34 @@ fn wrongly_shut_out(current: Book, edit merged: Expander, rewrite: Rewrite) -> A
   accepted = current.rules(policy)
   agreed = merged.permitted_by(accepted).intersection(merged.permitted_by(proposed))
   lost = agreed.without(merged.permitted(policy))
-  by_accepted = decided_by_kept_rules(edit merged, policy, accepted, lost)
-  by_accepted.union(decided_by_kept_rules(edit merged, policy, proposed, lost))
+  kept = copy merged.book.rules(policy)
+  by_accepted = decided_by(edit merged, accepted, kept, lost)
+  by_accepted.union(decided_by(edit merged, proposed, kept, lost))
 }
 
-// Returns the addresses in `among` that the side decides by a rule which the merged policy still
-// has.
-fn decided_by_kept_rules(
-  edit merged: Expander,
-  policy: Str,
-  side: [Rule],
-  among: AddressSet,
-) -> AddressSet {
+// Returns the addresses in `among` whose first match in `rules` is one of `kept`.
+fn decided_by(edit merged: Expander, rules: [Rule], kept: [Rule], among: AddressSet) -> AddressSet {
   claim identical(merged.book, old merged.book)
   claim every address: Address {
-    result.has(address)
-      == (among.has(address) and keeps_deciding_rule(merged.book, policy, side, address))
+    result.has(address) == (among.has(address) and is_decided_by(merged.book, rules, kept, address))
   }
 
   var found = AddressSet(), undecided = copy among
-  for at, rule in side {
+  for at, rule in rules {
     invariant every address: Address {
       if undecided.has(address) {
-        first_match(merged.book, side, address) == first_match(merged.book, side[at..], address)
+        first_match(merged.book, rules, address) == first_match(merged.book, rules[at..], address)
           and among.has(address)
           and not found.has(address)
       } else {
         found.has(address)
-          == (among.has(address) and keeps_deciding_rule(merged.book, policy, side, address))
+          == (among.has(address) and is_decided_by(merged.book, rules, kept, address))
       }
     }
 
     if undecided.first() is none { break }
     matched = merged.matched_by(rule)
-    if merged.book.rules(policy).has(rule) { found = found.union(undecided.intersection(matched)) }
+    if kept.has(rule) { found = found.union(undecided.intersection(matched)) }
     undecided = undecided.without(matched)
   }
 

@@ -89,6 +89,14 @@ test "an address that the author shuts out by removing its allow isn't blocked" 
   expect merged("b a c -all", "+10.0.1.7 b a c -all", "b -all c") == rules("+10.0.1.7 b -all c")
 }
 
+test "an address is disputed if both sides removed what decided it, even an include" {
+  expect merged("a b", "+10.0.1.7 b", "b") fails Conflict.undoes_change("p", disputed)
+    and samples.shown(disputed) == "10.0.1.7"
+
+  // Here they both remove the include, but it isn't what decided the address.
+  expect merged("+10.0.1.0/25 a", "+10.0.1.0/25 +10.0.1.7", "") == rules("+10.0.1.7")
+}
+
 test "an address that both sides permit is disputed if either side's rule for it is still there" {
   base = "+10.0.1.0/25 a b"
   (accepted, proposed) = each(("+10.0.1.0/25 a -all b", "b a"), ("b a", "+10.0.1.0/25 a -all b"))
@@ -169,7 +177,7 @@ test "a new deny goes ahead of an allow or include that the other side moves up"
   expect merged("b c a", "b c -10.0.1.7 a", "a b c") == rules("-10.0.1.7 a b c")
 }
 
-test "it stays ahead of an include that both sides add" {
+test "a deny stays ahead of an include that both sides add" {
   expect merged("", "a", "-::1 a") == rules("-::1 a")
 }
 
