@@ -42,6 +42,42 @@ test "only an administrator puts someone in a team" with scenarios {
   })
 }
 
+fn send_login(path: Str, name: Str) -> Reply {
+  anonymous()
+    .post(path, json.object().put("name", name).put("password", "a long password").finish())
+}
+
+test "nobody joins under a name that would mislead an administrator" with scenarios {
+  name = each("r\u{43e}\u{43e}t", "\u{ff52}oot", "ann@example.com", "Ann Lee")
+  with_server(() => {
+    refused = send_login("/join", name)
+    expect refused.status() == 400 and refused.text_at("error") == "bad_name"
+    expect refused.text_at("message").contains("ASCII letters, digits")
+    expect send_login("/login", name).status() == 401
+  })
+}
+
+test "a name may have capitals, digits and some punctuation" with scenarios {
+  with_server(() => {
+    expect send_login("/join", "Ann.Lee-2_x").status() == 200
+    expect log_in("root").put("/teams/red/members/Ann.Lee-2_x", "").status() == 204
+    expect send_login("/join", "ROOT").status() == 409
+    for name in ["", ".", "..", "a".repeat(65)] {
+      expect send_login("/join", name).text_at("error") == "bad_name"
+    }
+  })
+}
+
+test "ADMIN_NAME and a stored account may have any spelling" with scenarios {
+  scenarios.run(main, settings: ["ADMIN_NAME=zoë", "ADMIN_PASSWORD=a long password"], () => {
+    scenarios.start(["ADMIN_NAME=root", "ADMIN_PASSWORD=root password"])
+    expect send_login("/login", "zoë").status() == 200
+    admin = log_in("root")
+    expect admin.put("/teams/red/members/zo%C3%AB", "").status() == 204
+    expect admin.delete("/teams/red/members/zo%C3%AB").status() == 204
+  })
+}
+
 test "someone who is in no team sees nothing" with scenarios {
   with_server(() => {
     admin = log_in("root")
