@@ -68,6 +68,25 @@ test "a name may have capitals, digits and some punctuation" with scenarios {
   })
 }
 
+const name_chars = "ABCDEFGHIJKLMNOPQRSTUVWXYZabcdefghijklmnopqrstuvwxyz0123456789._-"
+
+test "a name is accepted just if its characters are allowed, and can then be put in a team" (
+  drawn: [Char; 8],
+) with scenarios {
+  with_server(() => {
+    admin = log_in("root")
+    for number, char in List.filled_by(128, code => Char(u8(code))) + drawn {
+      name = ["{char}n{number}n", "n{number}n{char}n", "n{number}n{char}"][number % 3]
+      joined = send_login("/join", name)
+      if name_chars.char_list().has(char) {
+        expect joined.status() == 200 and admin.put("/teams/red/members/{name}", "").status() == 204
+      } else {
+        expect joined.status() == 400 and joined.text_at("error") == "bad_name"
+      }
+    }
+  })
+}
+
 test "ADMIN_NAME and a stored account may have any spelling" with scenarios {
   scenarios.run(main, settings: ["ADMIN_NAME=zoë", "ADMIN_PASSWORD=a long password"], () => {
     scenarios.start(["ADMIN_NAME=root", "ADMIN_PASSWORD=root password"])
