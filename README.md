@@ -103,6 +103,16 @@ Send each edit with an `idempotency-key` header of its own, and the same one if 
 within a day then gets the first reply, or 409 `already_done` if that was very large. Without the key,
 a retry is a new edit, and is merged like any other.
 
+### Account names
+
+`POST /join` takes a name of ASCII letters, digits, `.`, `_` and `-`. Any other gets 400 `bad_name`, as
+do `.`, `..`, an empty name and one of over 64 characters. Accounts that are already stored, and
+`ADMIN_NAME`, needn't keep to those characters. A stored account named by an email address can't be put
+in a team, so its holder has to join under a new name.
+
+Anyone can join, and names such as `r00t` remain possible. So an administrator should confirm a name with
+its holder before putting it in a team.
+
 ## Records and lookups
 
 A domain's own records come first, and then those of each policy that it reaches, by the policy's own

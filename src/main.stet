@@ -22,6 +22,8 @@
 //   was ahead of. Those same claims include `keeps_orders`, from ordering.stet.
 // - An old edit repeats an addition or removal that has since been reversed. The claims in
 //   edits.stet rule that out, from every revision since its base.
+// - Someone joins under a look-alike name in another script. `join` takes only ASCII letters,
+//   digits and three marks.
 // - Someone edits another team's policy. `State.rules` proves that no route allows it.
 // - Rules change with no accepted edit, or the history is rewritten. `State.rules` covers those
 //   too.
