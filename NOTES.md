@@ -1,11 +1,7 @@
 # Notes
 
 ## Open questions about the spec
-1. **Should a DNS name be refused if it would push a domain over its lookup limit?** Names take up
-   room in records, so setting, replacing or removing one can add a redirect. The ticket lists no such
-   refusal, but rule 2 outranks it. So that request gets 409 `over_limit`, after every other refusal,
-   and the administrator first raises the limit or shortens a policy. The alternative is to save it, and
-   leave those domains without their records.
+None.
 
 ## What must always hold
 1. No accepted edit makes a policy include itself, however long the way round.

@@ -162,6 +162,28 @@ first of these:
   longer name leaves less room in the policy's records and in those that include it, so it can cost a
   redirect. That goes for removing a short DNS name too. Raise those limits or shorten a policy first.
 
+## The order of merged rules
+
+A merge has two sides, which are a policy's current list and the author's. Lists don't show which rule
+moved, so it goes by pairs. For any two rules that the merge keeps:
+
+- If both sides have them in the same order, they stay in it.
+- If the base has both, and either side reversed them, they're reversed.
+- If only one side has both, and there one is a deny ahead of an allow or include, that deny stays ahead.
+
+So a new deny can land earlier than its author put it, and a new allow or include later. If one edit
+adds a deny just ahead of an allow, and another moves that allow to the top, the deny goes above it.
+
+Where that leaves a choice, the edit that was accepted first wins, and the later one gets 409
+`order_matters` if the choice changes what the policy permits. If no list satisfies all three, the edit
+gets this 409, even if no address's result is at stake:
+
+    {"error":"moves_clash","message":"…","policy":"relays"}
+
+It comes ahead of `order_matters`, `undoes_change` and `taken_back`. Nothing is saved or held. A preview,
+and a held edit's report and approval, get the same 409, and no override lifts it. An edit of the
+current revisions never gets it, so read the policy again and send a new one.
+
 ## When a change has been taken back
 
 An edit is refused if it adds or removes a rule, compared with its base, and a later revision made that
@@ -225,6 +247,9 @@ one that's included ahead of the deny.
   either side added or both kept, and no other. No other policy changes, and no team, limit,
   protected sender or DNS name.
 - That merge is saved whole or not at all, and it's the one that a preview of the same version shows.
+- Any two rules that it keeps are in the order that the three conditions above require. So a deny that's
+  ahead of an allow or include on one side stays ahead, unless the other side has it behind.
+- A merge finds a clash only in a policy where no list of its rules meets those conditions.
 - A merge that has a disputed address, as defined above, is refused. That check refuses no other merge,
   and gives the first such policy with exactly its disputed addresses.
 - If an author removes no rule, an address that their base permits and their list shuts out is shut
@@ -236,10 +261,6 @@ one that's included ahead of the deny.
 - An edit of the current revisions gets just its author's lists, and never a conflict, `undoes_change`
   or `taken_back`. The check for loops, unknown policies and the cap of 30 lookups passes any policies
   that have none of those faults, and a loop that it shows is really there.
-
-These cover which rules a merge keeps, and what it permits when it's saved. They don't cover the order
-of the rules, even one that both sides agree on. So a deny can end up behind an include, and fail to
-block its address once the included policy permits it. REVIEWS.md has an example.
 
 **Reports**, up to where they're written as JSON.
 - A domain's expanded ranges are exactly the addresses that its rules permit, read one by one.
@@ -294,7 +315,8 @@ nothing of a call that panics, which fails its request and saves nothing.
 - What a route passes to those functions, and what it stores and sends: that an edit is stored as
   it was sent, the version in an override and in the reply to an edit or an approval, which versions
   an accepted edit's report compares, and that changing one setting keeps the others.
-- The order of merged rules, which has a known bug, and when else an edit of an older revision is a conflict.
+- The order of merged rules where the three conditions leave a choice, that a clash is sent as
+  `moves_clash`, and when else an edit of an older revision is a conflict.
 - Which refusal comes first, if an edit has several.
 - That a chain is found at all, that it's for the lowest lost address or the largest increase, that
   it ends in the first policy on its way that has such a deny, and which rule it takes on a tie.
@@ -307,6 +329,7 @@ nothing of a call that panics, which fails its request and saves nothing.
 - Which DNS names are refused and why, and that the one that's saved is the one that was sent.
 - That a held edit can't outlast its author's right to make it, and that someone in no team learns
   nothing about policies or edits, even from a refusal.
+- Which names can join.
 - Reading and printing addresses, and recovery from crashes.
 
 The tests include a model that tries one address at a time, models of holds, overrides and names that
