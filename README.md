@@ -60,12 +60,13 @@ They are:
 ### When memory is full
 
 Team members are trusted, so there's no quota of edits. Every edit stays in memory for good, even a
-rejected one, and so does every revision of a policy. A limit of 512 MB holds about 4,000 of the largest
+rejected one, and so does every revision of a policy. A limit of 512 MB holds about 1,500 of the largest
 edits. The limit is `STET_MEMORY`, or else the container's or the machine's memory.
 
 Once three quarters of it is in use, a write that adds data gets 507 and saves nothing, and the log
 warns that memory is nearly full. Even an administrator's edit can be refused. Nothing that was saved is
-lost, and reads, previews, signing in and removing someone from a team still work.
+lost, and reads, previews, signing in and removing someone from a team still work, though a large
+preview or report can get 503.
 
 Nothing deletes edits, so a restart alone doesn't help. The operator restarts the server on the same
 `DATA` with a higher limit, as in `STET_MEMORY=2G`, on a larger machine if need be. Authors then send
@@ -100,8 +101,8 @@ older build saved domains that are far over their limits. An edit of an old revi
 later one, at about 15 ms for 1,000 revisions of a full policy.
 
 Send each edit with an `idempotency-key` header of its own, and the same one if you retry. A retry
-within a day then gets the first reply, or 409 `already_done` if that was very large. Without the key,
-a retry is a new edit, and is merged like any other.
+within a day then gets the first reply, or 409 `already_done` if that was very large. Once half of memory
+is in use, a few KB can be too large. Without the key, a retry is a new edit, and is merged like any other.
 
 ### Account names
 
