@@ -103,7 +103,6 @@ proof fn none_can_lead(rules: [Rule], stuck: [Rule], base: [Rule], first: [Rule]
 
   claim not keeps_orders(rules, base, first, second)
 
-  prove rules.has(stuck[0])
   prove rules.find_where(rule => stuck.has(rule)) is some(at)
     and every a in stuck { not is_ahead(rules, a, rules[at]) }
 }
