@@ -32,6 +32,16 @@ fn add_policy(admin: TestClient, name: Str, teams: [Str]) {
   expect admin.put("/policies/{name}", json.object().put("teams", teams).finish()).status() == 201
 }
 
+fn expect_conflict(reply: Reply, code: Str, policy: Str? = none) {
+  expect reply.status() == 409 and reply.text_at("error") == code
+  if policy is some(name) { expect reply.text_at("policy") == name }
+}
+
+// Sends two requests at the same time. The scene runs again for other orders of the server's tasks.
+fn at_once(one: concurrent fn() -> Reply, other: concurrent fn() -> Reply) -> List<Reply> {
+  simulate(only: [], () => tasks.map_index(2, i => if i == 0 { one() } else { other() }))
+}
+
 test "only an administrator puts someone in a team" with scenarios {
   with_server(() => {
     (admin, ann) = (log_in("root"), sign_up("ann"))
@@ -293,9 +303,8 @@ test "of two edits at once that are each harmless alone, one is held" with scena
 
   with_server(() => {
     People { ann, bo, .. } = set_up()
-    sends = [(ann, draft(ann, [lines[0]])), (bo, draft(bo, [lines[1]]))]
-    replies =
-      simulate(only: [], () => tasks.map_index(2, i => sends[i].0.post("/edits", sends[i].1)))
+    (anns, bos) = (draft(ann, [lines[0]]), draft(bo, [lines[1]]))
+    replies = at_once(() => ann.post("/edits", anns), () => bo.post("/edits", bos))
     expect replies.map(reply => reply.status()).sorted() == [201, 202]
     expect replies.count(reply => reply.json_at(reason) == `["a.com"]`) == 1
 
@@ -344,12 +353,15 @@ test "an edit's report is the same beforehand, in its reply and long afterward" 
   })
 }
 
-// The body of an approval that overrides what the edit's report shows now.
-fn overriding(admin: TestClient, path: Str) -> Text {
-  consent = json.object()
-    .put("version", admin.get("{path}/report").int_at("version"))
-    .put("reason", "retired")
+// The body of an approval that overrides the report with this version.
+fn override_of(version: Int, reason: Str = "retired") -> Text {
+  consent = json.object().put("version", version).put("reason", reason)
   json.object().object("override", consent).finish()
+}
+
+// The same, for what the edit's report shows now.
+fn overriding(admin: TestClient, path: Str) -> Text {
+  override_of(admin.get("{path}/report").int_at("version"))
 }
 
 test "only an administrator's override cuts off a protected sender" with scenarios {
@@ -501,11 +513,13 @@ test "an approval and a withdrawal at once don't both succeed" with scenarios {
   with_server(() => {
     people = set_up()
     (path, admin) = (hold_cut_off(people), people.admin)
-    sends = [(admin, "{path}/approve", overriding(admin, path)), (people.ann, "{path}/reject", "")]
-    statuses = simulate(
-      only: [],
-      () => tasks.map_index(2, i => sends[i].0.post(sends[i].1, sends[i].2).status()),
+    consent = overriding(admin, path)
+    replies = at_once(
+      () => admin.post("{path}/approve", consent),
+      () => people.ann.post("{path}/reject", ""),
     )
+
+    statuses = replies.map(reply => reply.status())
     expect statuses == [200, 409] or statuses == [409, 204]
     expect permitted(admin)
       == if statuses[0] == 200 { `["10.0.1.0/24"]` } else { `["10.0.0.0/24"]` }
@@ -534,6 +548,10 @@ fn short_draft(reader: TestClient, short: Str) -> Text {
   draft(reader, ["a.com: {in_full(short)}"])
 }
 
+fn submit_short(author: TestClient, short: Str) -> Reply {
+  author.post("/edits", short_draft(author, short))
+}
+
 fn has_rules(reader: TestClient, short: Str) -> Bool {
   reader.get("/policies/a.com").json_at("rules") == json.encode(rules(in_full(short)))
 }
@@ -544,7 +562,7 @@ fn set_up_shared(base: Str) -> People {
   (ann, bo) = (join_team(admin, "ann", "red"), join_team(admin, "bo", "red"))
   for name in ["a.com", relays] { add_policy(admin, name, ["red"]) }
   expect admin.put("/domains/a.com", "\{}").status() == 201
-  expect admin.post("/edits", short_draft(admin, base)).status() == 201
+  expect submit_short(admin, base).status() == 201
   People { admin, ann, bo }
 }
 
@@ -552,31 +570,62 @@ fn protect_host(admin: TestClient) {
   expect admin.put("/domains/a.com/protected/host", `{"range":"192.0.2.7"}`).status() == 200
 }
 
+// Bo drafts `proposed`, Ann has `accepted` saved, and then Bo sends his draft. Returns his reply,
+// having checked that a preview foretold it.
+fn send_late(people: People, accepted: Str, proposed: Str) -> Reply {
+  People { ann, bo, .. } = people
+  late = short_draft(bo, proposed)
+  expect submit_short(ann, accepted).status() == 201
+  (previewed, reply) = (bo.post("/previews", late), bo.post("/edits", late))
+  if reply.status() == 409 {
+    expect previewed.status() == 409 and previewed.body == reply.body
+  } else {
+    expect previewed.body == reply.json_at("report")
+  }
+
+  reply
+}
+
+fn expect_merged(people: People, accepted: Str, proposed: Str, both: Str) {
+  expect send_late(people, accepted, proposed).status() == 201 and has_rules(people.bo, both)
+}
+
+// Returns the reply to Bo's late edit, having checked that it was neither applied nor held.
+fn refusal_of(people: People, accepted: Str, proposed: Str) -> Reply {
+  reply = send_late(people, accepted, proposed)
+  expect has_rules(people.bo, accepted) and people.bo.get("/edits").int_at("edits.size") == 2
+  reply
+}
+
+// Ann and Bo send their lists at once, and one of those is saved. Returns the other's reply.
+fn loser_of(people: People, anns: Str, bos: Str) -> Reply {
+  People { ann, bo, .. } = people
+  drafts = (short_draft(ann, anns), short_draft(bo, bos))
+  replies = at_once(() => ann.post("/edits", drafts.0), () => bo.post("/edits", drafts.1))
+  winner = replies.find_where(reply => reply.status() == 201) else panic("both were refused")
+  expect has_rules(ann, [anns, bos][winner])
+  replies[1 - winner]
+}
+
 fn expect_undoes_change(reply: Reply, disputed: Str) {
-  expect reply.status() == 409
-  expect reply.text_at("error") == "undoes_change" and reply.text_at("policy") == "a.com"
+  expect_conflict(reply, "undoes_change", "a.com")
   expect reply.json_at("disputed") == json.encode([disputed])
 }
 
 test "a merge that would undo either side's block is refused" with scenarios {
-  (base, first, second, disputed) = each(
+  (base, accepted, proposed, disputed) = each(
     ("X Y N", "X Y H N", "LOW X Y N", "192.0.2.7"),
     ("X Y N", "LOW X Y N", "X Y H N", "192.0.2.7"),
     ("X Y N H", "LOW X Y N H", "X Y H N", "192.0.2.7"),
   )
 
   with_server(() => {
-    People { ann, bo, .. } = set_up_shared(base)
-    late = short_draft(bo, second)
-    expect ann.post("/edits", short_draft(ann, first)).status() == 201
-    for path in ["/edits", "/previews"] { expect_undoes_change(bo.post(path, late), disputed) }
-
-    expect has_rules(bo, first) and bo.get("/edits").int_at("edits.size") == 2
+    expect_undoes_change(refusal_of(set_up_shared(base), accepted, proposed), disputed)
   })
 }
 
 test "a removal that would leave the range permitted by its replacement is refused" with scenarios {
-  (base, first, second, disputed) = each(
+  (base, accepted, proposed, disputed) = each(
     ("N", "LOW", "Q", "192.0.2.64/26"),
     ("N", "LOW", "", "192.0.2.0/25"),
     ("N", "", "LOW", "192.0.2.0/25"),
@@ -584,68 +633,42 @@ test "a removal that would leave the range permitted by its replacement is refus
   )
 
   with_server(() => {
-    People { ann, bo, .. } = set_up_shared(base)
-    late = short_draft(bo, second)
-    expect ann.post("/edits", short_draft(ann, first)).status() == 201
-    for path in ["/edits", "/previews"] { expect_undoes_change(bo.post(path, late), disputed) }
-    expect has_rules(bo, first) and bo.get("/edits").int_at("edits.size") == 2
+    expect_undoes_change(refusal_of(set_up_shared(base), accepted, proposed), disputed)
   })
 }
 
 test "a removal is merged if the other side kept the rule, or replaced it alike" with scenarios {
-  (first, second) = each(("LOW N END", "END"), ("LOW END", "LOW END"))
-  with_server(() => {
-    People { ann, bo, .. } = set_up_shared("N END")
-    late = short_draft(bo, second)
-    expect ann.post("/edits", short_draft(ann, first)).status() == 201
-    expect bo.post("/edits", late).status() == 201 and has_rules(bo, "LOW END")
-  })
+  (accepted, proposed) = each(("LOW N END", "END"), ("LOW END", "LOW END"))
+  with_server(() => expect_merged(set_up_shared("N END"), accepted, proposed, "LOW END"))
 }
 
 test "of a block and an allow at once that would undo it, one is refused" with scenarios {
   with_server(() => {
-    People { ann, bo, .. } = set_up_shared("X Y N")
-    wanted = ["X Y H N", "LOW X Y N"]
-    sends = [(ann, short_draft(ann, wanted[0])), (bo, short_draft(bo, wanted[1]))]
-    replies =
-      simulate(only: [], () => tasks.map_index(2, i => sends[i].0.post("/edits", sends[i].1)))
-    winner = replies.find_where(reply => reply.status() == 201) else panic("both were refused")
-    expect_undoes_change(replies[1 - winner], "192.0.2.7")
-    expect has_rules(ann, wanted[winner])
+    expect_undoes_change(loser_of(set_up_shared("X Y N"), "X Y H N", "LOW X Y N"), "192.0.2.7")
   })
 }
 
 test "a block made by moving a deny up is refused if another edit has removed the deny"
     with scenarios {
   with_server(() => {
-    People { ann, bo, .. } = set_up_shared("N H")
-    blocking = short_draft(ann, "H N")
-    expect bo.post("/edits", short_draft(bo, "N")).status() == 201
-    for path in ["/edits", "/previews"] {
-      refused = ann.post(path, blocking)
-      expect refused.status() == 409 and refused.text_at("error") == "moved_and_removed"
-      expect refused.json_at("rule") == `{"deny":"192.0.2.7"}`
-    }
-
-    expect has_rules(ann, "N")
+    refused = refusal_of(set_up_shared("N H"), "N", "H N")
+    expect_conflict(refused, "moved_and_removed")
+    expect refused.json_at("rule") == `{"deny":"192.0.2.7"}`
   })
 }
 
 test "an author who has read a block can lift it" with scenarios {
   with_server(() => {
     People { ann, bo, .. } = set_up_shared("X Y N")
-    expect ann.post("/edits", short_draft(ann, "X Y H N")).status() == 201
-    reply = bo.post("/edits", short_draft(bo, "N X Y H"))
+    expect submit_short(ann, "X Y H N").status() == 201
+    reply = submit_short(bo, "N X Y H")
     expect reply.status() == 201 and reply.json_at("report.domains.0.gained") == `["192.0.2.7"]`
   })
 }
 
 test "a grant of other addresses is merged with a block" with scenarios {
   with_server(() => {
-    People { ann, bo, .. } = set_up_shared("X Y N")
-    late = short_draft(bo, "FAR X Y N")
-    expect ann.post("/edits", short_draft(ann, "X Y H N")).status() == 201
-    reply = bo.post("/edits", late)
+    reply = send_late(set_up_shared("X Y N"), "X Y H N", "FAR X Y N")
     expect reply.status() == 201 and reply.json_at("report.domains.0.lost") == "[]"
     expect reply.json_at("report.domains.0.gained") == `["203.0.113.0/24"]`
   })
@@ -655,9 +678,9 @@ test "removing an allow isn't a block, so another edit's allow may outlast it" w
   with_server(() => {
     People { admin, ann, bo } = set_up_shared("N END")
     protect_host(admin)
-    held = ann.post("/edits", short_draft(ann, "END"))
+    held = submit_short(ann, "END")
     expect held.status() == 202
-    expect bo.post("/edits", short_draft(bo, "LOW N END")).status() == 201
+    expect submit_short(bo, "LOW N END").status() == 201
 
     reply = admin.post("/edits/{held.text_at("id")}/approve", "\{}")
     expect reply.status() == 200 and reply.json_at("report.domains.0.lost") == `["192.0.2.128/25"]`
@@ -670,16 +693,15 @@ test "a held block that would no longer block stays held, even with an override"
   with_server(() => {
     People { admin, ann, bo } = set_up_shared(base)
     protect_host(admin)
-    held = ann.post("/edits", short_draft(ann, "X Y H N"))
+    held = submit_short(ann, "X Y H N")
     expect held.status() == 202
-    accepted = bo.post("/edits", short_draft(bo, meanwhile))
+    accepted = submit_short(bo, meanwhile)
     expect accepted.status() == 201
 
     path = "/edits/{held.text_at("id")}"
     version = admin.get("/edits/{accepted.text_at("id")}").int_at("accepted_as_version")
-    consent = json.object().put("version", version).put("reason", "compromised")
     expect_undoes_change(admin.get("{path}/report"), "192.0.2.7")
-    for body in ["\{}", json.object().object("override", consent).finish()] {
+    for body in ["\{}", override_of(version)] {
       expect_undoes_change(admin.post("{path}/approve", body), "192.0.2.7")
     }
 
@@ -691,15 +713,9 @@ test "a held block that would no longer block stays held, even with an override"
 test "a merge that would shut out what both sides permit is refused, and not held" with scenarios {
   is_protected = each(false, true)
   with_server(() => {
-    People { admin, ann, bo } = set_up_shared("N X Y Z")
-    if is_protected { protect_host(admin) }
-    late = short_draft(bo, "X Y Z N")
-    expect ann.post("/edits", short_draft(ann, "N X END Y Z")).status() == 201
-    for path in ["/edits", "/previews"] {
-      expect_undoes_change(bo.post(path, late), "192.0.2.0/24")
-    }
-
-    expect has_rules(bo, "N X END Y Z") and bo.get("/edits").int_at("edits.size") == 2
+    people = set_up_shared("N X Y Z")
+    if is_protected { protect_host(people.admin) }
+    expect_undoes_change(refusal_of(people, "N X END Y Z", "X Y Z N"), "192.0.2.0/24")
   })
 }
 
@@ -713,11 +729,9 @@ fn expect_held_for(reply: Reply, short: Str, cause: Str) {
 
 test "if each side removes the allow that the other relied on, the loss is held" with scenarios {
   with_server(() => {
-    People { admin, ann, bo } = set_up_shared("LOW N END")
-    protect_host(admin)
-    late = short_draft(bo, "LOW END")
-    expect ann.post("/edits", short_draft(ann, "N END")).status() == 201
-    expect_held_for(bo.post("/edits", late), "N", "rule_removed")
+    people = set_up_shared("LOW N END")
+    protect_host(people.admin)
+    expect_held_for(send_late(people, "N END", "LOW END"), "N", "rule_removed")
   })
 }
 
@@ -731,23 +745,18 @@ test "a chain ends at a new deny if that's what cuts the sender off" with scenar
   with_server(() => {
     People { admin, ann, .. } = set_up_shared("N END")
     protect_host(admin)
-    expect_held_for(ann.post("/edits", short_draft(ann, sent)), blamed, cause)
+    expect_held_for(submit_short(ann, sent), blamed, cause)
   })
 }
 
 test "a new allow may land on either side of another edit's new deny" with scenarios {
-  (base, first, second, both) = each(
+  (base, accepted, proposed, both) = each(
     ("X", "N X", "X END", "N X END"),
     ("X", "N X", "X H", "N X H"),
     ("X END", "H X END", "X N END", "H X N END"),
   )
 
-  with_server(() => {
-    People { ann, bo, .. } = set_up_shared(base)
-    late = short_draft(bo, second)
-    expect ann.post("/edits", short_draft(ann, first)).status() == 201
-    expect bo.post("/edits", late).status() == 201 and has_rules(bo, both)
-  })
+  with_server(() => expect_merged(set_up_shared(base), accepted, proposed, both))
 }
 
 fn fill_relays(author: TestClient) {
@@ -761,14 +770,12 @@ fn denies_host(reader: TestClient) -> Bool {
 test "a deny that both sides put ahead of an include stays there" with scenarios {
   starts_filled = each(false, true)
   with_server(() => {
-    People { ann, bo, .. } = set_up_shared("I X H END")
-    if starts_filled { fill_relays(ann) }
-    late = short_draft(bo, "H I X END")
-    expect ann.post("/edits", short_draft(ann, "H I END")).status() == 201
-    expect bo.post("/edits", late).status() == 201 and has_rules(bo, "H I END")
+    people = set_up_shared("I X H END")
+    if starts_filled { fill_relays(people.ann) }
+    expect_merged(people, "H I END", "H I X END", "H I END")
 
-    fill_relays(ann)
-    expect denies_host(ann)
+    fill_relays(people.ann)
+    expect denies_host(people.ann)
   })
 }
 
@@ -777,18 +784,15 @@ test "a resent edit doesn't reverse the order that it made" with scenarios {
     People { ann, bo, .. } = set_up_shared("I X H END")
     moving = short_draft(bo, "H I X END")
     expect bo.post("/edits", moving).status() == 201
-    expect ann.post("/edits", short_draft(ann, "H I END")).status() == 201
+    expect submit_short(ann, "H I END").status() == 201
     expect bo.post("/edits", moving).status() == 201 and has_rules(bo, "H I END")
   })
 }
 
-fn expect_moves_clash(reply: Reply) {
-  expect reply.status() == 409
-  expect reply.text_at("error") == "moves_clash" and reply.text_at("policy") == "a.com"
-}
+fn expect_moves_clash(reply: Reply) { expect_conflict(reply, "moves_clash", "a.com") }
 
 test "two edits that move a rule in opposite directions clash" with scenarios {
-  (base, first, second) = each(
+  (base, accepted, proposed) = each(
     ("H N X END", "N H X END", "H X N END"),
     ("H N X END", "H X N END", "N H X END"),
     ("I H X END", "H I X END", "I X H END"),
@@ -797,27 +801,17 @@ test "two edits that move a rule in opposite directions clash" with scenarios {
   )
 
   with_server(() => {
-    People { ann, bo, .. } = set_up_shared(base)
-    late = short_draft(bo, second)
-    expect ann.post("/edits", short_draft(ann, first)).status() == 201
-    for path in ["/edits", "/previews"] { expect_moves_clash(bo.post(path, late)) }
-    expect has_rules(bo, first) and bo.get("/edits").int_at("edits.size") == 2
+    people = set_up_shared(base)
+    expect_moves_clash(refusal_of(people, accepted, proposed))
 
     // Having read Ann's list, Bo can still have his own.
-    expect bo.post("/edits", short_draft(bo, second)).status() == 201 and has_rules(bo, second)
+    expect submit_short(people.bo, proposed).status() == 201 and has_rules(people.bo, proposed)
   })
 }
 
 test "of two opposite moves at once, one is refused" with scenarios {
   with_server(() => {
-    People { ann, bo, .. } = set_up_shared("H N X END")
-    wanted = ["N H X END", "H X N END"]
-    sends = [(ann, short_draft(ann, wanted[0])), (bo, short_draft(bo, wanted[1]))]
-    replies =
-      simulate(only: [], () => tasks.map_index(2, i => sends[i].0.post("/edits", sends[i].1)))
-    winner = replies.find_where(reply => reply.status() == 201) else panic("both were refused")
-    expect_moves_clash(replies[1 - winner])
-    expect has_rules(ann, wanted[winner])
+    expect_moves_clash(loser_of(set_up_shared("H N X END"), "N H X END", "H X N END"))
   })
 }
 
@@ -825,15 +819,14 @@ test "a held move that now clashes stays held, even with an override" with scena
   with_server(() => {
     People { admin, ann, bo } = set_up_shared("N H X END")
     protect_host(admin)
-    held = ann.post("/edits", short_draft(ann, "H N X END"))
+    held = submit_short(ann, "H N X END")
     expect held.status() == 202
-    expect bo.post("/edits", short_draft(bo, "N X H END")).status() == 201
+    expect submit_short(bo, "N X H END").status() == 201
 
     path = "/edits/{held.text_at("id")}"
     version = admin.get("/policies/a.com").int_at("revision")
-    consent = json.object().put("version", version).put("reason", "compromised")
     expect_moves_clash(admin.get("{path}/report"))
-    for body in ["\{}", json.object().object("override", consent).finish()] {
+    for body in ["\{}", override_of(version)] {
       expect_moves_clash(admin.post("{path}/approve", body))
     }
 
@@ -842,46 +835,36 @@ test "a held move that now clashes stays held, even with an override" with scena
 }
 
 test "moves that fit in one list are all kept" with scenarios {
-  (base, first, second, both) = each(
+  (base, accepted, proposed, both) = each(
     ("X Y Z N", "Y X Z N", "X Y N Z", "Y X N Z"),
     ("X Y Z N END", "Y Z X N END", "Y Z N X END", "Y Z N X END"),
   )
 
-  with_server(() => {
-    People { ann, bo, .. } = set_up_shared(base)
-    late = short_draft(bo, second)
-    expect ann.post("/edits", short_draft(ann, first)).status() == 201
-    expect bo.post("/edits", late).status() == 201 and has_rules(bo, both)
-  })
+  with_server(() => expect_merged(set_up_shared(base), accepted, proposed, both))
 }
 
 test "a new include stays behind the deny that it was added behind" with scenarios {
-  (first, second) = each(("H I X END", "X H END"), ("X H END", "H I X END"))
+  (accepted, proposed) = each(("H I X END", "X H END"), ("X H END", "H I X END"))
   with_server(() => {
-    People { ann, bo, .. } = set_up_shared("H X END")
-    late = short_draft(bo, second)
-    expect ann.post("/edits", short_draft(ann, first)).status() == 201
-    expect bo.post("/edits", late).status() == 201 and has_rules(bo, "X H I END")
+    people = set_up_shared("H X END")
+    expect_merged(people, accepted, proposed, "X H I END")
 
-    fill_relays(ann)
-    expect denies_host(ann)
+    fill_relays(people.ann)
+    expect denies_host(people.ann)
   })
 }
 
 test "a new deny stays ahead of an allow that the other edit moves up" with scenarios {
-  (first, second) = each(("X Y H N", "N X Y"), ("N X Y", "X Y H N"))
+  (accepted, proposed) = each(("X Y H N", "N X Y"), ("N X Y", "X Y H N"))
   with_server(() => {
-    People { ann, bo, .. } = set_up_shared("X Y N")
-    late = short_draft(bo, second)
-    expect ann.post("/edits", short_draft(ann, first)).status() == 201
-    expect bo.post("/edits", late).status() == 201 and has_rules(bo, "H N X Y")
-    expect denies_host(bo)
+    people = set_up_shared("X Y N")
+    expect_merged(people, accepted, proposed, "H N X Y")
+    expect denies_host(people.bo)
   })
 }
 
 fn expect_taken_back(reply: Reply, rule: Str) {
-  expect reply.status() == 409
-  expect reply.text_at("error") == "taken_back" and reply.text_at("policy") == "a.com"
+  expect_conflict(reply, "taken_back", "a.com")
   expect reply.json_at("rule") == rule
 }
 
@@ -890,7 +873,7 @@ test "a resent edit doesn't bring back an allow that has been removed since" wit
     People { ann, bo, .. } = set_up_shared("X")
     (adding, unrelated) = (short_draft(ann, "X N"), short_draft(ann, "Y X"))
     expect ann.post("/edits", adding).status() == 201
-    expect bo.post("/edits", short_draft(bo, "X")).status() == 201
+    expect submit_short(bo, "X").status() == 201
     for path in ["/edits", "/previews"] {
       expect_taken_back(ann.post(path, adding), `{"allow":"192.0.2.0/24"}`)
     }
@@ -902,7 +885,7 @@ test "a resent edit doesn't bring back an allow that has been removed since" wit
 
     // She can still make another change from that base, or the same one having read the removal.
     expect ann.post("/edits", unrelated).status() == 201
-    expect ann.post("/edits", short_draft(ann, "Y X N")).status() == 201
+    expect submit_short(ann, "Y X N").status() == 201
     expect has_rules(ann, "Y X N")
   })
 }
@@ -912,7 +895,7 @@ test "a resent edit doesn't remove a deny that has been restored since" with sce
     People { ann, bo, .. } = set_up_shared("H N")
     removing = short_draft(ann, "N")
     expect ann.post("/edits", removing).status() == 201
-    expect bo.post("/edits", short_draft(bo, "H N")).status() == 201
+    expect submit_short(bo, "H N").status() == 201
     expect_taken_back(ann.post("/edits", removing), `{"deny":"192.0.2.7"}`)
     expect has_rules(ann, "H N")
   })
@@ -923,7 +906,7 @@ test "a retry with its key gets the first reply, even once the edit is taken bac
     People { ann, bo, .. } = set_up_shared("X")
     (client, adding) = (ann.with_header("idempotency-key", "k"), short_draft(ann, "X N"))
     first = client.post("/edits", adding)
-    expect bo.post("/edits", short_draft(bo, "X")).status() == 201
+    expect submit_short(bo, "X").status() == 201
     retried = client.post("/edits", adding)
     expect retried.status() == 201 and retried.body == first.body
     expect has_rules(ann, "X")
@@ -935,9 +918,8 @@ test "a reversal stands if the edit is resent at the same time" with scenarios {
     People { ann, bo, .. } = set_up_shared("X")
     adding = short_draft(ann, "X N")
     expect ann.post("/edits", adding).status() == 201
-    sends = [(ann, adding), (bo, short_draft(bo, "X"))]
-    replies =
-      simulate(only: [], () => tasks.map_index(2, i => sends[i].0.post("/edits", sends[i].1)))
+    reversing = short_draft(bo, "X")
+    replies = at_once(() => ann.post("/edits", adding), () => bo.post("/edits", reversing))
     if replies[0].status() != 201 { expect_taken_back(replies[0], `{"allow":"192.0.2.0/24"}`) }
     expect replies[1].status() == 201 and has_rules(bo, "X")
   })
@@ -951,18 +933,15 @@ test "a held removal that has been made and reversed stays held, even with an ov
     removing = short_draft(ann, "END")
     held = ann.post("/edits", removing)
     expect held.status() == 202
-    for short in ["LOW END", "N END"] {
-      expect bo.post("/edits", short_draft(bo, short)).status() == 201
-    }
+    for short in ["LOW END", "N END"] { expect submit_short(bo, short).status() == 201 }
 
     path = "/edits/{held.text_at("id")}"
     version = admin.get("/policies/a.com").int_at("revision")
-    consent = json.object().put("version", version).put("reason", "retired")
     for reply in [
       ann.post("/edits", removing),
       admin.get("{path}/report"),
       admin.post("{path}/approve", "\{}"),
-      admin.post("{path}/approve", json.object().object("override", consent).finish()),
+      admin.post("{path}/approve", override_of(version)),
     ] {
       expect_taken_back(reply, `{"allow":"192.0.2.0/24"}`)
     }
@@ -1076,9 +1055,7 @@ test "a deny in an included policy's first record binds its second, and not the 
 }
 
 fn expect_bad_name(reader: TestClient, policy: Str) {
-  reply = reader.get(records_path)
-  expect reply.status() == 409
-  expect reply.text_at("error") == "bad_name" and reply.text_at("policy") == policy
+  expect_conflict(reader.get(records_path), "bad_name", policy)
 }
 
 test "a name that SPF can't use stops only the records" with scenarios {
@@ -1113,7 +1090,7 @@ test "one more byte takes a second record, which costs a lookup" with scenarios 
     expect second == "_part2.example.com: v=spf1 ip4:192.0.2.125 ip4:10.0.0.1 -all"
 
     refused = set_limit(admin, 0)
-    expect refused.status() == 409 and refused.text_at("error") == "limit_too_low"
+    expect_conflict(refused, "limit_too_low")
   })
 }
 
@@ -1131,7 +1108,7 @@ test "an allow that takes a record too many waits for room, and can't be overrid
     path = "/edits/{held.text_at("id")}"
     for body in ["\{}", overriding(admin, path)] {
       refused = admin.post("{path}/approve", body)
-      expect refused.status() == 409 and refused.text_at("error") == "over_limit"
+      expect_conflict(refused, "over_limit")
     }
 
     expect admin.get(records_path).body == earlier
@@ -1163,10 +1140,6 @@ fn set_up_relays() -> (TestClient, TestClient) {
 
 fn set_dns_name(client: TestClient, policy: Str, dns_name: Str) -> Reply {
   client.put("/policies/{policy}/dns_name", json.object().put("dns_name", dns_name).finish())
-}
-
-fn expect_conflict(reply: Reply, code: Str) {
-  expect reply.status() == 409 and reply.text_at("error") == code
 }
 
 test "a DNS name is used in the records, and nowhere else" with scenarios {
@@ -1363,14 +1336,8 @@ test "of a DNS name and an edit at once that each fit alone, only one is saved" 
   with_server(() => {
     admin = set_up_example(["example.com: r.net", "r.net:"], limit: 1)
     body = draft(admin, ["r.net: {hosts(27)}"])
-    statuses = simulate(only: [], () => tasks.map_index(2, i => {
-      if i == 0 {
-        set_dns_name(admin, "r.net", relays).status()
-      } else {
-        admin.post("/edits", body).status()
-      }
-    }))
-
+    replies = at_once(() => set_dns_name(admin, "r.net", relays), () => admin.post("/edits", body))
+    statuses = replies.map(reply => reply.status())
     expect statuses == [200, 202] or statuses == [409, 201]
     expect admin.get(records_path).int_at("lookups") == 1
   })
@@ -1387,8 +1354,7 @@ test "of two requests at once for one name, only one gets it" with scenarios {
   with_server(() => {
     admin = log_in("root")
     for name in ["relays", "spare"] { add_policy(admin, name, []) }
-    sends = [naming, rival]
-    replies = simulate(only: [], () => tasks.map_index(2, i => admin.put(sends[i].0, sends[i].1)))
+    replies = at_once(() => admin.put(naming.0, naming.1), () => admin.put(rival.0, rival.1))
     if replies[0].status() == 200 { return expect_conflict(replies[1], code) }
     expect replies[1].status() == status
     expect_conflict(replies[0], if code == "name_taken" { code } else { "is_domain" })
@@ -1413,7 +1379,7 @@ test "a domain that was saved over its limit holds only the edits that raise its
     admin = log_in("ops")
     expect admin.get("/domains/example.com").int_at("lookups") == 15
     refused = admin.get(records_path)
-    expect refused.status() == 409 and refused.text_at("error") == "over_limit"
+    expect_conflict(refused, "over_limit")
     expect refused.int_at("lookups") == 15 and refused.int_at("lookup_limit") == 10
 
     expect admin.put("/domains/example.com/protected/s", `{"range":"192.0.2.100"}`).status() == 200
@@ -1546,14 +1512,8 @@ fn Model.submit(edit self, admin: TestClient, sides: [Side], take grants: List<G
 fn Model.approve_oldest(edit self, admin: TestClient, consent: Consent) {
   oldest = @held.first() else return
   version = if consent is :as_first_shown { oldest.version } else { @version }
-  override = json.object().put("version", version).put("reason", "retired")
-  body = if consent is :missing {
-    json.object()
-  } else {
-    json.object().object("override", override)
-  }
-
-  reply = admin.post("{oldest.path}/approve", body.finish())
+  body: Text = if consent is :missing { "\{}" } else { override_of(version) }
+  reply = admin.post("{oldest.path}/approve", body)
   grants = @grants.filter(grant => not oldest.removed.has(grant))
   if oldest.removed.any(grant => oldest.removed_by_others.has(grant) and @grants.has(grant)) {
     expect reply.text_at("error") == "taken_back"
