@@ -1,121 +1,22 @@
 // These tests run the real server on a simulated network, disk and clock.
 import json
-import tasks
 import server/access_test { Customer }
 import server/request_search
-import server/scenarios { Reply, TestClient, anonymous, as_user }
+import server/scenarios { anonymous, Reply, TestClient }
 import server/two_worlds
-import ./edits { Change }
 import ./receiver
 import ./samples { hosts, rules }
-
-fn with_server(scene: fn()) {
-  scenarios.run(main, settings: ["ADMIN_NAME=root", "ADMIN_PASSWORD=root password"], scene)
+import ./scenes/helpers/steps {
+  add_policy, at_once, draft, expect_conflict, join_team, log_in, override_of, overriding, path_of,
+  People, set_dns_name, sign_up, submit,
 }
 
-fn sign_up(name: Str) -> TestClient {
-  as_user(name).with_login(anonymous().post("/join", "name={name}&password={name}+password", :form))
+pub fn with_server(scene: fn()) {
+  with_server_from(["ADMIN_NAME=root", "ADMIN_PASSWORD=root password"], [], scene)
 }
 
-fn log_in(name: Str) -> TestClient {
-  as_user(name)
-    .with_login(anonymous().post("/login", "name={name}&password={name}+password", :form))
-}
-
-fn join_team(admin: TestClient, name: Str, team: Str) -> TestClient {
-  member = sign_up(name)
-  expect admin.put("/teams/{team}/members/{name}", "").status() == 204
-  member
-}
-
-fn add_policy(admin: TestClient, name: Str, teams: [Str]) {
-  expect admin.put("/policies/{name}", json.object().put("teams", teams).finish()).status() == 201
-}
-
-fn expect_conflict(reply: Reply, code: Str, policy: Str? = none) {
-  expect reply.status() == 409 and reply.text_at("error") == code
-  if policy is some(name) { expect reply.text_at("policy") == name }
-}
-
-// Sends two requests at the same time. The scene runs again for other orders of the server's tasks.
-fn at_once(one: concurrent fn() -> Reply, other: concurrent fn() -> Reply) -> List<Reply> {
-  simulate(only: [], () => tasks.map_index(2, i => if i == 0 { one() } else { other() }))
-}
-
-test "only an administrator puts someone in a team" with scenarios {
-  with_server(() => {
-    (admin, ann) = (log_in("root"), sign_up("ann"))
-    expect ann.put("/teams/red/members/ann", "").status() == 403
-    expect admin.put("/teams/red/members/ann", "").status() == 204
-    expect admin.put("/teams/red/members/nobody", "").status() == 404
-    expect ann.get("/teams").json_at("memberships") == `[{"team":"red","member":"ann"}]`
-  })
-}
-
-fn send_login(path: Str, name: Str) -> Reply {
-  anonymous()
-    .post(path, json.object().put("name", name).put("password", "a long password").finish())
-}
-
-test "nobody joins under a name that would mislead an administrator" with scenarios {
-  name = each("r\u{43e}\u{43e}t", "\u{ff52}oot", "ann@example.com", "Ann Lee")
-  with_server(() => {
-    refused = send_login("/join", name)
-    expect refused.status() == 400 and refused.text_at("error") == "bad_name"
-    expect refused.text_at("message").contains("ASCII letters, digits")
-    expect send_login("/login", name).status() == 401
-  })
-}
-
-test "a name may have capitals, digits and some punctuation" with scenarios {
-  with_server(() => {
-    expect send_login("/join", "Ann.Lee-2_x").status() == 200
-    expect log_in("root").put("/teams/red/members/Ann.Lee-2_x", "").status() == 204
-    expect send_login("/join", "ROOT").status() == 409
-    for name in ["", ".", "..", "a".repeat(65)] {
-      expect send_login("/join", name).text_at("error") == "bad_name"
-    }
-  })
-}
-
-const name_chars = "ABCDEFGHIJKLMNOPQRSTUVWXYZabcdefghijklmnopqrstuvwxyz0123456789._-"
-
-test "a name is accepted just if its characters are allowed, and can then be put in a team" (
-  drawn: [Char; 8],
-) with scenarios {
-  with_server(() => {
-    admin = log_in("root")
-    for number, char in List.filled_by(128, code => Char(u8(code))) + drawn {
-      name = ["{char}n{number}n", "n{number}n{char}n", "n{number}n{char}"][number % 3]
-      joined = send_login("/join", name)
-      if name_chars.char_list().has(char) {
-        expect joined.status() == 200 and admin.put("/teams/red/members/{name}", "").status() == 204
-      } else {
-        expect joined.status() == 400 and joined.text_at("error") == "bad_name"
-      }
-    }
-  })
-}
-
-test "ADMIN_NAME and a stored account may have any spelling" with scenarios {
-  scenarios.run(main, settings: ["ADMIN_NAME=zoë", "ADMIN_PASSWORD=a long password"], () => {
-    scenarios.start(["ADMIN_NAME=root", "ADMIN_PASSWORD=root password"])
-    expect send_login("/login", "zoë").status() == 200
-    admin = log_in("root")
-    expect admin.put("/teams/red/members/zo%C3%AB", "").status() == 204
-    expect admin.delete("/teams/red/members/zo%C3%AB").status() == 204
-  })
-}
-
-test "someone who is in no team sees nothing" with scenarios {
-  with_server(() => {
-    admin = log_in("root")
-    ann = join_team(admin, "ann", "red")
-    add_policy(admin, "shared", ["blue"])
-    expect ann.get("/policies/shared").status() == 200
-    expect admin.delete("/teams/red/members/ann").status() == 204
-    expect ann.get("/policies/shared").status() == 403
-  })
+pub fn with_server_from(settings: [Str], files: [(Str, [u8])], scene: fn()) {
+  scenarios.run(main, settings: settings, files: files, scene)
 }
 
 test "a policy starts empty, and keeps its earlier revisions" with scenarios {
@@ -166,25 +67,7 @@ test "a domain protects at most 50 senders" with scenarios {
   })
 }
 
-// Each line is a policy's name, a colon and its new rules, which are based on what `reader` sees.
-fn draft(reader: TestClient, lines: [Str]) -> Text {
-  changes = lines.map(line => {
-    (policy, some(text)) = line.cut(':') else panic("no colon")
-    Change {
-      policy,
-      base_revision: reader.get("/policies/{policy}").int_at("revision"),
-      rules: rules(text),
-    }
-  })
-
-  json.object().put("changes", changes).finish()
-}
-
-fn submit(author: TestClient, lines: [Str]) -> Reply { author.post("/edits", draft(author, lines)) }
-
 fn permitted(reader: TestClient) -> Text { reader.get("/domains/a.com").json_at("permitted") }
-
-data People { admin: TestClient, ann: TestClient, bo: TestClient }
 
 // a.com includes Ann's policy "red" and Bo's "blue", and has one lookup to spare. Both permit its
 // protected sender. Both teams may edit a.com and "spare".
@@ -208,7 +91,7 @@ test "an edit is applied, and its reply says what each domain gained and lost" w
     expect reply.json_at("report.domains.0.gained") == `["2001:db8::/32"]`
     expect reply.json_at("report.domains.0.lost") == `["10.0.0.16-10.0.0.255"]`
     expect permitted(ann) == `["10.0.0.0/28","2001:db8::/32"]`
-    expect ann.get("/edits/{reply.text_at("id")}").text_at("author") == "ann"
+    expect ann.get(path_of(reply)).text_at("author") == "ann"
     expect ann.get("/domains/a.com/check?address=::ffff:10.0.0.1").text_at("chain.1.policy")
       == "blue"
   })
@@ -319,7 +202,7 @@ fn hold_cut_off(people: People) -> Text {
   expect submit(people.bo, ["blue:"]).status() == 201
   reply = submit(people.ann, ["red: +10.0.1.0/24"])
   expect reply.status() == 202
-  "/edits/{reply.text_at("id")}"
+  path_of(reply)
 }
 
 test "a held edit changes nothing, and the administrator is shown its chain" with scenarios {
@@ -349,19 +232,8 @@ test "an edit's report is the same beforehand, in its reply and long afterward" 
     expect submit(ann, ["red: +all"]).status() == 201
     expect admin.put("/domains/red", "\{}").status() == 201
     expect admin.put("/domains/a.com/protected/late", `{"range":"10.0.0.99"}`).status() == 200
-    expect ann.get("/edits/{reply.text_at("id")}/report").body == previewed.body
+    expect ann.get("{path_of(reply)}/report").body == previewed.body
   })
-}
-
-// The body of an approval that overrides the report with this version.
-fn override_of(version: Int, reason: Str = "retired") -> Text {
-  consent = json.object().put("version", version).put("reason", reason)
-  json.object().object("override", consent).finish()
-}
-
-// The same, for what the edit's report shows now.
-fn overriding(admin: TestClient, path: Str) -> Text {
-  override_of(admin.get("{path}/report").int_at("version"))
 }
 
 test "only an administrator's override cuts off a protected sender" with scenarios {
@@ -411,7 +283,7 @@ test "an edit over the lookup limit waits for room, and can't be overridden" wit
   with_server(() => {
     People { admin, ann, bo } = set_up()
     expect submit(bo, ["blue: spare"]).status() == 201
-    path = "/edits/{submit(ann, ["red: spare +10.0.0.0/24"]).text_at("id")}"
+    path = path_of(submit(ann, ["red: spare +10.0.0.0/24"]))
     expect admin.get("{path}/report").text_at("domains.0.over_limit.chain.1.policy") == "red"
     expect admin.post("{path}/approve", overriding(admin, path)).text_at("error") == "over_limit"
     expect admin.put("/domains/a.com", `{"lookup_limit":4}`).status() == 200
@@ -423,7 +295,7 @@ test "a held edit isn't approved if it would now make a loop" with scenarios {
   with_server(() => {
     People { admin, ann, bo } = set_up()
     expect submit(bo, ["blue:"]).status() == 201
-    path = "/edits/{submit(ann, ["red: blue"]).text_at("id")}"
+    path = path_of(submit(ann, ["red: blue"]))
     expect submit(bo, ["blue: red"]).status() == 201
     expect admin.get("{path}/report").text_at("error") == "inclusion_loop"
     expect admin.post("{path}/approve", "\{}").text_at("error") == "inclusion_loop"
@@ -445,7 +317,7 @@ test "a held edit isn't approved if its author has lost just one of its policies
   with_server(() => {
     People { admin, ann, bo } = set_up()
     expect submit(bo, ["blue:"]).status() == 201
-    path = "/edits/{submit(ann, ["red:", "spare: +::1"]).text_at("id")}"
+    path = path_of(submit(ann, ["red:", "spare: +::1"]))
     expect admin.put("/policies/spare", `{"teams":["blue"]}`).status() == 200
     expect admin.post("{path}/approve", overriding(admin, path)).text_at("error")
       == "author_lost_access"
@@ -457,7 +329,7 @@ test "a held edit of several policies is approved whole" with scenarios {
     admin = set_up().admin
     held = submit(admin, ["red: +::1", "blue: +::2"])
     expect held.status() == 202
-    path = "/edits/{held.text_at("id")}"
+    path = path_of(held)
     expect admin.post("{path}/approve", overriding(admin, path)).json_at("report")
       == held.json_at("report")
     expect permitted(admin) == `["::1-::2"]`
@@ -475,7 +347,7 @@ test "a report's later pages can be read before, while and after it's held" with
     second = ann.post("/previews?from=red", body)
     expect second.text_at("domains.0.name") == "red" and second.json_at("cut_off") == `["a.com"]`
 
-    path = "/edits/{ann.post("/edits", body).text_at("id")}"
+    path = path_of(ann.post("/edits", body))
     expect admin.get("{path}/report?from=red").body == second.body
     expect admin.post("{path}/approve", overriding(admin, path)).status() == 200
     expect admin.get("{path}/report?from=red").body == second.body
@@ -560,7 +432,7 @@ fn has_rules(reader: TestClient, short: Str) -> Bool {
 fn set_up_shared(base: Str) -> People {
   admin = log_in("root")
   (ann, bo) = (join_team(admin, "ann", "red"), join_team(admin, "bo", "red"))
-  for name in ["a.com", relays] { add_policy(admin, name, ["red"]) }
+  for name in ["a.com", "relays.example.com"] { add_policy(admin, name, ["red"]) }
   expect admin.put("/domains/a.com", "\{}").status() == 201
   expect submit_short(admin, base).status() == 201
   People { admin, ann, bo }
@@ -682,7 +554,7 @@ test "removing an allow isn't a block, so another edit's allow may outlast it" w
     expect held.status() == 202
     expect submit_short(bo, "LOW N END").status() == 201
 
-    reply = admin.post("/edits/{held.text_at("id")}/approve", "\{}")
+    reply = admin.post("{path_of(held)}/approve", "\{}")
     expect reply.status() == 200 and reply.json_at("report.domains.0.lost") == `["192.0.2.128/25"]`
     expect has_rules(admin, "LOW END")
   })
@@ -698,8 +570,8 @@ test "a held block that would no longer block stays held, even with an override"
     accepted = submit_short(bo, meanwhile)
     expect accepted.status() == 201
 
-    path = "/edits/{held.text_at("id")}"
-    version = admin.get("/edits/{accepted.text_at("id")}").int_at("accepted_as_version")
+    path = path_of(held)
+    version = admin.get(path_of(accepted)).int_at("accepted_as_version")
     expect_undoes_change(admin.get("{path}/report"), "192.0.2.7")
     for body in ["\{}", override_of(version)] {
       expect_undoes_change(admin.post("{path}/approve", body), "192.0.2.7")
@@ -760,7 +632,7 @@ test "a new allow may land on either side of another edit's new deny" with scena
 }
 
 fn fill_relays(author: TestClient) {
-  expect submit(author, ["{relays}: {in_full("N")}"]).status() == 201
+  expect submit(author, ["relays.example.com: {in_full("N")}"]).status() == 201
 }
 
 fn denies_host(reader: TestClient) -> Bool {
@@ -823,7 +695,7 @@ test "a held move that now clashes stays held, even with an override" with scena
     expect held.status() == 202
     expect submit_short(bo, "N X H END").status() == 201
 
-    path = "/edits/{held.text_at("id")}"
+    path = path_of(held)
     version = admin.get("/policies/a.com").int_at("revision")
     expect_moves_clash(admin.get("{path}/report"))
     for body in ["\{}", override_of(version)] {
@@ -935,7 +807,7 @@ test "a held removal that has been made and reversed stays held, even with an ov
     expect held.status() == 202
     for short in ["LOW END", "N END"] { expect submit_short(bo, short).status() == 201 }
 
-    path = "/edits/{held.text_at("id")}"
+    path = path_of(held)
     version = admin.get("/policies/a.com").int_at("revision")
     for reply in [
       ann.post("/edits", removing),
@@ -950,8 +822,6 @@ test "a held removal that has been made and reversed stays held, even with an ov
     expect ann.post("{path}/reject", "").status() == 204
   })
 }
-
-const relays = "relays.example.com"
 
 // Publishes example.com, and adds the policies on `lines` with their rules.
 fn set_up_example(lines: [Str], limit: Int = 10) -> TestClient {
@@ -996,8 +866,8 @@ fn string_sizes(record: Str) -> List<Int> {
 test "whoever may read a domain gets its records, and those of what it includes" with scenarios {
   with_server(() => {
     admin = set_up_example([
-      "example.com: -192.0.2.7 {relays} +2001:db8::/32",
-      "{relays}: +192.0.2.0/24 +198.51.100.5-198.51.100.10",
+      "example.com: -192.0.2.7 relays.example.com +2001:db8::/32",
+      "relays.example.com: +192.0.2.0/24 +198.51.100.5-198.51.100.10",
     ])
 
     ann = join_team(admin, "ann", "red")
@@ -1011,7 +881,7 @@ test "whoever may read a domain gets its records, and those of what it includes"
     scenarios.start([])
     expect ann.get(records_path).body == expected
     expect sign_up("cy").get(records_path).status() == 403
-    for name in [relays, "nowhere.com"] {
+    for name in ["relays.example.com", "nowhere.com"] {
       expect ann.get("/domains/{name}/records").status() == 404
     }
   })
@@ -1034,13 +904,13 @@ test "a deny in an included policy's first record binds its second, and not the 
     with scenarios {
   with_server(() => {
     admin = set_up_example([
-      "example.com: {relays} +192.0.2.8",
-      "{relays}: -192.0.2.7 -192.0.2.8 {hosts(30)} +192.0.2.0/24",
+      "example.com: relays.example.com +192.0.2.8",
+      "relays.example.com: -192.0.2.7 -192.0.2.8 {hosts(30)} +192.0.2.0/24",
     ])
 
     expect admin.get(records_path).int_at("lookups") == 2
     records = records_of(admin)
-    expect records[1].ends_with(" ip4:192.0.2.121 redirect=_part2.{relays}")
+    expect records[1].ends_with(" ip4:192.0.2.121 redirect=_part2.relays.example.com")
     expect records[2].ends_with(" ip4:192.0.2.129 ip4:192.0.2.0/24 -all")
 
     dns = Map.of(records, record => (copy record.cut(':').0, text_of(record).replace("|", "")))
@@ -1097,15 +967,18 @@ test "one more byte takes a second record, which costs a lookup" with scenarios 
 test "an allow that takes a record too many waits for room, and can't be overridden"
     with scenarios {
   with_server(() => {
-    admin = set_up_example(["example.com: {relays}", "{relays}: {hosts(26)}"], limit: 1)
+    admin = set_up_example(
+      ["example.com: relays.example.com", "relays.example.com: {hosts(26)}"],
+      limit: 1,
+    )
     earlier = admin.get(records_path).body
-    held = submit(admin, ["{relays}: {hosts(27)}"])
+    held = submit(admin, ["relays.example.com: {hosts(27)}"])
     expect_lookups(held, 202, 1, 2)
     expect held.json_at("report.domains.0.over_limit")
       == `{"chain":[{"policy":"example.com","rule":{"include":"relays.example.com"}},`
         + `{"policy":"relays.example.com","rule":{"allow":"192.0.2.126"}}],"cause":"records_added"}`
 
-    path = "/edits/{held.text_at("id")}"
+    path = path_of(held)
     for body in ["\{}", overriding(admin, path)] {
       refused = admin.post("{path}/approve", body)
       expect_conflict(refused, "over_limit")
@@ -1115,15 +988,18 @@ test "an allow that takes a record too many waits for room, and can't be overrid
     expect set_limit(admin, 2).status() == 200
     expect admin.post("{path}/approve", "\{}").status() == 200
     expect records_of(admin).last()
-      == "_part2.{relays}: v=spf1 ip4:192.0.2.124 ip4:192.0.2.125 ip4:192.0.2.126 -all"
+      == "_part2.relays.example.com: v=spf1 ip4:192.0.2.124 ip4:192.0.2.125 ip4:192.0.2.126 -all"
   })
 }
 
 test "a range of many networks is blamed for the records that it takes" with scenarios {
   with_server(() => {
-    admin = set_up_example(["example.com: {relays}", "{relays}: +192.0.2.1"], limit: 3)
+    admin = set_up_example(
+      ["example.com: relays.example.com", "relays.example.com: +192.0.2.1"],
+      limit: 3,
+    )
     range = "2001:db8::1-2001:db8::ffff:fffe"
-    held = submit(admin, ["{relays}: +192.0.2.1 +192.0.2.2 +{range} +192.0.2.3"])
+    held = submit(admin, ["relays.example.com: +192.0.2.1 +192.0.2.2 +{range} +192.0.2.3"])
     expect_lookups(held, 202, 1, 4)
     why = "report.domains.0.over_limit"
     expect held.text_at("{why}.cause") == "records_added" and held.int_at("{why}.chain.size") == 2
@@ -1138,18 +1014,14 @@ fn set_up_relays() -> (TestClient, TestClient) {
   (admin, join_team(admin, "ann", "red"))
 }
 
-fn set_dns_name(client: TestClient, policy: Str, dns_name: Str) -> Reply {
-  client.put("/policies/{policy}/dns_name", json.object().put("dns_name", dns_name).finish())
-}
-
 test "a DNS name is used in the records, and nowhere else" with scenarios {
   with_server(() => {
     (admin, ann) = set_up_relays()
     expect_bad_name(ann, "relays")
     (earlier, domain) = (ann.get("/policies/relays"), ann.get("/domains/example.com").body)
-    named = set_dns_name(admin, "relays", relays)
+    named = set_dns_name(admin, "relays", "relays.example.com")
     expect named.status() == 200 and named.body == ann.get("/policies/relays").body
-    expect named.text_at("dns_name") == relays
+    expect named.text_at("dns_name") == "relays.example.com"
       and named.json_at("rules") == earlier.json_at("rules")
     expect named.int_at("revision") > earlier.int_at("revision")
       and not earlier.contains("dns_name")
@@ -1168,8 +1040,8 @@ test "a DNS name is used in the records, and nowhere else" with scenarios {
       == `[{"policy":"example.com","rule":{"include":"relays"}},`
         + `{"policy":"relays","rule":{"allow":"192.0.2.0/24"}}]`
 
-    expect ann.get("/policies/{relays}").status() == 404
-    expect_conflict(submit(admin, ["example.com: {relays}"]), "unknown_policy")
+    expect ann.get("/policies/relays.example.com").status() == 404
+    expect_conflict(submit(admin, ["example.com: relays.example.com"]), "unknown_policy")
   })
 }
 
@@ -1177,15 +1049,16 @@ test "a DNS name outlasts an edit of an earlier revision, and a change of teams"
   with_server(() => {
     (admin, ann) = set_up_relays()
     body = draft(ann, ["relays: {hosts(30)}"])
-    expect set_dns_name(admin, "relays", relays).status() == 200
+    expect set_dns_name(admin, "relays", "relays.example.com").status() == 200
     expect_lookups(ann.post("/edits", body), 201, 1, 2)
-    expect admin.put("/policies/relays", `{"teams":["red","blue"]}`).text_at("dns_name") == relays
+    expect admin.put("/policies/relays", `{"teams":["red","blue"]}`).text_at("dns_name")
+      == "relays.example.com"
 
     expect ann.get(records_path).int_at("lookups") == 2
     [_, second, third] = records_of(ann) else panic("it isn't three records")
-    expect second.starts_with("{relays}: ")
-    expect second.ends_with(" ip4:192.0.2.123 redirect=_part2.{relays}")
-    expect third.starts_with("_part2.{relays}: v=spf1 ip4:192.0.2.124 ")
+    expect second.starts_with("relays.example.com: ")
+    expect second.ends_with(" ip4:192.0.2.123 redirect=_part2.relays.example.com")
+    expect third.starts_with("_part2.relays.example.com: v=spf1 ip4:192.0.2.124 ")
   })
 }
 
@@ -1208,11 +1081,21 @@ test "a DNS name is refused for its caller, its spelling or its policy, in that 
     (admin, ann) = set_up_relays()
     paths = ["/policies/relays", "/policies/example.com", "/policies"]
     earlier = paths.map(path => copy admin.get(path).body)
-    for name in [relays, "relays2"] { expect set_dns_name(ann, "relays", name).status() == 403 }
+    for name in ["relays.example.com", "relays2"] {
+      expect set_dns_name(ann, "relays", name).status() == 403
+    }
+
     expect ann.delete("/policies/relays/dns_name").status() == 403
 
     too_long = "a.".repeat(50) + "a"
-    for name in ["relays2", "relays.10", "Relays.example.com", "{relays}.", "", too_long] {
+    for name in [
+      "relays2",
+      "relays.10",
+      "Relays.example.com",
+      "relays.example.com.",
+      "",
+      too_long,
+    ] {
       for policy in ["relays", "nowhere", "Nowhere", "example.com"] {
         expect set_dns_name(admin, policy, name).status() == 400
       }
@@ -1239,33 +1122,33 @@ test "a DNS name is refused for its caller, its spelling or its policy, in that 
 test "a name is taken for as long as another policy has it" with scenarios {
   with_server(() => {
     (admin, _) = set_up_relays()
-    named = set_dns_name(admin, "relays", relays)
+    named = set_dns_name(admin, "relays", "relays.example.com")
     add_policy(admin, "spare", [])
-    for name in [relays, "example.com"] {
+    for name in ["relays.example.com", "example.com"] {
       expect_conflict(set_dns_name(admin, "spare", name), "name_taken")
     }
 
-    expect_conflict(admin.put("/policies/{relays}", `{"teams":[]}`), "name_taken")
+    expect_conflict(admin.put("/policies/relays.example.com", `{"teams":[]}`), "name_taken")
     expect_conflict(admin.put("/domains/relays", "\{}"), "has_dns_name")
-    expect_conflict(set_dns_name(admin, "example.com", relays), "is_domain")
+    expect_conflict(set_dns_name(admin, "example.com", "relays.example.com"), "is_domain")
 
-    again = set_dns_name(admin, "relays", relays)
+    again = set_dns_name(admin, "relays", "relays.example.com")
     expect again.status() == 200 and again.body == named.body
     expect set_dns_name(admin, "relays", "mta.example.com").status() == 200
-    expect set_dns_name(admin, "spare", relays).status() == 200
+    expect set_dns_name(admin, "spare", "relays.example.com").status() == 200
   })
 }
 
 test "removing a DNS name frees it, and the records go back to the policy's own" with scenarios {
   with_server(() => {
     (admin, _) = set_up_relays()
-    expect set_dns_name(admin, "relays", relays).status() == 200
+    expect set_dns_name(admin, "relays", "relays.example.com").status() == 200
     removed = admin.delete("/policies/relays/dns_name")
     expect removed.status() == 200 and removed.body == admin.get("/policies/relays").body
     expect not removed.contains("dns_name")
     expect_bad_name(admin, "relays")
     expect admin.delete("/policies/relays/dns_name").status() == 404
-    add_policy(admin, relays, [])
+    add_policy(admin, "relays.example.com", [])
   })
 }
 
@@ -1280,7 +1163,7 @@ test "a `_part` name is taken by the policy that's published there, and no other
     expect admin.delete("/policies/relays/dns_name").status() == 200
     add_policy(admin, "_part2.example.com", [])
     expect_bad_name(admin, "example.com")
-    expect set_dns_name(admin, "_part2.example.com", relays).status() == 200
+    expect set_dns_name(admin, "_part2.example.com", "relays.example.com").status() == 200
     expect records_of(admin).size == 3
   })
 }
@@ -1301,11 +1184,11 @@ test "a DNS name that would take a record too many waits for room" with scenario
     admin = set_up_example(lines.map(line => line[..]), limit: 1)
     paths = [records_path, "/policies/r.net"]
     earlier = paths.map(path => copy admin.get(path).body)
-    expect_over_limit(set_dns_name(admin, "r.net", relays))
+    expect_over_limit(set_dns_name(admin, "r.net", "relays.example.com"))
     expect paths.map(path => copy admin.get(path).body) == earlier
 
     expect set_limit(admin, 2).status() == 200
-    expect set_dns_name(admin, "r.net", relays).status() == 200
+    expect set_dns_name(admin, "r.net", "relays.example.com").status() == 200
     expect admin.get("/domains/example.com").int_at("lookups") == 2
     expect_conflict(set_limit(admin, 1), "limit_too_low")
   })
@@ -1313,20 +1196,20 @@ test "a DNS name that would take a record too many waits for room" with scenario
 
 test "a DNS name can make room for a held edit, and then can't be removed" with scenarios {
   with_server(() => {
-    admin = set_up_example(["example.com: {relays}", "{relays}:"], limit: 1)
-    held = submit(admin, ["{relays}: {hosts(27)}"])
+    admin = set_up_example(["example.com: relays.example.com", "relays.example.com:"], limit: 1)
+    held = submit(admin, ["relays.example.com: {hosts(27)}"])
     expect_lookups(held, 202, 1, 2)
-    expect set_dns_name(admin, relays, "r.net").status() == 200
-    path = "/edits/{held.text_at("id")}"
+    expect set_dns_name(admin, "relays.example.com", "r.net").status() == 200
+    path = path_of(held)
     approved = admin.post("{path}/approve", "\{}")
     expect_lookups(approved, 200, 1, 1)
 
-    expect_over_limit(admin.delete("/policies/{relays}/dns_name"))
-    expect admin.get("/policies/{relays}").text_at("dns_name") == "r.net"
+    expect_over_limit(admin.delete("/policies/relays.example.com/dns_name"))
+    expect admin.get("/policies/relays.example.com").text_at("dns_name") == "r.net"
 
     // Its report still goes by the name that the policy had then.
     expect set_limit(admin, 2).status() == 200
-    expect admin.delete("/policies/{relays}/dns_name").status() == 200
+    expect admin.delete("/policies/relays.example.com/dns_name").status() == 200
     expect admin.get(records_path).int_at("lookups") == 2
     expect admin.get("{path}/report").body == approved.json_at("report")
   })
@@ -1336,7 +1219,10 @@ test "of a DNS name and an edit at once that each fit alone, only one is saved" 
   with_server(() => {
     admin = set_up_example(["example.com: r.net", "r.net:"], limit: 1)
     body = draft(admin, ["r.net: {hosts(27)}"])
-    replies = at_once(() => set_dns_name(admin, "r.net", relays), () => admin.post("/edits", body))
+    replies = at_once(
+      () => set_dns_name(admin, "r.net", "relays.example.com"),
+      () => admin.post("/edits", body),
+    )
     statuses = replies.map(reply => reply.status())
     expect statuses == [200, 202] or statuses == [409, 201]
     expect admin.get(records_path).int_at("lookups") == 1
@@ -1370,7 +1256,7 @@ const old_includes = "a.example.com b.example.com c.example.com"
 fn with_old_data(scene: fn()) {
   saved = old_data.map(((name, bytes)) => ("data/{name}", bytes))
   settings: [Str] = ["ADMIN_NAME=ops", "ADMIN_PASSWORD=ops password"]
-  scenarios.run(main, settings: settings, files: saved.map(file => (file.0[..], file.1[..])), scene)
+  with_server_from(settings, saved.map(file => (file.0[..], file.1[..])), scene)
 }
 
 test "a domain that was saved over its limit holds only the edits that raise its count"
@@ -1493,7 +1379,7 @@ fn Model.cuts_off(self, grants: [Grant]) -> Bool {
 
 fn Model.accept(edit self, take grants: List<Grant>, reply: Reply) {
   expect reply.text_at("status") == "accepted" and reply.int_at("report.version") == @version
-  @reports.push(("/edits/{reply.text_at("id")}", reply.json_at("report")))
+  @reports.push((path_of(reply), reply.json_at("report")))
   removed = @grants.filter(grant => not grants.has(grant))
   for edit held in @held { held.removed_by_others += removed }
   @grants = grants
@@ -1506,7 +1392,7 @@ fn Model.submit(edit self, admin: TestClient, sides: [Side], take grants: List<G
   if not @cuts_off(grants) { return @accept(grants, reply) }
   expect reply.status() == 202 and reply.int_at("report.version") == @version
   removed = @grants.filter(grant => not grants.has(grant))
-  @held.push(HeldEdit { path: "/edits/{reply.text_at("id")}", removed, version: @version })
+  @held.push(HeldEdit { path: path_of(reply), removed, version: @version })
 }
 
 fn Model.approve_oldest(edit self, admin: TestClient, consent: Consent) {
