@@ -10,6 +10,7 @@ import ./scenes/helpers/steps {
   add_policy, at_once, draft, expect_conflict, join_team, log_in, override_of, overriding, path_of,
   People, set_dns_name, sign_up, submit,
 }
+import ./scenes/helpers/two_teams { permitted, set_up_two_teams }
 
 pub fn with_server(scene: fn()) {
   with_server_from(["ADMIN_NAME=root", "ADMIN_PASSWORD=root password"], [], scene)
@@ -19,95 +20,9 @@ pub fn with_server_from(settings: [Str], files: [(Str, [u8])], scene: fn()) {
   scenarios.run(main, settings: settings, files: files, scene)
 }
 
-test "a policy starts empty, and keeps its earlier revisions" with scenarios {
-  with_server(() => {
-    admin = log_in("root")
-    add_policy(admin, "shared", ["red"])
-    expect admin.put("/policies/shared", `{"teams":["red","blue"]}`).status() == 200
-    expect admin.get("/policies/shared").body
-      == `{"name":"shared","revision":2,"teams":["red","blue"],"rules":[]}`
-    expect admin.get("/policies/shared?revision=1").json_at("teams") == `["red"]`
-    expect admin.get("/policies/shared?revision=3").status() == 404
-    expect admin.get("/policies").text_at("policies.0.name") == "shared"
-    expect admin.put("/policies/Shared", `{"teams":[]}`).status() == 404
-  })
-}
-
-test "a domain keeps its protected senders when its limit changes" with scenarios {
-  with_server(() => {
-    admin = log_in("root")
-    expect admin.put("/domains/a.com", "\{}").status() == 404
-    add_policy(admin, "a.com", [])
-    expect admin.get("/domains/a.com").status() == 404
-    expect admin.put("/domains/a.com", "\{}").int_at("lookup_limit") == 10
-    expect admin.put("/domains/a.com/protected/billing", `{"range":"10.0.0.8/30"}`).status() == 200
-    expect admin.put("/domains/a.com/protected/billing", `{"range":"10.0.0.9/30"}`).status() == 400
-
-    changed = admin.put("/domains/a.com", `{"lookup_limit":2}`)
-    expect changed.int_at("lookup_limit") == 2
-    expect changed.json_at("protected_senders")
-      == `[{"name":"billing","range":"10.0.0.8/30","is_permitted":false}]`
-    expect admin.delete("/domains/a.com/protected/billing").int_at("protected_senders.size") == 0
-    expect admin.delete("/domains/a.com/protected/billing").status() == 404
-
-    expect admin.get("/domains/a.com/check?address=10.0.0.8").body
-      == `{"is_permitted":false,"chain":[]}`
-    expect admin.get("/domains/a.com/check?address=10.0.0").status() == 400
-  })
-}
-
-test "a domain protects at most 50 senders" with scenarios {
-  with_server(() => {
-    admin = log_in("root")
-    add_policy(admin, "a.com", [])
-    _ = admin.put("/domains/a.com", "\{}")
-    for (number, status) in List.filled_by(50, i => (i, 200)) + [(50, 409), (0, 200)] {
-      expect admin.put("/domains/a.com/protected/s{number}", `{"range":"::1"}`).status() == status
-    }
-  })
-}
-
-fn permitted(reader: TestClient) -> Text { reader.get("/domains/a.com").json_at("permitted") }
-
-// a.com includes Ann's policy "red" and Bo's "blue", and has one lookup to spare. Both permit its
-// protected sender. Both teams may edit a.com and "spare".
-fn set_up() -> People {
-  admin = log_in("root")
-  (ann, bo) = (join_team(admin, "ann", "red"), join_team(admin, "bo", "blue"))
-  for name in ["red", "blue"] { add_policy(admin, name, [name]) }
-  for name in ["a.com", "spare"] { add_policy(admin, name, ["red", "blue"]) }
-  expect admin.put("/domains/a.com", `{"lookup_limit":3}`).status() == 201
-  expect admin.put("/domains/a.com/protected/billing", `{"range":"10.0.0.8/30"}`).status() == 200
-  expect submit(admin, ["a.com: red blue -all", "red: +10.0.0.0/24", "blue: +10.0.0.0/28"]).status()
-    == 201
-  People { admin, ann, bo }
-}
-
-test "an edit is applied, and its reply says what each domain gained and lost" with scenarios {
-  with_server(() => {
-    ann = set_up().ann
-    reply = submit(ann, ["red: +2001:db8::/32"])
-    expect reply.status() == 201 and reply.text_at("status") == "accepted"
-    expect reply.json_at("report.domains.0.gained") == `["2001:db8::/32"]`
-    expect reply.json_at("report.domains.0.lost") == `["10.0.0.16-10.0.0.255"]`
-    expect permitted(ann) == `["10.0.0.0/28","2001:db8::/32"]`
-    expect ann.get(path_of(reply)).text_at("author") == "ann"
-    expect ann.get("/domains/a.com/check?address=::ffff:10.0.0.1").text_at("chain.1.policy")
-      == "blue"
-  })
-}
-
-test "a team can't edit another's policy, even alongside its own" with scenarios {
-  with_server(() => {
-    ann = set_up().ann
-    expect submit(ann, ["red: +all", "blue: +all"]).status() == 403
-    expect permitted(ann) == `["10.0.0.0/24"]`
-  })
-}
-
 test "edits of the same revision are merged, unless their order matters" with scenarios {
   with_server(() => {
-    People { ann, bo, .. } = set_up()
+    People { ann, bo, .. } = set_up_two_teams()
     harmless = draft(bo, ["a.com: red blue +10.0.2.0/24 -all"])
     clashing = draft(bo, ["a.com: red blue -10.0.1.7 -all"])
     expect submit(ann, ["a.com: red blue +10.0.1.0/24 -all"]).status() == 201
@@ -119,64 +34,6 @@ test "edits of the same revision are merged, unless their order matters" with sc
   })
 }
 
-test "two edits that together make a loop" with scenarios {
-  with_server(() => {
-    People { ann, bo, .. } = set_up()
-    expect submit(ann, ["red: blue"]).status() == 201
-    refused = submit(bo, ["blue: red"])
-    expect refused.status() == 409 and refused.json_at("chain") == `["red","blue","red"]`
-  })
-}
-
-test "an edit that makes no sense is refused" with scenarios {
-  with_server(() => {
-    ann = set_up().ann
-    expect submit(ann, ["red: nowhere"]).text_at("error") == "unknown_policy"
-    for (change, status) in [
-      (`{"policy":"red","base_revision":-1,"rules":[]}`, 409),
-      (`{"policy":"nowhere","base_revision":1,"rules":[]}`, 404),
-      (`{"policy":"red","base_revision":1,"rules":[{"allow":"10.0.0.1/8"}]}`, 400),
-      (`{"policy":"red","base_revision":1,"rules":[{"allow":"::1"},{"allow":"::1/128"}]}`, 400),
-      (
-        `{"policy":"red","base_revision":1,"rules":[]},{"policy":"red","base_revision":1,"rules":[]}`,
-        400,
-      ),
-      ("", 400),
-    ] {
-      expect ann.post("/edits", "\{\"changes\":[{change}]}").status() == status
-    }
-  })
-}
-
-test "changing one setting leaves the others, and the rules, as they were" with scenarios {
-  with_server(() => {
-    admin = set_up().admin
-    for name in ["first", "last"] {
-      expect admin.put("/domains/a.com/protected/{name}", `{"range":"10.0.0.0/23"}`).status() == 200
-    }
-
-    rules_before = admin.get("/policies/a.com").json_at("rules")
-    expect admin.put("/policies/a.com", `{"teams":["blue"]}`).status() == 200
-    expect admin.delete("/domains/a.com/protected/first").status() == 200
-    expect admin.get("/domains/a.com").body
-      == `{"name":"a.com","lookups":2,"lookup_limit":3,"permitted":["10.0.0.0/24"],`
-        + `"protected_senders":[{"name":"billing","range":"10.0.0.8/30","is_permitted":true},`
-        + `{"name":"last","range":"10.0.0.0/23","is_permitted":false}]}`
-
-    expect admin.put("/domains/a.com", `{"lookup_limit":2}`).status() == 200
-    policy = admin.get("/policies/a.com")
-    expect policy.json_at("teams") == `["blue"]` and policy.json_at("rules") == rules_before
-  })
-}
-
-test "a limit can't be set below what the domain needs" with scenarios {
-  with_server(() => {
-    admin = set_up().admin
-    expect admin.put("/domains/a.com", `{"lookup_limit":1}`).text_at("error") == "limit_too_low"
-    expect admin.put("/domains/a.com", `{"lookup_limit":2}`).status() == 200
-  })
-}
-
 test "of two edits at once that are each harmless alone, one is held" with scenarios {
   (lines, reason) = each(
     (["red:", "blue:"], "report.cut_off"),
@@ -185,7 +42,7 @@ test "of two edits at once that are each harmless alone, one is held" with scena
   )
 
   with_server(() => {
-    People { ann, bo, .. } = set_up()
+    People { ann, bo, .. } = set_up_two_teams()
     (anns, bos) = (draft(ann, [lines[0]]), draft(bo, [lines[1]]))
     replies = at_once(() => ann.post("/edits", anns), () => bo.post("/edits", bos))
     expect replies.map(reply => reply.status()).sorted() == [201, 202]
@@ -207,7 +64,7 @@ fn hold_cut_off(people: People) -> Text {
 
 test "a held edit changes nothing, and the administrator is shown its chain" with scenarios {
   with_server(() => {
-    people = set_up()
+    people = set_up_two_teams()
     (path, admin) = (hold_cut_off(people), people.admin)
     expect permitted(admin) == `["10.0.0.0/24"]`
     held = admin.get("/edits?status=held")
@@ -221,24 +78,9 @@ test "a held edit changes nothing, and the administrator is shown its chain" wit
   })
 }
 
-test "an edit's report is the same beforehand, in its reply and long afterward" with scenarios {
-  with_server(() => {
-    People { admin, ann, .. } = set_up()
-    previewed = ann.post("/previews", draft(ann, ["red: +10.0.1.0/24"]))
-    expect permitted(ann) == `["10.0.0.0/24"]`
-    reply = submit(ann, ["red: +10.0.1.0/24"])
-    expect reply.json_at("report") == previewed.body
-
-    expect submit(ann, ["red: +all"]).status() == 201
-    expect admin.put("/domains/red", "\{}").status() == 201
-    expect admin.put("/domains/a.com/protected/late", `{"range":"10.0.0.99"}`).status() == 200
-    expect ann.get("{path_of(reply)}/report").body == previewed.body
-  })
-}
-
 test "only an administrator's override cuts off a protected sender" with scenarios {
   with_server(() => {
-    people = set_up()
+    people = set_up_two_teams()
     (path, admin) = (hold_cut_off(people), people.admin)
     consent = overriding(admin, path)
     expect submit(admin, ["red:"]).status() == 202
@@ -257,7 +99,7 @@ test "only an administrator's override cuts off a protected sender" with scenari
 
 test "an override doesn't cover a sender that the administrator wasn't shown" with scenarios {
   with_server(() => {
-    people = set_up()
+    people = set_up_two_teams()
     (path, admin) = (hold_cut_off(people), people.admin)
     consent = overriding(admin, path)
     expect admin.put("/domains/a.com/protected/alerts", `{"range":"10.0.0.99"}`).status() == 200
@@ -270,7 +112,7 @@ test "an override doesn't cover a sender that the administrator wasn't shown" wi
 
 test "a held edit needs no override once the sender is permitted another way" with scenarios {
   with_server(() => {
-    people = set_up()
+    people = set_up_two_teams()
     (path, admin) = (hold_cut_off(people), people.admin)
     expect submit(people.ann, ["red: +10.0.0.8/30 +10.0.0.0/24"]).status() == 201
     expect admin.post("{path}/approve", "\{}").status() == 200
@@ -281,7 +123,7 @@ test "a held edit needs no override once the sender is permitted another way" wi
 
 test "an edit over the lookup limit waits for room, and can't be overridden" with scenarios {
   with_server(() => {
-    People { admin, ann, bo } = set_up()
+    People { admin, ann, bo } = set_up_two_teams()
     expect submit(bo, ["blue: spare"]).status() == 201
     path = path_of(submit(ann, ["red: spare +10.0.0.0/24"]))
     expect admin.get("{path}/report").text_at("domains.0.over_limit.chain.1.policy") == "red"
@@ -293,7 +135,7 @@ test "an edit over the lookup limit waits for room, and can't be overridden" wit
 
 test "a held edit isn't approved if it would now make a loop" with scenarios {
   with_server(() => {
-    People { admin, ann, bo } = set_up()
+    People { admin, ann, bo } = set_up_two_teams()
     expect submit(bo, ["blue:"]).status() == 201
     path = path_of(submit(ann, ["red: blue"]))
     expect submit(bo, ["blue: red"]).status() == 201
@@ -304,7 +146,7 @@ test "a held edit isn't approved if it would now make a loop" with scenarios {
 
 test "a held edit isn't approved once its author has left the team" with scenarios {
   with_server(() => {
-    people = set_up()
+    people = set_up_two_teams()
     (path, admin) = (hold_cut_off(people), people.admin)
     expect admin.delete("/teams/red/members/ann").status() == 204
     expect admin.post("{path}/approve", overriding(admin, path)).text_at("error")
@@ -315,7 +157,7 @@ test "a held edit isn't approved once its author has left the team" with scenari
 
 test "a held edit isn't approved if its author has lost just one of its policies" with scenarios {
   with_server(() => {
-    People { admin, ann, bo } = set_up()
+    People { admin, ann, bo } = set_up_two_teams()
     expect submit(bo, ["blue:"]).status() == 201
     path = path_of(submit(ann, ["red:", "spare: +::1"]))
     expect admin.put("/policies/spare", `{"teams":["blue"]}`).status() == 200
@@ -326,7 +168,7 @@ test "a held edit isn't approved if its author has lost just one of its policies
 
 test "a held edit of several policies is approved whole" with scenarios {
   with_server(() => {
-    admin = set_up().admin
+    admin = set_up_two_teams().admin
     held = submit(admin, ["red: +::1", "blue: +::2"])
     expect held.status() == 202
     path = path_of(held)
@@ -338,7 +180,7 @@ test "a held edit of several policies is approved whole" with scenarios {
 
 test "a report's later pages can be read before, while and after it's held" with scenarios {
   with_server(() => {
-    People { admin, ann, bo } = set_up()
+    People { admin, ann, bo } = set_up_two_teams()
     expect admin.put("/domains/red", "\{}").status() == 201
     expect submit(bo, ["blue:"]).status() == 201
     body = draft(ann, ["red:"])
@@ -354,22 +196,9 @@ test "a report's later pages can be read before, while and after it's held" with
   })
 }
 
-test "what a domain permits takes in the denies of the policies that it includes" with scenarios {
-  with_server(() => {
-    ann = set_up().ann
-    expect submit(ann, ["red: -10.0.0.0/25 spare", "spare: -10.0.0.255 +10.0.0.0/24"]).status()
-      == 201
-    expect permitted(ann) == `["10.0.0.0/28","10.0.0.128-10.0.0.254"]`
-    for (host, expected) in [(15, true), (16, false), (254, true), (255, false)] {
-      expect ann.get("/domains/a.com/check?address=10.0.0.{host}").json_at("is_permitted")
-        == "{expected}"
-    }
-  })
-}
-
 test "an author has at most 100 held edits, and can withdraw one" with scenarios {
   with_server(() => {
-    people = set_up()
+    people = set_up_two_teams()
     (path, ann) = (hold_cut_off(people), people.ann)
     body = draft(ann, ["red:"])
     for _ in 1..100 { expect ann.post("/edits", body).status() == 202 }
@@ -383,7 +212,7 @@ test "an author has at most 100 held edits, and can withdraw one" with scenarios
 
 test "an approval and a withdrawal at once don't both succeed" with scenarios {
   with_server(() => {
-    people = set_up()
+    people = set_up_two_teams()
     (path, admin) = (hold_cut_off(people), people.admin)
     consent = overriding(admin, path)
     replies = at_once(
@@ -1310,24 +1139,6 @@ test "its policies have no DNS names, and can be given any that doesn't raise it
     expect_over_limit(set_dns_name(admin, "a.example.com", "a.".repeat(48) + "net"))
     expect set_dns_name(admin, "a.example.com", "z.example.com").status() == 200
     expect admin.get("/domains/example.com").int_at("lookups") == 15
-  })
-}
-
-test "whatever fails, an edit is applied whole and once, and kept if it was acknowledged"
-    with scenarios {
-  with_server(() => {
-    People { admin, .. } = set_up()
-    body = draft(admin, ["red: +10.0.0.8/30", "blue: +::1"])
-    client = admin.with_header("idempotency-key", "k")
-    reply = simulate(() => client.post("/edits", body))
-
-    is_applied = permitted(admin) == `["10.0.0.8/30","::1"]`
-    expect is_applied or (permitted(admin) == `["10.0.0.0/24"]` and reply.end is not :status(201))
-    expect admin.get("/edits").int_at("edits.size") == if is_applied { 2 } else { 1 }
-
-    // A client that got no reply can't tell if its edit was saved, so it tries again.
-    expect client.post("/edits", body).json_at("report.domains.0.gained") == `["::1"]`
-    expect admin.get("/edits").int_at("edits.size") == 2
   })
 }
 
