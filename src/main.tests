@@ -6,11 +6,15 @@ import server/scenarios { anonymous, Reply, TestClient }
 import server/two_worlds
 import ./receiver
 import ./samples { hosts, rules }
+import ./scenes/helpers/shared_policy {
+  expect_merged, has_rules, in_full, loser_of, protect_host, refusal_of, send_late, set_up_shared,
+  short_draft, submit_short,
+}
 import ./scenes/helpers/steps {
   add_policy, at_once, draft, expect_conflict, join_team, log_in, override_of, overriding, path_of,
   People, set_dns_name, sign_up, submit,
 }
-import ./scenes/helpers/two_teams { permitted, set_up_two_teams }
+import ./scenes/helpers/two_teams { permitted }
 
 pub fn with_server(scene: fn()) {
   with_server_from(["ADMIN_NAME=root", "ADMIN_PASSWORD=root password"], [], scene)
@@ -18,101 +22,6 @@ pub fn with_server(scene: fn()) {
 
 pub fn with_server_from(settings: [Str], files: [(Str, [u8])], scene: fn()) {
   scenarios.run(main, settings: settings, files: files, scene)
-}
-
-test "edits of the same revision are merged, unless their order matters" with scenarios {
-  with_server(() => {
-    People { ann, bo, .. } = set_up_two_teams()
-    harmless = draft(bo, ["a.com: red blue +10.0.2.0/24 -all"])
-    clashing = draft(bo, ["a.com: red blue -10.0.1.7 -all"])
-    expect submit(ann, ["a.com: red blue +10.0.1.0/24 -all"]).status() == 201
-    expect bo.post("/edits", harmless).json_at("report.domains.0.gained") == `["10.0.2.0/24"]`
-
-    refused = bo.post("/edits", clashing)
-    expect refused.status() == 409 and refused.json_at("disputed") == `["10.0.1.7"]`
-    expect permitted(bo) == `["10.0.0.0-10.0.2.255"]`
-  })
-}
-
-// In these scenes, a letter or a word in capitals stands for one rule of a.com.
-const short_rules: Map<Text, Text> = Map.of_pairs([
-  ("H", "-192.0.2.7"),
-  ("I", "relays.example.com"),
-  ("N", "+192.0.2.0/24"),
-  ("Q", "+192.0.2.0/26"),
-  ("X", "+198.51.100.1"),
-  ("Y", "+198.51.100.2"),
-  ("Z", "+198.51.100.3"),
-  ("FAR", "+203.0.113.0/24"),
-  ("LOW", "+192.0.2.0/25"),
-  ("HIGH", "+192.0.2.128/25"),
-  ("WIDE", "+192.0.2.0/23"),
-  ("END", "-all"),
-])
-
-fn in_full(short: Str) -> Text { short.words().map(word => copy short_rules[word]).join(" ") }
-
-fn short_draft(reader: TestClient, short: Str) -> Text {
-  draft(reader, ["a.com: {in_full(short)}"])
-}
-
-fn submit_short(author: TestClient, short: Str) -> Reply {
-  author.post("/edits", short_draft(author, short))
-}
-
-fn has_rules(reader: TestClient, short: Str) -> Bool {
-  reader.get("/policies/a.com").json_at("rules") == json.encode(rules(in_full(short)))
-}
-
-// Ann and Bo are in a.com's team, and it starts with the rules `base`. The relays have none.
-fn set_up_shared(base: Str) -> People {
-  admin = log_in("root")
-  (ann, bo) = (join_team(admin, "ann", "red"), join_team(admin, "bo", "red"))
-  for name in ["a.com", "relays.example.com"] { add_policy(admin, name, ["red"]) }
-  expect admin.put("/domains/a.com", "\{}").status() == 201
-  expect submit_short(admin, base).status() == 201
-  People { admin, ann, bo }
-}
-
-fn protect_host(admin: TestClient) {
-  expect admin.put("/domains/a.com/protected/host", `{"range":"192.0.2.7"}`).status() == 200
-}
-
-// Bo drafts `proposed`, Ann has `accepted` saved, and then Bo sends his draft. Returns his reply,
-// having checked that a preview foretold it.
-fn send_late(people: People, accepted: Str, proposed: Str) -> Reply {
-  People { ann, bo, .. } = people
-  late = short_draft(bo, proposed)
-  expect submit_short(ann, accepted).status() == 201
-  (previewed, reply) = (bo.post("/previews", late), bo.post("/edits", late))
-  if reply.status() == 409 {
-    expect previewed.status() == 409 and previewed.body == reply.body
-  } else {
-    expect previewed.body == reply.json_at("report")
-  }
-
-  reply
-}
-
-fn expect_merged(people: People, accepted: Str, proposed: Str, both: Str) {
-  expect send_late(people, accepted, proposed).status() == 201 and has_rules(people.bo, both)
-}
-
-// Returns the reply to Bo's late edit, having checked that it was neither applied nor held.
-fn refusal_of(people: People, accepted: Str, proposed: Str) -> Reply {
-  reply = send_late(people, accepted, proposed)
-  expect has_rules(people.bo, accepted) and people.bo.get("/edits").int_at("edits.size") == 2
-  reply
-}
-
-// Ann and Bo send their lists at once, and one of those is saved. Returns the other's reply.
-fn loser_of(people: People, anns: Str, bos: Str) -> Reply {
-  People { ann, bo, .. } = people
-  drafts = (short_draft(ann, anns), short_draft(bo, bos))
-  replies = at_once(() => ann.post("/edits", drafts.0), () => bo.post("/edits", drafts.1))
-  winner = replies.find_where(reply => reply.status() == 201) else panic("both were refused")
-  expect has_rules(ann, [anns, bos][winner])
-  replies[1 - winner]
 }
 
 fn expect_undoes_change(reply: Reply, disputed: Str) {
@@ -153,15 +62,6 @@ test "a removal is merged if the other side kept the rule, or replaced it alike"
 test "of a block and an allow at once that would undo it, one is refused" with scenarios {
   with_server(() => {
     expect_undoes_change(loser_of(set_up_shared("X Y N"), "X Y H N", "LOW X Y N"), "192.0.2.7")
-  })
-}
-
-test "a block made by moving a deny up is refused if another edit has removed the deny"
-    with scenarios {
-  with_server(() => {
-    refused = refusal_of(set_up_shared("N H"), "N", "H N")
-    expect_conflict(refused, "moved_and_removed")
-    expect refused.json_at("rule") == `{"deny":"192.0.2.7"}`
   })
 }
 
@@ -254,120 +154,6 @@ test "a chain ends at a new deny if that's what cuts the sender off" with scenar
     People { admin, ann, .. } = set_up_shared("N END")
     protect_host(admin)
     expect_held_for(submit_short(ann, sent), blamed, cause)
-  })
-}
-
-test "a new allow may land on either side of another edit's new deny" with scenarios {
-  (base, accepted, proposed, both) = each(
-    ("X", "N X", "X END", "N X END"),
-    ("X", "N X", "X H", "N X H"),
-    ("X END", "H X END", "X N END", "H X N END"),
-  )
-
-  with_server(() => expect_merged(set_up_shared(base), accepted, proposed, both))
-}
-
-fn fill_relays(author: TestClient) {
-  expect submit(author, ["relays.example.com: {in_full("N")}"]).status() == 201
-}
-
-fn denies_host(reader: TestClient) -> Bool {
-  reader.get("/domains/a.com/check?address=192.0.2.7").json_at("is_permitted") == "false"
-}
-
-test "a deny that both sides put ahead of an include stays there" with scenarios {
-  starts_filled = each(false, true)
-  with_server(() => {
-    people = set_up_shared("I X H END")
-    if starts_filled { fill_relays(people.ann) }
-    expect_merged(people, "H I END", "H I X END", "H I END")
-
-    fill_relays(people.ann)
-    expect denies_host(people.ann)
-  })
-}
-
-test "a resent edit doesn't reverse the order that it made" with scenarios {
-  with_server(() => {
-    People { ann, bo, .. } = set_up_shared("I X H END")
-    moving = short_draft(bo, "H I X END")
-    expect bo.post("/edits", moving).status() == 201
-    expect submit_short(ann, "H I END").status() == 201
-    expect bo.post("/edits", moving).status() == 201 and has_rules(bo, "H I END")
-  })
-}
-
-fn expect_moves_clash(reply: Reply) { expect_conflict(reply, "moves_clash", "a.com") }
-
-test "two edits that move a rule in opposite directions clash" with scenarios {
-  (base, accepted, proposed) = each(
-    ("H N X END", "N H X END", "H X N END"),
-    ("H N X END", "H X N END", "N H X END"),
-    ("I H X END", "H I X END", "I X H END"),
-    ("H X Y N", "X Y H N", "H N X Y"),
-    ("N X Y Z END", "N X END Y Z", "X Y Z N END"),
-  )
-
-  with_server(() => {
-    people = set_up_shared(base)
-    expect_moves_clash(refusal_of(people, accepted, proposed))
-
-    // Having read Ann's list, Bo can still have his own.
-    expect submit_short(people.bo, proposed).status() == 201 and has_rules(people.bo, proposed)
-  })
-}
-
-test "of two opposite moves at once, one is refused" with scenarios {
-  with_server(() => {
-    expect_moves_clash(loser_of(set_up_shared("H N X END"), "N H X END", "H X N END"))
-  })
-}
-
-test "a held move that now clashes stays held, even with an override" with scenarios {
-  with_server(() => {
-    People { admin, ann, bo } = set_up_shared("N H X END")
-    protect_host(admin)
-    held = submit_short(ann, "H N X END")
-    expect held.status() == 202
-    expect submit_short(bo, "N X H END").status() == 201
-
-    path = path_of(held)
-    version = admin.get("/policies/a.com").int_at("revision")
-    expect_moves_clash(admin.get("{path}/report"))
-    for body in ["\{}", override_of(version)] {
-      expect_moves_clash(admin.post("{path}/approve", body))
-    }
-
-    expect has_rules(admin, "N X H END") and admin.get(path).text_at("status") == "held"
-  })
-}
-
-test "moves that fit in one list are all kept" with scenarios {
-  (base, accepted, proposed, both) = each(
-    ("X Y Z N", "Y X Z N", "X Y N Z", "Y X N Z"),
-    ("X Y Z N END", "Y Z X N END", "Y Z N X END", "Y Z N X END"),
-  )
-
-  with_server(() => expect_merged(set_up_shared(base), accepted, proposed, both))
-}
-
-test "a new include stays behind the deny that it was added behind" with scenarios {
-  (accepted, proposed) = each(("H I X END", "X H END"), ("X H END", "H I X END"))
-  with_server(() => {
-    people = set_up_shared("H X END")
-    expect_merged(people, accepted, proposed, "X H I END")
-
-    fill_relays(people.ann)
-    expect denies_host(people.ann)
-  })
-}
-
-test "a new deny stays ahead of an allow that the other edit moves up" with scenarios {
-  (accepted, proposed) = each(("X Y H N", "N X Y"), ("N X Y", "X Y H N"))
-  with_server(() => {
-    people = set_up_shared("X Y N")
-    expect_merged(people, accepted, proposed, "H N X Y")
-    expect denies_host(people.bo)
   })
 }
 
