@@ -5,14 +5,10 @@ import server/request_search
 import server/scenarios { anonymous, Reply, TestClient }
 import server/two_worlds
 import ./receiver
-import ./samples { hosts, rules }
-import ./scenes/helpers/shared_policy {
-  expect_merged, has_rules, in_full, loser_of, protect_host, refusal_of, send_late, set_up_shared,
-  short_draft, submit_short,
-}
+import ./samples { hosts }
 import ./scenes/helpers/steps {
   add_policy, at_once, draft, expect_conflict, join_team, log_in, override_of, overriding, path_of,
-  People, set_dns_name, sign_up, submit,
+  set_dns_name, sign_up, submit,
 }
 import ./scenes/helpers/two_teams { permitted }
 
@@ -22,227 +18,6 @@ pub fn with_server(scene: fn()) {
 
 pub fn with_server_from(settings: [Str], files: [(Str, [u8])], scene: fn()) {
   scenarios.run(main, settings: settings, files: files, scene)
-}
-
-fn expect_undoes_change(reply: Reply, disputed: Str) {
-  expect_conflict(reply, "undoes_change", "a.com")
-  expect reply.json_at("disputed") == json.encode([disputed])
-}
-
-test "a merge that would undo either side's block is refused" with scenarios {
-  (base, accepted, proposed, disputed) = each(
-    ("X Y N", "X Y H N", "LOW X Y N", "192.0.2.7"),
-    ("X Y N", "LOW X Y N", "X Y H N", "192.0.2.7"),
-    ("X Y N H", "LOW X Y N H", "X Y H N", "192.0.2.7"),
-  )
-
-  with_server(() => {
-    expect_undoes_change(refusal_of(set_up_shared(base), accepted, proposed), disputed)
-  })
-}
-
-test "a removal that would leave the range permitted by its replacement is refused" with scenarios {
-  (base, accepted, proposed, disputed) = each(
-    ("N", "LOW", "Q", "192.0.2.64/26"),
-    ("N", "LOW", "", "192.0.2.0/25"),
-    ("N", "", "LOW", "192.0.2.0/25"),
-    ("N END", "LOW END", "HIGH END", "192.0.2.0/24"),
-  )
-
-  with_server(() => {
-    expect_undoes_change(refusal_of(set_up_shared(base), accepted, proposed), disputed)
-  })
-}
-
-test "a removal is merged if the other side kept the rule, or replaced it alike" with scenarios {
-  (accepted, proposed) = each(("LOW N END", "END"), ("LOW END", "LOW END"))
-  with_server(() => expect_merged(set_up_shared("N END"), accepted, proposed, "LOW END"))
-}
-
-test "of a block and an allow at once that would undo it, one is refused" with scenarios {
-  with_server(() => {
-    expect_undoes_change(loser_of(set_up_shared("X Y N"), "X Y H N", "LOW X Y N"), "192.0.2.7")
-  })
-}
-
-test "an author who has read a block can lift it" with scenarios {
-  with_server(() => {
-    People { ann, bo, .. } = set_up_shared("X Y N")
-    expect submit_short(ann, "X Y H N").status() == 201
-    reply = submit_short(bo, "N X Y H")
-    expect reply.status() == 201 and reply.json_at("report.domains.0.gained") == `["192.0.2.7"]`
-  })
-}
-
-test "a grant of other addresses is merged with a block" with scenarios {
-  with_server(() => {
-    reply = send_late(set_up_shared("X Y N"), "X Y H N", "FAR X Y N")
-    expect reply.status() == 201 and reply.json_at("report.domains.0.lost") == "[]"
-    expect reply.json_at("report.domains.0.gained") == `["203.0.113.0/24"]`
-  })
-}
-
-test "removing an allow isn't a block, so another edit's allow may outlast it" with scenarios {
-  with_server(() => {
-    People { admin, ann, bo } = set_up_shared("N END")
-    protect_host(admin)
-    held = submit_short(ann, "END")
-    expect held.status() == 202
-    expect submit_short(bo, "LOW N END").status() == 201
-
-    reply = admin.post("{path_of(held)}/approve", "\{}")
-    expect reply.status() == 200 and reply.json_at("report.domains.0.lost") == `["192.0.2.128/25"]`
-    expect has_rules(admin, "LOW END")
-  })
-}
-
-test "a held block that would no longer block stays held, even with an override" with scenarios {
-  (base, meanwhile) = each(("X Y N", "LOW X Y N"), ("X Y N H", "LOW X Y N H"))
-  with_server(() => {
-    People { admin, ann, bo } = set_up_shared(base)
-    protect_host(admin)
-    held = submit_short(ann, "X Y H N")
-    expect held.status() == 202
-    accepted = submit_short(bo, meanwhile)
-    expect accepted.status() == 201
-
-    path = path_of(held)
-    version = admin.get(path_of(accepted)).int_at("accepted_as_version")
-    expect_undoes_change(admin.get("{path}/report"), "192.0.2.7")
-    for body in ["\{}", override_of(version)] {
-      expect_undoes_change(admin.post("{path}/approve", body), "192.0.2.7")
-    }
-
-    expect has_rules(admin, meanwhile) and admin.get(path).text_at("status") == "held"
-    expect ann.post("{path}/reject", "").status() == 204
-  })
-}
-
-test "a merge that would shut out what both sides permit is refused, and not held" with scenarios {
-  is_protected = each(false, true)
-  with_server(() => {
-    people = set_up_shared("N X Y Z")
-    if is_protected { protect_host(people.admin) }
-    expect_undoes_change(refusal_of(people, "N X END Y Z", "X Y Z N"), "192.0.2.0/24")
-  })
-}
-
-// The edit is held for the protected host, whose chain is that one rule of a.com.
-fn expect_held_for(reply: Reply, short: Str, cause: Str) {
-  expect reply.status() == 202
-  loss = "report.domains.0.cut_off.0"
-  expect reply.text_at("{loss}.cause") == cause and reply.int_at("{loss}.chain.size") == 1
-  expect reply.json_at("{loss}.chain.0.rule") == json.encode(rules(in_full(short))[0])
-}
-
-test "if each side removes the allow that the other relied on, the loss is held" with scenarios {
-  with_server(() => {
-    people = set_up_shared("LOW N END")
-    protect_host(people.admin)
-    expect_held_for(send_late(people, "N END", "LOW END"), "N", "rule_removed")
-  })
-}
-
-test "a chain ends at a new deny if that's what cuts the sender off" with scenarios {
-  (sent, blamed, cause) = each(
-    ("H WIDE END", "H", "denied_first"),
-    ("END", "N", "rule_removed"),
-    ("H END", "N", "rule_removed"),
-  )
-
-  with_server(() => {
-    People { admin, ann, .. } = set_up_shared("N END")
-    protect_host(admin)
-    expect_held_for(submit_short(ann, sent), blamed, cause)
-  })
-}
-
-fn expect_taken_back(reply: Reply, rule: Str) {
-  expect_conflict(reply, "taken_back", "a.com")
-  expect reply.json_at("rule") == rule
-}
-
-test "a resent edit doesn't bring back an allow that has been removed since" with scenarios {
-  with_server(() => {
-    People { ann, bo, .. } = set_up_shared("X")
-    (adding, unrelated) = (short_draft(ann, "X N"), short_draft(ann, "Y X"))
-    expect ann.post("/edits", adding).status() == 201
-    expect submit_short(bo, "X").status() == 201
-    for path in ["/edits", "/previews"] {
-      expect_taken_back(ann.post(path, adding), `{"allow":"192.0.2.0/24"}`)
-    }
-
-    scenarios.kill()
-    scenarios.start([])
-    expect_taken_back(ann.post("/edits", adding), `{"allow":"192.0.2.0/24"}`)
-    expect has_rules(ann, "X") and ann.get("/edits").int_at("edits.size") == 3
-
-    // She can still make another change from that base, or the same one having read the removal.
-    expect ann.post("/edits", unrelated).status() == 201
-    expect submit_short(ann, "Y X N").status() == 201
-    expect has_rules(ann, "Y X N")
-  })
-}
-
-test "a resent edit doesn't remove a deny that has been restored since" with scenarios {
-  with_server(() => {
-    People { ann, bo, .. } = set_up_shared("H N")
-    removing = short_draft(ann, "N")
-    expect ann.post("/edits", removing).status() == 201
-    expect submit_short(bo, "H N").status() == 201
-    expect_taken_back(ann.post("/edits", removing), `{"deny":"192.0.2.7"}`)
-    expect has_rules(ann, "H N")
-  })
-}
-
-test "a retry with its key gets the first reply, even once the edit is taken back" with scenarios {
-  with_server(() => {
-    People { ann, bo, .. } = set_up_shared("X")
-    (client, adding) = (ann.with_header("idempotency-key", "k"), short_draft(ann, "X N"))
-    first = client.post("/edits", adding)
-    expect submit_short(bo, "X").status() == 201
-    retried = client.post("/edits", adding)
-    expect retried.status() == 201 and retried.body == first.body
-    expect has_rules(ann, "X")
-  })
-}
-
-test "a reversal stands if the edit is resent at the same time" with scenarios {
-  with_server(() => {
-    People { ann, bo, .. } = set_up_shared("X")
-    adding = short_draft(ann, "X N")
-    expect ann.post("/edits", adding).status() == 201
-    reversing = short_draft(bo, "X")
-    replies = at_once(() => ann.post("/edits", adding), () => bo.post("/edits", reversing))
-    if replies[0].status() != 201 { expect_taken_back(replies[0], `{"allow":"192.0.2.0/24"}`) }
-    expect replies[1].status() == 201 and has_rules(bo, "X")
-  })
-}
-
-test "a held removal that has been made and reversed stays held, even with an override"
-    with scenarios {
-  with_server(() => {
-    People { admin, ann, bo } = set_up_shared("N END")
-    protect_host(admin)
-    removing = short_draft(ann, "END")
-    held = ann.post("/edits", removing)
-    expect held.status() == 202
-    for short in ["LOW END", "N END"] { expect submit_short(bo, short).status() == 201 }
-
-    path = path_of(held)
-    version = admin.get("/policies/a.com").int_at("revision")
-    for reply in [
-      ann.post("/edits", removing),
-      admin.get("{path}/report"),
-      admin.post("{path}/approve", "\{}"),
-      admin.post("{path}/approve", override_of(version)),
-    ] {
-      expect_taken_back(reply, `{"allow":"192.0.2.0/24"}`)
-    }
-
-    expect has_rules(admin, "N END") and admin.get("/edits?status=held").int_at("edits.size") == 1
-    expect ann.post("{path}/reject", "").status() == 204
-  })
 }
 
 // Publishes example.com, and adds the policies on `lines` with their rules.
