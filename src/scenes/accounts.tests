@@ -1,7 +1,8 @@
-// Joining, and being put in a team.
+// Joining, being put in a team and logging out.
 import json
 import server/scenarios { anonymous, Reply }
 import ../main { with_server, with_server_from }
+import ./helpers/ops_and_web { set_up_ops_and_web }
 import ./helpers/steps { add_policy, join_team, log_in, sign_up }
 
 test "only an administrator puts someone in a team" with scenarios {
@@ -77,5 +78,13 @@ test "someone who is in no team sees nothing" with scenarios {
     expect ann.get("/policies/shared").status() == 200
     expect admin.delete("/teams/red/members/ann").status() == 204
     expect ann.get("/policies/shared").status() == 403
+  })
+}
+
+test "a token stops working when its holder logs out" with scenarios {
+  with_server(() => {
+    bo = set_up_ops_and_web().bo
+    expect bo.post("/logout", "").status() == 204
+    expect bo.get("/edits").status() == 401
   })
 }

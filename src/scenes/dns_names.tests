@@ -6,6 +6,7 @@ import ./helpers/example_domain {
   expect_bad_name, expect_lookups, expect_over_limit, records_of, records_path, set_limit,
   set_up_example,
 }
+import ./helpers/ops_and_web { set_up_ops_and_web }
 import ./helpers/steps {
   add_policy, at_once, draft, expect_conflict, join_team, log_in, path_of, set_dns_name, submit,
 }
@@ -242,5 +243,17 @@ test "of two requests at once for one name, only one gets it" with scenarios {
     if replies[0].status() == 200 { return expect_conflict(replies[1], code) }
     expect replies[1].status() == status
     expect_conflict(replies[0], if code == "name_taken" { code } else { "is_domain" })
+  })
+}
+
+test "giving a DNS name again makes a new version, but no new revision" with scenarios {
+  with_server(() => {
+    admin = set_up_ops_and_web().admin
+    version = admin.get(records_path).int_at("version")
+    named = set_dns_name(admin, "relays.example.com", "mta.example.com")
+    expect named.status() == 200 and admin.get(records_path).int_at("version") == version + 1
+    again = set_dns_name(admin, "relays.example.com", "mta.example.com")
+    expect again.status() == 200 and again.body == named.body
+    expect admin.get(records_path).int_at("version") == version + 2
   })
 }

@@ -1,7 +1,9 @@
 // Sending an edit, and reading what it did.
 import server/scenarios
 import ../main { with_server }
-import ./helpers/steps { draft, path_of, People, submit }
+import ../samples { hosts }
+import ./helpers/ops_and_web { OpsAndWeb, set_up_ops_and_web }
+import ./helpers/steps { add_policy, draft, expect_forbidden, path_of, People, submit }
 import ./helpers/two_teams { permitted, set_up_two_teams }
 
 test "an edit is applied, and its reply says what each domain gained and lost" with scenarios {
@@ -98,5 +100,66 @@ test "whatever fails, an edit is applied whole and once, and kept if it was ackn
     // A client that got no reply can't tell if its edit was saved, so it tries again.
     expect client.post("/edits", body).json_at("report.domains.0.gained") == `["::1"]`
     expect admin.get("/edits").int_at("edits.size") == 2
+  })
+}
+
+test "any team may preview an edit that it couldn't make" with scenarios {
+  with_server(() => {
+    OpsAndWeb { bo, cy, .. } = set_up_ops_and_web()
+    body = draft(bo, ["relays.example.com:"])
+    expect_forbidden(bo.post("/edits", body), "not_your_policy")
+    previewed = bo.post("/previews", body)
+    expect previewed.status() == 200 and previewed.json_at("cut_off") == `["example.com"]`
+    expect_forbidden(cy.post("/previews", body), "no_team")
+    expect bo.get("/edits").int_at("edits.size") == 1
+  })
+}
+
+test "a policy can't be given over 100 rules by a merge, or over 30 lookups" with scenarios {
+  with_server(() => {
+    OpsAndWeb { admin, ann, .. } = set_up_ops_and_web()
+    add_policy(admin, "draft", ["ops"])
+    too_many = draft(ann, ["draft: {hosts(51, "10.0.0")}"])
+    just_enough = draft(ann, ["draft: {hosts(50, "10.0.0")}"])
+    expect submit(ann, ["draft: {hosts(50)}"]).status() == 201
+    too_long = ann.post("/edits", too_many)
+    expect too_long.status() == 409
+    expect too_long.body
+      == `{"error":"too_many_rules","message":"the merged policy would have over 100 rules",`
+        + `"policy":"draft"}`
+    expect ann.post("/edits", just_enough).status() == 201
+    expect ann.get("/policies/draft").int_at("rules.size") == 100
+
+    empty = List.filled_by(31, i => "empty{i}")
+    for name in empty { add_policy(admin, name, []) }
+    too_costly = submit(ann, ["draft: {empty.join(" ")}"])
+    expect too_costly.status() == 409
+    expect too_costly.body
+      == `{"error":"too_many_lookups","message":"no policy may need over 30 lookups",`
+        + `"policy":"draft"}`
+    expect submit(ann, ["draft: {empty[..30].join(" ")}"]).status() == 201
+  })
+}
+
+test "edits are listed in pages with their comments, newest first, and policies by name"
+    with scenarios {
+  with_server(() => {
+    ann = set_up_ops_and_web().ann
+    oldest = ann.get("/edits").json_at("edits")
+    for (comment, status) in [("c".repeat(2_001), 400), ("one", 201), ("two", 201)] {
+      unchanged = draft(ann, ["relays.example.com: +192.0.2.0/24"], comment)
+      expect ann.post("/edits", unchanged).status() == status
+    }
+
+    newest = ann.get("/edits?limit=2")
+    expect newest.int_at("edits.size") == 2
+    expect newest.text_at("edits.0.comment") == "two" and newest.text_at("edits.1.comment") == "one"
+    expect ann.get("/edits?limit=2&from={newest.text_at("next")}").json_at("edits") == oldest
+    for limit in [0, 201] { expect ann.get("/edits?limit={limit}").status() == 400 }
+
+    first = ann.get("/policies?limit=1")
+    expect first.int_at("policies.size") == 1 and first.text_at("policies.0.name") == "example.com"
+    expect ann.get("/policies?limit=1&from={first.text_at("next")}").body
+      == `{"policies":[{"name":"relays.example.com","teams":["ops"],"is_domain":false}]}`
   })
 }

@@ -2,7 +2,11 @@
 import server/scenarios
 import ../main { with_server }
 import ../samples { hosts }
-import ./helpers/steps { at_once, draft, overriding, path_of, People, submit }
+import ./helpers/ops_and_web { empty_relays, OpsAndWeb, set_up_ops_and_web }
+import ./helpers/steps {
+  at_once, draft, expect_conflict, expect_forbidden, override_of, overriding, path_of, People,
+  submit,
+}
 import ./helpers/two_teams { permitted, set_up_two_teams }
 
 // Bo stops permitting the protected sender, and then Ann tries to. Returns the path of her edit.
@@ -195,5 +199,51 @@ test "an approval and a withdrawal at once don't both succeed" with scenarios {
     expect statuses == [200, 409] or statuses == [409, 204]
     expect permitted(admin)
       == if statuses[0] == 200 { `["10.0.1.0/24"]` } else { `["10.0.0.0/24"]` }
+  })
+}
+
+test "only its author withdraws an edit, which is then listed as rejected" with scenarios {
+  with_server(() => {
+    OpsAndWeb { ann, bo, cy, .. } = set_up_ops_and_web()
+    held = empty_relays(ann)
+    expect held.status() == 202
+    path = path_of(held)
+    expect_forbidden(bo.post("{path}/reject", ""), "not_your_edit")
+    expect_forbidden(cy.post("{path}/reject", ""), "no_team")
+    expect ann.post("{path}/reject", "").status() == 204
+    expect_conflict(ann.post("{path}/reject", ""), "not_held")
+
+    shown = ann.get(path)
+    expect shown.text_at("status") == "rejected" and shown.text_at("closed.by") == "ann"
+    expect_conflict(ann.get("{path}/report"), "rejected")
+    listed = ann.get("/edits?status=rejected")
+    expect listed.int_at("edits.size") == 1 and listed.text_at("edits.0.id") == held.text_at("id")
+    expect ann.get("/edits?status=held").int_at("edits.size") == 0
+    expect ann.get("/edits?status=lost").status() == 400
+  })
+}
+
+test "an override needs a reason and the latest version, and leaves its sender protected"
+    with scenarios {
+  with_server(() => {
+    OpsAndWeb { admin, ann, .. } = set_up_ops_and_web()
+    held = empty_relays(ann)
+    (approval, version) = ("{path_of(held)}/approve", held.int_at("report.version"))
+    for reason in ["  ", "r".repeat(2_001)] {
+      expect admin.post(approval, override_of(version, reason)).status() == 400
+    }
+
+    // An edit that changes nothing makes a new version, but no new revision.
+    revision = ann.get("/policies/example.com").int_at("revision")
+    unchanged = submit(ann, ["example.com: relays.example.com -all"])
+    expect unchanged.status() == 201 and unchanged.json_at("report.domains") == "[]"
+    expect ann.get("/policies/example.com").int_at("revision") == revision
+    expect_conflict(admin.post(approval, override_of(version)), "stale_override")
+    expect admin.post(approval, override_of(version + 1, "r".repeat(2_000))).status() == 200
+
+    expect ann.get("/domains/example.com").json_at("protected_senders")
+      == `[{"name":"billing","range":"192.0.2.8/30","is_permitted":false}]`
+    expect submit(ann, ["relays.example.com: +192.0.2.0/24"]).status() == 201
+    expect empty_relays(ann).status() == 202
   })
 }

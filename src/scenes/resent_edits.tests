@@ -1,8 +1,9 @@
 // Edits that are sent again, with or without a key, and those that are refused as `taken_back`.
 import server/scenarios { Reply }
 import ../main { with_server }
+import ./helpers/ops_and_web { OpsAndWeb, set_up_ops_and_web }
 import ./helpers/shared_policy { has_rules, protect_host, set_up_shared, short_draft, submit_short }
-import ./helpers/steps { at_once, expect_conflict, override_of, path_of, People }
+import ./helpers/steps { at_once, draft, expect_conflict, override_of, path_of, People }
 
 fn expect_taken_back(reply: Reply, rule: Str) {
   expect_conflict(reply, "taken_back", "a.com")
@@ -89,5 +90,21 @@ test "a held removal that has been made and reversed stays held, even with an ov
 
     expect has_rules(admin, "N END") and admin.get("/edits?status=held").int_at("edits.size") == 1
     expect ann.post("{path}/reject", "").status() == 204
+  })
+}
+
+test "a retry with its key gets `already_done` once its author has left any team" with scenarios {
+  with_server(() => {
+    OpsAndWeb { admin, ann, .. } = set_up_ops_and_web()
+    expect admin.put("/teams/web/members/ann", "").status() == 204
+    client = ann.with_header("idempotency-key", "k")
+    body = draft(ann, ["relays.example.com: +192.0.2.0/24 +198.51.100.1"])
+    (first, retried) = (client.post("/edits", body), client.post("/edits", body))
+    expect first.status() == 201 and retried.status() == 201 and retried.body == first.body
+
+    expect admin.delete("/teams/web/members/ann").status() == 204
+    expect_conflict(client.post("/edits", body), "already_done")
+    listed = ann.get("/edits")
+    expect listed.int_at("edits.size") == 2 and listed.text_at("edits.0.id") == first.text_at("id")
   })
 }

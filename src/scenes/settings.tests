@@ -1,6 +1,7 @@
 // What an administrator sets: a policy's teams, and a domain's limit and protected senders.
 import server/scenarios
 import ../main { with_server }
+import ./helpers/ops_and_web { set_up_ops_and_web }
 import ./helpers/steps { add_policy, log_in }
 import ./helpers/two_teams { set_up_two_teams }
 
@@ -78,5 +79,19 @@ test "a limit can't be set below what the domain needs" with scenarios {
     admin = set_up_two_teams().admin
     expect admin.put("/domains/a.com", `{"lookup_limit":1}`).text_at("error") == "limit_too_low"
     expect admin.put("/domains/a.com", `{"lookup_limit":2}`).status() == 200
+  })
+}
+
+test "a limit goes back to 10 if it's left out, and a team that's named twice counts once"
+    with scenarios {
+  with_server(() => {
+    admin = set_up_ops_and_web().admin
+    reset = admin.put("/domains/example.com", "\{}")
+    expect reset.status() == 200 and reset.int_at("lookup_limit") == 10
+    expect reset.text_at("protected_senders.0.name") == "billing"
+    expect admin.put("/domains/example.com", `{"lookup_limit":31}`).status() == 400
+
+    assigned = admin.put("/policies/relays.example.com", `{"teams":["web","ops","web"]}`)
+    expect assigned.json_at("teams") == `["web","ops"]`
   })
 }

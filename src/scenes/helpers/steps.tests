@@ -1,5 +1,5 @@
 // The requests and checks that scenes of any subject use.
-import json
+import json { Json }
 import tasks
 import server/scenarios { anonymous, as_user, Reply, TestClient }
 import ../../edits { Change }
@@ -30,8 +30,10 @@ pub fn set_dns_name(client: TestClient, policy: Str, dns_name: Str) -> Reply {
   client.put("/policies/{policy}/dns_name", json.object().put("dns_name", dns_name).finish())
 }
 
+data Draft is Json { changes: List<Change>, comment: Text? }
+
 // Each line is a policy's name, a colon and its new rules, which are based on what `reader` sees.
-pub fn draft(reader: TestClient, lines: [Str]) -> Text {
+pub fn draft(reader: TestClient, lines: [Str], comment: Str? = none) -> Text {
   changes = lines.map(line => {
     (policy, some(text)) = line.cut(':') else panic("no colon")
     Change {
@@ -41,7 +43,7 @@ pub fn draft(reader: TestClient, lines: [Str]) -> Text {
     }
   })
 
-  json.object().put("changes", changes).finish()
+  json.encode(Draft { changes, comment })
 }
 
 pub fn submit(author: TestClient, lines: [Str]) -> Reply {
@@ -70,4 +72,8 @@ pub fn at_once(one: concurrent fn() -> Reply, other: concurrent fn() -> Reply) -
 pub fn expect_conflict(reply: Reply, code: Str, policy: Str? = none) {
   expect reply.status() == 409 and reply.text_at("error") == code
   if policy is some(name) { expect reply.text_at("policy") == name }
+}
+
+pub fn expect_forbidden(reply: Reply, code: Str) {
+  expect reply.status() == 403 and reply.text_at("error") == code
 }
