@@ -1,4 +1,4 @@
-import ./samples { book_of, hosts }
+import ./samples { compare, hosts }
 
 fn blamed(cause: Cause, links: [(Str, Str)]) -> Blame {
   Blame {
@@ -7,13 +7,13 @@ fn blamed(cause: Cause, links: [(Str, Str)]) -> Blame {
   }
 }
 
-// The lines of `edited` replace those with the same names.
 fn loss(lines: [Str], edited: [Str]) -> Blame {
-  for_loss(book_of(lines), book_of(lines + edited), "top", samples.address("10.0.0.8"))
+  compared = compare(lines, edited)
+  for_loss(compared.before.book, compared.after.book, "top", samples.address("10.0.0.8"))
 }
 
 fn lookups(lines: [Str], edited: [Str]) -> Blame {
-  var compared = Comparison(book_of(lines), book_of(lines + edited))
+  var compared = compare(lines, edited)
   for_lookups(edit compared, "top")
 }
 

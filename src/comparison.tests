@@ -1,9 +1,4 @@
-import ./samples { book_of, hosts, shown }
-
-// The lines of `edited` replace those with the same names.
-fn compare(lines: [Str], edited: [Str]) -> Comparison {
-  Comparison(book_of(lines), book_of(lines + edited))
-}
+import ./samples { compare, hosts, shown }
 
 fn verdict(lines: [Str], edited: [Str]) -> Verdict {
   var comparison = compare(lines, edited)

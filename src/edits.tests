@@ -2,6 +2,7 @@
 // written from the spec, and calls nothing that it checks.
 import random
 import ./books
+import ./lists { every_order, pairs_of, revised }
 import ./names { DnsName }
 import ./paging { PageWanted }
 import ./policies { Domain, Policy, Sender }
@@ -276,19 +277,6 @@ fn expect_chain(chain: [expansion.Link], was: Model, now: Model, domain: Str) {
   expect was[slots[slots.size - 1]] != now[slots[slots.size - 1]]
 }
 
-// Removes, adds or moves a few rules, as an author would.
-fn revised(edit rng: random.Rng, slot: Int, base: [ModelRule]) -> List<ModelRule> {
-  var rules = copy base
-  for _ in 0..=rng.below(3) {
-    rule = rng.choice(rules + random_rules(edit rng, slot)) else continue
-    is_removal = rules.has(rule) and rng.below(2) == 0
-    rules.retain(other => other != rule)
-    if not is_removal { rules.insert(rng.below(rules.size + 1), rule) }
-  }
-
-  rules
-}
-
 fn model_rule(rule: Rule) -> ModelRule {
   zero = samples.address("10.0.0.0")
   match rule {
@@ -320,9 +308,11 @@ test "whatever revision an edit is based on, it defeats neither side" (seed: u64
     current = stored_model(registry)
     past.push((current, policy_names.map(name => registry.revision(name))))
     (base, revisions) = past[past.size - 1 - rng.below(min(past.size, 4))]
-    wanted = Set.of([2 + rng.below(3), 2 + rng.below(3)])
-      .keys()
-      .map(slot => (slot, revised(edit rng, slot, base[slot])))
+    wanted = Set.of([2 + rng.below(3), 2 + rng.below(3)]).keys().map(slot => {
+      choices = base[slot] + random_rules(edit rng, slot) + random_rules(edit rng, slot)
+      (slot, revised(edit rng, base[slot], choices, max_changes: 4, percent_removed: 70))
+    })
+
     changes = wanted.map(((slot, proposed)) => Change {
       policy: policy_names[slot],
       base_revision: revisions[slot],
@@ -384,23 +374,12 @@ fn model_taken_back(lists: [List<ModelRule>], proposed: [ModelRule]) -> ModelRul
     )
 }
 
-fn every_order(rules: [ModelRule]) -> List<List<ModelRule>> {
-  if rules.is_empty() { return [[]] }
-  rules.flat_map(head => every_order(rules.filter(rule => rule != head)).map(rest => [head] + rest))
-}
-
-fn pairs_in_order(rules: [ModelRule]) -> List<(ModelRule, ModelRule)> {
-  var pairs = List<(ModelRule, ModelRule)>()
-  for at, rule in rules { pairs += rules[at + 1..].map(later => (rule, later)) }
-  pairs
-}
-
 // Whether every order of the kept rules breaks a pair that both sides agree on, or that either
 // reversed. It's for lists with no deny.
 fn model_clashes(base: [ModelRule], current: [ModelRule], proposed: [ModelRule]) -> Bool {
-  (was, now, wanted) = (pairs_in_order(base), pairs_in_order(current), pairs_in_order(proposed))
+  (was, now, wanted) = (pairs_of(base), pairs_of(current), pairs_of(proposed))
   every_order(current.filter(rule => proposed.has(rule))).all(order => {
-    pairs_in_order(order).any(((a, b)) => {
+    pairs_of(order).any(((a, b)) => {
       sides_against = [now, wanted].count(side => side.has((b, a)))
       sides_against == 2 or (sides_against == 1 and was.has((a, b)))
     })

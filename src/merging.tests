@@ -1,5 +1,6 @@
 import random
-import ./samples { book_of, rules }
+import ./lists { revised }
+import ./samples { book_of, hosts, rules }
 
 // Merges into the policy p, which may include a, b and c.
 fn merged(base: Str, accepted: Str, proposed: Str) -> List<Rule> {
@@ -209,17 +210,14 @@ test "the edit's first clash is named, unless its rules can't be merged in any o
   expect merge(current, [rewrite_of("r", "", "-::1"), q, p]) fails Conflict.moves_clash("q")
   expect merge(current, [p, rewrite_of("r", "", "r")]) fails books.Flaw.inclusion_loop(_)
 
-  (moving, filling) =
-    (rewrite_of("r", base, "+::3 +::1 +::2"), rewrite_of("r", "", many("1.1.1", 99)))
+  (moving, filling) = (rewrite_of("r", base, "+::3 +::1 +::2"), rewrite_of("r", "", hosts(99)))
   expect merge(current, [p, moving]) fails Conflict.moved_and_removed("r", _)
   expect merge(current, [p, filling]) fails Conflict.too_many_rules("r")
 }
 
-fn many(prefix: Str, count: Int) -> Text { List.filled_by(count, i => "+{prefix}.{i}").join(" ") }
-
 test "a merge can't pass the limit on rules" {
-  expect merged("", many("1.1.1", 50), many("2.2.2", 50)).size == 100
-  expect merged("", many("1.1.1", 50), many("2.2.2", 51)) fails Conflict.too_many_rules("p")
+  expect merged("", hosts(50), hosts(50, "2.2.2")).size == 100
+  expect merged("", hosts(50), hosts(51, "2.2.2")) fails Conflict.too_many_rules("p")
 }
 
 type Pick = Int where 0 <= it < 8
@@ -288,28 +286,17 @@ const overlapping: List<Text> = [
 
 const tried_addresses: [Str] = ["10.0.1.7", "10.0.1.8", "10.0.1.200", "10.0.2.7", "::1"]
 
-// Puts one or two of `choices` anywhere in the list, which moves those that it has and adds others.
-fn with_placed(edit rng: random.Rng, take list: List<Text>, choices: [Text]) -> Text {
-  for _ in 0..=rng.below(2) {
-    rule = choices[rng.below(choices.size)]
-    list.retain(other => other != rule)
-    list.insert(rng.below(list.size + 1), rule)
-  }
-
-  list.join(" ")
-}
-
 test "whatever a reordering is merged with, what it shuts out stays out" (seed: u64) {
   var rng = random.new(seed), pool = copy overlapping
   for _ in 0..40 {
     rng.shuffle(edit pool)
     base = copy pool[..4 + rng.below(4)]
-    (reordered, other) = (with_placed(edit rng, base, base), with_placed(edit rng, base, pool))
+    (reordered, other) = (revised(edit rng, base, base), revised(edit rng, base, pool))
     for (first, second) in [(reordered, other), (other, reordered)] {
-      result = merged(base.join(" "), first, second) catch _ { continue }
+      result = merged(base.join(" "), first.join(" "), second.join(" ")) catch _ { continue }
       for address in tried_addresses {
         if is_permitted_by(rules(base.join(" ")), address)
-            and not is_permitted_by(rules(reordered), address) {
+            and not is_permitted_by(rules(reordered.join(" ")), address) {
           expect not is_permitted_by(result, address)
         }
       }
@@ -322,10 +309,11 @@ test "if neither side removes a rule, what both permit stays permitted" (seed: u
   for _ in 0..40 {
     rng.shuffle(edit pool)
     base = copy pool[..4 + rng.below(4)]
-    (first, second) = (with_placed(edit rng, base, pool), with_placed(edit rng, base, pool))
-    result = merged(base.join(" "), first, second) catch _ { continue }
+    (first, second) = (revised(edit rng, base, pool), revised(edit rng, base, pool))
+    result = merged(base.join(" "), first.join(" "), second.join(" ")) catch _ { continue }
     for address in tried_addresses {
-      if is_permitted_by(rules(first), address) and is_permitted_by(rules(second), address) {
+      if is_permitted_by(rules(first.join(" ")), address)
+          and is_permitted_by(rules(second.join(" ")), address) {
         expect is_permitted_by(result, address)
       }
     }

@@ -1,19 +1,9 @@
 // Compares `arrange` with a model that tries every order of the rules.
 import random
+import ./lists { every_order, pairs_of, revised }
 import ./samples
 
 type Pairs = Set<(Rule, Rule)>
-
-fn pairs_of(rules: [Rule]) -> Pairs {
-  var pairs = Pairs()
-  for at, rule in rules { pairs.extend(rules[at + 1..].map(later => (rule, later))) }
-  pairs
-}
-
-fn every_order(rules: [Rule]) -> List<List<Rule>> {
-  if rules.is_empty() { return [[]] }
-  rules.flat_map(head => every_order(rules.filter(rule => rule != head)).map(rest => [head] + rest))
-}
 
 fn pairs_to_keep(base: Pairs, side: Pairs, other: Pairs) -> List<(Rule, Rule)> {
   side.keys().filter(((a, b)) => {
@@ -23,16 +13,6 @@ fn pairs_to_keep(base: Pairs, side: Pairs, other: Pairs) -> List<(Rule, Rule)> {
   })
 }
 
-fn revised(edit rng: random.Rng, take rules: List<Rule>, pool: [Rule]) -> List<Rule> {
-  for _ in 0..=rng.below(4) {
-    rule = pool[rng.below(pool.size)]
-    rules.retain(other => other != rule)
-    if rng.below(5) > 0 { rules.insert(rng.below(rules.size + 1), rule) }
-  }
-
-  rules
-}
-
 test "it finds an order if there is one, and makes each open choice as preferred if it can" (
   seed: u64,
 ) {
@@ -40,7 +20,8 @@ test "it finds an order if there is one, and makes each open choice as preferred
   for _ in 0..10 {
     rng.shuffle(edit pool)
     base = copy pool[..2 + rng.below(3)]
-    (first, second) = (revised(edit rng, base, pool), revised(edit rng, base, pool))
+    first = revised(edit rng, base, pool, max_changes: 4, percent_removed: 20)
+    second = revised(edit rng, base, pool, max_changes: 4, percent_removed: 20)
     var preferred = pool.filter(rule => {
       [first, second].count(side => side.has(rule)) >= if base.has(rule) { 2 } else { 1 }
     })

@@ -1,8 +1,6 @@
-import ./samples { book_of }
+import ./samples { compare }
 
-// The lines of `edited` replace those with the same names.
-fn report(lines: [Str], edited: [Str], wanted: PageWanted = PageWanted {}) -> Report {
-  var compared = Comparison(book_of(lines), book_of(lines + edited))
+fn page_of(take compared: Comparison, wanted: PageWanted = PageWanted {}) -> Report {
   verdict = compared.verdict()
   page(edit compared, verdict, 7, wanted)
 }
@@ -18,14 +16,15 @@ test "a report shows the ranges, and the chain behind each reason to hold the ed
     + `"chain":[{"policy":"a.com","rule":{"include":"s"}},`
     + `{"policy":"s","rule":{"deny":"10.0.0.10-10.0.0.20"}}],"cause":"denied_first"}]}]}`
 
-  expect json.encode(report(lines, ["s: -10.0.0.10-10.0.0.20 +10.0.0.0/24 t"])) == expected
+  expect json.encode(page_of(compare(lines, ["s: -10.0.0.10-10.0.0.20 +10.0.0.0/24 t"])))
+    == expected
 }
 
 test "the pages have each domain that reaches the edit, in order, and no other" {
   lines = ["d.com: s", "c.com: +all s", "b.com: +all", "a.com: t", "t: s", "s:"]
-  first = report(lines, ["s: +::1"], PageWanted { limit: 2 })
+  first = page_of(compare(lines, ["s: +::1"]), PageWanted { limit: 2 })
   expect first.domains.map(domain => domain.name) == ["a.com", "c.com"] and first.next == "d.com"
-  second = report(lines, ["s: +::1"], PageWanted { from: "d.com", limit: 1 })
+  second = page_of(compare(lines, ["s: +::1"]), PageWanted { from: "d.com", limit: 1 })
   expect second.domains.map(domain => domain.name) == ["d.com"] and second.next is none
 }
 
@@ -57,9 +56,7 @@ test "a page ends early once it has 20,000 ranges, counting those of its senders
     Book.of(world) catch _ { panic("a bad book") }
   })
 
-  var compared = Comparison(books[0], books[1])
-  verdict = compared.verdict()
-  first = page(edit compared, verdict, 7, PageWanted {})
+  first = page_of(Comparison(books[0], books[1]))
   expect first.domains.size == 4 and first.next == "d4" and first.cut_off.size == 5
 }
 
@@ -79,9 +76,7 @@ test "a page of the longest chains fits in a request's memory" {
     Book.of(world) catch _ { panic("a bad book") }
   })
 
-  var compared = Comparison(books[0], books[1])
-  verdict = compared.verdict()
-  first = page(edit compared, verdict, 7, PageWanted { limit: 200 })
+  first = page_of(Comparison(books[0], books[1]), PageWanted { limit: 200 })
   expect first.cut_off.size == 200 and first.domains[0].cut_off[49].blame.value.chain.size == 31
   expect json.encode(first).size < 16 << 20
 }

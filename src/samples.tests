@@ -2,6 +2,7 @@
 import ./address_sets { AddressSet }
 import ./addresses { Address, Range }
 import ./books { Book }
+import ./comparison { Comparison }
 import ./names { DnsName }
 import ./policies { Domain, Policies, Policy, Rule, Sender }
 
@@ -42,6 +43,11 @@ pub fn policies_of(lines: [Str]) -> Policies {
 
 pub fn book_of(lines: [Str]) -> Book {
   Book.of(policies_of(lines)) catch _ { panic("a bad book") }
+}
+
+// The lines of `edited` replace those with the same names.
+pub fn compare(lines: [Str], edited: [Str]) -> Comparison {
+  Comparison(book_of(lines), book_of(lines + edited))
 }
 
 pub fn shown(set: AddressSet) -> Text { set.listed().map(each => "{each}").join(" ") }
