@@ -1,9 +1,12 @@
 // A set of policies whose inclusions are known to end, with the lookups that each one's includes
 // need. lookups.stet adds those for redirects.
 import ./names { DnsName }
-import ./policies { Domain, Lookups, Policies, Rule }
+import ./policies { Domain, max_lookups, Policies, Rule }
 
-pub type Book { pub readonly policies: Policies, counts: Map<Text, Lookups> }
+// The includes that a policy's expansion reaches, counting one again each time that it's reached.
+pub type IncludeCount = Int where 0 <= it <= max_lookups
+
+pub type Book { pub readonly policies: Policies, counts: Map<Text, IncludeCount> }
   claim are_right(@counts, @policies)
   claim every name: Text { @counts.has(name) == @policies.has(name) }
 
@@ -20,14 +23,14 @@ pub fn Book.of(take policies: Policies) -> Book {
 
   claim if fails Flaw.inclusion_loop(chain) { is_loop(old policies, chain) }
 
-  var counts = Map<Text, Lookups>(), path = List<Text>()
+  var counts = Map<Text, IncludeCount>(), path = List<Text>()
   for name, _ in policies {
     invariant path.is_empty()
     invariant every book: Book {
       if identical(book.policies, policies) { agrees(counts, book) }
     }
 
-    _ = count_lookups(policies, name, edit path, edit counts)
+    _ = count_includes(policies, name, edit path, edit counts)
   }
 
   Book { policies, counts }
@@ -35,12 +38,12 @@ pub fn Book.of(take policies: Policies) -> Book {
 
 // `path` has the policies that are being counted, each of which includes the next.
 // allow(may-not-terminate): no policy is on the path twice, and there are at most 2,000 of them.
-fn count_lookups(
+fn count_includes(
   policies: Policies,
   name: Str,
   edit path: List<Text>,
-  edit counts: Map<Text, Lookups>,
-) -> Lookups {
+  edit counts: Map<Text, IncludeCount>,
+) -> IncludeCount {
   proved require are_right(counts, policies)
   claim if succeeds { are_right(counts, policies) and counts.get(name) == result }
   claim if succeeds { path == old path and only_adds(old counts, counts, path) }
@@ -81,13 +84,13 @@ fn count_lookups(
         included_needs_fewer(book, name, included)
       }
 
-      total += 1 + count_lookups(policies, included, edit path, edit counts)
+      total += 1 + count_includes(policies, included, edit path, edit counts)
       proof still_adds_up(earlier, counts, policy.rules[..at])
     }
   }
 
   _ = path.pop()
-  count = Lookups.of(total) else fail Flaw.too_many_lookups(name)
+  count = IncludeCount.of(total) else fail Flaw.too_many_lookups(name)
   counts[name] = count
   prove every other: Text {
     if policies.get(other) is some(each) and counts.get(other) is some(n) {
@@ -110,13 +113,13 @@ spec fn is_loop(policies: Policies, chain: [Text]) -> Bool {
   chain.size >= 2 and chain[0] == chain[chain.size - 1] and is_chain(policies, chain)
 }
 
-spec fn agrees(counts: Map<Text, Lookups>, book: Book) -> Bool {
+spec fn agrees(counts: Map<Text, IncludeCount>, book: Book) -> Bool {
   every name: Text {
     if counts.get(name) is some(count) { count == book.include_count(name) }
   }
 }
 
-spec fn are_right(counts: Map<Text, Lookups>, policies: Policies) -> Bool {
+spec fn are_right(counts: Map<Text, IncludeCount>, policies: Policies) -> Bool {
   every name: Text {
     if counts.get(name) is some(count) {
       policies.get(name) is some(policy) and adds_up(counts, policy.rules, count)
@@ -124,28 +127,36 @@ spec fn are_right(counts: Map<Text, Lookups>, policies: Policies) -> Bool {
   }
 }
 
-spec fn adds_up(counts: Map<Text, Lookups>, rules: [Rule], total: Int) -> Bool {
+spec fn adds_up(counts: Map<Text, IncludeCount>, rules: [Rule], total: Int) -> Bool {
   total == rules.sum(rule => cost(counts, rule)) and are_counted(counts, rules)
 }
 
-spec fn are_counted(counts: Map<Text, Lookups>, rules: [Rule]) -> Bool {
+spec fn are_counted(counts: Map<Text, IncludeCount>, rules: [Rule]) -> Bool {
   every rule in rules {
     if rule is :include(name) { counts.has(name) }
   }
 }
 
-spec fn cost(counts: Map<Text, Lookups>, rule: Rule) -> Int {
+spec fn cost(counts: Map<Text, IncludeCount>, rule: Rule) -> Int {
   if rule is :include(name) { 1 + (counts.get(name) else 0) } else { 0 }
 }
 
 // No count has changed, and none was added for a policy on the path.
-spec fn only_adds(before: Map<Text, Lookups>, after: Map<Text, Lookups>, path: [Text]) -> Bool {
+spec fn only_adds(
+  before: Map<Text, IncludeCount>,
+  after: Map<Text, IncludeCount>,
+  path: [Text],
+) -> Bool {
   every name: Text {
     if before.has(name) or path.has(name) { after.get(name) == before.get(name) }
   }
 }
 
-proof fn still_adds_up(before: Map<Text, Lookups>, after: Map<Text, Lookups>, rules: [Rule]) {
+proof fn still_adds_up(
+  before: Map<Text, IncludeCount>,
+  after: Map<Text, IncludeCount>,
+  rules: [Rule],
+) {
   require are_counted(before, rules), only_adds(before, after, [])
   claim are_counted(after, rules)
   claim rules.sum(rule => cost(after, rule)) == rules.sum(rule => cost(before, rule))
@@ -176,7 +187,7 @@ pub fn Book.published_rules(self, name: Str) -> List<Rule> {
   @rules(name).map(rule => @published_rule(rule))
 }
 
-pub fn Book.include_count(self, name: Str) -> Lookups { @counts.get(name) else 0 }
+pub fn Book.include_count(self, name: Str) -> IncludeCount { @counts.get(name) else 0 }
 
 // Each include costs one lookup, and whatever the included policy's includes need.
 pub proof fn includes_add_up(book: Book, name: Str) {

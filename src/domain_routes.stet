@@ -10,7 +10,7 @@ import ./addresses { Range }
 import ./expansion { Expander, Link }
 import ./lookups
 import ./names { Name }
-import ./policies { Domain, Lookups, Sender }
+import ./policies { Domain, LookupLimit, Sender }
 import ./policy_routes { configure }
 import ./registry { Registry }
 import ./state { database }
@@ -98,7 +98,7 @@ fn show_records(caller: SignedIn<Text>, request: Request, name: Name) -> Respons
   })
 }
 
-data Publication is Json { lookup_limit: Lookups = 10 }  // The default is SPF's.
+data Publication is Json { lookup_limit: LookupLimit = 10 }  // The default is SPF's.
 
 fn publish(caller: Staff<Text>, request: Request, name: Name, body: Publication) -> Response {
   database.write(request, caller, (state, _) => {

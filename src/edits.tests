@@ -292,7 +292,7 @@ fn stored_model(registry: Registry) -> Model {
 }
 
 // Whether the author's list shuts the host out by a deny that isn't in the base.
-fn is_blocked(model: Model, base: [ModelRule], proposed: [ModelRule], host: Int) -> Bool {
+fn model_newly_denies(model: Model, base: [ModelRule], proposed: [ModelRule], host: Int) -> Bool {
   for rule in proposed {
     if model_allows(model, [rule], host) { return false }
     if rule is :deny(low, high) and low <= host <= high { return not base.has(rule) }
@@ -332,7 +332,7 @@ test "whatever revision an edit is based on, it defeats neither side" (seed: u64
         was_permitted = model_allows(merged, base[slot], host)
         is_granted = model_allows(merged, proposed, host) and not was_permitted
         expect model_allows(merged, current[slot], host) or is_granted
-        expect not (was_permitted and is_blocked(merged, base[slot], proposed, host))
+        expect not (was_permitted and model_newly_denies(merged, base[slot], proposed, host))
         if was_permitted
             and model_allows(merged, base[slot].filter(rule => proposed.has(rule)), host) {
           expect model_allows(merged, proposed, host)

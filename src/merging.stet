@@ -156,7 +156,7 @@ pub spec fn is_merged(current: Book, merged: Book, rewrite: Rewrite) -> Bool {
   combines(merged.rules(policy), base, current.rules(policy), proposed)
     and keeps_orders(merged.rules(policy), base, current.rules(policy), proposed)
     and is_undisputed(current, merged, rewrite)
-    and keeps_moves(current, merged, rewrite)
+    and drops_no_moved_rule(current, merged, rewrite)
 }
 
 // Whether `rules` has what either side added or both kept, and nothing else.
@@ -222,8 +222,8 @@ spec fn is_wrongly_permitted(
     and rule is :deny(_)
     and not rewrite.base.has(rule)
 
-  // The author's removals don't account for it.
-  is_blocked = not list_permits(merged, rewrite.proposed, address)
+  // The author shuts it out, though the base's rules that they kept would permit it.
+  is_overruled = not list_permits(merged, rewrite.proposed, address)
     and list_permits(merged, rewrite.base.filter(rule => rewrite.proposed.has(rule)), address)
 
   // Both sides removed the rule that decided it.
@@ -233,7 +233,7 @@ spec fn is_wrongly_permitted(
 
   permits(merged, rewrite.policy, address)
     and ((is_shut_out_now and not is_granted)
-      or (was_permitted and (is_newly_denied or is_blocked or is_withdrawn)))
+      or (was_permitted and (is_newly_denied or is_overruled or is_withdrawn)))
 }
 
 // Whether the merged policy shuts out an address that both sides permit, though it still has a rule
@@ -302,11 +302,11 @@ fn wrongly_permitted(current: Book, edit merged: Expander, rewrite: Rewrite) -> 
   // The new denies decide just the addresses that would be gained if they were allows.
   lifted = proposed.map(rule => lift_if_new(rule, base))
   newly_denied = merged.permitted_by(lifted).without(wanted)
-  blocked = merged.permitted_by(base.filter(rule => proposed.has(rule))).without(wanted)
+  overruled = merged.permitted_by(base.filter(rule => proposed.has(rule))).without(wanted)
   unwanted = permitted.intersection(was).without(wanted)
   withdrawn =
     unwanted.without(decided_by(edit merged, base, current.rules(policy) + proposed, unwanted))
-  reopened.union(unwanted.intersection(newly_denied.union(blocked))).union(withdrawn)
+  reopened.union(unwanted.intersection(newly_denied.union(overruled))).union(withdrawn)
 }
 
 fn lift_if_new(rule: Rule, base: [Rule]) -> Rule {
@@ -361,7 +361,7 @@ fn decided_by(edit merged: Expander, rules: [Rule], kept: [Rule], among: Address
 // either for the one that stayed. So this finds the rest of those conflicts by the addresses that
 // they affect.
 fn check_moves_kept(current: Book, merged: Book, rewrites: [Rewrite]) {
-  claim succeeds == every rewrite in rewrites { keeps_moves(current, merged, rewrite) }
+  claim succeeds == every rewrite in rewrites { drops_no_moved_rule(current, merged, rewrite) }
   claim if fails { fails Conflict.moved_and_removed(_, _) }
 
   var expander = Expander(merged)
@@ -374,7 +374,7 @@ fn check_moves_kept(current: Book, merged: Book, rewrites: [Rewrite]) {
   }
 }
 
-spec fn keeps_moves(current: Book, merged: Book, rewrite: Rewrite) -> Bool {
+spec fn drops_no_moved_rule(current: Book, merged: Book, rewrite: Rewrite) -> Bool {
   Rewrite { policy, base, proposed } = rewrite
   is_current(current, rewrite) or every address: Address {
     not loses_move(merged, policy, base, proposed, address)

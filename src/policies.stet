@@ -4,10 +4,11 @@ import ./addresses { Range }
 import ./names { DnsName, Name }
 
 // No policy may need more lookups than this for its includes alone, whether or not it's a domain's.
-// It bounds the work of expanding one.
+// That bounds the work of expanding one. It's also the highest limit that a domain can have.
 pub const max_lookups = 30
 
-pub type Lookups = Int where 0 <= it <= max_lookups
+// The most lookups that a domain may need, for its includes and redirects together.
+pub type LookupLimit = Int where 0 <= it <= max_lookups
 
 // In JSON, a rule is {"allow":"192.0.2.0/24"}, {"deny":"all"} or {"include":"_spf.example.com"}.
 pub type Rule = allow(Range) | deny(Range) | include(Name)
@@ -34,7 +35,7 @@ pub data Policy {
   dns_name: DnsName? = none,
 } where domain is none or dns_name is none
 
-pub data Domain { lookup_limit: Lookups, protected_senders: List<Sender> = [] }
+pub data Domain { lookup_limit: LookupLimit, protected_senders: List<Sender> = [] }
 
 pub data Sender { name: Name, range: Range }
 

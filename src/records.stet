@@ -29,23 +29,25 @@ pub fn Record.strings(self) -> List<Text> {
 fn redirect_to(next: Str) -> Text { " redirect={next}" }
 
 // Records are numbered from 1.
-fn name_of(policy: Str, number: Int) -> Text {
-  if number == 1 { policy } else { "_part{number}.{policy}" }
+fn name_of(published_name: Str, number: Int) -> Text {
+  if number == 1 { published_name } else { "_part{number}.{published_name}" }
 }
 
-pub fn of_policy(policy: Str, rules: [Rule]) -> List<Record> {
+pub fn of_policy(published_name: Str, rules: [Rule]) -> List<Record> {
   claim result.flat_map(record => record.terms) == terms.of_rules(rules)
-  claim are_linked(policy, result)
+  claim are_linked(published_name, result)
 
   all = terms.of_rules(rules)
   var records = List<Record>(), done = 0
   loop {
     invariant 0 <= done < all.size and records.flat_map(record => record.terms) == all[..done]
     invariant every i, record in records {
-      record.name == name_of(policy, i + 1) and record.redirect == name_of(policy, i + 2)
+      record.name == name_of(published_name, i + 1)
+        and record.redirect == name_of(published_name, i + 2)
     }
 
-    (name, next) = (name_of(policy, records.size + 1), name_of(policy, records.size + 2))
+    (name, next) =
+      (name_of(published_name, records.size + 1), name_of(published_name, records.size + 2))
     end = done + count_to_take(name, next, all[done..])
     is_last = end == all.size
     records.push(Record {
@@ -59,10 +61,10 @@ pub fn of_policy(policy: Str, rules: [Rule]) -> List<Record> {
   }
 }
 
-// Whether a receiver that starts at the policy's name is led through every record in turn.
-pub spec fn are_linked(policy: Str, records: [Record]) -> Bool {
+// Whether a receiver that starts at the published name is led through every record in turn.
+pub spec fn are_linked(published_name: Str, records: [Record]) -> Bool {
   records.size > 0
-    and records[0].name == policy
+    and records[0].name == published_name
     and records[records.size - 1].redirect is none
     and every i in 1..records.size { records[i - 1].redirect == records[i].name }
 }
@@ -85,4 +87,6 @@ fn count_to_take(name: Str, next: Str, left: [Term]) -> Int {
 }
 
 // Each redirect costs a receiver one lookup.
-pub fn redirects(policy: Str, rules: [Rule]) -> Int { of_policy(policy, rules).size - 1 }
+pub fn redirects(published_name: Str, rules: [Rule]) -> Int {
+  of_policy(published_name, rules).size - 1
+}

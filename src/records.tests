@@ -1,8 +1,8 @@
 import random
 import ./samples { hosts }
 
-fn texts(policy: Str, rules: Str) -> List<Text> {
-  of_policy(policy, samples.rules(rules)).map(record => record.text())
+fn texts(published_name: Str, rules: Str) -> List<Text> {
+  of_policy(published_name, samples.rules(rules)).map(record => record.text())
 }
 
 test "a record may have 450 bytes with its name, and no more" {
@@ -19,11 +19,12 @@ test "a record takes one term even if that doesn't fit" {
     == ["v=spf1 include:{long} redirect=_part2.{long}", "v=spf1 ip6:::1 -all"]
 }
 
-// This goes by the ticket's words, and measures whole texts.
-fn model_records(policy: Str, all: [Text]) -> List<(Text, Text)> {
-  var found = List<(Text, Text)>(), left = copy all, name: Text = policy
+// Each record takes as many terms as fit in 450 bytes with its name and redirect, and at least one.
+// This measures whole texts, where the code adds up the sizes of terms.
+fn model_records(published_name: Str, all: [Text]) -> List<(Text, Text)> {
+  var found = List<(Text, Text)>(), left = copy all, name: Text = published_name
   while name.size + "v=spf1 {left.join(" ")}".size > 450 {
-    next = "_part{found.size + 2}.{policy}"
+    next = "_part{found.size + 2}.{published_name}"
     tries = List.filled_by(left.size, i => "v=spf1 {left[..i + 1].join(" ")} redirect={next}")
     at = tries.find_last_where(text => name.size + text.size <= 450) else 0
     found.push((name, tries[at]))
@@ -36,7 +37,7 @@ fn model_records(policy: Str, all: [Text]) -> List<(Text, Text)> {
 
 test "records are filled as the model says, whatever the names' lengths" (seed: u64) {
   var rng = random.new(seed)
-  policy = "a.".repeat(rng.below(126)) + "b".repeat(1 + rng.below(2))
+  published_name = "a.".repeat(rng.below(126)) + "b".repeat(1 + rng.below(2))
   rules = samples.rules(
     List
       .filled_by(rng.below(40), i => match rng.below(8) {
@@ -47,7 +48,8 @@ test "records are filled as the model says, whatever the names' lengths" (seed: 
       .join(" ")
   )
 
-  expected = model_records(policy, terms.of_rules(rules).map(term => term.text()))
-  expect of_policy(policy, rules).map(record => (copy record.name, record.text())) == expected
-  expect redirects(policy, rules) == expected.size - 1
+  expected = model_records(published_name, terms.of_rules(rules).map(term => term.text()))
+  expect of_policy(published_name, rules).map(record => (copy record.name, record.text()))
+    == expected
+  expect redirects(published_name, rules) == expected.size - 1
 }

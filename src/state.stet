@@ -98,7 +98,8 @@ pub State is saved_state.Stored {
     kept_still_published = tx.keeps_rule("no policy or domain is deleted", still_published)
     proved require kept_still_published
 
-    // So no route can get round the gate's rule about settings by calling it twice.
+    // One call of `Registry.change` can't alter both rules and settings. This stops a route from
+    // doing that with two calls.
     is_new_version = registry.version == before.registry.version + 1
     one_version = is_new_version
       or (registry.version == before.registry.version
