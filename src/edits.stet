@@ -4,7 +4,8 @@ import server/http
 import ./addresses { Range }
 import ./books { Book, Flaw }
 import ./comparison { Comparison }
-import ./merging { Conflict, Rewrite }
+import ./merge/merging
+import ./merge/sides { Conflict, Rewrite }
 import ./names { Name }
 import ./policies { have_same_settings, max_lookups, max_rules, Rule, Rules }
 import ./registry { Outcome, Override, Registry }

@@ -1,22 +1,13 @@
 // Merges an edit with whatever was accepted since its author read the policies.
 import diff
-import ./address_sets { AddressSet }
-import ./addresses { Address }
-import ./books { Book }
-import ./comparison { Comparison }
-import ./expansion { Expander, first_match, list_permits, permits }
+import ../addresses { Address }
+import ../books { Book }
+import ../comparison { Comparison }
+import ../expansion { Expander, first_match, list_permits, permits }
+import ../policies { have_same_settings, max_rules, Policies, Policy, Rule, Rules }
+import ./disputes { is_undisputed }
 import ./ordering { arrange, keeps_orders }
-import ./policies { have_same_settings, max_rules, Policies, Policy, Rule, Rules }
-
-// The author saw `base` as the policy's rules, and wants `proposed` in their place.
-pub data Rewrite { policy: Text, base: Rules, proposed: Rules }
-
-pub type Conflict =
-  | order_matters(policy: Text, disputed: AddressSet)
-  | moved_and_removed(policy: Text, rule: Rule)
-  | moves_clash(policy: Text)
-  | too_many_rules(policy: Text)
-  | undoes_change(policy: Text, disputed: AddressSet)
+import ./sides { Conflict, is_current, Rewrite }
 
 // Returns the book with each rewrite merged in. Where the orders that it has to keep leave a
 // choice, nothing says which side should win. So it tries both, and the merge stands only if they
@@ -102,7 +93,7 @@ pub fn merge(current: Book, rewrites: [Rewrite]) -> Book {
   }
 
   check_moves_kept(current, merged, rewrites)
-  check_nothing_undone(current, merged, rewrites)
+  disputes.check_nothing_undone(current, merged, rewrites)
   merged
 }
 
@@ -146,10 +137,6 @@ spec fn has_clash(base: [Rule], first: [Rule], second: [Rule]) -> Bool {
   }
 }
 
-spec fn is_current(current: Book, rewrite: Rewrite) -> Bool {
-  rewrite.base == current.rules(rewrite.policy)
-}
-
 // Whether the merged policy has both sides' changes, and defeats neither.
 pub spec fn is_merged(current: Book, merged: Book, rewrite: Rewrite) -> Bool {
   Rewrite { policy, base, proposed } = rewrite
@@ -171,91 +158,6 @@ spec fn combines(rules: [Rule], base: [Rule], first: [Rule], second: [Rule]) -> 
   }
 }
 
-fn check_nothing_undone(current: Book, merged: Book, rewrites: [Rewrite]) {
-  claim if succeeds {
-    every rewrite in rewrites { is_undisputed(current, merged, rewrite) }
-  }
-
-  // It names the first policy that has a disputed address, and gives exactly those addresses.
-  claim if fails {
-    fails Conflict.undoes_change(policy, disputed)
-      and not disputed.ranges.is_empty()
-      and any at in 0..rewrites.size {
-        rewrites[at].policy == policy
-          and (every earlier in rewrites[..at] { is_undisputed(current, merged, earlier) })
-          and every address: Address {
-            disputed.has(address) == is_disputed(current, merged, rewrites[at], address)
-          }
-      }
-  }
-
-  var expander = Expander(merged)
-  for at, rewrite in rewrites {
-    invariant every earlier in rewrites[..at] { is_undisputed(current, merged, earlier) }
-
-    disputed = disputed_addresses(current, edit expander, rewrite)
-    if disputed.first() is not none { fail Conflict.undoes_change(rewrite.policy, disputed) }
-  }
-}
-
-spec fn is_undisputed(current: Book, merged: Book, rewrite: Rewrite) -> Bool {
-  every address: Address { not is_disputed(current, merged, rewrite, address) }
-}
-
-// In every list that these compare, an include stands for what that policy permits after the merge.
-spec fn is_disputed(current: Book, merged: Book, rewrite: Rewrite, address: Address) -> Bool {
-  is_wrongly_permitted(current, merged, rewrite, address)
-    or is_wrongly_shut_out(current, merged, rewrite, address)
-}
-
-// Whether the merged policy permits an address against the wishes of either side.
-spec fn is_wrongly_permitted(
-  current: Book,
-  merged: Book,
-  rewrite: Rewrite,
-  address: Address,
-) -> Bool {
-  was_permitted = list_permits(merged, rewrite.base, address)
-  is_granted = list_permits(merged, rewrite.proposed, address) and not was_permitted
-  is_shut_out_now = not list_permits(merged, current.rules(rewrite.policy), address)
-  is_newly_denied = first_match(merged, rewrite.proposed, address) is some(rule)
-    and rule is :deny(_)
-    and not rewrite.base.has(rule)
-
-  // The author shuts it out, though the base's rules that they kept would permit it.
-  is_overruled = not list_permits(merged, rewrite.proposed, address)
-    and list_permits(merged, rewrite.base.filter(rule => rewrite.proposed.has(rule)), address)
-
-  // Both sides removed the rule that decided it.
-  is_withdrawn = not list_permits(merged, rewrite.proposed, address)
-    and first_match(merged, rewrite.base, address) is some(deciding)
-    and not (rewrite.proposed.has(deciding) or current.rules(rewrite.policy).has(deciding))
-
-  permits(merged, rewrite.policy, address)
-    and ((is_shut_out_now and not is_granted)
-      or (was_permitted and (is_newly_denied or is_overruled or is_withdrawn)))
-}
-
-// Whether the merged policy shuts out an address that both sides permit, though it still has a rule
-// that one of them permits it by.
-spec fn is_wrongly_shut_out(
-  current: Book,
-  merged: Book,
-  rewrite: Rewrite,
-  address: Address,
-) -> Bool {
-  Rewrite { policy, proposed, .. } = rewrite
-  list_permits(merged, current.rules(policy), address)
-    and list_permits(merged, proposed, address)
-    and not permits(merged, policy, address)
-    and (is_decided_by(merged, current.rules(policy), merged.rules(policy), address)
-      or is_decided_by(merged, proposed, merged.rules(policy), address))
-}
-
-spec fn is_decided_by(merged: Book, rules: [Rule], kept: [Rule], address: Address) -> Bool {
-  first_match(merged, rules, address) is some(rule) and kept.has(rule)
-}
-
 // If the author removes no rule, all that they shut out is shut out, whatever the other side did.
 pub proof fn reordering_blocks(current: Book, merged: Book, rewrite: Rewrite, address: Address) {
   require is_merged(current, merged, rewrite)
@@ -263,98 +165,6 @@ pub proof fn reordering_blocks(current: Book, merged: Book, rewrite: Rewrite, ad
   require list_permits(merged, rewrite.base, address)
   require not list_permits(merged, rewrite.proposed, address)
   claim not permits(merged, rewrite.policy, address)
-}
-
-fn disputed_addresses(current: Book, edit merged: Expander, rewrite: Rewrite) -> AddressSet {
-  claim identical(merged.book, old merged.book)
-  claim every address: Address {
-    result.has(address) == is_disputed(current, merged.book, rewrite, address)
-  }
-
-  Rewrite { policy, base, proposed } = rewrite
-
-  // Most edits have nothing to be merged with.
-  if current.rules(policy) == base and merged.book.rules(policy) == proposed {
-    prove every address: Address {
-      permits(merged.book, policy, address) == list_permits(merged.book, proposed, address)
-    } by {
-      expansion.permits_as_listed(merged.book, policy, address)
-    }
-
-    return AddressSet()
-  }
-
-  let_in = wrongly_permitted(current, edit merged, rewrite)
-  let_in.union(wrongly_shut_out(current, edit merged, rewrite))
-}
-
-fn wrongly_permitted(current: Book, edit merged: Expander, rewrite: Rewrite) -> AddressSet {
-  claim identical(merged.book, old merged.book)
-  claim every address: Address {
-    result.has(address) == is_wrongly_permitted(current, merged.book, rewrite, address)
-  }
-
-  Rewrite { policy, base, proposed } = rewrite
-  (was, wanted) = (merged.permitted_by(base), merged.permitted_by(proposed))
-  (accepted, permitted) = (merged.permitted_by(current.rules(policy)), merged.permitted(policy))
-  reopened = permitted.without(accepted).without(wanted.without(was))
-
-  // The new denies decide just the addresses that would be gained if they were allows.
-  lifted = proposed.map(rule => lift_if_new(rule, base))
-  newly_denied = merged.permitted_by(lifted).without(wanted)
-  overruled = merged.permitted_by(base.filter(rule => proposed.has(rule))).without(wanted)
-  unwanted = permitted.intersection(was).without(wanted)
-  withdrawn =
-    unwanted.without(decided_by(edit merged, base, current.rules(policy) + proposed, unwanted))
-  reopened.union(unwanted.intersection(newly_denied.union(overruled))).union(withdrawn)
-}
-
-fn lift_if_new(rule: Rule, base: [Rule]) -> Rule {
-  if rule is :deny(range) and not base.has(rule) { :allow(range) } else { rule }
-}
-
-fn wrongly_shut_out(current: Book, edit merged: Expander, rewrite: Rewrite) -> AddressSet {
-  claim identical(merged.book, old merged.book)
-  claim every address: Address {
-    result.has(address) == is_wrongly_shut_out(current, merged.book, rewrite, address)
-  }
-
-  Rewrite { policy, proposed, .. } = rewrite
-  accepted = current.rules(policy)
-  agreed = merged.permitted_by(accepted).intersection(merged.permitted_by(proposed))
-  lost = agreed.without(merged.permitted(policy))
-  kept = copy merged.book.rules(policy)
-  by_accepted = decided_by(edit merged, accepted, kept, lost)
-  by_accepted.union(decided_by(edit merged, proposed, kept, lost))
-}
-
-// Returns the addresses in `among` whose first match in `rules` is one of `kept`.
-fn decided_by(edit merged: Expander, rules: [Rule], kept: [Rule], among: AddressSet) -> AddressSet {
-  claim identical(merged.book, old merged.book)
-  claim every address: Address {
-    result.has(address) == (among.has(address) and is_decided_by(merged.book, rules, kept, address))
-  }
-
-  var found = AddressSet(), undecided = copy among
-  for at, rule in rules {
-    invariant every address: Address {
-      if undecided.has(address) {
-        first_match(merged.book, rules, address) == first_match(merged.book, rules[at..], address)
-          and among.has(address)
-          and not found.has(address)
-      } else {
-        found.has(address)
-          == (among.has(address) and is_decided_by(merged.book, rules, kept, address))
-      }
-    }
-
-    if undecided.first() is none { break }
-    matched = merged.matched_by(rule)
-    if kept.has(rule) { found = found.union(undecided.intersection(matched)) }
-    undecided = undecided.without(matched)
-  }
-
-  found
 }
 
 // A list doesn't say which rule was moved. If two neighbors swap, `moved_and_removed` may take
@@ -399,28 +209,28 @@ spec fn loses_move(
 }
 
 // Returns a rule that the side's reordering relies on, and that the merge drops.
-fn lost_move(edit merged: Expander, policy: Str, base: [Rule], side: [Rule]) -> Rule? {
-  claim identical(merged.book, old merged.book)
+fn lost_move(edit expander: Expander, policy: Str, base: [Rule], side: [Rule]) -> Rule? {
+  claim identical(expander.book, old expander.book)
   claim (result is none)
-    == every address: Address { not loses_move(merged.book, policy, base, side, address) }
+    == every address: Address { not loses_move(expander.book, policy, base, side, address) }
 
-  wanted = merged.permitted_by(side)
-  changed = wanted.mismatches(merged.permitted_by(base.filter(rule => side.has(rule))))
-  var undone = changed.intersection(wanted.mismatches(merged.permitted(policy)))
+  wanted = expander.permitted_by(side)
+  changed = wanted.mismatches(expander.permitted_by(base.filter(rule => side.has(rule))))
+  var undone = changed.intersection(wanted.mismatches(expander.permitted(policy)))
   for at, rule in side {
     invariant every address: Address {
       if undone.has(address) {
-        first_match(merged.book, side, address) == first_match(merged.book, side[at..], address)
+        first_match(expander.book, side, address) == first_match(expander.book, side[at..], address)
           and changed.has(address)
-          and permits(merged.book, policy, address) != wanted.has(address)
+          and permits(expander.book, policy, address) != wanted.has(address)
       } else {
-        not loses_move(merged.book, policy, base, side, address)
+        not loses_move(expander.book, policy, base, side, address)
       }
     }
 
     if undone.first() is none { break }
-    matched = merged.matched_by(rule)
-    if not merged.book.rules(policy).has(rule)
+    matched = expander.matched_by(rule)
+    if not expander.book.rules(policy).has(rule)
         and undone.intersection(matched).first() is not none {
       return rule
     }

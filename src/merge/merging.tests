@@ -1,6 +1,6 @@
 import random
-import ./lists { revised }
-import ./samples { book_of, hosts, rules }
+import ../lists { revised }
+import ../samples { book_of, hosts, rules }
 
 // Merges into the policy p, which may include a, b and c.
 fn merged(base: Str, accepted: Str, proposed: Str) -> List<Rule> {

@@ -1,7 +1,7 @@
 // Compares `arrange` with a model that tries every order of the rules.
 import random
-import ./lists { every_order, pairs_of, revised }
-import ./samples
+import ../lists { every_order, pairs_of, revised }
+import ../samples
 
 type Pairs = Set<(Rule, Rule)>
 

@@ -1,6 +1,6 @@
 // The order of a merge's rules. A list doesn't show which rule was moved, so this goes by pairs.
 import graph
-import ./policies { Rule }
+import ../policies { Rule }
 
 // Whether `rules` has every order that a merge of the two sides has to keep.
 pub spec fn keeps_orders(rules: [Rule], base: [Rule], first: [Rule], second: [Rule]) -> Bool {
