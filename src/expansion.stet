@@ -147,7 +147,51 @@ pub fn Expander.permitted_by(edit self, rules: [Rule]) -> AddressSet {
   expand_list(@book, rules, edit @known)
 }
 
-pub fn Expander.matched_by(edit self, rule: Rule) -> AddressSet {
+// A rule, and addresses that it's the first in its list to match.
+pub data Share { rule: Rule, decided: AddressSet }
+
+// Shares out the addresses in `among` to the rules that decide them, in the list's order. A rule
+// that decides none of them is left out.
+pub fn Expander.shares(edit self, rules: [Rule], among: AddressSet) -> List<Share> {
+  claim identical(@book, old @book)
+  claim every share in result { is_share(share, @book, rules, among) }
+  claim every address: Address {
+    if among.has(address) and first_match(@book, rules, address) is not none {
+      any share in result { share.decided.has(address) }
+    }
+  }
+
+  var shares = List<Share>(), undecided = copy among
+  for at, rule in rules {
+    invariant every share in shares { is_share(share, @book, rules, among) }
+    invariant every address: Address {
+      if undecided.has(address) {
+        among.has(address)
+          and first_match(@book, rules, address) == first_match(@book, rules[at..], address)
+      } else {
+        not among.has(address) or any share in shares { share.decided.has(address) }
+      }
+    }
+
+    if undecided.first() is none { break }
+    decided = undecided.intersection(@matched_by(rule))
+    if decided.first() is none { continue }
+    undecided = undecided.without(decided)
+    shares.push(Share { rule, decided })
+  }
+
+  shares
+}
+
+pub spec fn is_share(share: Share, book: Book, rules: [Rule], among: AddressSet) -> Bool {
+  (any address: Address { share.decided.has(address) }) and every address: Address {
+    if share.decided.has(address) {
+      among.has(address) and first_match(book, rules, address) == share.rule
+    }
+  }
+}
+
+fn Expander.matched_by(edit self, rule: Rule) -> AddressSet {
   match rule {
     :allow(range) | :deny(range) => AddressSet.of(range)
     :include(included) => @permitted(included)

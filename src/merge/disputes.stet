@@ -168,24 +168,15 @@ fn decided_by(
       == (among.has(address) and is_decided_by(expander.book, rules, kept, address))
   }
 
-  var found = AddressSet(), undecided = copy among
-  for at, rule in rules {
+  shares = expander.shares(rules, among)
+  var found = AddressSet()
+  for at, share in shares {
     invariant every address: Address {
-      if undecided.has(address) {
-        first_match(expander.book, rules, address)
-            == first_match(expander.book, rules[at..], address)
-          and among.has(address)
-          and not found.has(address)
-      } else {
-        found.has(address)
-          == (among.has(address) and is_decided_by(expander.book, rules, kept, address))
-      }
+      found.has(address)
+        == any done in shares[..at] { kept.has(done.rule) and done.decided.has(address) }
     }
 
-    if undecided.first() is none { break }
-    matched = expander.matched_by(rule)
-    if kept.has(rule) { found = found.union(undecided.intersection(matched)) }
-    undecided = undecided.without(matched)
+    if kept.has(share.rule) { found = found.union(share.decided) }
   }
 
   found

@@ -1,12 +1,12 @@
 // Merges an edit with whatever was accepted since its author read the policies.
-import diff
 import ../addresses { Address }
 import ../books { Book }
 import ../comparison { Comparison }
 import ../expansion { Expander, first_match, list_permits, permits }
 import ../policies { have_same_settings, max_rules, Policies, Policy, Rule, Rules }
 import ./disputes { is_undisputed }
-import ./ordering { arrange, keeps_orders }
+import ./moves { drops_no_moved_rule }
+import ./ordering { arrange, keeps_orders, left_in_place }
 import ./sides { Conflict, is_current, Rewrite }
 
 // Returns the book with each rewrite merged in. Where the orders that it has to keep leave a
@@ -92,7 +92,7 @@ pub fn merge(current: Book, rewrites: [Rewrite]) -> Book {
     check_agreement(Comparison(merged, Book.of(other)), ambiguous)
   }
 
-  check_moves_kept(current, merged, rewrites)
+  moves.check_results(current, merged, rewrites)
   disputes.check_nothing_undone(current, merged, rewrites)
   merged
 }
@@ -116,11 +116,7 @@ fn both_orders(policy: Str, base: Rules, accepted: [Rule], proposed: Rules) -> C
   }
 
   if accepted == base { return Candidates { rules: proposed, other_rules: proposed } }
-  if (moved_and_removed(base, accepted, proposed) else moved_and_removed(base, proposed, accepted))
-      is some(rule) {
-    fail Conflict.moved_and_removed(policy, rule)
-  }
-
+  moves.check_lists(policy, base, accepted, proposed)
   rules = interleave(base, accepted, proposed)
   if rules.size > max_rules { fail Conflict.too_many_rules(policy) }
   other_rules = interleave(base, proposed, accepted)
@@ -167,80 +163,6 @@ pub proof fn reordering_blocks(current: Book, merged: Book, rewrite: Rewrite, ad
   claim not permits(merged, rewrite.policy, address)
 }
 
-// A list doesn't say which rule was moved. If two neighbors swap, `moved_and_removed` may take
-// either for the one that stayed. So this finds the rest of those conflicts by the addresses that
-// they affect.
-fn check_moves_kept(current: Book, merged: Book, rewrites: [Rewrite]) {
-  claim succeeds == every rewrite in rewrites { drops_no_moved_rule(current, merged, rewrite) }
-  claim if fails { fails Conflict.moved_and_removed(_, _) }
-
-  var expander = Expander(merged)
-  for Rewrite { policy, base, proposed } in rewrites {
-    accepted = current.rules(policy)
-    if accepted == base { continue }
-    lost = lost_move(edit expander, policy, base, proposed)
-      else lost_move(edit expander, policy, base, accepted)
-    if lost is some(rule) { fail Conflict.moved_and_removed(policy, rule) }
-  }
-}
-
-spec fn drops_no_moved_rule(current: Book, merged: Book, rewrite: Rewrite) -> Bool {
-  Rewrite { policy, base, proposed } = rewrite
-  is_current(current, rewrite) or every address: Address {
-    not loses_move(merged, policy, base, proposed, address)
-      and not loses_move(merged, policy, base, current.rules(policy), address)
-  }
-}
-
-// Whether one side changed the address's result by reordering, and the merge changes it back,
-// having dropped the rule that decided it.
-spec fn loses_move(
-  merged: Book,
-  policy: Str,
-  base: [Rule],
-  side: [Rule],
-  address: Address,
-) -> Bool {
-  is_wanted = list_permits(merged, side, address)
-  list_permits(merged, base.filter(rule => side.has(rule)), address) != is_wanted
-    and permits(merged, policy, address) != is_wanted
-    and first_match(merged, side, address) is some(rule)
-    and not merged.rules(policy).has(rule)
-}
-
-// Returns a rule that the side's reordering relies on, and that the merge drops.
-fn lost_move(edit expander: Expander, policy: Str, base: [Rule], side: [Rule]) -> Rule? {
-  claim identical(expander.book, old expander.book)
-  claim (result is none)
-    == every address: Address { not loses_move(expander.book, policy, base, side, address) }
-
-  wanted = expander.permitted_by(side)
-  changed = wanted.mismatches(expander.permitted_by(base.filter(rule => side.has(rule))))
-  var undone = changed.intersection(wanted.mismatches(expander.permitted(policy)))
-  for at, rule in side {
-    invariant every address: Address {
-      if undone.has(address) {
-        first_match(expander.book, side, address) == first_match(expander.book, side[at..], address)
-          and changed.has(address)
-          and permits(expander.book, policy, address) != wanted.has(address)
-      } else {
-        not loses_move(expander.book, policy, base, side, address)
-      }
-    }
-
-    if undone.first() is none { break }
-    matched = expander.matched_by(rule)
-    if not expander.book.rules(policy).has(rule)
-        and undone.intersection(matched).first() is not none {
-      return rule
-    }
-
-    undone = undone.without(matched)
-  }
-
-  none
-}
-
 fn set_rules(edit policies: Policies, name: Str, take rules: Rules) {
   policy = policies.get(name) else fail books.Flaw.unknown_policy(name)
   policies[name] = Frozen.of(Policy { ..copy policy, rules })
@@ -252,12 +174,6 @@ fn check_agreement(take orders: Comparison, policies: [Text]) {
     disputed = difference.gained.union(difference.lost)
     if not disputed.ranges.is_empty() { fail Conflict.order_matters(policy, disputed) }
   }
-}
-
-// Returns a rule that one side wants somewhere else, and the other doesn't want at all.
-fn moved_and_removed(base: [Rule], mover: [Rule], remover: [Rule]) -> Rule? {
-  unmoved = left_in_place(base, mover)
-  mover.first_where(rule => not unmoved.has(rule) and base.has(rule) and not remover.has(rule))
 }
 
 // Applies both sides' changes to `base`. Where they compete for a place, `first` wins. It guesses
@@ -290,13 +206,4 @@ fn interleave(base: [Rule], first: [Rule], second: [Rule]) -> List<Rule> {
 fn place(rule: Rule, side: [Rule], anchors: Set<Rule>, rank: Int) -> (Int, Int, Int) {
   at = side.find(rule) else panic("the rule isn't from this side")
   (side[..at].count(earlier => anchors.has(earlier)), rank, at)
-}
-
-fn left_in_place(base: [Rule], side: [Rule]) -> Set<Rule> {
-  var rules = Set<Rule>()
-  for change in diff.items(base, side) {
-    if change is :same(at, _) { rules.add(base[at]) }
-  }
-
-  rules
 }

@@ -1,4 +1,5 @@
 // The order of a merge's rules. A list doesn't show which rule was moved, so this goes by pairs.
+import diff
 import graph
 import ../policies { Rule }
 
@@ -150,4 +151,14 @@ type Order = ahead | behind | absent
 fn order_of(position: Int?, other: Int?) -> Order {
   (some(at), some(other_at)) = (position, other) else return :absent
   if at < other_at { :ahead } else { :behind }
+}
+
+// The base's rules that the side didn't move, as a diff of the two lists sees it.
+pub fn left_in_place(base: [Rule], side: [Rule]) -> Set<Rule> {
+  var rules = Set<Rule>()
+  for change in diff.items(base, side) {
+    if change is :same(at, _) { rules.add(base[at]) }
+  }
+
+  rules
 }
