@@ -1,7 +1,7 @@
 // A set of policies whose inclusions are known to end, with the lookups that each one's includes
 // need. lookups.stet adds those for redirects.
 import ./names { DnsName }
-import ./policies { Domain, max_lookups, Policies, Rule }
+import ./policies { Domain, max_lookups, Policies, Policy, Rule, Rules }
 
 // The includes that a policy's expansion reaches, counting one again each time that it's reached.
 pub type IncludeCount = Int where 0 <= it <= max_lookups
@@ -12,6 +12,11 @@ pub type Book { pub readonly policies: Policies, counts: Map<Text, IncludeCount>
 
 // Why some policies don't make a Book. A loop's first name is also its last.
 pub type Flaw = inclusion_loop(List<Text>) | unknown_policy(Text) | too_many_lookups(Text)
+
+pub fn set_rules(edit policies: Policies, name: Str, take rules: Rules) {
+  policy = policies.get(name) else fail Flaw.unknown_policy(name)
+  policies[name] = Frozen.of(Policy { ..copy policy, rules })
+}
 
 pub fn Book.of(take policies: Policies) -> Book {
   claim if succeeds { identical(result.policies, old policies) }

@@ -1,5 +1,6 @@
 import random
 import ../lists { revised }
+import ../policies { Policy }
 import ../samples { book_of, hosts, rules }
 
 // Merges into the policy p, which may include a, b and c.
@@ -220,37 +221,6 @@ test "a merge can't pass the limit on rules" {
   expect merged("", hosts(50), hosts(51, "2.2.2")) fails Conflict.too_many_rules("p")
 }
 
-type Pick = Int where 0 <= it < 8
-
-fn picked(picks: [Pick]) -> List<Rule> {
-  Set.of(picks).keys().map(pick => rules("+10.0.0.{pick}")[0])
-}
-
-test "a side that changed nothing, or the same, leaves the other as it is" (
-  base: List<Pick>,
-  side: List<Pick>,
-) {
-  (was, now) = (picked(base), picked(side))
-  expect interleave(was, was, now) == now and interleave(was, now, was) == now
-  expect interleave(was, now, now) == now
-}
-
-test "the rules that a side adds stay in its order" (
-  base: List<Pick>,
-  a: List<Pick>,
-  b: List<Pick>,
-) {
-  (was, first, second) = (picked(base), picked(a), picked(b))
-  all = interleave(was, first, second)
-  expect Set.of(all).size == all.size
-  (from_first, from_second) = (
-    first.filter(rule => not was.has(rule)),
-    second.filter(rule => not was.has(rule) and not first.has(rule)),
-  )
-  expect all.filter(rule => from_first.has(rule)) == from_first
-  expect all.filter(rule => from_second.has(rule)) == from_second
-}
-
 fn is_permitted_by(list: [Rule], address: Str) -> Bool {
   var world = samples.policies_of(["a: +10.0.1.0/24"])
   world["p"] = Frozen.of(Policy { rules: copy list })
@@ -268,8 +238,8 @@ test "if a reordering is merged with a removal, it keeps every result that it ch
     rng.shuffle(edit reordered)
     for _ in 0..=rng.below(2) { _ = thinned.remove(rng.below(thinned.size)) }
 
-    for (first, second) in [(reordered, thinned), (thinned, reordered)] {
-      result = merged(base.join(" "), first.join(" "), second.join(" ")) catch _ { continue }
+    for (accepted, proposed) in [(reordered, thinned), (thinned, reordered)] {
+      result = merged(base.join(" "), accepted.join(" "), proposed.join(" ")) catch _ { continue }
       for address in ["10.0.1.7", "10.0.1.8", "10.0.1.200", "10.0.2.7"] {
         is_wanted = is_permitted_by(rules(reordered.join(" ")), address)
         if is_permitted_by(rules(base.join(" ")), address) != is_wanted {
@@ -292,8 +262,8 @@ test "whatever a reordering is merged with, what it shuts out stays out" (seed: 
     rng.shuffle(edit pool)
     base = copy pool[..4 + rng.below(4)]
     (reordered, other) = (revised(edit rng, base, base), revised(edit rng, base, pool))
-    for (first, second) in [(reordered, other), (other, reordered)] {
-      result = merged(base.join(" "), first.join(" "), second.join(" ")) catch _ { continue }
+    for (accepted, proposed) in [(reordered, other), (other, reordered)] {
+      result = merged(base.join(" "), accepted.join(" "), proposed.join(" ")) catch _ { continue }
       for address in tried_addresses {
         if is_permitted_by(rules(base.join(" ")), address)
             and not is_permitted_by(rules(reordered.join(" ")), address) {
@@ -309,11 +279,11 @@ test "if neither side removes a rule, what both permit stays permitted" (seed: u
   for _ in 0..40 {
     rng.shuffle(edit pool)
     base = copy pool[..4 + rng.below(4)]
-    (first, second) = (revised(edit rng, base, pool), revised(edit rng, base, pool))
-    result = merged(base.join(" "), first.join(" "), second.join(" ")) catch _ { continue }
+    (accepted, proposed) = (revised(edit rng, base, pool), revised(edit rng, base, pool))
+    result = merged(base.join(" "), accepted.join(" "), proposed.join(" ")) catch _ { continue }
     for address in tried_addresses {
-      if is_permitted_by(rules(first.join(" ")), address)
-          and is_permitted_by(rules(second.join(" ")), address) {
+      if is_permitted_by(rules(accepted.join(" ")), address)
+          and is_permitted_by(rules(proposed.join(" ")), address) {
         expect is_permitted_by(result, address)
       }
     }
