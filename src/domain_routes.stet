@@ -12,6 +12,7 @@ import ./lookups
 import ./names { Name }
 import ./policies { Domain, LookupLimit, Sender }
 import ./policy_routes { configure }
+import ./refusals
 import ./registry { Registry }
 import ./state { database }
 import ./zones
@@ -90,7 +91,7 @@ fn show_records(caller: SignedIn<Text>, request: Request, name: Name) -> Respons
     _ = find_domain(registry, name)
     book = Frozen.of(registry.book_under(name))
     zone = zones.of_domain(book, name, other => registry.publishes_at(other)) catch refusal {
-      return http.json(409, json.encode(refusal))
+      return refusals.of_records(refusal)
     }
 
     records = zone.records.map(each => RecordView { name: each.name, strings: each.strings() })

@@ -7,6 +7,7 @@ import ./access
 import ./comparison { Comparison }
 import ./edits { Change, Changes, Closing, Comment, Edit }
 import ./paging { PageSize, PageWanted }
+import ./refusals
 import ./registry { Registry }
 import ./reports { Report }
 import ./state { database }
@@ -92,7 +93,7 @@ fn submit(caller: SignedIn<Text>, request: Request, body: Submission) -> Respons
 
     version = state.registry.version
     var outcome = edits.apply(edit state.registry, body.changes, none) catch refusal {
-      return refusal.response()
+      return refusals.of_edit(refusal)
     }
 
     if not outcome.is_saved
@@ -159,7 +160,7 @@ fn preview_response(registry: Registry, changes: Changes, wanted: PageWanted) ->
     version == registry.version and edits.shows_edit(shown, registry, changes)
   }
 
-  compared = edits.preview(registry, changes) catch refusal { return refusal.response() }
+  compared = edits.preview(registry, changes) catch refusal { return refusals.of_edit(refusal) }
   report_response(compared, registry.version, wanted)
 }
 

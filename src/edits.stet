@@ -1,13 +1,11 @@
 // An edit as it's submitted and stored, and how it's applied.
 import json { Json }
-import server/http
-import ./addresses { Range }
 import ./books { Book, Flaw }
 import ./comparison { Comparison }
 import ./merge/merging
 import ./merge/sides { Conflict, Rewrite }
 import ./names { Name }
-import ./policies { have_same_settings, max_lookups, max_rules, Rule, Rules }
+import ./policies { have_same_settings, Rule, Rules }
 import ./registry { Outcome, Override, Registry }
 
 // `rules` is the whole list as the author wants it, having read the policy at `base_revision`.
@@ -43,19 +41,13 @@ pub fn Status.word(self) -> Str {
   }
 }
 
-// Why an edit can be neither accepted nor held. It's sent as a 409, in the shape of other errors.
-pub data Refusal {
-  error: Text,
-  message: Text,
-  policy: Text? = none,
-  chain: List<Text>? = none,
-  rule: Rule? = none,
-  disputed: List<Range>? = none,
-}
-
-pub Refusal is Json
-
-pub fn Refusal.response(self) -> http.Response { http.json(409, json.encode(self)) }
+// Why an edit can be neither accepted nor held. A flaw is in the policies that it would make, and a
+// conflict is with another edit.
+pub type Refusal =
+  | unknown_revision(policy: Text)
+  | flaw(Flaw)
+  | conflict(Conflict)
+  | taken_back(policy: Text, rule: Rule)
 
 // Merges the changes into the current policies, and saves them unless they have to be held.
 pub fn apply(edit registry: Registry, changes: Changes, override: Override?) -> Outcome {
@@ -96,22 +88,27 @@ pub fn preview(registry: Registry, changes: Changes) -> Comparison {
   Comparison(current, merge(registry, current, changes))
 }
 
-// `taken_back` names the edit's first such policy, and its first such addition or else removal. Any
-// other conflict takes a base that differs from the policy as it is now.
+// A conflict takes a base that differs from the policy as it is now.
 spec fn has_grounds(refusal: Refusal, registry: Registry, changes: [Change]) -> Bool {
-  if refusal.error != "taken_back" { return is_flaw(refusal) or is_stale(registry, changes) }
-  any at in 0..changes.size {
-    refusal.policy is some(policy)
-      and policy == changes[at].policy
-      and refusal.rule is not none
-      and refusal.rule == first_taken_back(registry, changes[at])
-      and every earlier in changes[..at] { respects_reversals(registry, earlier) }
+  match refusal {
+    :flaw(_) => true
+    :unknown_revision(_) | :conflict(_) => is_stale(registry, changes)
+    :taken_back(policy, rule) => is_first_taken_back(registry, changes, policy, rule)
   }
 }
 
-// Whether the refusal is for the policies that the edit would make, and not for its merge.
-spec fn is_flaw(refusal: Refusal) -> Bool {
-  refusal.error is "inclusion_loop" | "unknown_policy" | "too_many_lookups"
+// Whether that's the edit's first such policy, and its first such addition or else removal.
+spec fn is_first_taken_back(
+  registry: Registry,
+  changes: [Change],
+  policy: Str,
+  rule: Rule,
+) -> Bool {
+  any at in 0..changes.size {
+    policy == changes[at].policy
+      and first_taken_back(registry, changes[at]) == rule
+      and every earlier in changes[..at] { respects_reversals(registry, earlier) }
+  }
 }
 
 spec fn is_stale(registry: Registry, changes: [Change]) -> Bool {
@@ -172,12 +169,8 @@ spec fn is_taken_back(registry: Registry, change: Change, rule: Rule) -> Bool {
 }
 
 fn rewrite_for(registry: Registry, change: Change) -> Rewrite {
-  base = registry.history.get((change.policy, change.base_revision)) else fail Refusal {
-    error: "unknown_revision",
-    message: "the policy has no such revision",
-    policy: change.policy,
-  }
-
+  base = registry.history.get((change.policy, change.base_revision))
+    else fail Refusal.unknown_revision(change.policy)
   Rewrite { policy: change.policy, base: base.rules, proposed: change.rules }
 }
 
@@ -189,8 +182,8 @@ fn merge(registry: Registry, current: Book, changes: Changes) -> Book {
   rewrites = changes.map(change => rewrite_for(registry, change))
   merged = merging.merge(current, rewrites) catch e {
     fail match e {
-      Flaw(flaw) => refusal_for_flaw(flaw)
-      Conflict(conflict) => refusal_for_conflict(conflict)
+      Flaw(flaw) => Refusal.flaw(flaw)
+      Conflict(conflict) => Refusal.conflict(conflict)
     }
   }
 
@@ -208,12 +201,7 @@ fn check_nothing_taken_back(registry: Registry, changes: [Change]) {
 
   for change in changes {
     rule = find_taken_back(registry, change) else continue
-    fail Refusal {
-      error: "taken_back",
-      message: "since your base revision, the same change has been made and then reversed",
-      policy: change.policy,
-      rule,
-    }
+    fail Refusal.taken_back(change.policy, rule)
   }
 }
 
@@ -229,57 +217,4 @@ fn find_taken_back(registry: Registry, change: Change) -> Rule? {
   changed = registry.changed_since(policy, base_revision, added + removed)
   rules.first_where(rule => changed.has(rule))
     else base.rules.first_where(rule => changed.has(rule))
-}
-
-fn refusal_for_flaw(flaw: Flaw) -> Refusal {
-  match flaw {
-    :inclusion_loop(chain) => Refusal {
-      error: "inclusion_loop",
-      message: "a policy would include itself",
-      chain,
-    }
-    :unknown_policy(policy) => Refusal {
-      error: "unknown_policy",
-      message: "there's no such policy",
-      policy,
-    }
-    :too_many_lookups(policy) => Refusal {
-      error: "too_many_lookups",
-      message: "no policy may need over {max_lookups} lookups",
-      policy,
-    }
-  }
-}
-
-fn refusal_for_conflict(conflict: Conflict) -> Refusal {
-  match conflict {
-    :order_matters(policy, disputed) => Refusal {
-      error: "order_matters",
-      message: "what's permitted depends on whether your rules or another edit's go first",
-      policy,
-      disputed: disputed.listed(),
-    }
-    :moved_and_removed(policy, rule) => Refusal {
-      error: "moved_and_removed",
-      message: "one edit moves a rule that the other removes",
-      policy,
-      rule,
-    }
-    :moves_clash(policy) => Refusal {
-      error: "moves_clash",
-      message: "no order of the rules suits both your edit and another",
-      policy,
-    }
-    :too_many_rules(policy) => Refusal {
-      error: "too_many_rules",
-      message: "the merged policy would have over {max_rules} rules",
-      policy,
-    }
-    :undoes_change(policy, disputed) => Refusal {
-      error: "undoes_change",
-      message: "the merge would overturn what your edit or another decides for these addresses",
-      policy,
-      disputed: disputed.listed(),
-    }
-  }
 }

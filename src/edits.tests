@@ -1,6 +1,7 @@
 // Compares edits and their reports with a model that tries one address at a time. The model is
 // written from the spec, and calls nothing that it checks.
 import random
+import ./addresses { Range }
 import ./books
 import ./lists { every_order, pairs_of, revised }
 import ./names { DnsName }
@@ -206,7 +207,7 @@ test "edits are accepted, held, refused and reported as the model says" (seed: u
     }
 
     if has_loop(proposed) {
-      expect apply(edit registry, changes, none) fails Refusal { error: "inclusion_loop", .. }
+      expect apply(edit registry, changes, none) fails Refusal.flaw(:inclusion_loop(_))
       continue
     }
 
@@ -321,7 +322,7 @@ test "whatever revision an edit is based on, it defeats neither side" (seed: u64
 
     outcome = apply(edit registry, changes, none) catch refusal {
       expect stored_model(registry) == current
-      if base == current { expect refusal.error == "inclusion_loop" }
+      if base == current { expect refusal is :flaw(:inclusion_loop(_)) }
       continue
     }
 
@@ -413,14 +414,13 @@ test "an edit is refused as `taken_back` or `moves_clash` just when the model sa
 
     outcome = apply(edit registry, changes, none) catch refusal {
       expect stored_model(registry) == current
-      if refusal.error == "moved_and_removed" { continue }
+      if refusal is :conflict(:moved_and_removed(_, _)) { continue }
       if clashing.first() is some(policy) {
-        expect refusal.error == "moves_clash" and refusal.policy == policy
+        expect refusal == :conflict(:moves_clash(policy))
         continue
       }
 
-      expect refusal.error == "taken_back" and not expected.is_empty()
-      expect refusal.policy == expected[0].0 and refusal.rule == expected[0].1
+      expect expected.first() is some((policy, rule)) and refusal == :taken_back(policy, rule)
       continue
     }
 
@@ -443,28 +443,20 @@ test "every other conflict comes before `taken_back`, even in a later policy" {
   var registry = empty_world()
   expect send(edit registry, [("p2", 1, "+::1"), ("p3", 1, "+::/64 -::7")])
   expect send(edit registry, [("p2", 2, ""), ("p3", 2, "+::/65")])
-  (revision, text, expected) = each(
-    (3, "", "taken_back"),
-    (3, "p3", "inclusion_loop"),
-    (9, "", "unknown_revision"),
-    (1, "-::1", "order_matters"),
-    (2, "+::8000:0:0:0/65", "undoes_change"),
-  )
+  resent = ("p2", 1, "+::1")
+  expect send(edit registry, [resent, ("p3", 3, "")]) fails Refusal.taken_back(_, _)
+  expect send(edit registry, [resent, ("p3", 3, "p3")]) fails Refusal.flaw(:inclusion_loop(_))
+  expect send(edit registry, [resent, ("p3", 9, "")]) fails Refusal.unknown_revision(_)
 
-  expect send(edit registry, [("p2", 1, "+::1"), ("p3", revision, text)]) fails Refusal {
-    error,
-    ..,
-  } and error == expected
+  tying = ("p3", 1, "-::1")
+  undoing = ("p3", 2, "+::8000:0:0:0/65")
+  expect send(edit registry, [resent, tying]) fails Refusal.conflict(:order_matters(_, _))
+  expect send(edit registry, [resent, undoing]) fails Refusal.conflict(:undoes_change(_, _))
 }
 
 test "`taken_back` comes before a domain's lookup limit" {
   var registry = empty_world()
   expect send(edit registry, [("p0", 1, "p2")]) and send(edit registry, [("p0", 2, "")])
-  expect send(edit registry, [("p0", 1, "p4 p3 p2")]) fails Refusal {
-    error: "taken_back",
-    rule,
-    ..,
-  } and rule == Rule.include("p2")
-
+  expect send(edit registry, [("p0", 1, "p4 p3 p2")]) fails Refusal.taken_back(_, :include("p2"))
   expect not send(edit registry, [("p0", 3, "p4 p3 p2")])
 }

@@ -8,8 +8,9 @@ import ./access
 import ./edit_routes { Judged }
 import ./edits { Closing, Edit, Status }
 import ./paging { PageWanted }
+import ./refusals
 import ./registry { Override }
-import ./reports { Report }
+import ./reports
 import ./state { database, State }
 
 pub fn add_routes(edit router: http.Router<Text>) {
@@ -22,7 +23,6 @@ type Reason = Text where not it.is_blank() and it.size <= 2_000, "must be 1 to 2
 // `version` is from the report that the administrator read.
 data Consent { version: Int, reason: Reason }
 data Approval is Json { override: Consent? }
-data StillHeld is Json { error: Text, message: Text, report: Report }
 
 // Judges the edit again, since the policies may have changed while it was held.
 fn approve(caller: Staff<Text>, request: Request, id: Str, body: Approval) -> Response {
@@ -32,12 +32,12 @@ fn approve(caller: Staff<Text>, request: Request, id: Str, body: Approval) -> Re
     version = state.registry.version
     override = body.override.map(consent => Override.by(caller, consent.version))
     var outcome = edits.apply(edit state.registry, held.changes, override) catch refusal {
-      return refusal.response()
+      return refusals.of_edit(refusal)
     }
 
     report = reports.page(edit outcome.comparison, outcome.verdict, version, PageWanted {})
     if not outcome.is_saved {
-      return still_held(report, has_override: override is not none)
+      return refusals.of_approval(report, has_override: override is not none)
     }
 
     status = Status.accepted(state.registry.version)
@@ -50,18 +50,6 @@ fn approve(caller: Staff<Text>, request: Request, id: Str, body: Approval) -> Re
     )
     http.json_of(200, Judged { id, status: status.word(), report })
   })
-}
-
-fn still_held(report: Report, has_override: Bool) -> Response {
-  (code, message) = if not report.over_limit.is_empty() {
-    ("over_limit", "a lookup limit can't be overridden")
-  } else if has_override {
-    ("stale_override", "the policies have changed, so read this report and override its version")
-  } else {
-    ("needs_override", "a protected sender would lose permission")
-  }
-
-  http.json(409, json.encode(StillHeld { error: code, message, report }))
 }
 
 fn reject(caller: SignedIn<Text>, request: Request, id: Str) -> Response {

@@ -11,6 +11,7 @@ import ./expansion
 import ./names { DnsName, Name }
 import ./paging { PageWanted }
 import ./policies { Policy, Rule }
+import ./refusals
 import ./registry { Registry }
 import ./state { database }
 
@@ -114,8 +115,6 @@ fn remove_dns_name(caller: Staff<Text>, request: Request, name: Name) -> Respons
   })
 }
 
-data OverLimit is Json { error: Text, message: Text, domains: List<Text> }
-
 // Names take up room in records, so a longer one can cost a redirect.
 fn save_dns_name(edit registry: Registry, name: Str, dns_name: DnsName?) -> Response {
   // It changes no rule, and no address's result.
@@ -130,9 +129,8 @@ fn save_dns_name(edit registry: Registry, name: Str, dns_name: DnsName?) -> Resp
   }
 
   domains = try_to_configure(edit registry, name, policy => policy.dns_name = dns_name)
-  if domains.is_empty() { return http.json_of(200, view_of(registry, name, none)) }
-  message = "under that name, the records would take these domains over their lookup limits"
-  http.json(409, json.encode(OverLimit { error: "over_limit", message, domains }))
+  if not domains.is_empty() { return refusals.of_dns_name(domains) }
+  http.json_of(200, view_of(registry, name, none))
 }
 
 // Changes anything about a policy but its rules, and adds the policy if it's new. A caller that

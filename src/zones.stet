@@ -1,5 +1,4 @@
 // All the DNS records that a domain needs, if they can be published.
-import json { Json }
 import ./books { Book }
 import ./lookups { needed }
 import ./names { is_publishable }
@@ -7,16 +6,11 @@ import ./records { max_bytes, Record }
 
 pub data Zone { lookups: Int, records: List<Record> }
 
-// Why a domain gets no records. It's sent as a 409, in the shape of other errors.
-pub data Refusal {
-  error: Text,
-  message: Text,
-  lookups: Int? = none,
-  lookup_limit: Int? = none,
-  policy: Text? = none,
-}
-
-pub Refusal is Json
+// Why a domain gets no records.
+pub type Refusal =
+  | over_limit(lookups: Int, lookup_limit: Int)
+  | unusable_name(policy: Text)
+  | part_name_taken(policy: Text, part_name: Text)
 
 // `book` has just the domain and all that it reaches, and `is_published` says whether any policy at
 // all is published under a name.
@@ -39,14 +33,7 @@ pub fn of_domain(take book: Frozen<Book>, name: Str, is_published: fn(Str) -> Bo
 
   lookup_limit = book.domain(name)?.lookup_limit else panic("it isn't a domain")
   count = lookups.count(book, name)
-  if count > lookup_limit {
-    fail Refusal {
-      error: "over_limit",
-      message: "the domain needs {count} lookups, and its limit is {lookup_limit}",
-      lookups: count,
-      lookup_limit,
-    }
-  }
+  if count > lookup_limit { fail Refusal.over_limit(count, lookup_limit) }
 
   var found = List<Record>()
   names = [name] + book.policies.keys().filter(other => other != name).sorted()
@@ -54,10 +41,10 @@ pub fn of_domain(take book: Frozen<Book>, name: Str, is_published: fn(Str) -> Bo
     invariant every earlier in names[..at] { has_records_of(found, book, earlier) }
 
     published = book.published_name(policy)
-    if not is_publishable(published) { fail bad_name(policy, "SPF can't use this policy's name") }
+    if not is_publishable(published) { fail Refusal.unusable_name(policy) }
     own = records.of_policy(published, book.published_rules(policy))
     if own[1..].first_where(record => is_published(record.name)) is some(clash) {
-      fail bad_name(policy, "this policy needs a record named {clash.name}, and that's a policy")
+      fail Refusal.part_name_taken(policy, clash.name)
     }
 
     found.append(own)
@@ -72,5 +59,3 @@ spec fn has_records_of(found: [Record], book: Book, policy: Str) -> Bool {
     found.has(record)
   }
 }
-
-fn bad_name(policy: Str, message: Str) -> Refusal { Refusal { error: "bad_name", message, policy } }

@@ -22,17 +22,14 @@ test "the domain's records come first, and then each policy's by its name" {
 }
 
 test "the first bad name in that order is the one that's refused" {
-  (lines, first) = each(
-    (["a.com: z y", "z:", "y:"], "y"),
-    (["a.com: z y.net", "z:", "y.net: {hosts(30)}"], "y.net"),
-    (["a.com: 0 {hosts(60)}", "0:"], "a.com"),
-  )
+  others: [Str] = ["_part2.y.net", "_part3.a.com"]
+  expect zone_of(["a.com: z y", "z:", "y:"], others) fails Refusal.unusable_name("y")
 
-  expect zone_of(lines, ["_part2.y.net", "_part3.a.com"]) fails Refusal {
-    error: "bad_name",
-    policy,
-    ..,
-  } and policy == first
+  long_include: [Str] = ["a.com: z y.net", "z:", "y.net: {hosts(30)}"]
+  expect zone_of(long_include, others) fails Refusal.part_name_taken("y.net", "_part2.y.net")
+
+  long_domain: [Str] = ["a.com: 0 {hosts(60)}", "0:"]
+  expect zone_of(long_domain, others) fails Refusal.part_name_taken("a.com", "_part3.a.com")
 }
 
 test "records go by published names, and their order and refusals by the policies' own" {
@@ -40,20 +37,14 @@ test "records go by published names, and their order and refusals by the policie
   records = zone_of(lines.map(line => line[..])).records
   expect records.map(record => copy record.name) == ["a.com", "z.net", "_part2.z.net", "y.net"]
   expect records[0].text() == "v=spf1 include:z.net include:y.net -all"
-  expect zone_of(lines.map(line => line[..]), ["_part2.z.net"]) fails Refusal {
-    error: "bad_name",
-    policy,
-    ..,
-  } and policy == "y"
+  expect zone_of(lines.map(line => line[..]), ["_part2.z.net"]) fails Refusal.part_name_taken(
+    "y",
+    "_part2.z.net",
+  )
 }
 
 test "`over_limit` comes before `bad_name`" {
-  expect zone_of(["a.com: z", "z: {hosts(100)}"]) fails Refusal {
-    error: "over_limit",
-    lookups: some(4),
-    lookup_limit: some(3),
-    ..,
-  }
+  expect zone_of(["a.com: z", "z: {hosts(100)}"]) fails Refusal.over_limit(4, 3)
 }
 
 // Ranges gather round these, so that they overlap, and meet the ends of each family and the mapped
@@ -117,7 +108,7 @@ test "a receiver passes just what the domain permits, within the lookups that ar
   var rng = random.new(seed)
   (book, name) = random_book(edit rng)
   zone = of_domain(Frozen.of(book), name, _ => false) catch refusal {
-    expect refusal.error == "over_limit" and (refusal.lookups else 0) > 30
+    expect refusal is :over_limit(count, _) and count > 30
     return
   }
 
