@@ -4,6 +4,7 @@ import json { Json }
 import server/http { Request, Response, SignedIn }
 import server/verbs { Verbs }
 import ./access
+import ./applying
 import ./comparison { Comparison }
 import ./edits { Change, Changes, Closing, Comment, Edit }
 import ./paging { PageSize, PageWanted }
@@ -92,7 +93,7 @@ fn submit(caller: SignedIn<Text>, request: Request, body: Submission) -> Respons
     }
 
     version = state.registry.version
-    var outcome = edits.apply(edit state.registry, body.changes, none) catch refusal {
+    var outcome = applying.apply(edit state.registry, body.changes, none) catch refusal {
       return refusals.of_edit(refusal)
     }
 
@@ -157,10 +158,10 @@ fn show_report(caller: SignedIn<Text>, request: Request, id: Str, wanted: PageWa
 fn preview_response(registry: Registry, changes: Changes, wanted: PageWanted) -> Response {
   // The version that an administrator would override is that of the policies in the report.
   claim before reports.page(shown, _, version, _) {
-    version == registry.version and edits.shows_edit(shown, registry, changes)
+    version == registry.version and applying.shows_edit(shown, registry, changes)
   }
 
-  compared = edits.preview(registry, changes) catch refusal { return refusals.of_edit(refusal) }
+  compared = applying.preview(registry, changes) catch refusal { return refusals.of_edit(refusal) }
   report_response(compared, registry.version, wanted)
 }
 

@@ -5,6 +5,7 @@ import server/http { Request, Response, SignedIn, Staff }
 import server/saved_state { Tx }
 import server/verbs { Verbs }
 import ./access
+import ./applying
 import ./edit_routes { Judged }
 import ./edits { Closing, Edit, Status }
 import ./paging { PageWanted }
@@ -31,7 +32,7 @@ fn approve(caller: Staff<Text>, request: Request, id: Str, body: Approval) -> Re
     access.check_author_may_still_edit(state, tx, held)
     version = state.registry.version
     override = body.override.map(consent => Override.by(caller, consent.version))
-    var outcome = edits.apply(edit state.registry, held.changes, override) catch refusal {
+    var outcome = applying.apply(edit state.registry, held.changes, override) catch refusal {
       return refusals.of_edit(refusal)
     }
 

@@ -17,11 +17,11 @@
 // - A report has an address too many or too few. The claims in reports.stet rule that out.
 // - A merge loses one side's change, lets a blocked address back in, or shuts out one that both
 //   sides permit while it keeps a rule that decided that. See the claims in merge/merging.stet, and
-//   those in edits.stet, which tie it to the revision that the author named.
+//   those in applying.stet, which tie it to the revision that the author named.
 // - A merge reverses an order that both sides have, erases a move, or puts a deny behind what it
 //   was ahead of. Those same claims include `keeps_orders`, from merge/ordering.stet.
 // - An old edit repeats an addition or removal that has since been reversed. The claims in
-//   edits.stet rule that out, from every revision since its base.
+//   applying.stet rule that out, from every revision since its base.
 // - Someone joins under a look-alike name in another script. `join` takes only ASCII letters,
 //   digits and three marks.
 // - Someone edits another team's policy. `State.rules` proves that no route allows it.

@@ -2,8 +2,8 @@
 import json { Json }
 import server/http { Response }
 import ./addresses { Range }
+import ./applying
 import ./books { Flaw }
-import ./edits
 import ./merge/sides { Conflict }
 import ./policies { max_lookups, max_rules, Rule }
 import ./reports { Report }
@@ -25,7 +25,7 @@ data Body is Json {
 
 fn respond(body: Body) -> Response { http.json(409, json.encode(body)) }
 
-pub fn of_edit(refusal: edits.Refusal) -> Response {
+pub fn of_edit(refusal: applying.Refusal) -> Response {
   respond(match refusal {
     :unknown_revision(policy) => Body {
       error: "unknown_revision",

@@ -13,7 +13,7 @@ test "each refusal of an edit has its code, and just its own fields" {
   (rule, disputed) = (Rule.include("a"), AddressSet.of(samples.range("::1")))
   with_rule = `"policy":"p","rule":{"include":"a"}`
   with_disputed = `"policy":"p","disputed":["::1"]`
-  (refusal, code, fields) = each<(edits.Refusal, Str, Str)>(
+  (refusal, code, fields) = each<(applying.Refusal, Str, Str)>(
     (:unknown_revision("p"), "unknown_revision", `"policy":"p"`),
     (:flaw(:inclusion_loop(["p", "p"])), "inclusion_loop", `"chain":["p","p"]`),
     (:flaw(:unknown_policy("p")), "unknown_policy", `"policy":"p"`),
