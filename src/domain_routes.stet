@@ -7,11 +7,11 @@ import server/verbs { Verbs }
 import ./access
 import ./address_sets { AddressSet }
 import ./addresses { Range }
+import ./configuring { configure }
 import ./expansion { Expander, Link }
 import ./lookups
 import ./names { Name }
 import ./policies { Domain, LookupLimit, Sender }
-import ./policy_routes { configure }
 import ./refusals
 import ./registry { Registry }
 import ./state { database }

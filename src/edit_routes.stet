@@ -7,21 +7,19 @@ import ./access
 import ./applying
 import ./comparison { Comparison }
 import ./edits { Change, Changes, Closing, Comment, Edit }
-import ./paging { PageSize, PageWanted }
+import ./judging
+import ./paging { first_page, PageSize, PageWanted }
 import ./refusals
 import ./registry { Registry }
-import ./reports { Report }
+import ./reports
 import ./state { database }
 
 const max_held_per_author = 100
 
-// An edit that every domain reaches has them all expanded, before and after.
-pub const judging = http.Options { max_body: 512 << 10, cpu: 30s }
-
 pub fn add_routes(edit router: http.Router<Text>) {
   router.read("GET /edits", list)
   router.read("GET /edits/:id", show)
-  router.with(judging, group => {
+  router.with(judging.route_options, group => {
     group.write("POST /edits", submit)
     group.read("POST /previews", preview)
     group.read("GET /edits/:id/report", show_report)
@@ -29,7 +27,13 @@ pub fn add_routes(edit router: http.Router<Text>) {
 }
 
 type StatusWord = held | accepted | rejected
-data Search is http.Query { status: StatusWord?, from: Text = "", limit: PageSize = 50 }
+
+data Search is http.Query {
+  status: StatusWord?,
+  from: Text = first_page.from,
+  limit: PageSize = first_page.limit,
+}
+
 data EditList is Json { edits: List<EditView>, next: Text? }
 
 // The newest come first.
@@ -81,8 +85,6 @@ fn show(caller: SignedIn<Text>, request: Request, id: Str) -> EditView {
 }
 
 data Submission is Json { changes: Changes, comment: Comment = "" }
-pub data Judged { id: Text, status: Text, report: Report }
-pub Judged is Json
 
 fn submit(caller: SignedIn<Text>, request: Request, body: Submission) -> Response {
   database.write(request, caller, (state, tx) => {
@@ -92,12 +94,11 @@ fn submit(caller: SignedIn<Text>, request: Request, body: Submission) -> Respons
       fail error.forbidden("only a policy's own teams can edit it", code: "not_your_policy")
     }
 
-    version = state.registry.version
-    var outcome = applying.apply(edit state.registry, body.changes, none) catch refusal {
+    var judgment = judging.judge(edit state.registry, body.changes, none) catch refusal {
       return refusals.of_edit(refusal)
     }
 
-    if not outcome.is_saved
+    if judgment.status is :held
         and state.edits.count_by(it => it.held_by, author.id) >= max_held_per_author {
       fail error.conflict(
         "you already have {max_held_per_author} held edits",
@@ -106,22 +107,16 @@ fn submit(caller: SignedIn<Text>, request: Request, body: Submission) -> Respons
     }
 
     id = tx.new_id()
-    status: edits.Status = if outcome.is_saved { :accepted(state.registry.version) } else { :held }
     state.edits.insert(id, Edit {
       author_id: author.id,
       author_name: author.name,
       submitted_at: tx.now,
       comment: body.comment,
       changes: body.changes,
-      status,
+      status: judgment.status,
     })
 
-    report = reports.page(edit outcome.comparison, outcome.verdict, version, PageWanted {})
-    http.json_of(if outcome.is_saved { 201 } else { 202 }, Judged {
-      id,
-      status: status.word(),
-      report,
-    })
+    judgment.response(if judgment.status is :held { 202 } else { 201 }, id)
   })
 }
 

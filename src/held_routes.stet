@@ -5,17 +5,14 @@ import server/http { Request, Response, SignedIn, Staff }
 import server/saved_state { Tx }
 import server/verbs { Verbs }
 import ./access
-import ./applying
-import ./edit_routes { Judged }
 import ./edits { Closing, Edit, Status }
-import ./paging { PageWanted }
+import ./judging
 import ./refusals
 import ./registry { Override }
-import ./reports
 import ./state { database, State }
 
 pub fn add_routes(edit router: http.Router<Text>) {
-  router.with(edit_routes.judging, group => group.write("POST /edits/:id/approve", approve))
+  router.with(judging.route_options, group => group.write("POST /edits/:id/approve", approve))
   router.write("POST /edits/:id/reject", reject)
 }
 
@@ -30,26 +27,18 @@ fn approve(caller: Staff<Text>, request: Request, id: Str, body: Approval) -> Re
   database.write(request, caller, (state, tx) => {
     held = held_edit(state, id)
     access.check_author_may_still_edit(state, tx, held)
-    version = state.registry.version
     override = body.override.map(consent => Override.by(caller, consent.version))
-    var outcome = applying.apply(edit state.registry, held.changes, override) catch refusal {
+    var judgment = judging.judge(edit state.registry, held.changes, override) catch refusal {
       return refusals.of_edit(refusal)
     }
 
-    report = reports.page(edit outcome.comparison, outcome.verdict, version, PageWanted {})
-    if not outcome.is_saved {
-      return refusals.of_approval(report, has_override: override is not none)
+    if judgment.status is :held {
+      return refusals.of_approval(judgment.report(), has_override: override is not none)
     }
 
-    status = Status.accepted(state.registry.version)
-    close(
-      edit state,
-      tx,
-      id,
-      status,
-      if report.cut_off.is_empty() { none } else { body.override?.reason },
-    )
-    http.json_of(200, Judged { id, status: status.word(), report })
+    reason = if judgment.cuts_off_a_sender() { body.override?.reason } else { none }
+    close(edit state, tx, id, judgment.status, reason)
+    judgment.response(200, id)
   })
 }
 

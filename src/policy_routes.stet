@@ -6,11 +6,12 @@ import server/http { Request, Response, SignedIn, Staff }
 import server/verbs { Verbs }
 import ./access
 import ./books { Book }
-import ./edit_routes
+import ./configuring { configure, try_to_configure }
 import ./expansion
+import ./judging
 import ./names { DnsName, Name }
 import ./paging { PageWanted }
-import ./policies { Policy, Rule }
+import ./policies { Rule }
 import ./refusals
 import ./registry { Registry }
 import ./state { database }
@@ -22,7 +23,7 @@ pub fn add_routes(edit router: http.Router<Text>) {
   router.read("GET /policies", list)
   router.read("GET /policies/:name", show)
   router.write("PUT /policies/:name", add_or_assign)
-  router.with(edit_routes.judging, group => {
+  router.with(judging.route_options, group => {
     group.write("PUT /policies/:name/dns_name", set_dns_name)
     group.write("DELETE /policies/:name/dns_name", remove_dns_name)
   })
@@ -131,28 +132,4 @@ fn save_dns_name(edit registry: Registry, name: Str, dns_name: DnsName?) -> Resp
   domains = try_to_configure(edit registry, name, policy => policy.dns_name = dns_name)
   if not domains.is_empty() { return refusals.of_dns_name(domains) }
   http.json_of(200, view_of(registry, name, none))
-}
-
-// Changes anything about a policy but its rules, and adds the policy if it's new. A caller that
-// sets a lookup limit has to check that it's high enough.
-pub fn configure<E>(edit registry: Registry, name: Str, change: fn(edit Policy) fails E) {
-  if not try_to_configure(edit registry, name, change).is_empty() {
-    panic("the new limit is too low")
-  }
-}
-
-// Returns the domains that the change would push over their limits. If there are any, it isn't
-// saved.
-fn try_to_configure<E>(
-  edit registry: Registry,
-  name: Str,
-  change: fn(edit Policy) fails E,
-) -> List<Text> {
-  current = registry.book()
-  var policies = copy current.policies
-  policies.get_or_insert(name, Frozen.of(Policy {})).edit_value(policy => change(edit policy))
-  revised = Book.of(policies) catch _ { panic("the rules were changed") }
-  verdict = registry.change(current, revised, none).verdict
-  if not verdict.cut_off.is_empty() { panic("the rules are the same, so nobody is cut off") }
-  verdict.over_limit
 }
