@@ -2,7 +2,7 @@
 import ../addresses { Address }
 import ../books { Book, set_rules }
 import ../expansion { list_permits, permits }
-import ../policies { Rules, have_same_settings, max_rules, Policies, Rule }
+import ../policies { have_same_settings, max_rules, Policies, Rule, Rules }
 import ./disputes { is_undisputed }
 import ./moves { drops_no_moved_rule }
 import ./ordering { arrange, combines, has_clash, interleave, keeps_orders }
@@ -80,7 +80,8 @@ pub proof fn reordering_blocks(current: Book, merged: Book, rewrite: Rewrite, ad
   claim not permits(merged, rewrite.policy, address)
 }
 
-// Gives each policy its merged list, with the accepted side winning any tie.
+// Gives each policy its merged list, with the accepted side winning any tie. It fails if a policy
+// can have no such list, or if the lists don't make a book.
 fn combine(current: Book, rewrites: [Rewrite]) -> Book {
   proved require are_of_different_policies(rewrites)
   claim if succeeds {

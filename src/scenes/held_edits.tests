@@ -1,8 +1,10 @@
 // Edits that are held, and then approved, overridden or rejected.
-import server/scenarios
+import json
+import server/scenarios { Reply }
 import ../main { with_server }
-import ../samples { hosts }
+import ../samples { hosts, rules }
 import ./helpers/ops_and_web { empty_relays, OpsAndWeb, set_up_ops_and_web }
+import ./helpers/shared_policy { in_full, protect_host, send_late, set_up_shared, submit_short }
 import ./helpers/steps {
   at_once, draft, expect_conflict, expect_forbidden, override_of, overriding, path_of, People,
   submit,
@@ -245,5 +247,35 @@ test "an override needs a reason and the latest version, and leaves its sender p
       == `[{"name":"billing","range":"192.0.2.8/30","is_permitted":false}]`
     expect submit(ann, ["relays.example.com: +192.0.2.0/24"]).status() == 201
     expect empty_relays(ann).status() == 202
+  })
+}
+
+// The edit is held for the protected host, whose chain is that one rule of a.com.
+fn expect_held_for(reply: Reply, short: Str, cause: Str) {
+  expect reply.status() == 202
+  loss = "report.domains.0.cut_off.0"
+  expect reply.text_at("{loss}.cause") == cause and reply.int_at("{loss}.chain.size") == 1
+  expect reply.json_at("{loss}.chain.0.rule") == json.encode(rules(in_full(short))[0])
+}
+
+test "if each side removes the allow that the other relied on, the loss is held" with scenarios {
+  with_server(() => {
+    people = set_up_shared("LOW N END")
+    protect_host(people.admin)
+    expect_held_for(send_late(people, "N END", "LOW END"), "N", "rule_removed")
+  })
+}
+
+test "a chain ends at a new deny if that's what cuts the sender off" with scenarios {
+  (sent, blamed, cause) = each(
+    ("H WIDE END", "H", "denied_first"),
+    ("END", "N", "rule_removed"),
+    ("H END", "N", "rule_removed"),
+  )
+
+  with_server(() => {
+    People { admin, ann, .. } = set_up_shared("N END")
+    protect_host(admin)
+    expect_held_for(submit_short(ann, sent), blamed, cause)
   })
 }

@@ -1,10 +1,9 @@
-// Merges that are refused as `undoes_change`, and similar edits that are accepted or held.
+// Merges that are refused as `undoes_change`, and similar edits that are accepted.
 import json
 import server/scenarios { Reply }
 import ../main { with_server }
-import ../samples { rules }
 import ./helpers/shared_policy {
-  expect_merged, has_rules, in_full, loser_of, protect_host, refusal_of, send_late, set_up_shared,
+  expect_merged, has_rules, loser_of, protect_host, refusal_of, send_late, set_up_shared,
   submit_short,
 }
 import ./helpers/steps { expect_conflict, override_of, path_of, People }
@@ -12,14 +11,6 @@ import ./helpers/steps { expect_conflict, override_of, path_of, People }
 fn expect_undoes_change(reply: Reply, disputed: Str) {
   expect_conflict(reply, "undoes_change", "a.com")
   expect reply.json_at("disputed") == json.encode([disputed])
-}
-
-// The edit is held for the protected host, whose chain is that one rule of a.com.
-fn expect_held_for(reply: Reply, short: Str, cause: Str) {
-  expect reply.status() == 202
-  loss = "report.domains.0.cut_off.0"
-  expect reply.text_at("{loss}.cause") == cause and reply.int_at("{loss}.chain.size") == 1
-  expect reply.json_at("{loss}.chain.0.rule") == json.encode(rules(in_full(short))[0])
 }
 
 test "a merge that would undo either side's block is refused" with scenarios {
@@ -117,27 +108,5 @@ test "a merge that would shut out what both sides permit is refused, and not hel
     people = set_up_shared("N X Y Z")
     if is_protected { protect_host(people.admin) }
     expect_undoes_change(refusal_of(people, "N X END Y Z", "X Y Z N"), "192.0.2.0/24")
-  })
-}
-
-test "if each side removes the allow that the other relied on, the loss is held" with scenarios {
-  with_server(() => {
-    people = set_up_shared("LOW N END")
-    protect_host(people.admin)
-    expect_held_for(send_late(people, "N END", "LOW END"), "N", "rule_removed")
-  })
-}
-
-test "a chain ends at a new deny if that's what cuts the sender off" with scenarios {
-  (sent, blamed, cause) = each(
-    ("H WIDE END", "H", "denied_first"),
-    ("END", "N", "rule_removed"),
-    ("H END", "N", "rule_removed"),
-  )
-
-  with_server(() => {
-    People { admin, ann, .. } = set_up_shared("N END")
-    protect_host(admin)
-    expect_held_for(submit_short(ann, sent), blamed, cause)
   })
 }
