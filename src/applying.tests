@@ -389,17 +389,17 @@ fn model_clashes(base: [ModelRule], current: [ModelRule], proposed: [ModelRule])
 
 // There are only four rules, so the same ones keep coming and going. They don't overlap, so the
 // only other conflicts are a rule that's moved and removed, and moves that clash.
-test "an edit is refused as `taken_back` or `moves_clash` just when the model says" (seed: u64) {
+fn expect_refusals_as_modeled(seed: u64, reorders_one_in: Int, omits_one_in: Int) {
   var rng = random.new(seed), registry = empty_world(), past = List<(Model, List<Int>)>()
   var pool = List.filled_by(4, host => ModelRule.allow(host, host))
   for _ in 0..40 {
     current = stored_model(registry)
     past.push((current, policy_names.map(name => registry.revision(name))))
-    if rng.below(8) == 0 { rng.shuffle(edit pool) }
+    if rng.below(reorders_one_in) == 0 { rng.shuffle(edit pool) }
     var changes = List<Change>(), expected = List<(Text, Rule)>(), clashing = List<Text>()
     for slot in Set.of([2 + rng.below(3), 2 + rng.below(3)]) {
       (policy, since) = (policy_names[slot], past.last_items(1 + rng.below(10)))
-      proposed = pool.filter(_ => rng.below(2) == 0)
+      proposed = pool.filter(_ => rng.below(omits_one_in) > 0)
       changes.push(Change {
         policy,
         base_revision: since[0].1[slot],
@@ -426,6 +426,14 @@ test "an edit is refused as `taken_back` or `moves_clash` just when the model sa
 
     expect outcome.is_saved and expected.is_empty() and clashing.is_empty()
   }
+}
+
+test "an edit is refused as `taken_back` or `moves_clash` just when the model says" (seed: u64) {
+  expect_refusals_as_modeled(seed, reorders_one_in: 8, omits_one_in: 2)
+}
+
+test "that holds too for long lists that are often reordered, which often clash" (seed: u64) {
+  expect_refusals_as_modeled(seed, reorders_one_in: 2, omits_one_in: 5)
 }
 
 // Each change is a policy, the revision that it's based on and its rules.
